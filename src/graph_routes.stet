@@ -1,22 +1,85 @@
 // The routes that load and show graphs of friends.
-import error
 import json { Json }
 import server/http { Created, Reply, Request, Response }
 import server/verbs { Verbs }
 import ./access { Manager }
-import ./state { database, Graph, Name }
+import ./graphs { Batch, NewAccount }
+import ./paging { Page, Wanted }
+import ./state { database, Name, State }
+import ./version { Version }
 
-pub fn add_routes(edit router: http.Router<Text>) { router.write("POST /graphs", create) }
+// These limits leave room for a whole graph of the largest size.
+const whole_graph = http.Options { max_body: 32 << 20, memory: 1 << 30, cpu: 30s, time_limit: 120s }
 
-data NewGraph is Json { name: Name }
+pub fn add_routes(edit router: http.Router<Text>) {
+  router.read("GET /graphs", list)
+  router.read("GET /graphs/:graph", show)
+  router.read("GET /graphs/:graph/accounts", list_accounts)
+  router.with(whole_graph, group => {
+    group.write("POST /graphs", create)
+    group.write("PATCH /graphs/:graph", load)
+    group.write("DELETE /graphs/:graph", remove)
+  })
+}
 
-fn create(manager: Manager, request: Request, new: NewGraph) -> Response {
+data GraphView is Json { name: Text, accounts: Int, friendships: Int }
+
+fn view(state: State, name: Str) -> GraphView {
+  friendships = state.graph(name).friendship_count
+  GraphView { name, accounts: state.accounts.count_under(name), friendships }
+}
+
+data Graphs is Json { graphs: List<GraphView> }
+
+fn list(_: Manager, request: Request) -> Graphs {
+  database.read(request, state => Graphs {
+    graphs: state.graphs.all().keys().map(name => view(state, name)),
+  })
+}
+
+fn show(_: Manager, request: Request, graph: Name) -> GraphView {
+  database.read(request, state => view(state, graph))
+}
+
+data AccountView is Json { id: Text, app_version: Version, friends: List<Text> }
+
+fn list_accounts(_: Manager, request: Request, graph: Name, wanted: Wanted) -> Page<AccountView> {
+  database.read(request, state => {
+    _ = state.graph(graph)
+    page = state.accounts.all().under(graph).page(wanted.from, wanted.limit, ((_, id), account) => {
+      AccountView { id, app_version: account.app_version, friends: state.friends_of(graph, id) }
+    })
+
+    Page { items: page.items, next: page.next }
+  })
+}
+
+data NewGraph is Json {
+  name: Name,
+  accounts: List<NewAccount> = [],
+  friendships: List<(Name, Name)> = [],
+}
+
+fn create(manager: Manager, request: Request, take new: NewGraph) -> Response {
+  NewGraph { name, accounts, friendships } = take new
+  batch = Batch { accounts, friendships }
   database.write(request, manager, (state, _) => {
-    if state.graphs.has(new.name) {
-      fail error.conflict("That name is taken.", code: "name_taken")
-    }
+    graphs.create(edit state, name)
+    graphs.load(edit state, name, batch)
+    Created(view(state, name)).respond()
+  })
+}
 
-    state.graphs.insert(new.name, Graph {})
-    Created(new).respond()
+fn load(manager: Manager, request: Request, graph: Name, batch: Batch) -> Response {
+  database.write(request, manager, (state, _) => {
+    graphs.load(edit state, graph, batch)
+    http.json_of(200, view(state, graph))
+  })
+}
+
+fn remove(manager: Manager, request: Request, graph: Name) -> Response {
+  database.write(request, manager, (state, _) => {
+    graphs.remove(edit state, graph)
+    http.empty(204)
   })
 }

@@ -1,6 +1,8 @@
 // The stored data, and the rules that every change to it has to follow.
-import server/saved_state { Tx }
+import error
+import server/saved_state
 import server/store
+import ./version { Version }
 
 // The name of a graph, a feature, an account or a thing. It can go in a path as it is.
 pub type Name = Text
@@ -14,19 +16,41 @@ fn is_name(text: Str) -> Bool {
 
 pub data Graph { friendship_count: Int = 0 }
 
-pub type State { pub graphs: store.Table<Text, Graph> = store.Table() }
+pub data Account { app_version: Version }
+
+pub type State {
+  pub graphs: store.Table<Text, Graph> = store.Table(),
+
+  // These two are by graph and account. A friendship is in the lists of both its accounts.
+  pub accounts: store.Table<(Text, Text), Account> = store.Table(),
+  pub friends: store.Table<(Text, Text), List<Text>> = store.Table(),
+}
 
 pub State is store.Tables
 
 pub const database = saved_state.Database<State>.new()
 
+pub fn State.graph(self, name: Str) -> Graph {
+  @graphs.get(name) else fail error.not_found("There's no such graph.")
+}
+
+pub fn State.account(self, graph: Str, id: Str) -> Account {
+  @accounts.get((graph, id)) else fail error.not_found("There's no such account.")
+}
+
+pub fn State.friends_of(self, graph: Str, account: Str) -> List<Text> {
+  @friends.get((graph, account)) else []
+}
+
 pub State is saved_state.Stored {
-  fn rules(_before: State, after: State, edit tx: Tx) {
-    State { graphs } = after
-    tx.guard_rule(
-      "there are at most 100 graphs",
-      graphs.size() <= 100,
-      message: "There are too many graphs.",
-    )
+  fn rules(before: State, after: State, edit tx: saved_state.Tx) {
+    // A new table won't compile until it's listed here. Give it a rule, or write `name: _`.
+    State { graphs, accounts, friends: _ } = after
+
+    in_a_graph = accounts.all_changes(before.accounts, ((graph, _), _, account) => {
+      account is none or graphs.has(graph)
+    })
+
+    tx.guard_rule("an account is in a graph", in_a_graph)
   }
 }
