@@ -4,6 +4,7 @@ import server/http { Created, Reply, Request, Response }
 import server/verbs { Verbs }
 import ./access { Manager }
 import ./graphs { Batch, NewAccount }
+import ./made_up { Recipe }
 import ./paging { Page, Wanted }
 import ./state { database, Name, State }
 import ./version { Version }
@@ -54,18 +55,22 @@ fn list_accounts(_: Manager, request: Request, graph: Name, wanted: Wanted) -> P
   })
 }
 
+// Supplied accounts are loaded after the made-up ones, and can be their friends.
 data NewGraph is Json {
   name: Name,
+  made_up: Recipe? = none,
   accounts: List<NewAccount> = [],
   friendships: List<(Name, Name)> = [],
 }
 
 fn create(manager: Manager, request: Request, take new: NewGraph) -> Response {
-  NewGraph { name, accounts, friendships } = take new
-  batch = Batch { accounts, friendships }
+  NewGraph { name, made_up, accounts, friendships } = take new
+  invented = request.compute(() => made_up.map(recipe => recipe.batch()))
+  supplied = Batch { accounts, friendships }
   database.write(request, manager, (state, _) => {
     graphs.create(edit state, name)
-    graphs.load(edit state, name, batch)
+    if invented is some(batch) { graphs.load(edit state, name, batch) }
+    graphs.load(edit state, name, supplied)
     Created(view(state, name)).respond()
   })
 }

@@ -78,3 +78,15 @@ test "a bad batch says where it's wrong, and none of it is loaded" {
     expect manager().get("/graphs/trio").body == `{"name":"trio","accounts":3,"friendships":2}`
   })
 }
+
+test "a graph can be made up, with supplied accounts among its friends" {
+  with_server(() => {
+    body = `{"name":"town","made_up":{"accounts":40,"app_versions":["1.9","2"]},`
+      + `"accounts":[{"id":"ann","app_version":"3"}],"friendships":[["ann","user-40"]]}`
+    expect manager().post("/graphs", body).int_at("accounts") == 41
+    listed = manager().get("/graphs/town/accounts")
+    expect listed.contains("1.9.0") and listed.contains("2.0.0")
+    expect listed.json_at("items.0.friends") == `["user-40"]`
+    expect manager().post("/graphs", `{"name":"b","made_up":{"accounts":100001}}`).status() == 400
+  })
+}
