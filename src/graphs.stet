@@ -32,6 +32,10 @@ pub fn create(edit state: State, name: Str) {
 
 pub fn remove(edit state: State, name: Str) {
   _ = state.graph(name)
+  if not state.releases_in(name).is_empty() {
+    fail error.conflict("Remove the graph's releases first.", code: "in_use")
+  }
+
   state.graphs.remove(name)
   _ = state.accounts.remove_range(:under(name))
   _ = state.friends.remove_range(:under(name))

@@ -9,10 +9,12 @@ import server/http
 import server/saved_state
 import ./access
 import ./graph_routes
+import ./release_routes
 import ./state { database }
 
 fn add_routes(edit router: http.Router<Text>) {
   graph_routes.add_routes(edit router)
+  release_routes.add_routes(edit router)
   router.health("/healthz", () => true)
 }
 

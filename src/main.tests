@@ -1,5 +1,8 @@
 // These tests run the real server on a simulated network, disk and clock.
-import server/scenarios { TestClient, anonymous, as_user, kill, start }
+import json
+import server/scenarios { Reply, TestClient, anonymous, as_user, kill, start }
+import ./graphs
+import ./version
 
 with scenarios
 
@@ -88,5 +91,69 @@ test "a graph can be made up, with supplied accounts among its friends" {
     expect listed.contains("1.9.0") and listed.contains("2.0.0")
     expect listed.json_at("items.0.friends") == `["user-40"]`
     expect manager().post("/graphs", `{"name":"b","made_up":{"accounts":100001}}`).status() == 400
+  })
+}
+
+// Loads the graph "town", which has five circles of four, named a to e, in which everyone knows
+// everyone. Each circle's 4 also knows the next one's 1. Circle e has an old app.
+fn load_town() {
+  circles = ["a", "b", "c", "d", "e"]
+  var batch = json.object().put("name", "town")
+  var accounts = List<graphs.NewAccount>(), friendships = List<(Text, Text)>()
+  for at, circle in circles {
+    app_version = version.Version { major: 5, minor: if circle == "e" { 9 } else { 10 } }
+    for n in 1..=4 {
+      accounts.push(graphs.NewAccount { id: "{circle}{n}", app_version })
+      for other in 1..n { friendships.push(("{circle}{n}", "{circle}{other}")) }
+    }
+
+    friendships.push(("{circle}4", "{circles[(at + 1) % 5]}1"))
+  }
+
+  body = batch.put("accounts", accounts).put("friendships", friendships).finish()
+  expect manager().post("/graphs", body).status() == 201
+}
+
+const polls = "/graphs/town/releases/polls"
+
+// Releases a feature to version 5.10, with one circle aside. `more` has any other JSON fields.
+fn release(feature: Str, more: Str = "") -> Reply {
+  terms = `","min_app_version":"5.10","comparison_size":4,"seed":1`
+  manager().post("/graphs/town/releases", `{"feature":"` + feature + terms + more + "}")
+}
+
+// The accounts in one of a release's lists.
+fn listed(path: Str) -> List<Text> {
+  reply = manager().get(path)
+  List.filled_by(reply.int_at("items.size"), at => reply.text_at("items.{at}.account"))
+}
+
+test "a new release sets a whole circle aside, which could have had the feature" {
+  with_server(() => {
+    load_town()
+    expect release("polls").int_at("comparison") == 4
+    aside = listed("{polls}/comparison")
+    expect aside.size == 4 and aside.all(account => account[0] == aside[0][0] and account[0] != 'e')
+    expect release("polls").text_at("error") == "name_taken"
+  })
+}
+
+test "the comparison group is a tenth of the accounts, unless a size is given" {
+  with_server(() => {
+    _ = manager().post("/graphs", `{"name":"city","made_up":{"accounts":200}}`)
+    expect manager().post("/graphs/city/releases", `{"feature":"polls"}`).int_at("comparison") == 20
+  })
+}
+
+test "a graph can't be removed until its releases have been" {
+  with_server(() => {
+    expect release("polls").status() == 404
+    load_town()
+    _ = release("polls")
+    expect manager().get("/graphs/town/releases").text_at("releases.0.feature") == "polls"
+    expect manager().delete("/graphs/town").text_at("error") == "in_use"
+    expect manager().delete(polls).status() == 204
+    expect manager().get(polls).status() == 404
+    expect manager().delete("/graphs/town").status() == 204
   })
 }

@@ -18,12 +18,34 @@ pub data Graph { friendship_count: Int = 0 }
 
 pub data Account { app_version: Version }
 
+// A feature is released at most once in each graph.
+pub data ReleaseId { graph: Text, feature: Text }
+pub ReleaseId is Ordered
+
+pub type ClusterSize = Int where 2 <= it <= 1_000
+
+// What's fixed when a release is made. `seed` decides where its clusters start.
+pub data Terms { min_app_version: Version, cluster_size: ClusterSize, seed: Int }
+
+pub data Release { terms: Terms }
+
+pub data ReleaseIndexes { graph: store.Index<Text> }
+
+pub ReleaseIndexes is store.Indexes<ReleaseId, Release> {
+  fn add_keys(edit self, id: ReleaseId, _release: Release) { @graph.add(id.graph) }
+}
+
 pub type State {
   pub graphs: store.Table<Text, Graph> = store.Table(),
 
   // These two are by graph and account. A friendship is in the lists of both its accounts.
   pub accounts: store.Table<(Text, Text), Account> = store.Table(),
   pub friends: store.Table<(Text, Text), List<Text>> = store.Table(),
+
+  pub releases: store.Table<ReleaseId, Release, store.InMemory, ReleaseIndexes> = store.Table(),
+
+  // The accounts that a release keeps aside, each with the number of its cluster.
+  pub comparison: store.Table<(ReleaseId, Text), Int> = store.Table(),
 }
 
 pub State is store.Tables
@@ -42,15 +64,33 @@ pub fn State.friends_of(self, graph: Str, account: Str) -> List<Text> {
   @friends.get((graph, account)) else []
 }
 
+pub fn State.release(self, id: ReleaseId) -> Release {
+  @releases.get(id) else fail error.not_found("There's no such release.")
+}
+
+pub fn State.releases_in(self, graph: Str) -> List<ReleaseId> {
+  @releases.all_with_key(it => it.graph, graph).keys()
+}
+
 pub State is saved_state.Stored {
   fn rules(before: State, after: State, edit tx: saved_state.Tx) {
     // A new table won't compile until it's listed here. Give it a rule, or write `name: _`.
-    State { graphs, accounts, friends: _ } = after
+    State { graphs, accounts, friends: _, releases, comparison } = after
 
     in_a_graph = accounts.all_changes(before.accounts, ((graph, _), _, account) => {
       account is none or graphs.has(graph)
     })
 
     tx.guard_rule("an account is in a graph", in_a_graph)
+
+    // Otherwise, someone could be taken out of the group in one change and let in by the next.
+    comparison_is_fixed = comparison.all_changes(before.comparison, ((id, _), _, _) => {
+      not before.releases.has(id) or not releases.has(id)
+    })
+
+    tx.guard_rule(
+      "a comparison group is fixed for as long as its release lasts",
+      comparison_is_fixed,
+    )
   }
 }

@@ -1,0 +1,23 @@
+// What managers are shown about a release.
+import json { Json }
+import ./state { ReleaseId, State }
+import ./version { Version }
+
+pub data Summary is Json {
+  feature: Text,
+  min_app_version: Version,
+  cluster_size: Int,
+  seed: Int,
+  comparison: Int,
+}
+
+pub fn summary(state: State, id: ReleaseId) -> Summary {
+  release = state.release(id)
+  Summary {
+    feature: id.feature,
+    min_app_version: release.terms.min_app_version,
+    cluster_size: release.terms.cluster_size,
+    seed: release.terms.seed,
+    comparison: state.comparison.count_under(id),
+  }
+}
