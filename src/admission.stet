@@ -1,13 +1,22 @@
 // Who may be brought into a release.
-import ./state { ReleaseId, State }
+import ./state { ReleaseId, State, Tester }
 
-pub type Refusal = unknown | in_comparison_group | app_too_old
+pub type Refusal = unknown | already_in | in_comparison_group | app_too_old
 
 // Returns why an account can't join a release, or none if it can.
 pub fn refusal(state: State, id: ReleaseId, account: Str) -> Refusal? {
   release = state.releases.get(id) else return :unknown
   found = state.accounts.get((id.graph, account)) else return :unknown
+  if state.testers.has((id, account)) { return :already_in }
   if state.comparison.has((id, account)) { return :in_comparison_group }
   if found.app_version < release.terms.min_app_version { return :app_too_old }
   none
+}
+
+// The only way into an audience. The caller has to know that there's room, and no refusal.
+pub fn admit(edit state: State, id: ReleaseId, account: Str, tester: Tester) {
+  require refusal(state, id, account) is none
+  require state.releases.get(id) is some(release) and state.audience_size(id) < release.goal.limit
+
+  state.testers.insert((id, account), tester)
 }

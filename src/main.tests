@@ -117,8 +117,8 @@ fn load_town() {
 const polls = "/graphs/town/releases/polls"
 
 // Releases a feature to version 5.10, with one circle aside. `more` has any other JSON fields.
-fn release(feature: Str, more: Str = "") -> Reply {
-  terms = `","min_app_version":"5.10","comparison_size":4,"seed":1`
+fn release(feature: Str, target: Int = 0, more: Str = "") -> Reply {
+  terms = `","min_app_version":"5.10","comparison_size":4,"seed":1,"target":` + "{target}"
   manager().post("/graphs/town/releases", `{"feature":"` + feature + terms + more + "}")
 }
 
@@ -141,7 +141,10 @@ test "a new release sets a whole circle aside, which could have had the feature"
 test "the comparison group is a tenth of the accounts, unless a size is given" {
   with_server(() => {
     _ = manager().post("/graphs", `{"name":"city","made_up":{"accounts":200}}`)
-    expect manager().post("/graphs/city/releases", `{"feature":"polls"}`).int_at("comparison") == 20
+    expect manager()
+        .post("/graphs/city/releases", `{"feature":"polls","target":0}`)
+        .int_at("comparison")
+      == 20
   })
 }
 
@@ -155,5 +158,37 @@ test "a graph can't be removed until its releases have been" {
     expect manager().delete(polls).status() == 204
     expect manager().get(polls).status() == 404
     expect manager().delete("/graphs/town").status() == 204
+  })
+}
+
+fn widen(target: Int, path: Str = polls) -> Reply {
+  manager().post("{path}/widen", json.object().put("target", target).finish())
+}
+
+test "widening adds whole circles, and keeps everyone who had the feature" {
+  with_server(() => {
+    load_town()
+    expect release("polls", 4).int_at("audience") == 4
+    first = listed("{polls}/audience")
+    expect first.all(account => account[0] == first[0][0])
+
+    expect widen(8).int_at("audience") == 8
+    expect Set.of(listed("{polls}/audience")).has_all(Set.of(first))
+    expect widen(7).text_at("error") == "not_wider"
+    expect manager().post("{polls}/widen", `{"target":9,"limit":8}`).text_at("field") == "limit"
+    expect manager().delete(polls).text_at("error") == "in_use"
+  })
+}
+
+test "widening passes over the comparison group, and old apps until they're updated" {
+  with_server(() => {
+    load_town()
+    expect release("polls", 20).int_at("audience") == 12
+    aside = listed("{polls}/comparison")
+    expect listed("{polls}/audience").all(account => not aside.has(account) and account[0] != 'e')
+
+    update = `{"accounts":[{"id":"e2","app_version":"6"},{"id":"e3","app_version":"5.10"}]}`
+    _ = manager().patch("/graphs/town", update)
+    expect widen(20).int_at("audience") == 14
   })
 }

@@ -15,6 +15,11 @@ pub fn comparison_group(state: State, id: ReleaseId, size: Int?) -> List<Cluster
   survey.grow(size else max(free_count / 10, 2))
 }
 
+// Clusters that bring the audience as close to `target` as they can without passing it.
+pub fn widening(state: State, id: ReleaseId, target: Int) -> List<Cluster> {
+  Survey.of(state, id).grow(target - state.audience_size(id))
+}
+
 // A graph as one release sees it, with its accounts numbered by their places in `ids`.
 type Survey { ids: List<Text>, network: Network, starts: List<u32>, cluster_size: Int }
 
@@ -35,7 +40,11 @@ fn Survey.of(state: State, id: ReleaseId) -> Survey {
 }
 
 fn standing(state: State, id: ReleaseId, account: Str) -> Standing {
-  if admission.refusal(state, id, account) is none { :free } else { :barred }
+  match admission.refusal(state, id, account) {
+    none => :free
+    some(:already_in) => :inside
+    some(_) => :barred
+  }
 }
 
 fn Survey.grow(self, room: Int) -> List<Cluster> {

@@ -15,10 +15,12 @@ const whole_graph = http.Options { memory: 1 << 30, cpu: 30s, time_limit: 120s }
 
 pub fn add_routes(edit router: http.Router<Text>) {
   router.read("GET /graphs/:graph/releases", list)
+  router.read("GET /graphs/:graph/releases/:feature/audience", list_audience)
   router.read("GET /graphs/:graph/releases/:feature/comparison", list_comparison)
   router.with(whole_graph, group => {
     group.write("POST /graphs/:graph/releases", create)
     group.read("GET /graphs/:graph/releases/:feature", show)
+    group.write("POST /graphs/:graph/releases/:feature/widen", widen)
     group.write("DELETE /graphs/:graph/releases/:feature", remove)
   })
 }
@@ -27,6 +29,8 @@ type GroupSize = Int where 0 <= it <= max_accounts
 
 data NewRelease is Json {
   feature: Name,
+  target: GroupSize,
+  limit: GroupSize? = none,
   min_app_version: Version = Version { major: 0 },
   cluster_size: ClusterSize = 20,
   comparison_size: GroupSize? = none,
@@ -42,7 +46,24 @@ fn create(manager: Manager, request: Request, graph: Name, new: NewRelease) -> R
   database.write(request, manager, (state, _) => {
     releases.create(edit state, id, terms)
     releases.set_aside(edit state, id, new.comparison_size)
+    releases.widen(edit state, id, new.target, new.limit)
     Created(reports.summary(state, id)).respond()
+  })
+}
+
+data NewGoal is Json { target: GroupSize, limit: GroupSize? = none }
+
+fn widen(
+  manager: Manager,
+  request: Request,
+  graph: Name,
+  feature: Name,
+  goal: NewGoal,
+) -> Response {
+  id = ReleaseId { graph, feature }
+  database.write(request, manager, (state, _) => {
+    releases.widen(edit state, id, goal.target, goal.limit)
+    http.json_of(200, reports.summary(state, id))
   })
 }
 
@@ -67,6 +88,24 @@ fn show(_: Manager, request: Request, graph: Name, feature: Name) -> Summary {
 }
 
 data Member is Json { account: Text, cluster: Int }
+
+fn list_audience(
+  _: Manager,
+  request: Request,
+  graph: Name,
+  feature: Name,
+  wanted: Wanted,
+) -> Page<Member> {
+  id = ReleaseId { graph, feature }
+  database.read(request, state => {
+    _ = state.release(id)
+    page = state.testers.all().under(id).page(wanted.from, wanted.limit, ((_, account), tester) => {
+      Member { account, cluster: tester.cluster }
+    })
+
+    Page { items: page.items, next: page.next }
+  })
+}
 
 fn list_comparison(
   _: Manager,

@@ -1,8 +1,9 @@
 // What managers do to a release. If one of these functions fails, it may have edited the state, so
 // the change has to be discarded.
 import error
+import ./admission
 import ./planning
-import ./state { Release, ReleaseId, State, Terms }
+import ./state { Goal, Release, ReleaseId, State, Terms, Tester }
 
 const max_releases = 100  // in a graph
 
@@ -28,8 +29,40 @@ pub fn set_aside(edit state: State, id: ReleaseId, size: Int?) {
   }
 }
 
+// Adds clusters up to the target. Without a `limit`, that's raised only if the target passes it.
+pub fn widen(edit state: State, id: ReleaseId, target: Size, limit: Size?) {
+  var release = state.release(id)
+  goal = goal_of(target, limit else max(release.goal.limit, target))
+  if goal.target < release.goal.target or goal.limit < release.goal.limit {
+    fail error.conflict("Widening can't lower the target or the limit.", code: "not_wider")
+  }
+
+  clusters = planning.widening(state, id, target)
+  first_number = release.clusters_made + 1
+  release.goal = goal
+  release.clusters_made += clusters.size
+  state.releases.put(id, release)
+  for at, cluster in clusters {
+    for account in cluster {
+      admission.admit(edit state, id, account, Tester { cluster: first_number + at })
+    }
+  }
+}
+
+fn goal_of(target: Size, limit: Size) -> Goal {
+  if limit < target {
+    fail error.with_field(error.bad_request("can't be below the target"), "limit")
+  }
+
+  Goal { target, limit }
+}
+
 pub fn remove(edit state: State, id: ReleaseId) {
   _ = state.release(id)
+  if state.audience_size(id) > 0 {
+    fail error.conflict("Shrink the release to nobody first.", code: "in_use")
+  }
+
   state.releases.remove(id)
   _ = state.comparison.remove_range(:under(id))
 }

@@ -8,6 +8,9 @@ pub data Summary is Json {
   min_app_version: Version,
   cluster_size: Int,
   seed: Int,
+  target: Int,
+  limit: Int,
+  audience: Int,
   comparison: Int,
 }
 
@@ -18,6 +21,9 @@ pub fn summary(state: State, id: ReleaseId) -> Summary {
     min_app_version: release.terms.min_app_version,
     cluster_size: release.terms.cluster_size,
     seed: release.terms.seed,
+    target: release.goal.target,
+    limit: release.goal.limit,
+    audience: state.audience_size(id),
     comparison: state.comparison.count_under(id),
   }
 }

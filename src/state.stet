@@ -2,6 +2,7 @@
 import error
 import server/saved_state
 import server/store
+import ./rules
 import ./version { Version }
 
 // The name of a graph, a feature, an account or a thing. It can go in a path as it is.
@@ -27,7 +28,13 @@ pub type ClusterSize = Int where 2 <= it <= 1_000
 // What's fixed when a release is made. `seed` decides where its clusters start.
 pub data Terms { min_app_version: Version, cluster_size: ClusterSize, seed: Int }
 
-pub data Release { terms: Terms }
+// Clusters fill a release up to its target, and invitations may go on up to its limit.
+pub data Goal { target: Size, limit: Size } where target <= limit
+
+pub data Release { terms: Terms, goal: Goal = Goal { target: 0, limit: 0 }, clusters_made: Int = 0 }
+
+// A release numbers its clusters from 1 as it makes them, and never uses a number again.
+pub data Tester { cluster: Int }
 
 pub data ReleaseIndexes { graph: store.Index<Text> }
 
@@ -43,6 +50,9 @@ pub type State {
   pub friends: store.Table<(Text, Text), List<Text>> = store.Table(),
 
   pub releases: store.Table<ReleaseId, Release, store.InMemory, ReleaseIndexes> = store.Table(),
+
+  // Each release's audience, by account.
+  pub testers: store.Table<(ReleaseId, Text), Tester> = store.Table(),
 
   // The accounts that a release keeps aside, each with the number of its cluster.
   pub comparison: store.Table<(ReleaseId, Text), Int> = store.Table(),
@@ -72,25 +82,12 @@ pub fn State.releases_in(self, graph: Str) -> List<ReleaseId> {
   @releases.all_with_key(it => it.graph, graph).keys()
 }
 
+pub fn State.audience_size(self, id: ReleaseId) -> Int { @testers.count_under(id) }
+
 pub State is saved_state.Stored {
   fn rules(before: State, after: State, edit tx: saved_state.Tx) {
     // A new table won't compile until it's listed here. Give it a rule, or write `name: _`.
-    State { graphs, accounts, friends: _, releases, comparison } = after
-
-    in_a_graph = accounts.all_changes(before.accounts, ((graph, _), _, account) => {
-      account is none or graphs.has(graph)
-    })
-
-    tx.guard_rule("an account is in a graph", in_a_graph)
-
-    // Otherwise, someone could be taken out of the group in one change and let in by the next.
-    comparison_is_fixed = comparison.all_changes(before.comparison, ((id, _), _, _) => {
-      not before.releases.has(id) or not releases.has(id)
-    })
-
-    tx.guard_rule(
-      "a comparison group is fixed for as long as its release lasts",
-      comparison_is_fixed,
-    )
+    State { graphs: _, accounts: _, friends: _, releases: _, testers: _, comparison: _ } = after
+    rules.enforce(before, after, edit tx)
   }
 }

@@ -1,0 +1,74 @@
+// The rules that every change to the stored data has to follow, whichever route made it. A change
+// that breaks one isn't saved. They don't call the code that they check, so that one slip can't be
+// in both.
+import server/saved_state { Tx }
+import ./state { ReleaseId, State }
+
+pub fn enforce(before: State, after: State, edit tx: Tx) {
+  tx.guard_rule("an account is in a graph", accounts_are_in_graphs(before, after))
+  tx.guard_rule("widening never removes anyone", testers_stay(before, after))
+  tx.guard_rule("an audience never exceeds its limit", is_within_limits(before, after))
+  tx.guard_rule("nobody in a comparison group gets in", groups_are_apart(before, after))
+  tx.guard_rule("a comparison group is fixed", comparison_is_fixed(before, after))
+  tx.guard_rule("a new tester's app is new enough", apps_are_new_enough(before, after))
+  tx.guard_rule("a new tester has a friend who's in", newcomers_have_friends(before, after))
+}
+
+fn accounts_are_in_graphs(before: State, after: State) -> Bool {
+  after.accounts.all_changes(before.accounts, ((graph, _), _, account) => {
+    account is none or after.graphs.has(graph)
+  })
+}
+
+fn testers_stay(before: State, after: State) -> Bool {
+  after.testers.all_old_rows(before.testers, _ => false)
+}
+
+// A limit can be broken by adding a tester, or by lowering it.
+fn is_within_limits(before: State, after: State) -> Bool {
+  after.testers.all_changes(before.testers, ((id, _), _, _) => is_within_limit(after, id))
+    and after.releases.all_changes(before.releases, (id, _, _) => is_within_limit(after, id))
+}
+
+fn is_within_limit(state: State, id: ReleaseId) -> Bool {
+  state.testers.count_under(id) <= (state.releases.get(id)?.goal.limit else 0)
+}
+
+fn groups_are_apart(before: State, after: State) -> Bool {
+  after.testers.all_changes(
+    before.testers,
+    (key, _, new) => new is none or not after.comparison.has(key),
+  )
+    and after.comparison.all_changes(
+      before.comparison,
+      (key, _, new) => new is none or not after.testers.has(key),
+    )
+}
+
+// Otherwise, someone could be taken out of the group in one change and let in by the next.
+fn comparison_is_fixed(before: State, after: State) -> Bool {
+  after.comparison.all_changes(before.comparison, ((id, _), _, _) => {
+    not before.releases.has(id) or not after.releases.has(id)
+  })
+}
+
+fn apps_are_new_enough(before: State, after: State) -> Bool {
+  after.testers.all_changes(before.testers, ((id, account), _, new) => {
+    if new is none { return true }
+    after.accounts.get((id.graph, account)) is some(found)
+      and after.releases.get(id) is some(release)
+      and found.app_version >= release.terms.min_app_version
+  })
+}
+
+// The friend is in the same cluster or an older one, so no shrink takes the feature from them
+// first.
+fn newcomers_have_friends(before: State, after: State) -> Bool {
+  after.testers.all_changes(before.testers, ((id, account), _, new) => {
+    tester = new else return true
+    friends = after.friends.get((id.graph, account)) else return false
+    friends.any(
+      friend => after.testers.get((id, friend)) is some(other) and other.cluster <= tester.cluster
+    )
+  })
+}

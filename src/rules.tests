@@ -1,0 +1,81 @@
+// These tests break each rule on purpose. The routes never do, so nothing else would notice if one
+// were weakened or removed.
+import server/saved_state
+import ./state { Account, Goal, Graph, Release, Terms, Tester }
+import ./version { Version }
+
+const polls = ReleaseId { graph: "g", feature: "polls" }
+
+// Everyone but the loner is friends with everyone else. Ann and Bo are the first cluster of a
+// release, Cy and Di are its second, and it has room for one more.
+fn sample() -> State {
+  var state = State {}
+  state.graphs.put("g", Graph {})
+  names: List<Text> = ["ann", "bo", "cy", "di", "ed", "flo", "aside", "outdated"]
+  for name in names + ["loner"] {
+    app_version = Version { major: if name == "outdated" { 1 } else { 2 } }
+    state.accounts.put(("g", name), Account { app_version })
+  }
+
+  for name in names {
+    state.friends.put(("g", name), names.filter(other => other != name))
+  }
+
+  terms = Terms { min_app_version: Version { major: 2 }, cluster_size: 2, seed: 0 }
+  state.releases.put(polls, Release { terms, goal: Goal { target: 4, limit: 5 }, clusters_made: 2 })
+  for at, name in names[..4] { add(edit state, name, 1 + at / 2) }
+  state.comparison.put((polls, "aside"), 1)
+  state
+}
+
+fn add(edit state: State, account: Str, cluster: Int = 2) {
+  state.testers.put((polls, account), Tester { cluster })
+}
+
+fn set_goal(edit state: State, target: Size, limit: Size) {
+  expect state.releases.update(polls, release => { release.goal = Goal { target, limit } })
+}
+
+// The first rule that an edit of the sample breaks, or "".
+fn broken_by(make_edit: fn(edit State)) -> Text {
+  before = sample()
+  var after = copy before, tx = saved_state.fake_tx("mia", Moment.epoch())
+  make_edit(edit after)
+  saved_state.run_rules(before, after, edit tx)
+  if tx.broken_rule is some(broken) { "{broken.text()}" } else { "" }
+}
+
+expect broken_by(state => add(edit state, "ed")) == ""
+
+test "an account is in a graph" {
+  account = Account { app_version: Version { major: 1 } }
+  expect broken_by(state => state.accounts.put(("h", "ann"), account)) == "an account is in a graph"
+}
+
+test "widening never removes anyone" {
+  expect broken_by(state => {
+    set_goal(edit state, 6, 6)
+    for name in ["cy", "di"] { state.testers.remove((polls, name)) }
+  }) == "widening never removes anyone"
+}
+
+test "an audience never exceeds its limit" {
+  rule = "an audience never exceeds its limit"
+  expect broken_by(state => for name in ["ed", "flo"] { add(edit state, name) }) == rule
+  expect broken_by(state => set_goal(edit state, 3, 3)) == rule
+  expect broken_by(state => state.releases.remove(polls)) == rule
+}
+
+test "nobody in a comparison group gets in" {
+  rule = "nobody in a comparison group gets in"
+  expect broken_by(state => add(edit state, "aside")) == rule
+  expect broken_by(state => state.comparison.put((polls, "ann"), 1)) == rule
+  expect broken_by(state => state.comparison.remove((polls, "aside")))
+    == "a comparison group is fixed"
+}
+
+test "a new tester has a new enough app, and a friend who won't lose the feature before them" {
+  expect broken_by(state => add(edit state, "outdated")) == "a new tester's app is new enough"
+  expect broken_by(state => add(edit state, "loner")) == "a new tester has a friend who's in"
+  expect broken_by(state => add(edit state, "ed", 0)) == "a new tester has a friend who's in"
+}
