@@ -192,3 +192,25 @@ test "widening passes over the comparison group, and old apps until they're upda
     expect widen(20).int_at("audience") == 14
   })
 }
+
+fn shrink(target: Int, path: Str = polls) -> Reply {
+  manager().post("{path}/shrink", json.object().put("target", target).finish())
+}
+
+test "shrinking withdraws whole clusters, newest first" {
+  with_server(() => {
+    load_town()
+    _ = release("polls", 4)
+    first = listed("{polls}/audience")
+    _ = widen(8)
+    first_two = listed("{polls}/audience")
+    _ = widen(12)
+
+    expect shrink(12).int_at("audience") == 12
+    expect shrink(11).int_at("limit") == 11 and listed("{polls}/audience") == first_two
+    expect shrink(12).text_at("error") == "not_narrower"
+    expect shrink(4).status() == 200 and listed("{polls}/audience") == first
+    expect shrink(0).int_at("audience") == 0
+    expect manager().delete(polls).status() == 204
+  })
+}

@@ -21,6 +21,7 @@ pub fn add_routes(edit router: http.Router<Text>) {
     group.write("POST /graphs/:graph/releases", create)
     group.read("GET /graphs/:graph/releases/:feature", show)
     group.write("POST /graphs/:graph/releases/:feature/widen", widen)
+    group.write("POST /graphs/:graph/releases/:feature/shrink", shrink)
     group.write("DELETE /graphs/:graph/releases/:feature", remove)
   })
 }
@@ -63,6 +64,20 @@ fn widen(
   id = ReleaseId { graph, feature }
   database.write(request, manager, (state, _) => {
     releases.widen(edit state, id, goal.target, goal.limit)
+    http.json_of(200, reports.summary(state, id))
+  })
+}
+
+fn shrink(
+  manager: Manager,
+  request: Request,
+  graph: Name,
+  feature: Name,
+  goal: NewGoal,
+) -> Response {
+  id = ReleaseId { graph, feature }
+  database.write(request, manager, (state, _) => {
+    releases.shrink(edit state, id, goal.target, goal.limit)
     http.json_of(200, reports.summary(state, id))
   })
 }

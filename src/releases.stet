@@ -49,6 +49,29 @@ pub fn widen(edit state: State, id: ReleaseId, target: Size, limit: Size?) {
   }
 }
 
+// Withdraws clusters until the audience is within the target. Without a `limit`, that becomes the
+// target, so that invitations don't undo the shrink.
+pub fn shrink(edit state: State, id: ReleaseId, target: Size, limit: Size?) {
+  var release = state.release(id)
+  goal = goal_of(target, limit else target)
+  if goal.target > release.goal.target or goal.limit > release.goal.limit {
+    fail error.conflict("Shrinking can't raise the target or the limit.", code: "not_narrower")
+  }
+
+  release.goal = goal
+  state.releases.put(id, release)
+  withdraw_newest(edit state, id, target)
+}
+
+fn withdraw_newest(edit state: State, id: ReleaseId, target: Size) {
+  newest_first = state.testers.all().under(id).to_list().sorted_by(((_, tester)) => -tester.cluster)
+  for at, (key, tester) in newest_first {
+    starts_a_cluster = at == 0 or newest_first[at - 1].1.cluster != tester.cluster
+    if starts_a_cluster and state.audience_size(id) <= target { return }
+    state.testers.remove(key)
+  }
+}
+
 fn goal_of(target: Size, limit: Size) -> Goal {
   if limit < target {
     fail error.with_field(error.bad_request("can't be below the target"), "limit")

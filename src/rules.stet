@@ -6,7 +6,8 @@ import ./state { ReleaseId, State }
 
 pub fn enforce(before: State, after: State, edit tx: Tx) {
   tx.guard_rule("an account is in a graph", accounts_are_in_graphs(before, after))
-  tx.guard_rule("widening never removes anyone", testers_stay(before, after))
+  tx.guard_rule("widening never removes anyone", only_shrinking_removes(before, after))
+  tx.guard_rule("the newest clusters go first, and whole", newest_go_first(before, after))
   tx.guard_rule("an audience never exceeds its limit", is_within_limits(before, after))
   tx.guard_rule("nobody in a comparison group gets in", groups_are_apart(before, after))
   tx.guard_rule("a comparison group is fixed", comparison_is_fixed(before, after))
@@ -20,8 +21,28 @@ fn accounts_are_in_graphs(before: State, after: State) -> Bool {
   })
 }
 
-fn testers_stay(before: State, after: State) -> Bool {
-  after.testers.all_old_rows(before.testers, _ => false)
+// A tester's row is never edited. It's removed only if the audience was over the target, and
+// neither that nor the limit has just been raised.
+fn only_shrinking_removes(before: State, after: State) -> Bool {
+  after.testers.all_changes(before.testers, ((id, _), was, new) => {
+    if was is none { return true }
+    new is none
+      and before.releases.get(id) is some(earlier)
+      and after.releases.get(id) is some(later)
+      and later.goal.target <= earlier.goal.target
+      and later.goal.limit <= earlier.goal.limit
+      and before.testers.count_under(id) > later.goal.target
+  })
+}
+
+fn newest_go_first(before: State, after: State) -> Bool {
+  var newest_left = Map<ReleaseId, Int>()  // so that a release is only gone through once
+  after.testers.all_changes(before.testers, ((id, _), was, _) => {
+    withdrawn = was else return true
+    withdrawn.cluster > newest_left.get_or_insert_by(id, () => {
+      after.testers.all().under(id).map(row => row.value().cluster).max() else 0
+    })
+  })
 }
 
 // A limit can be broken by adding a tester, or by lowering it.

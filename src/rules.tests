@@ -59,6 +59,25 @@ test "widening never removes anyone" {
   }) == "widening never removes anyone"
 }
 
+fn shrink_to_two(edit state: State, withdrawn: [Str]) {
+  set_goal(edit state, 2, 5)
+  for name in withdrawn { state.testers.remove((polls, name)) }
+}
+
+test "a tester keeps their cluster, and is only removed from an audience that's over its target" {
+  rule = "widening never removes anyone"
+  expect broken_by(state => add(edit state, "ann", 2)) == rule
+  expect broken_by(state => for name in ["cy", "di"] { state.testers.remove((polls, name)) })
+    == rule
+}
+
+test "the newest clusters go first, and whole" {
+  rule = "the newest clusters go first, and whole"
+  expect broken_by(state => shrink_to_two(edit state, ["cy", "di"])) == ""
+  expect broken_by(state => shrink_to_two(edit state, ["ann", "bo"])) == rule
+  expect broken_by(state => shrink_to_two(edit state, ["ann", "cy", "di"])) == rule
+}
+
 test "an audience never exceeds its limit" {
   rule = "an audience never exceeds its limit"
   expect broken_by(state => for name in ["ed", "flo"] { add(edit state, name) }) == rule
