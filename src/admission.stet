@@ -1,7 +1,7 @@
 // Who may be brought into a release.
 import ./state { ReleaseId, State, Tester }
 
-pub type Refusal = unknown | already_in | in_comparison_group | app_too_old
+pub type Refusal = unknown | already_in | in_comparison_group | app_too_old | in_clashing_trial
 
 // Returns why an account can't join a release, or none if it can.
 pub fn refusal(state: State, id: ReleaseId, account: Str) -> Refusal? {
@@ -10,6 +10,13 @@ pub fn refusal(state: State, id: ReleaseId, account: Str) -> Refusal? {
   if state.testers.has((id, account)) { return :already_in }
   if state.comparison.has((id, account)) { return :in_comparison_group }
   if found.app_version < release.terms.min_app_version { return :app_too_old }
+
+  // The other trial's testers can't have this feature, so a fair comparison group can't either.
+  for feature in state.incompatible_with(id) {
+    key = (ReleaseId { graph: id.graph, feature }, copy account)
+    if state.testers.has(key) or state.comparison.has(key) { return :in_clashing_trial }
+  }
+
   none
 }
 

@@ -3,20 +3,18 @@ import json { Json }
 import server/http { Created, Reply, Request, Response }
 import server/verbs { Verbs }
 import ./access { Manager }
+import ./budgets
 import ./graphs { Batch, NewAccount }
 import ./made_up { Recipe }
 import ./paging { Page, Wanted }
 import ./state { database, Name, State }
 import ./version { Version }
 
-// These limits leave room for a whole graph of the largest size.
-const whole_graph = http.Options { max_body: 32 << 20, memory: 1 << 30, cpu: 30s, time_limit: 120s }
-
 pub fn add_routes(edit router: http.Router<Text>) {
   router.read("GET /graphs", list)
   router.read("GET /graphs/:graph", show)
   router.read("GET /graphs/:graph/accounts", list_accounts)
-  router.with(whole_graph, group => {
+  router.with(budgets.upload, group => {
     group.write("POST /graphs", create)
     group.write("PATCH /graphs/:graph", load)
     group.write("DELETE /graphs/:graph", remove)

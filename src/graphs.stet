@@ -39,6 +39,7 @@ pub fn remove(edit state: State, name: Str) {
   state.graphs.remove(name)
   _ = state.accounts.remove_range(:under(name))
   _ = state.friends.remove_range(:under(name))
+  _ = state.incompatible.remove_range(:under(name))
 }
 
 // If this fails, part of the batch may have been loaded, so the change has to be discarded.

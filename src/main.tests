@@ -214,3 +214,49 @@ test "shrinking withdraws whole clusters, newest first" {
     expect manager().delete(polls).status() == 204
   })
 }
+
+const events = "/graphs/town/releases/events"
+const clash = "/graphs/town/incompatible/polls/events"
+
+test "a release keeps clear of an incompatible one's audience and comparison group" {
+  with_server(() => {
+    load_town()
+    expect manager().put(clash, "").status() == 204
+    _ = release("polls", 4)
+    expect release("events", 20).json_at("incompatible_with") == `["polls"]`
+    expect widen(20).int_at("audience") == 4
+
+    groups = ["{polls}/audience", "{polls}/comparison", "{events}/audience", "{events}/comparison"]
+    expect Set.of(groups.flat_map(group => listed(group))).size == 16
+
+    expect manager().delete(clash).status() == 204
+    expect widen(20).int_at("audience") == 12
+  })
+}
+
+test "two features can't be marked incompatible while someone holds both" {
+  with_server(() => {
+    load_town()
+    _ = release("polls", 12)
+    _ = release("events", 4)
+    expect manager().put(clash, "").text_at("error") == "held_together"
+    expect manager().put("/graphs/town/incompatible/polls/polls", "").status() == 400
+
+    _ = shrink(0, events)
+    expect manager().put(clash, "").status() == 204
+  })
+}
+
+test "a mark outlasts its releases, but not its graph" {
+  with_server(() => {
+    load_town()
+    _ = manager().put(clash, "")
+    _ = release("polls")
+    _ = manager().delete(polls)
+    expect manager().get("/graphs/town/incompatible").body == `{"pairs":[["events","polls"]]}`
+
+    _ = manager().delete("/graphs/town")
+    load_town()
+    expect manager().get("/graphs/town/incompatible").body == `{"pairs":[]}`
+  })
+}

@@ -3,6 +3,7 @@ import json { Json }
 import server/http { Created, Reply, Request, Response }
 import server/verbs { Verbs }
 import ./access { Manager }
+import ./budgets
 import ./graphs { max_accounts }
 import ./paging { Page, Wanted }
 import ./releases
@@ -10,14 +11,11 @@ import ./reports { Summary }
 import ./state { ClusterSize, database, Name, ReleaseId, Terms }
 import ./version { Version }
 
-// These routes may go through all of the largest graph.
-const whole_graph = http.Options { memory: 1 << 30, cpu: 30s, time_limit: 120s }
-
 pub fn add_routes(edit router: http.Router<Text>) {
   router.read("GET /graphs/:graph/releases", list)
   router.read("GET /graphs/:graph/releases/:feature/audience", list_audience)
   router.read("GET /graphs/:graph/releases/:feature/comparison", list_comparison)
-  router.with(whole_graph, group => {
+  router.with(budgets.whole_graph, group => {
     group.write("POST /graphs/:graph/releases", create)
     group.read("GET /graphs/:graph/releases/:feature", show)
     group.write("POST /graphs/:graph/releases/:feature/widen", widen)

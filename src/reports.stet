@@ -8,6 +8,7 @@ pub data Summary is Json {
   min_app_version: Version,
   cluster_size: Int,
   seed: Int,
+  incompatible_with: List<Text>,
   target: Int,
   limit: Int,
   audience: Int,
@@ -21,6 +22,7 @@ pub fn summary(state: State, id: ReleaseId) -> Summary {
     min_app_version: release.terms.min_app_version,
     cluster_size: release.terms.cluster_size,
     seed: release.terms.seed,
+    incompatible_with: state.incompatible_with(id),
     target: release.goal.target,
     limit: release.goal.limit,
     audience: state.audience_size(id),

@@ -8,6 +8,7 @@ pub fn enforce(before: State, after: State, edit tx: Tx) {
   tx.guard_rule("an account is in a graph", accounts_are_in_graphs(before, after))
   tx.guard_rule("widening never removes anyone", only_shrinking_removes(before, after))
   tx.guard_rule("the newest clusters go first, and whole", newest_go_first(before, after))
+  tx.guard_rule("nobody holds two incompatible features", nothing_clashes(before, after))
   tx.guard_rule("an audience never exceeds its limit", is_within_limits(before, after))
   tx.guard_rule("nobody in a comparison group gets in", groups_are_apart(before, after))
   tx.guard_rule("a comparison group is fixed", comparison_is_fixed(before, after))
@@ -43,6 +44,31 @@ fn newest_go_first(before: State, after: State) -> Bool {
       after.testers.all().under(id).map(row => row.value().cluster).max() else 0
     })
   })
+}
+
+// A clash can come from a new tester or a new mark.
+fn nothing_clashes(before: State, after: State) -> Bool {
+  testers_are_clear = after.testers.all_changes(before.testers, ((id, account), _, new) => {
+    marks = after.incompatible.all().under((id.graph, id.feature)).keys()
+    new is none
+      or not marks.any(
+        ((graph, _, feature)) => after.testers.has((ReleaseId { graph, feature }, account))
+      )
+  })
+
+  marks_are_clear = after.incompatible.all_changes(
+    before.incompatible,
+    ((graph, one, other), _, new) => {
+      if after.incompatible.has((graph, other, one)) != (new is not none) { return false }
+      holders = after.testers.all().under(ReleaseId { graph, feature: one }).keys()
+      new is none
+        or not holders.any(
+          ((_, account)) => after.testers.has((ReleaseId { graph, feature: other }, account))
+        )
+    },
+  )
+
+  testers_are_clear and marks_are_clear
 }
 
 // A limit can be broken by adding a tester, or by lowering it.

@@ -36,9 +36,10 @@ fn set_goal(edit state: State, target: Size, limit: Size) {
   expect state.releases.update(polls, release => { release.goal = Goal { target, limit } })
 }
 
-// The first rule that an edit of the sample breaks, or "".
-fn broken_by(make_edit: fn(edit State)) -> Text {
-  before = sample()
+fn broken_by(make_edit: fn(edit State)) -> Text { broken_in(sample(), make_edit) }
+
+// The first rule that an edit breaks, or "".
+fn broken_in(before: State, make_edit: fn(edit State)) -> Text {
   var after = copy before, tx = saved_state.fake_tx("mia", Moment.epoch())
   make_edit(edit after)
   saved_state.run_rules(before, after, edit tx)
@@ -76,6 +77,29 @@ test "the newest clusters go first, and whole" {
   expect broken_by(state => shrink_to_two(edit state, ["cy", "di"])) == ""
   expect broken_by(state => shrink_to_two(edit state, ["ann", "bo"])) == rule
   expect broken_by(state => shrink_to_two(edit state, ["ann", "cy", "di"])) == rule
+}
+
+// Gives two friends a release of another feature.
+fn release_events(edit state: State, accounts: [Str]) {
+  events = ReleaseId { graph: "g", feature: "events" }
+  state.releases.put(events, state.release(polls))
+  for account in accounts { state.testers.put((events, account), Tester { cluster: 1 }) }
+}
+
+fn mark(edit state: State) {
+  state.incompatible.put(("g", "polls", "events"), ())
+  state.incompatible.put(("g", "events", "polls"), ())
+}
+
+test "nobody holds two incompatible features" {
+  rule = "nobody holds two incompatible features"
+  var marked = sample(), overlapping = sample()
+  mark(edit marked)
+  release_events(edit overlapping, ["di", "ed"])
+  expect broken_in(marked, state => release_events(edit state, ["ed", "flo"])) == ""
+  expect broken_in(marked, state => release_events(edit state, ["di", "ed"])) == rule
+  expect broken_in(overlapping, mark) == rule
+  expect broken_in(marked, state => state.incompatible.remove(("g", "polls", "events"))) == rule
 }
 
 test "an audience never exceeds its limit" {

@@ -51,6 +51,10 @@ pub type State {
 
   pub releases: store.Table<ReleaseId, Release, store.InMemory, ReleaseIndexes> = store.Table(),
 
+  // Pairs of features that nobody may hold together, by graph, and saved both ways round. A pair
+  // doesn't need its releases, so it's still there if one is removed and made again.
+  pub incompatible: store.Table<(Text, Text, Text), ()> = store.Table(),
+
   // Each release's audience, by account.
   pub testers: store.Table<(ReleaseId, Text), Tester> = store.Table(),
 
@@ -82,12 +86,25 @@ pub fn State.releases_in(self, graph: Str) -> List<ReleaseId> {
   @releases.all_with_key(it => it.graph, graph).keys()
 }
 
+pub fn State.incompatible_with(self, id: ReleaseId) -> List<Text> {
+  @incompatible.all().under((id.graph, id.feature)).keys().map(key => key.2)
+}
+
 pub fn State.audience_size(self, id: ReleaseId) -> Int { @testers.count_under(id) }
 
 pub State is saved_state.Stored {
   fn rules(before: State, after: State, edit tx: saved_state.Tx) {
     // A new table won't compile until it's listed here. Give it a rule, or write `name: _`.
-    State { graphs: _, accounts: _, friends: _, releases: _, testers: _, comparison: _ } = after
+    State {
+      graphs: _,
+      accounts: _,
+      friends: _,
+      releases: _,
+      incompatible: _,
+      testers: _,
+      comparison: _,
+    } = after
+
     rules.enforce(before, after, edit tx)
   }
 }

@@ -1,0 +1,69 @@
+// Marking two features as incompatible, whether or not they've been released yet.
+import error
+import ./state { ReleaseId, State }
+import ./graphs
+
+const max_marks_of_a_feature = 20
+const max_marks_in_a_graph = 1_000
+
+// Refuses if someone holds both, since only a manager can say which release should shrink.
+pub fn mark(edit state: State, graph: Str, one: Str, other: Str) {
+  _ = state.graph(graph)
+  if one == other {
+    fail error.bad_request("A feature can't be incompatible with itself.")
+  }
+
+  if state.incompatible.has((graph, one, other)) { return }
+
+  rival = ReleaseId { graph, feature: other }
+  holders = state.testers.all().under(ReleaseId { graph, feature: one }).keys()
+  shared = holders.count(((_, account)) => state.testers.has((rival, account)))
+  if shared > 0 {
+    fail error.conflict(
+      "Both features are held by {shared} of the accounts.",
+      code: "held_together",
+    )
+  }
+
+  check_quotas(state, graph, [one, other])
+  state.incompatible.put((graph, one, other), ())
+  state.incompatible.put((graph, other, one), ())
+}
+
+fn check_quotas(state: State, graph: Str, features: [Str]) {
+  if features.any(
+    feature => state.incompatible.count_under((graph, feature)) >= max_marks_of_a_feature
+  ) {
+    fail error.conflict(
+      "A feature can clash with at most {max_marks_of_a_feature} others.",
+      code: "over_quota",
+    )
+  }
+
+  if state.incompatible.count_under(graph) >= 2 * max_marks_in_a_graph {
+    fail error.conflict(
+      "A graph can have at most {max_marks_in_a_graph} such pairs.",
+      code: "over_quota",
+    )
+  }
+}
+
+pub fn unmark(edit state: State, graph: Str, one: Str, other: Str) {
+  if not state.incompatible.has((graph, one, other)) {
+    fail error.not_found("Those features aren't marked as incompatible.")
+  }
+
+  state.incompatible.remove((graph, one, other))
+  state.incompatible.remove((graph, other, one))
+}
+
+test "a feature can clash with 20 others, and a graph can have 1,000 pairs" {
+  var saved = State {}
+  graphs.create(edit saved, "g")
+  for n in 0..20 { mark(edit saved, "g", "polls", "f{n}") }
+  mark(edit saved, "g", "f0", "polls")
+  expect mark(edit saved, "g", "extra", "polls") fails error.Error { status: 409, .. }
+
+  for n in 20..1_000 { mark(edit saved, "g", "e{n}", "f{n}") }
+  expect mark(edit saved, "g", "one", "more") fails error.Error { status: 409, .. }
+}
