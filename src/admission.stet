@@ -1,7 +1,13 @@
 // Who may be brought into a release.
 import ./state { ReleaseId, State, Tester }
 
-pub type Refusal = unknown | already_in | in_comparison_group | app_too_old | in_clashing_trial
+pub table Refusal     | message: Literal {
+  unknown             | "There's no such account."
+  already_in          | "They already have this feature."
+  in_comparison_group | "They're in the comparison group."
+  app_too_old         | "Their app is too old for this feature."
+  in_clashing_trial   | "They're in the trial of an incompatible feature."
+}
 
 // Returns why an account can't join a release, or none if it can.
 pub fn refusal(state: State, id: ReleaseId, account: Str) -> Refusal? {

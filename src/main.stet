@@ -8,6 +8,7 @@ import server/config
 import server/http
 import server/saved_state
 import ./access
+import ./app_routes
 import ./clash_routes
 import ./graph_routes
 import ./release_routes
@@ -17,6 +18,7 @@ fn add_routes(edit router: http.Router<Text>) {
   graph_routes.add_routes(edit router)
   release_routes.add_routes(edit router)
   clash_routes.add_routes(edit router)
+  app_routes.add_routes(edit router)
   router.health("/healthz", () => true)
 }
 

@@ -100,7 +100,7 @@ fn show(_: Manager, request: Request, graph: Name, feature: Name) -> Summary {
   database.read(request, state => reports.summary(state, ReleaseId { graph, feature }))
 }
 
-data Member is Json { account: Text, cluster: Int }
+data Member is Json { account: Text, cluster: Int, invited_by: Text? = none }
 
 fn list_audience(
   _: Manager,
@@ -113,7 +113,7 @@ fn list_audience(
   database.read(request, state => {
     _ = state.release(id)
     page = state.testers.all().under(id).page(wanted.from, wanted.limit, ((_, account), tester) => {
-      Member { account, cluster: tester.cluster }
+      Member { account, cluster: tester.cluster, invited_by: tester.invited_by }
     })
 
     Page { items: page.items, next: page.next }

@@ -34,7 +34,8 @@ pub data Goal { target: Size, limit: Size } where target <= limit
 pub data Release { terms: Terms, goal: Goal = Goal { target: 0, limit: 0 }, clusters_made: Int = 0 }
 
 // A release numbers its clusters from 1 as it makes them, and never uses a number again.
-pub data Tester { cluster: Int }
+// Someone who's invited joins the cluster of the friend who invited them.
+pub data Tester { cluster: Int, invited_by: Text? = none }
 
 pub data ReleaseIndexes { graph: store.Index<Text> }
 
