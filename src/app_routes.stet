@@ -5,19 +5,25 @@ import server/verbs { Verbs }
 import ./access { App }
 import ./invitations
 import ./state { database, Name, ReleaseId, State }
+import ./things { Access }
 
 pub fn add_routes(edit router: http.Router<Text>) {
   router.read("GET /graphs/:graph/releases/:feature/accounts/:account", show)
   router.write("POST /graphs/:graph/releases/:feature/invitations", invite)
+  router.write("PUT /graphs/:graph/releases/:feature/accounts/:account/things/:thing", add_thing)
+  router.write(
+    "DELETE /graphs/:graph/releases/:feature/accounts/:account/things/:thing",
+    remove_thing,
+  )
 }
 
-data AccessView is Json { account: Text, access: Literal, cluster: Int? }
+data AccessView is Json { account: Text, access: Access, cluster: Int? }
 
 fn view(state: State, id: ReleaseId, account: Str) -> AccessView {
   _ = state.release(id)
   _ = state.account(id.graph, account)
   cluster = state.testers.get((id, account))?.cluster
-  AccessView { account, access: if cluster is none { "none" } else { "full" }, cluster }
+  AccessView { account, access: things.access(state, id, account), cluster }
 }
 
 fn show(_: App, graph: Name, feature: Name, account: Name) -> AccessView {
@@ -37,5 +43,33 @@ fn invite(
   database.write(request, app, (state, _) => {
     invitations.invite(edit state, id, invitation.from, invitation.to)
     Created(view(state, id, invitation.to)).respond()
+  })
+}
+
+fn add_thing(
+  app: App,
+  request: Request,
+  graph: Name,
+  feature: Name,
+  account: Name,
+  thing: Name,
+) -> Response {
+  database.write(request, app, (state, _) => {
+    things.add(edit state, ReleaseId { graph, feature }, account, thing)
+    http.empty(204)
+  })
+}
+
+fn remove_thing(
+  app: App,
+  request: Request,
+  graph: Name,
+  feature: Name,
+  account: Name,
+  thing: Name,
+) -> Response {
+  database.write(request, app, (state, _) => {
+    things.remove(edit state, ReleaseId { graph, feature }, account, thing)
+    http.empty(204)
   })
 }

@@ -350,3 +350,39 @@ test "when three invitations race for the last place, one gets it" {
     expect manager().get(polls).int_at("audience") == 5
   })
 }
+
+fn make(account: Str, thing: Str) -> Reply {
+  app().put("{polls}/accounts/{account}/things/{thing}", "")
+}
+
+test "someone who loses the feature can read what they made, until it's deleted" {
+  with_server(() => {
+    load_town()
+    _ = release("polls", 4)
+    testers = listed("{polls}/audience")
+    expect make("e1", "lunch").text_at("error") == "not_a_tester"
+    for _ in 0..2 { expect make(testers[0], "lunch").status() == 204 }
+
+    _ = shrink(0)
+    expect access_of(testers[0]) == "read_only" and access_of(testers[1]) == "none"
+    expect make(testers[0], each("lunch", "dinner")).text_at("error") == "not_a_tester"
+
+    expect app().delete("{polls}/accounts/{testers[0]}/things/dinner").status() == 404
+    expect app().delete("{polls}/accounts/{testers[0]}/things/lunch").status() == 204
+    expect access_of(testers[0]) == "none"
+  })
+}
+
+test "removing a release ends read-only access only if the manager says so" {
+  with_server(() => {
+    load_town()
+    _ = release("polls", 4)
+    maker = listed("{polls}/audience")[0]
+    _ = make(maker, "lunch")
+    _ = shrink(0)
+    expect manager().delete(polls).text_at("error") == "has_things"
+    expect manager().delete("{polls}?forget_things=true").status() == 204
+    _ = release("polls")
+    expect access_of(maker) == "none"
+  })
+}

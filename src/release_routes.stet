@@ -80,9 +80,17 @@ fn shrink(
   })
 }
 
-fn remove(manager: Manager, request: Request, graph: Name, feature: Name) -> Response {
+data Removal is http.Query { forget_things: Bool = false }
+
+fn remove(
+  manager: Manager,
+  request: Request,
+  graph: Name,
+  feature: Name,
+  removal: Removal,
+) -> Response {
   database.write(request, manager, (state, _) => {
-    releases.remove(edit state, ReleaseId { graph, feature })
+    releases.remove(edit state, ReleaseId { graph, feature }, removal.forget_things)
     http.empty(204)
   })
 }

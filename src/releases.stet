@@ -80,12 +80,18 @@ fn goal_of(target: Size, limit: Size) -> Goal {
   Goal { target, limit }
 }
 
-pub fn remove(edit state: State, id: ReleaseId) {
+// This ends the read-only access of anyone who made something, so a manager has to ask for that.
+pub fn remove(edit state: State, id: ReleaseId, forget_things: Bool) {
   _ = state.release(id)
   if state.audience_size(id) > 0 {
     fail error.conflict("Shrink the release to nobody first.", code: "in_use")
   }
 
+  if state.things.count_under(id) > 0 and not forget_things {
+    fail error.conflict("Some accounts still have read-only access.", code: "has_things")
+  }
+
   state.releases.remove(id)
+  _ = state.things.remove_range(:under(id))
   _ = state.comparison.remove_range(:under(id))
 }

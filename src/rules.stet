@@ -14,6 +14,10 @@ pub fn enforce(before: State, after: State, edit tx: Tx) {
   tx.guard_rule("a comparison group is fixed", comparison_is_fixed(before, after))
   tx.guard_rule("a new tester's app is new enough", apps_are_new_enough(before, after))
   tx.guard_rule("a new tester has a friend who's in", newcomers_have_friends(before, after))
+  tx.guard_rule(
+    "only a tester makes things, and losing the feature keeps them",
+    things_are_kept(before, after),
+  )
 }
 
 fn accounts_are_in_graphs(before: State, after: State) -> Bool {
@@ -117,5 +121,11 @@ fn newcomers_have_friends(before: State, after: State) -> Bool {
     friends.any(
       friend => after.testers.get((id, friend)) is some(other) and other.cluster <= tester.cluster
     )
+  })
+}
+
+fn things_are_kept(before: State, after: State) -> Bool {
+  after.things.all_changes(before.things, ((id, account, _), _, new) => {
+    after.testers.has((id, account)) or (new is none and not before.testers.has((id, account)))
   })
 }

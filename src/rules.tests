@@ -25,6 +25,7 @@ fn sample() -> State {
   state.releases.put(polls, Release { terms, goal: Goal { target: 4, limit: 5 }, clusters_made: 2 })
   for at, name in names[..4] { add(edit state, name, 1 + at / 2) }
   state.comparison.put((polls, "aside"), 1)
+  state.things.put((polls, "di", "poll"), ())
   state
 }
 
@@ -121,4 +122,13 @@ test "a new tester has a new enough app, and a friend who won't lose the feature
   expect broken_by(state => add(edit state, "outdated")) == "a new tester's app is new enough"
   expect broken_by(state => add(edit state, "loner")) == "a new tester has a friend who's in"
   expect broken_by(state => add(edit state, "ed", 0)) == "a new tester has a friend who's in"
+}
+
+test "only a tester makes things, and losing the feature keeps them" {
+  rule = "only a tester makes things, and losing the feature keeps them"
+  expect broken_by(state => state.things.put((polls, "ed", "poll"), ())) == rule
+  expect broken_by(state => {
+    shrink_to_two(edit state, ["cy", "di"])
+    state.things.remove((polls, "di", "poll"))
+  }) == rule
 }

@@ -61,6 +61,10 @@ pub type State {
 
   // The accounts that a release keeps aside, each with the number of its cluster.
   pub comparison: store.Table<(ReleaseId, Text), Int> = store.Table(),
+
+  // The ids of what accounts have made with a feature, by account. The app has the things
+  // themselves.
+  pub things: store.Table<(ReleaseId, Text, Text), ()> = store.Table(),
 }
 
 pub State is store.Tables
@@ -104,6 +108,7 @@ pub State is saved_state.Stored {
       incompatible: _,
       testers: _,
       comparison: _,
+      things: _,
     } = after
 
     rules.enforce(before, after, edit tx)

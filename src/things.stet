@@ -1,0 +1,49 @@
+// What accounts make with a feature, and the access that it leaves them.
+import error
+import json { Json }
+import ./state { ReleaseId, State }
+
+const max_things_of_an_account = 1_000
+const max_things_of_a_release = 500_000
+
+pub type Access = full | read_only | no_access
+pub Access is Json { no_access as "none" }
+
+pub fn access(state: State, id: ReleaseId, account: Str) -> Access {
+  if state.testers.has((id, account)) {
+    :full
+  } else if state.things.count_under((id, account)) > 0 {
+    :read_only
+  } else {
+    :no_access
+  }
+}
+
+pub fn add(edit state: State, id: ReleaseId, account: Str, thing: Str) {
+  _ = state.release(id)
+  _ = state.account(id.graph, account)
+  if access(state, id, account) is not :full {
+    fail error.conflict("That account doesn't have this feature.", code: "not_a_tester")
+  }
+
+  state.things.put((id, account, thing), ())
+  if state.things.count_under((id, account)) > max_things_of_an_account {
+    fail error.conflict(
+      "An account can have at most {max_things_of_an_account} things.",
+      code: "over_quota",
+    )
+  }
+
+  if state.things.count_under(id) > max_things_of_a_release {
+    fail error.conflict(
+      "A release can have at most {max_things_of_a_release} things.",
+      code: "over_quota",
+    )
+  }
+}
+
+// People can delete what they made even when their access is read-only.
+pub fn remove(edit state: State, id: ReleaseId, account: Str, thing: Str) {
+  if not state.things.has((id, account, thing)) { fail error.not_found("There's no such thing.") }
+  state.things.remove((id, account, thing))
+}
