@@ -173,7 +173,7 @@ test "widening adds whole circles, and keeps everyone who had the feature" {
     first = listed("{polls}/audience")
     expect first.all(account => account[0] == first[0][0])
 
-    expect widen(8).int_at("audience") == 8
+    expect widen(8).int_at("release.audience") == 8
     expect Set.of(listed("{polls}/audience")).has_all(Set.of(first))
     expect widen(7).text_at("error") == "not_wider"
     expect manager().post("{polls}/widen", `{"target":9,"limit":8}`).text_at("field") == "limit"
@@ -190,7 +190,7 @@ test "widening passes over the comparison group, and old apps until they're upda
 
     update = `{"accounts":[{"id":"e2","app_version":"6"},{"id":"e3","app_version":"5.10"}]}`
     _ = manager().patch("/graphs/town", update)
-    expect widen(20).int_at("audience") == 14
+    expect widen(20).int_at("release.audience") == 14
   })
 }
 
@@ -207,11 +207,11 @@ test "shrinking withdraws whole clusters, newest first" {
     first_two = listed("{polls}/audience")
     _ = widen(12)
 
-    expect shrink(12).int_at("audience") == 12
-    expect shrink(11).int_at("limit") == 11 and listed("{polls}/audience") == first_two
+    expect shrink(12).int_at("release.audience") == 12
+    expect shrink(11).int_at("release.limit") == 11 and listed("{polls}/audience") == first_two
     expect shrink(12).text_at("error") == "not_narrower"
     expect shrink(4).status() == 200 and listed("{polls}/audience") == first
-    expect shrink(0).int_at("audience") == 0
+    expect shrink(0).int_at("release.audience") == 0
     expect manager().delete(polls).status() == 204
   })
 }
@@ -225,13 +225,13 @@ test "a release keeps clear of an incompatible one's audience and comparison gro
     expect manager().put(clash, "").status() == 204
     _ = release("polls", 4)
     expect release("events", 20).json_at("incompatible_with") == `["polls"]`
-    expect widen(20).int_at("audience") == 4
+    expect widen(20).int_at("release.audience") == 4
 
     groups = ["{polls}/audience", "{polls}/comparison", "{events}/audience", "{events}/comparison"]
     expect Set.of(groups.flat_map(group => listed(group))).size == 16
 
     expect manager().delete(clash).status() == 204
-    expect widen(20).int_at("audience") == 12
+    expect widen(20).int_at("release.audience") == 12
   })
 }
 
@@ -295,7 +295,7 @@ test "an invited friend joins the inviter's cluster, and is withdrawn with it" {
     expect invite(oldest[0], "zoe").int_at("cluster") == 1
     expect manager().get("{polls}/audience").text_at("items.9.invited_by") == oldest[0]
 
-    expect shrink(8).int_at("audience") == 5
+    expect shrink(8).int_at("release.audience") == 5
     expect access_of("yan") == "none" and access_of("zoe") == "full"
   })
 }
@@ -305,7 +305,7 @@ test "an invitation never gets anyone in from the comparison group" {
     load_town()
     _ = release("polls", 0, `,"limit":20`)
     add_newcomers(["zoe"])
-    expect widen(13).int_at("audience") == 13
+    expect widen(13).int_at("release.audience") == 13
     for account in listed("{polls}/comparison") {
       expect invite("zoe", account).text_at("error") == "in_comparison_group"
       expect access_of(account) == "none"
@@ -384,5 +384,44 @@ test "removing a release ends read-only access only if the manager says so" {
     expect manager().delete("{polls}?forget_things=true").status() == 204
     _ = release("polls")
     expect access_of(maker) == "none"
+  })
+}
+
+test "a release shows how many friendships cross its edge" {
+  with_server(() => {
+    load_town()
+    expect release("polls", 4).int_at("friendships.crossing") == 2
+
+    // The seed sets circle b aside. Circles c and d are friends, and each has a way out. So has a.
+    expect widen(12).int_at("release.clusters") == 3
+    expect listed("{polls}/comparison") == ["b1", "b2", "b3", "b4"]
+    expect manager().get(polls).json_at("friendships")
+      == `{"inside":19,"crossing":4,"crossing_to_comparison":2}`
+  })
+}
+
+test "a preview shows who would be left with read-only access, and changes nothing" {
+  with_server(() => {
+    load_town()
+    _ = release("polls", 4)
+    stays = listed("{polls}/audience")[0]
+    proposed = manager().get("{polls}/widen/preview?target=12")
+    expect manager().get(polls).int_at("audience") == 4
+    expect widen(12).body == proposed.body and proposed.int_at("granted.size") == 2
+
+    leaves = proposed.text_at("granted.0.accounts.0")
+    for account in [stays, leaves] {
+      for thing in ["lunch", "dinner"] { _ = make(account, thing) }
+    }
+
+    preview = manager().get("{polls}/shrink/preview?target=4")
+    expect preview.int_at("withdrawn.0.cluster") == 3 and preview.int_at("withdrawn.1.cluster") == 2
+    expect preview.json_at("left_read_only") == `[{"account":"` + leaves + `","things":2}]`
+    expect preview.int_at("release.read_only_accounts") == 1
+    expect access_of(leaves) == "full" and listed("{polls}/read-only").is_empty()
+
+    expect shrink(4).body == preview.body
+    expect listed("{polls}/read-only") == [leaves]
+    expect manager().get("{polls}/read-only").json_at("items.0.things") == `["dinner","lunch"]`
   })
 }

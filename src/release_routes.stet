@@ -7,8 +7,9 @@ import ./budgets
 import ./graphs { max_accounts }
 import ./paging { Page, Wanted }
 import ./releases
-import ./reports { Summary }
-import ./state { ClusterSize, database, Name, ReleaseId, Terms }
+import ./reports { Outcome, Report, Summary }
+import ./state { ClusterSize, database, Name, ReleaseId, State, Terms }
+import ./things
 import ./version { Version }
 
 pub fn add_routes(edit router: http.Router<Text>) {
@@ -20,6 +21,9 @@ pub fn add_routes(edit router: http.Router<Text>) {
     group.read("GET /graphs/:graph/releases/:feature", show)
     group.write("POST /graphs/:graph/releases/:feature/widen", widen)
     group.write("POST /graphs/:graph/releases/:feature/shrink", shrink)
+    group.read("GET /graphs/:graph/releases/:feature/widen/preview", preview_widen)
+    group.read("GET /graphs/:graph/releases/:feature/shrink/preview", preview_shrink)
+    group.read("GET /graphs/:graph/releases/:feature/read-only", list_read_only)
     group.write("DELETE /graphs/:graph/releases/:feature", remove)
   })
 }
@@ -46,11 +50,24 @@ fn create(manager: Manager, request: Request, graph: Name, new: NewRelease) -> R
     releases.create(edit state, id, terms)
     releases.set_aside(edit state, id, new.comparison_size)
     releases.widen(edit state, id, new.target, new.limit)
-    Created(reports.summary(state, id)).respond()
+    Created(reports.report(state, id)).respond()
   })
 }
 
 data NewGoal is Json { target: GroupSize, limit: GroupSize? = none }
+
+type Direction = wider | narrower
+
+// A preview does this to a copy of the state, so it shows just what the real thing would do.
+fn resize(edit state: State, id: ReleaseId, direction: Direction, goal: NewGoal) -> Outcome {
+  before = copy state
+  match direction {
+    :wider => releases.widen(edit state, id, goal.target, goal.limit)
+    :narrower => releases.shrink(edit state, id, goal.target, goal.limit)
+  }
+
+  reports.outcome(before, state, id)
+}
 
 fn widen(
   manager: Manager,
@@ -59,10 +76,8 @@ fn widen(
   feature: Name,
   goal: NewGoal,
 ) -> Response {
-  id = ReleaseId { graph, feature }
   database.write(request, manager, (state, _) => {
-    releases.widen(edit state, id, goal.target, goal.limit)
-    http.json_of(200, reports.summary(state, id))
+    http.json_of(200, resize(edit state, ReleaseId { graph, feature }, :wider, goal))
   })
 }
 
@@ -73,11 +88,40 @@ fn shrink(
   feature: Name,
   goal: NewGoal,
 ) -> Response {
-  id = ReleaseId { graph, feature }
   database.write(request, manager, (state, _) => {
-    releases.shrink(edit state, id, goal.target, goal.limit)
-    http.json_of(200, reports.summary(state, id))
+    http.json_of(200, resize(edit state, ReleaseId { graph, feature }, :narrower, goal))
   })
+}
+
+data Proposal is http.Query { target: GroupSize, limit: GroupSize? = none }
+
+fn preview(request: Request, id: ReleaseId, direction: Direction, proposal: Proposal) -> Outcome {
+  database.read(request, state => {
+    var draft = copy state
+
+    // allow(lost-edit): a preview saves nothing
+    resize(edit draft, id, direction, NewGoal { target: proposal.target, limit: proposal.limit })
+  })
+}
+
+fn preview_widen(
+  _: Manager,
+  request: Request,
+  graph: Name,
+  feature: Name,
+  proposal: Proposal,
+) -> Outcome {
+  preview(request, ReleaseId { graph, feature }, :wider, proposal)
+}
+
+fn preview_shrink(
+  _: Manager,
+  request: Request,
+  graph: Name,
+  feature: Name,
+  proposal: Proposal,
+) -> Outcome {
+  preview(request, ReleaseId { graph, feature }, :narrower, proposal)
 }
 
 data Removal is http.Query { forget_things: Bool = false }
@@ -104,8 +148,8 @@ fn list(_: Manager, request: Request, graph: Name) -> Releases {
   })
 }
 
-fn show(_: Manager, request: Request, graph: Name, feature: Name) -> Summary {
-  database.read(request, state => reports.summary(state, ReleaseId { graph, feature }))
+fn show(_: Manager, request: Request, graph: Name, feature: Name) -> Report {
+  database.read(request, state => reports.report(state, ReleaseId { graph, feature }))
 }
 
 data Member is Json { account: Text, cluster: Int, invited_by: Text? = none }
@@ -141,6 +185,27 @@ fn list_comparison(
     rows = state.comparison.all().under(id)
     page =
       rows.page(wanted.from, wanted.limit, ((_, account), cluster) => Member { account, cluster })
+    Page { items: page.items, next: page.next }
+  })
+}
+
+data Reader is Json { account: Text, things: List<Text> }
+
+fn list_read_only(
+  _: Manager,
+  request: Request,
+  graph: Name,
+  feature: Name,
+  wanted: Wanted,
+) -> Page<Reader> {
+  id = ReleaseId { graph, feature }
+  database.read(request, state => {
+    _ = state.release(id)
+    page = state.accounts.all().under(graph).page(wanted.from, wanted.limit, ((_, account), _) => {
+      if things.access(state, id, account) is not :read_only { return none }
+      Reader { account, things: state.things.all().under((id, account)).map(row => row.key().2) }
+    })
+
     Page { items: page.items, next: page.next }
   })
 }
