@@ -1,6 +1,8 @@
 // These tests run the real server on a simulated network, disk and clock.
 import json
 import tasks
+import server/access_test { Customer }
+import server/request_search
 import server/scenarios { Reply, TestClient, anonymous, as_user, kill, start }
 import ./graphs
 import ./version
@@ -424,4 +426,79 @@ test "a preview shows who would be left with read-only access, and changes nothi
     expect listed("{polls}/read-only") == [leaves]
     expect manager().get("{polls}/read-only").json_at("items.0.things") == `["dinner","lunch"]`
   })
+}
+
+// This runs many times, each with a different fault inside `simulate`: a crash, a power loss, a
+// full disk or a failed sync, at each write and sync in turn.
+test "whatever fails, a shrink happens wholly or not at all, and is kept once it's acknowledged" {
+  with_server(() => {
+    load_town()
+    _ = release("polls", 12)
+    reply = simulate(() => shrink(4))
+    saved = manager().get(polls)
+    sizes = (saved.int_at("audience"), saved.int_at("limit"))
+    expect sizes == (4, 4) or (sizes == (12, 12) and reply.end is not :status(200))
+    expect shrink(4).int_at("release.audience") == 4
+  })
+}
+
+test "when two releases widen while they're marked incompatible, nobody gets both" {
+  with_server(() => {
+    load_town()
+    _ = release("polls")
+    _ = release("events")
+    replies = simulate(only: [], () => tasks.map_index(3, turn => match turn {
+      0 => widen(8)
+      1 => widen(8, events)
+      else => manager().put(clash, "")
+    }))
+
+    expect replies[0].status() == 200 and replies[1].status() == 200
+    overlap = Set.of(listed("{polls}/audience")).has_any(Set.of(listed("{events}/audience")))
+    expect replies[2].status() == if overlap { 409 } else { 204 }
+  })
+}
+
+// Managers share everything, so this only has to make each route work, and list what an app can't
+// do.
+fn set_up_customer(name: Str) -> Customer {
+  graph = "/graphs/{name}"
+  trial = "{graph}/releases/polls"
+  supplied = `"accounts":[{"id":"ann","app_version":"1"},{"id":"bo","app_version":"2"}],`
+    + `"friendships":[["ann","bo"],["ann","user-1"]]`
+  _ = manager()
+    .post("/graphs", `{"made_up":{"accounts":12},"name":"` + name + `",` + supplied + "}")
+  _ = manager().patch(graph, `{"ended_friendships":[["ann","user-1"]],` + supplied + "}")
+  for query in ["", "?forget_things=true", "?forget_things=false"] {
+    _ = manager().post("{graph}/releases", `{"feature":"albums","target":0}`)
+    _ = manager().delete("{graph}/releases/albums{query}")
+  }
+
+  _ = manager().put("{graph}/incompatible/polls/events", "")
+  _ = manager().post(
+    "{graph}/releases",
+    `{"feature":"polls","target":2,"limit":12,"cluster_size":2,"comparison_size":2,"seed":1}`,
+  )
+  _ = manager().post("{graph}/releases", `{"feature":"events","target":0,"comparison_size":0}`)
+  _ = widen(4, trial)
+  testers = listed("{trial}/audience")
+  for tester in testers { _ = app().put("{trial}/accounts/{tester}/things/lunch", "") }
+  _ = manager().post("{trial}/shrink", `{"target":2,"limit":6}`)
+  inviter = listed("{trial}/audience")[0]
+  for guest in testers { _ = invite(inviter, guest, trial) }
+
+  app_routes =
+    "/graphs/:graph/releases/:feature/accounts/* /graphs/:graph/releases/:feature/invitations"
+  Customer { people: [manager(), app()], refused: [(app(), "/graphs/* except {app_routes}")] }
+}
+
+test "a stranger can use no route, and an app only its own" {
+  set_time_limit(5m)
+  access_test.run(with_server, set_up_customer, [:shared("/*")])
+}
+
+// This sends thousands of generated requests, and fails if one breaks a rule, panics or gets a 500.
+test "no sequence of requests breaks a rule" (seed: request_search.Seed) {
+  set_time_limit(5m)
+  request_search.run(with_server, seed, set_up_customer)
 }
