@@ -459,27 +459,30 @@ test "when two releases widen while they're marked incompatible, nobody gets bot
   })
 }
 
+fn set_up_graph(name: Str) {
+  made_up = `"made_up":{"accounts":12,"seed":1,"app_versions":["1","2"]}`
+  supplied = `"accounts":[{"id":"ann","app_version":"1"},{"id":"bo","app_version":"2"}],`
+    + `"friendships":[["ann","bo"],["ann","user-1"]]`
+  ended = `"ended_friendships":[["ann","user-1"],["bo","user-1"]]`
+  _ = manager().post("/graphs", "\{{made_up},{supplied},\"name\":\"{name}\"}")
+  _ = manager().patch("/graphs/{name}", "\{{supplied},{ended}}")
+}
+
 // Managers share everything, so this only has to make each route work, and list what an app can't
 // do.
 fn set_up_customer(name: Str) -> Customer {
+  set_up_graph(name)
   graph = "/graphs/{name}"
   trial = "{graph}/releases/polls"
-  supplied = `"accounts":[{"id":"ann","app_version":"1"},{"id":"bo","app_version":"2"}],`
-    + `"friendships":[["ann","bo"],["ann","user-1"]]`
-  _ = manager()
-    .post("/graphs", `{"made_up":{"accounts":12},"name":"` + name + `",` + supplied + "}")
-  _ = manager().patch(graph, `{"ended_friendships":[["ann","user-1"]],` + supplied + "}")
-  for query in ["", "?forget_things=true", "?forget_things=false"] {
-    _ = manager().post("{graph}/releases", `{"feature":"albums","target":0}`)
-    _ = manager().delete("{graph}/releases/albums{query}")
-  }
-
   _ = manager().put("{graph}/incompatible/polls/events", "")
   _ = manager().post(
     "{graph}/releases",
     `{"feature":"polls","target":2,"limit":12,"cluster_size":2,"comparison_size":2,"seed":1}`,
   )
   _ = manager().post("{graph}/releases", `{"feature":"events","target":0,"comparison_size":0}`)
+  _ = manager().delete("{graph}/releases/events?forget_things=true")
+  _ = manager().post("{graph}/releases", `{"feature":"events","target":0,"comparison_size":0}`)
+  _ = manager().get("{trial}/comparison")
   _ = widen(4, trial)
   testers = listed("{trial}/audience")
   for tester in testers { _ = app().put("{trial}/accounts/{tester}/things/lunch", "") }

@@ -52,27 +52,28 @@ fn newest_go_first(before: State, after: State) -> Bool {
 
 // A clash can come from a new tester or a new mark.
 fn nothing_clashes(before: State, after: State) -> Bool {
-  testers_are_clear = after.testers.all_changes(before.testers, ((id, account), _, new) => {
+  new_testers_are_clear(before, after) and new_marks_are_clear(before, after)
+}
+
+fn new_testers_are_clear(before: State, after: State) -> Bool {
+  after.testers.all_changes(before.testers, ((id, account), _, new) => {
+    if new is none { return true }
     marks = after.incompatible.all().under((id.graph, id.feature)).keys()
-    new is none
-      or not marks.any(
-        ((graph, _, feature)) => after.testers.has((ReleaseId { graph, feature }, account))
-      )
+    not marks.any(((graph, _, feature)) => holds(after, graph, feature, account))
   })
+}
 
-  marks_are_clear = after.incompatible.all_changes(
-    before.incompatible,
-    ((graph, one, other), _, new) => {
-      if after.incompatible.has((graph, other, one)) != (new is not none) { return false }
-      holders = after.testers.all().under(ReleaseId { graph, feature: one }).keys()
-      new is none
-        or not holders.any(
-          ((_, account)) => after.testers.has((ReleaseId { graph, feature: other }, account))
-        )
-    },
-  )
+fn new_marks_are_clear(before: State, after: State) -> Bool {
+  after.incompatible.all_changes(before.incompatible, ((graph, one, other), _, new) => {
+    has_twin = after.incompatible.has((graph, other, one))
+    if new is none { return not has_twin }
+    holders = after.testers.all().under(ReleaseId { graph, feature: one }).keys()
+    has_twin and not holders.any(((_, account)) => holds(after, graph, other, account))
+  })
+}
 
-  testers_are_clear and marks_are_clear
+fn holds(state: State, graph: Str, feature: Str, account: Str) -> Bool {
+  state.testers.has((ReleaseId { graph, feature }, account))
 }
 
 // A limit can be broken by adding a tester, or by lowering it.

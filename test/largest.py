@@ -1,0 +1,96 @@
+#!/usr/bin/env python3
+"""Runs the built server on the largest graph that it allows, and kills it along the way."""
+import itertools
+import json
+import os
+import subprocess
+import time
+import urllib.error
+import urllib.request
+
+ACCOUNTS = 100_000
+FRIENDSHIPS = 1_000_000
+TOKEN = "a-token-for-this-test-only"
+POLLS = "/graphs/city/releases/polls"
+
+
+def start():
+    env = dict(os.environ, MANAGER_TOKENS=f"mia:{TOKEN}")
+    server = subprocess.Popen([os.environ["PROGRAM"]], env=env, stdout=subprocess.PIPE)
+    assert server.stdout.readline(), "the server didn't start"
+    return server
+
+
+def call(method, path, body=None, status=200):
+    data = None if body is None else json.dumps(body, separators=(",", ":")).encode()
+    headers = {"authorization": f"Bearer {TOKEN}", "content-type": "application/json"}
+    request = urllib.request.Request(os.environ["URL"] + path, data, headers, method=method)
+    began = time.monotonic()
+    try:
+        reply = urllib.request.urlopen(request, timeout=150)
+    except urllib.error.HTTPError as refusal:
+        reply = refusal
+    text = reply.read()
+    print(f"{time.monotonic() - began:6.2f} s  {reply.status} {method} {path}")
+    assert reply.status == status, text[:500]
+    return json.loads(text) if text else None
+
+
+def city():
+    """Circles of 20 in which everyone knows everyone, and each has one friend far away."""
+    friendships = [
+        [f"u{one}", f"u{other}"]
+        for first in range(0, ACCOUNTS, 20)
+        for one, other in itertools.combinations(range(first, first + 20), 2)
+    ]
+    half = ACCOUNTS // 2
+    friendships += [[f"u{n}", f"u{half + n * 7919 % half}"] for n in range(half)]
+    accounts = [{"id": f"u{n}", "app_version": "2.0"} for n in range(ACCOUNTS)]
+    return {"name": "city", "accounts": accounts, "friendships": friendships}
+
+
+def load_and_release():
+    assert call("POST", "/graphs", city(), 201)["friendships"] == FRIENDSHIPS
+    for more in [{"accounts": [{"id": "x", "app_version": "2"}]}, {"friendships": [["u0", "u20"]]}]:
+        assert call("PATCH", "/graphs/city", more, 409)["error"] == "over_quota"
+
+    for n in range(20):
+        call("PUT", f"/graphs/city/incompatible/polls/rival-{n}", status=204)
+    new = {"feature": "polls", "target": 10_000, "seed": 1}
+    first = call("POST", "/graphs/city/releases", new, 201)
+    assert (first["audience"], first["comparison"], first["clusters"]) == (10_000, 10_000, 500)
+
+    preview = call("GET", f"{POLLS}/widen/preview?target={ACCOUNTS}")
+    assert call("POST", f"{POLLS}/widen", {"target": ACCOUNTS}) == preview
+    assert preview["release"]["audience"] == 90_000
+    return first
+
+
+def shrink_and_remove(first):
+    assert call("GET", POLLS)["audience"] == 90_000
+    assert len(call("GET", f"{POLLS}/audience?limit=1000")["items"]) == 1000
+    assert call("GET", f"{POLLS}/read-only")["items"] == []
+    call("DELETE", "/graphs/city/incompatible/polls/rival-0", status=204)
+    call("PUT", "/graphs/city/incompatible/polls/rival-0", status=204)
+
+    preview = call("GET", f"{POLLS}/shrink/preview?target=10000")
+    assert call("POST", f"{POLLS}/shrink", {"target": 10_000}) == preview
+    assert preview["release"] == first
+
+    call("POST", f"{POLLS}/shrink", {"target": 0})
+    call("DELETE", POLLS, status=204)
+    call("DELETE", "/graphs/city", status=204)
+    call("POST", "/graphs", {"name": "made-up", "made_up": {"accounts": ACCOUNTS}}, 201)
+
+
+server = start()
+try:
+    first = load_and_release()
+    server.kill()
+    server.wait()
+    server = start()
+    shrink_and_remove(first)
+    server.terminate()
+    assert server.wait(30) == 0, "the server didn't stop cleanly"
+finally:
+    server.kill()
