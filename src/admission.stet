@@ -1,4 +1,5 @@
 // Who may be brought into a release.
+import ./guarantees { is_valid, may_join }
 import ./state { ReleaseId, State, Tester }
 
 pub table Refusal     | message: Literal {
@@ -11,6 +12,8 @@ pub table Refusal     | message: Literal {
 
 // Returns why an account can't join a release, or none if it can.
 pub fn refusal(state: State, id: ReleaseId, account: Str) -> Refusal? {
+  claim (result is none) == may_join(state, id, account)
+
   release = state.releases.get(id) else return :unknown
   found = state.accounts.get((id.graph, account)) else return :unknown
   if state.testers.has((id, account)) { return :already_in }
@@ -28,8 +31,14 @@ pub fn refusal(state: State, id: ReleaseId, account: Str) -> Refusal? {
 
 // The only way into an audience. The caller has to know that there's room, and no refusal.
 pub fn admit(edit state: State, id: ReleaseId, account: Str, tester: Tester) {
-  require refusal(state, id, account) is none
-  require state.releases.get(id) is some(release) and state.audience_size(id) < release.goal.limit
+  proved require may_join(state, id, account)
+  proved require state.releases.row(id) is some(release)
+    and state.testers.count_in(:under(id)) < release.goal.limit
+    and (not is_valid(state) or tester.cluster <= release.clusters_made)
+  claim if is_valid(old state) { is_valid(state) }
+  claim state.testers.row((id, account)) == some(tester)
+  claim state.testers.differs_only_at((old state).testers, (id, account))
+  claim state.testers.count_in(:under(id)) == (old state).testers.count_in(:under(id)) + 1
 
   state.testers.insert((id, account), tester)
 }

@@ -1,5 +1,6 @@
 // Marking two features as incompatible, whether or not they've been released yet.
 import error
+import ./guarantees { holds, is_valid }
 import ./state { ReleaseId, State }
 import ./graphs
 
@@ -8,6 +9,8 @@ const max_marks_in_a_graph = 1_000
 
 // Refuses if someone holds both, since only a manager can say which release should shrink.
 pub fn mark(edit state: State, graph: Str, one: Str, other: Str) {
+  claim if is_valid(old state) { is_valid(state) }
+
   _ = state.graph(graph)
   if one == other {
     fail error.bad_request("A feature can't be incompatible with itself.")
@@ -23,6 +26,10 @@ pub fn mark(edit state: State, graph: Str, one: Str, other: Str) {
       "Both features are held by {shared} of the accounts.",
       code: "held_together",
     )
+  }
+
+  prove every account: Text {
+    if holds(state, ReleaseId { graph, feature: one }, account) { not holds(state, rival, account) }
   }
 
   check_quotas(state, graph, [one, other])
@@ -49,6 +56,8 @@ fn check_quotas(state: State, graph: Str, features: [Str]) {
 }
 
 pub fn unmark(edit state: State, graph: Str, one: Str, other: Str) {
+  claim if is_valid(old state) { is_valid(state) }
+
   if not state.incompatible.has((graph, one, other)) {
     fail error.not_found("Those features aren't marked as incompatible.")
   }

@@ -1,6 +1,7 @@
 // Making, loading and removing graphs of friends.
 import error
 import json { Json }
+import ./guarantees { is_valid }
 import ./state { Account, Graph, Name, State }
 import ./version { Version }
 
@@ -31,6 +32,8 @@ pub fn create(edit state: State, name: Str) {
 }
 
 pub fn remove(edit state: State, name: Str) {
+  claim if is_valid(old state) { is_valid(state) }
+
   _ = state.graph(name)
   if not state.releases_in(name).is_empty() {
     fail error.conflict("Remove the graph's releases first.", code: "in_use")

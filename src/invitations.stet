@@ -1,9 +1,25 @@
 // A tester can bring a friend into their cluster, while the release has room.
 import error
 import ./admission
+import ./guarantees { everyone_stays, is_valid, may_join }
 import ./state { ReleaseId, State, Tester }
 
 pub fn invite(edit state: State, id: ReleaseId, inviter: Str, guest: Str) {
+  claim if is_valid(old state) { is_valid(state) }
+  claim everyone_stays(old state, state)
+
+  // Just when an invitation is accepted, since refusing them all would keep the other rules.
+  claim succeeds
+    == (guarantees.holds(old state, id, inviter)
+      and (old state).friends.row((id.graph, inviter)) is some(friends)
+      and friends.has(guest)
+      and may_join(old state, id, guest)
+      and (old state).releases.row(id) is some(found)
+      and (old state).testers.count_in(:under(id)) < found.goal.limit)
+  claim if succeeds {
+    state.testers.row((id, guest))?.cluster == state.testers.row((id, inviter))?.cluster
+  }
+
   release = state.release(id)
   _ = state.account(id.graph, guest)
   host = state.testers.get((id, inviter))

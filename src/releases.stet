@@ -2,6 +2,7 @@
 // the change has to be discarded.
 import error
 import ./admission
+import ./guarantees { comparison_groups_stay, everyone_stays, holds, is_valid, newest_leave_first }
 import ./planning
 import ./state { Goal, Release, ReleaseId, State, Terms, Tester }
 
@@ -9,6 +10,8 @@ const max_releases = 100  // in a graph
 
 // Makes a release that nobody has yet.
 pub fn create(edit state: State, id: ReleaseId, terms: Terms) {
+  claim if is_valid(old state) { is_valid(state) }
+
   _ = state.graph(id.graph)
   if state.releases.has(id) {
     fail error.conflict("That feature already has a release.", code: "name_taken")
@@ -23,35 +26,92 @@ pub fn create(edit state: State, id: ReleaseId, terms: Terms) {
 
 // Chooses the comparison group, in the change that makes the release.
 pub fn set_aside(edit state: State, id: ReleaseId, size: Int?) {
+  claim if is_valid(old state) { is_valid(state) }
+  claim comparison_groups_stay(old state, state)
+
   group = planning.comparison_group(state, id, size)
   for at, cluster in group {
-    for account in cluster { state.comparison.insert((id, account), at + 1) }
+    invariant if is_valid(old state) { is_valid(state) }
+    invariant comparison_groups_stay(old state, state)
+
+    for account in cluster {
+      invariant if is_valid(old state) { is_valid(state) }
+      invariant comparison_groups_stay(old state, state)
+
+      check_proposed(state, id, account)
+      state.comparison.insert((id, account), at + 1)
+    }
   }
 }
 
 // Adds clusters up to the target. Without a `limit`, that's raised only if the target passes it.
 pub fn widen(edit state: State, id: ReleaseId, target: Size, limit: Size?) {
+  claim if is_valid(old state) { is_valid(state) }
+  claim everyone_stays(old state, state)
+
   var release = state.release(id)
   goal = goal_of(target, limit else max(release.goal.limit, target))
   if goal.target < release.goal.target or goal.limit < release.goal.limit {
     fail error.conflict("Widening can't lower the target or the limit.", code: "not_wider")
   }
 
-  clusters = planning.widening(state, id, target)
-  first_number = release.clusters_made + 1
   release.goal = goal
-  release.clusters_made += clusters.size
   state.releases.put(id, release)
-  for at, cluster in clusters {
-    for account in cluster {
-      admission.admit(edit state, id, account, Tester { cluster: first_number + at })
+  for cluster in planning.widening(state, id, target) {
+    invariant if is_valid(old state) { is_valid(state) }
+    invariant everyone_stays(old state, state)
+
+    add_cluster(edit state, id, cluster)
+  }
+}
+
+fn add_cluster(edit state: State, id: ReleaseId, accounts: [Text]) {
+  claim if is_valid(old state) { is_valid(state) }
+  claim everyone_stays(old state, state)
+
+  // The new cluster is newer than any other.
+  claim if succeeds and is_valid(old state) {
+    every newcomer: Text, earlier: Text {
+      if state.testers.row((id, newcomer)) is some(new)
+          and not holds(old state, id, newcomer)
+          and (old state).testers.row((id, earlier)) is some(tester) {
+        tester.cluster < new.cluster
+      }
     }
+  }
+
+  var release = state.release(id)
+  release.clusters_made += 1
+  state.releases.put(id, release)
+  for account in accounts {
+    invariant if is_valid(old state) { is_valid(state) }
+    invariant everyone_stays(old state, state)
+    invariant every newcomer: Text {
+      if state.testers.row((id, newcomer)) is some(new) {
+        holds(old state, id, newcomer) or new.cluster == release.clusters_made
+      }
+    }
+
+    check_proposed(state, id, account)
+    if state.audience_size(id) >= release.goal.target { panic("the plan passes the target") }
+    admission.admit(edit state, id, account, Tester { cluster: release.clusters_made })
+  }
+}
+
+// Nothing is proved about how clusters are planned, so each account in one is checked.
+fn check_proposed(state: State, id: ReleaseId, account: Str) {
+  if admission.refusal(state, id, account) is some(refusal) {
+    panic("the plan has an account that's refused: {refusal}")
   }
 }
 
 // Withdraws clusters until the audience is within the target. Without a `limit`, that becomes the
 // target, so that invitations don't undo the shrink.
 pub fn shrink(edit state: State, id: ReleaseId, target: Size, limit: Size?) {
+  claim if is_valid(old state) { is_valid(state) }
+  claim newest_leave_first(old state, state)
+  claim if succeeds { state.testers.count_in(:under(id)) <= target }
+
   var release = state.release(id)
   goal = goal_of(target, limit else target)
   if goal.target > release.goal.target or goal.limit > release.goal.limit {
@@ -64,12 +124,51 @@ pub fn shrink(edit state: State, id: ReleaseId, target: Size, limit: Size?) {
 }
 
 fn withdraw_newest(edit state: State, id: ReleaseId, target: Size) {
-  newest_first = state.testers.all().under(id).to_list().sorted_by(((_, tester)) => -tester.cluster)
-  for at, (key, tester) in newest_first {
-    starts_a_cluster = at == 0 or newest_first[at - 1].1.cluster != tester.cluster
-    if starts_a_cluster and state.audience_size(id) <= target { return }
-    state.testers.remove(key)
+  claim newest_leave_first(old state, state)
+  claim state.testers.count_in(:under(id)) <= target
+  claim every other: ReleaseId, account: Text {
+    state.testers.row((other, account)) == (old state).testers.row((other, account))
+      or (other == id and not holds(state, id, account))
   }
+
+  claim every other: ReleaseId {
+    state.testers.count_in(:under(other)) <= (old state).testers.count_in(:under(other))
+  }
+
+  queue = newest_first(state, id)
+  for at, (account, cluster) in queue {
+    invariant every other: ReleaseId, name: Text {
+      state.testers.row((other, name)) == (old state).testers.row((other, name))
+        or (other == id and not holds(state, id, name))
+    }
+
+    invariant every other: ReleaseId {
+      state.testers.count_in(:under(other)) <= (old state).testers.count_in(:under(other))
+    }
+
+    invariant every i in 0..queue.size { holds(state, id, queue[i].0) == (i >= at) }
+
+    starts_a_cluster = at == 0 or queue[at - 1].1 != cluster
+    if starts_a_cluster and state.audience_size(id) <= target { return }
+    state.testers.remove((id, account))
+  }
+}
+
+// Each tester, with their cluster.
+fn newest_first(state: State, id: ReleaseId) -> List<(Text, Int)> {
+  claim every i in 0..result.size { state.testers.row((id, result[i].0))?.cluster == result[i].1 }
+  claim every account: Text {
+    if holds(state, id, account) {
+      any i in 0..result.size { result[i].0 == account }
+    }
+  }
+
+  claim every i in 0..result.size, j in 0..i {
+    result[j].1 >= result[i].1 and result[j].0 != result[i].0
+  }
+
+  testers = state.testers.all().under(id).to_list().map(((key, tester)) => (key.1, tester.cluster))
+  testers.sorted_by(tester => -tester.1)
 }
 
 fn goal_of(target: Size, limit: Size) -> Goal {
@@ -82,6 +181,9 @@ fn goal_of(target: Size, limit: Size) -> Goal {
 
 // This ends the read-only access of anyone who made something, so a manager has to ask for that.
 pub fn remove(edit state: State, id: ReleaseId, forget_things: Bool) {
+  claim if is_valid(old state) { is_valid(state) }
+  claim comparison_groups_stay(old state, state)
+
   _ = state.release(id)
   if state.audience_size(id) > 0 {
     fail error.conflict("Shrink the release to nobody first.", code: "in_use")

@@ -2,6 +2,7 @@
 import error
 import server/saved_state
 import server/store
+import ./guarantees
 import ./rules
 import ./version { Version }
 
@@ -92,6 +93,10 @@ pub fn State.releases_in(self, graph: Str) -> List<ReleaseId> {
 }
 
 pub fn State.incompatible_with(self, id: ReleaseId) -> List<Text> {
+  claim every feature: Text {
+    result.has(feature) == (@incompatible.row((id.graph, id.feature, feature)) is not none)
+  }
+
   @incompatible.all().under((id.graph, id.feature)).keys().map(key => key.2)
 }
 
@@ -112,5 +117,12 @@ pub State is saved_state.Stored {
     } = after
 
     rules.enforce(before, after, edit tx)
+
+    // Only tests that break a rule on purpose skip the proof.
+    if not tx.skips_proof {
+      proved require if guarantees.is_valid(before) { guarantees.is_valid(after) }
+      proved require guarantees.newest_leave_first(before, after)
+      proved require guarantees.comparison_groups_stay(before, after)
+    }
   }
 }

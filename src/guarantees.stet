@@ -1,0 +1,106 @@
+// What's proved of the stored data. A new server's has these properties, and `State.rules` requires
+// every route to keep them. None of this runs, and it calls nothing of the code that it judges.
+import ./state { ReleaseId, State }
+
+pub spec fn holds(state: State, id: ReleaseId, account: Text) -> Bool {
+  state.testers.row((id, account)) is not none
+}
+
+pub spec fn is_set_aside(state: State, id: ReleaseId, account: Text) -> Bool {
+  state.comparison.row((id, account)) is not none
+}
+
+pub spec fn are_incompatible(state: State, one: ReleaseId, other: ReleaseId) -> Bool {
+  one.graph == other.graph
+    and state.incompatible.row((one.graph, one.feature, other.feature)) is not none
+}
+
+// Whether an account can be brought into a release that has room for it.
+pub spec fn may_join(state: State, id: ReleaseId, account: Text) -> Bool {
+  state.releases.row(id) is some(release)
+    and state.accounts.row((id.graph, account)) is some(found)
+    and found.app_version >= release.terms.min_app_version
+    and not holds(state, id, account)
+    and not is_set_aside(state, id, account)
+    and every other: ReleaseId {
+      if are_incompatible(state, id, other) {
+        not holds(state, other, account) and not is_set_aside(state, other, account)
+      }
+    }
+}
+
+pub spec fn audiences_are_within_limits(state: State) -> Bool {
+  every id: ReleaseId {
+    state.testers.count_in(:under(id)) <= (state.releases.row(id)?.goal.limit else 0)
+  }
+}
+
+pub spec fn comparison_groups_are_out(state: State) -> Bool {
+  every id: ReleaseId, account: Text {
+    not (holds(state, id, account) and is_set_aside(state, id, account))
+  }
+}
+
+pub spec fn nobody_holds_a_clash(state: State) -> Bool {
+  every one: ReleaseId, other: ReleaseId, account: Text {
+    if are_incompatible(state, one, other) {
+      not (holds(state, one, account) and holds(state, other, account))
+    }
+  }
+}
+
+pub spec fn marks_go_both_ways(state: State) -> Bool {
+  every graph: Text, one: Text, other: Text {
+    if state.incompatible.row((graph, one, other)) is not none {
+      one != other and state.incompatible.row((graph, other, one)) is not none
+    }
+  }
+}
+
+// So a cluster that's made later has a higher number than any that a tester is in.
+pub spec fn clusters_are_numbered(state: State) -> Bool {
+  every id: ReleaseId, account: Text {
+    if state.testers.row((id, account)) is some(tester) {
+      state.releases.row(id) is some(release) and tester.cluster <= release.clusters_made
+    }
+  }
+}
+
+pub spec fn is_valid(state: State) -> Bool {
+  audiences_are_within_limits(state)
+    and comparison_groups_are_out(state)
+    and nobody_holds_a_clash(state)
+    and marks_go_both_ways(state)
+    and clusters_are_numbered(state)
+}
+
+pub proof fn a_new_state_is_valid() { claim is_valid(State {}) }
+
+// ## How the data may change
+
+pub spec fn everyone_stays(before: State, after: State) -> Bool {
+  every id: ReleaseId, account: Text {
+    if holds(before, id, account) {
+      after.testers.row((id, account)) == before.testers.row((id, account))
+    }
+  }
+}
+
+// Whoever is left is in an older cluster than anyone who has gone, so no cluster is split.
+pub spec fn newest_leave_first(before: State, after: State) -> Bool {
+  every id: ReleaseId, leaver: Text, stayer: Text {
+    if before.testers.row((id, leaver)) is some(gone)
+        and not holds(after, id, leaver)
+        and after.testers.row((id, stayer)) is some(left) {
+      left.cluster < gone.cluster
+    }
+  }
+}
+
+pub spec fn comparison_groups_stay(before: State, after: State) -> Bool {
+  every id: ReleaseId, account: Text {
+    if is_set_aside(before, id, account) and after.releases.row(id) is not none {
+      is_set_aside(after, id, account)
+    }
+  }
+}
