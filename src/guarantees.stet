@@ -86,6 +86,35 @@ pub spec fn everyone_stays(before: State, after: State) -> Bool {
   }
 }
 
+// A tester stays as they are, unless the audience was over a target that hasn't just been raised.
+pub spec fn only_shrinking_removes(before: State, after: State) -> Bool {
+  every id: ReleaseId, account: Text {
+    if holds(before, id, account)
+        and after.testers.row((id, account)) != before.testers.row((id, account)) {
+      not holds(after, id, account)
+        and before.releases.row(id) is some(earlier)
+        and after.releases.row(id) is some(later)
+        and later.goal.target <= earlier.goal.target
+        and later.goal.limit <= earlier.goal.limit
+        and before.testers.count_in(:under(id)) > later.goal.target
+    }
+  }
+}
+
+// How large an audience would be without its clusters that are newer than this one.
+pub spec fn size_up_to(state: State, id: ReleaseId, cluster: Int) -> Int {
+  state.testers.all().under(id).to_list().count(row => row.1.cluster <= cluster)
+}
+
+// Nobody goes whose cluster would have fitted in the target, along with the older ones.
+pub spec fn removes_only_excess(before: State, after: State, id: ReleaseId, target: Int) -> Bool {
+  every account: Text {
+    if before.testers.row((id, account)) is some(tester) and not holds(after, id, account) {
+      size_up_to(before, id, tester.cluster) > target
+    }
+  }
+}
+
 // Whoever is left is in an older cluster than anyone who has gone, so no cluster is split.
 pub spec fn newest_leave_first(before: State, after: State) -> Bool {
   every id: ReleaseId, leaver: Text, stayer: Text {

@@ -2,9 +2,13 @@
 // the change has to be discarded.
 import error
 import ./admission
-import ./guarantees { comparison_groups_stay, everyone_stays, holds, is_valid, newest_leave_first }
+import ./guarantees {
+  comparison_groups_stay, everyone_stays, holds, is_valid, newest_leave_first,
+  only_shrinking_removes, removes_only_excess,
+}
 import ./planning
 import ./state { Goal, Release, ReleaseId, State, Terms, Tester }
+import ./withdrawal
 
 const max_releases = 100  // in a graph
 
@@ -110,7 +114,10 @@ fn check_proposed(state: State, id: ReleaseId, account: Str) {
 pub fn shrink(edit state: State, id: ReleaseId, target: Size, limit: Size?) {
   claim if is_valid(old state) { is_valid(state) }
   claim newest_leave_first(old state, state)
+  claim only_shrinking_removes(old state, state)
+  claim identical(state.things, (old state).things)
   claim if succeeds { state.testers.count_in(:under(id)) <= target }
+  claim removes_only_excess(old state, state, id, target)
 
   var release = state.release(id)
   goal = goal_of(target, limit else target)
@@ -120,55 +127,7 @@ pub fn shrink(edit state: State, id: ReleaseId, target: Size, limit: Size?) {
 
   release.goal = goal
   state.releases.put(id, release)
-  withdraw_newest(edit state, id, target)
-}
-
-fn withdraw_newest(edit state: State, id: ReleaseId, target: Size) {
-  claim newest_leave_first(old state, state)
-  claim state.testers.count_in(:under(id)) <= target
-  claim every other: ReleaseId, account: Text {
-    state.testers.row((other, account)) == (old state).testers.row((other, account))
-      or (other == id and not holds(state, id, account))
-  }
-
-  claim every other: ReleaseId {
-    state.testers.count_in(:under(other)) <= (old state).testers.count_in(:under(other))
-  }
-
-  queue = newest_first(state, id)
-  for at, (account, cluster) in queue {
-    invariant every other: ReleaseId, name: Text {
-      state.testers.row((other, name)) == (old state).testers.row((other, name))
-        or (other == id and not holds(state, id, name))
-    }
-
-    invariant every other: ReleaseId {
-      state.testers.count_in(:under(other)) <= (old state).testers.count_in(:under(other))
-    }
-
-    invariant every i in 0..queue.size { holds(state, id, queue[i].0) == (i >= at) }
-
-    starts_a_cluster = at == 0 or queue[at - 1].1 != cluster
-    if starts_a_cluster and state.audience_size(id) <= target { return }
-    state.testers.remove((id, account))
-  }
-}
-
-// Each tester, with their cluster.
-fn newest_first(state: State, id: ReleaseId) -> List<(Text, Int)> {
-  claim every i in 0..result.size { state.testers.row((id, result[i].0))?.cluster == result[i].1 }
-  claim every account: Text {
-    if holds(state, id, account) {
-      any i in 0..result.size { result[i].0 == account }
-    }
-  }
-
-  claim every i in 0..result.size, j in 0..i {
-    result[j].1 >= result[i].1 and result[j].0 != result[i].0
-  }
-
-  testers = state.testers.all().under(id).to_list().map(((key, tester)) => (key.1, tester.cluster))
-  testers.sorted_by(tester => -tester.1)
+  withdrawal.reduce_to(edit state, id, target)
 }
 
 fn goal_of(target: Size, limit: Size) -> Goal {

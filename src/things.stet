@@ -1,6 +1,7 @@
 // What accounts make with a feature, and the access that it leaves them.
 import error
 import json { Json }
+import ./guarantees
 import ./state { ReleaseId, State }
 
 const max_things_of_an_account = 1_000
@@ -10,6 +11,11 @@ pub type Access = full | read_only | no_access
 pub Access is Json { no_access as "none" }
 
 pub fn access(state: State, id: ReleaseId, account: Str) -> Access {
+  claim (result is :full) == guarantees.holds(state, id, account)
+  claim (result is :no_access)
+    == (not guarantees.holds(state, id, account)
+      and every thing: Text { state.things.row((id, account, thing)) is none })
+
   if state.testers.has((id, account)) {
     :full
   } else if state.things.count_under((id, account)) > 0 {
