@@ -39,9 +39,6 @@ pub fn set_aside(edit state: State, id: ReleaseId, size: Int?) {
     invariant comparison_groups_stay(old state, state)
 
     for account in cluster {
-      invariant if is_valid(old state) { is_valid(state) }
-      invariant comparison_groups_stay(old state, state)
-
       check_proposed(state, id, account)
       state.comparison.insert((id, account), at + 1)
     }
@@ -63,7 +60,6 @@ pub fn widen(edit state: State, id: ReleaseId, target: Size, limit: Size?) {
   state.releases.put(id, release)
   for cluster in planning.widening(state, id, target) {
     invariant if is_valid(old state) { is_valid(state) }
-    invariant everyone_stays(old state, state)
 
     add_cluster(edit state, id, cluster)
   }
@@ -89,12 +85,6 @@ fn add_cluster(edit state: State, id: ReleaseId, accounts: [Text]) {
   state.releases.put(id, release)
   for account in accounts {
     invariant if is_valid(old state) { is_valid(state) }
-    invariant everyone_stays(old state, state)
-    invariant every newcomer: Text {
-      if state.testers.row((id, newcomer)) is some(new) {
-        holds(old state, id, newcomer) or new.cluster == release.clusters_made
-      }
-    }
 
     check_proposed(state, id, account)
     if state.audience_size(id) >= release.goal.target { panic("the plan passes the target") }

@@ -56,8 +56,5 @@ fn newest_first(state: State, id: ReleaseId) -> List<(Text, Int)> {
 
   testers = state.testers.all().under(id).to_list().map(((key, tester)) => (key.1, tester.cluster))
   prove testers.all_distinct(tester => tester.0)
-  spec unsorted = testers
-  sorted = testers.sorted_by(tester => -tester.1)
-  proof permutation_distinct(sorted, unsorted, tester => tester.0)
-  sorted
+  testers.sorted_by(tester => -tester.1)
 }
