@@ -78,8 +78,10 @@ fn holds(state: State, graph: Str, feature: Str, account: Str) -> Bool {
 
 // A limit can be broken by adding a tester, or by lowering it.
 fn is_within_limits(before: State, after: State) -> Bool {
-  after.testers.all_changes(before.testers, ((id, _), _, _) => is_within_limit(after, id))
-    and after.releases.all_changes(before.releases, (id, _, _) => is_within_limit(after, id))
+  after.testers.all_changes(
+    before.testers,
+    ((id, _), _, new) => new is none or is_within_limit(after, id),
+  ) and after.releases.all_changes(before.releases, (id, _, _) => is_within_limit(after, id))
 }
 
 fn is_within_limit(state: State, id: ReleaseId) -> Bool {

@@ -17,7 +17,7 @@ pub fn reduce_to(edit state: State, id: ReleaseId, target: Size) {
     invariant every i in 0..at { size_up_to(old state, id, queue[i].1) > target }
 
     starts_a_cluster = at == 0 or queue[at - 1].1 != cluster
-    if starts_a_cluster and state.audience_size(id) <= target { return }
+    if starts_a_cluster and queue.size - at <= target { return }
 
     prove queue[at..].count(tester => tester.1 <= cluster) == queue.size - at
     prove queue.count(tester => tester.1 <= cluster) >= queue.size - at
