@@ -151,6 +151,18 @@ test "the comparison group is a tenth of the accounts, unless a size is given" {
   })
 }
 
+test "a release that nobody can be set aside for is refused, unless it asks for no group" {
+  with_server(() => {
+    load_town()
+    new = `{"feature":"polls","target":4,"min_app_version":"9"`
+    expect manager().post("/graphs/town/releases", new + "}").text_at("error")
+      == "no_comparison_group"
+    expect manager().post("/graphs/town/releases", new + `,"comparison_size":1}`).status() == 400
+    expect manager().post("/graphs/town/releases", new + `,"comparison_size":0}`).int_at("audience")
+      == 0
+  })
+}
+
 test "a graph can't be removed until its releases have been" {
   with_server(() => {
     expect release("polls").status() == 404
@@ -477,7 +489,8 @@ fn set_up_customer(name: Str) -> Customer {
   _ = manager().put("{graph}/incompatible/polls/events", "")
   _ = manager().post(
     "{graph}/releases",
-    `{"feature":"polls","target":2,"limit":12,"cluster_size":2,"comparison_size":2,"seed":1}`,
+    `{"feature":"polls","target":2,"limit":12,"cluster_size":2,"comparison_size":2,"seed":1,`
+      + `"min_app_version":"1"}`,
   )
   _ = manager().post("{graph}/releases", `{"feature":"events","target":0,"comparison_size":0}`)
   _ = manager().delete("{graph}/releases/events?forget_things=true")

@@ -30,13 +30,17 @@ pub fn add_routes(edit router: http.Router<Text>) {
 
 type GroupSize = Int where 0 <= it <= max_accounts
 
+type ComparisonSize = Int
+  where it == 0 or 2 <= it <= max_accounts,
+    "must be 0, or from 2 to the most accounts that a graph can have"
+
 data NewRelease is Json {
   feature: Name,
   target: GroupSize,
   limit: GroupSize? = none,
   min_app_version: Version = Version { major: 0 },
   cluster_size: ClusterSize = 20,
-  comparison_size: GroupSize? = none,
+  comparison_size: ComparisonSize? = none,
   seed: Int? = none,
 }
 

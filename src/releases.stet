@@ -34,6 +34,15 @@ pub fn set_aside(edit state: State, id: ReleaseId, size: Int?) {
   claim comparison_groups_stay(old state, state)
 
   group = planning.comparison_group(state, id, size)
+
+  // The group can't be filled later, so a release only goes without one if its manager says so.
+  if group.is_empty() and size != 0 {
+    fail error.conflict(
+      "No friends can be set aside. To go without, set comparison_size to 0.",
+      code: "no_comparison_group",
+    )
+  }
+
   for at, cluster in group {
     invariant if is_valid(old state) { is_valid(state) }
     invariant comparison_groups_stay(old state, state)
