@@ -229,3 +229,30 @@ test "far fewer friendships cross the edge than if testers were chosen at random
   expect state.audience_size(id) == 200
   expect 100 * 2 * friendships.inside / (2 * friendships.inside + friendships.crossing) >= 80
 }
+
+test "an account can have 1,000 things, and a release 500,000" {
+  var state = State {}
+  _ = Model(edit state, 0)
+  id = Feature.polls.id()
+  widen(edit state, id, 2, none)
+  [one, other] = clusters_in(state, :polls).keys() else panic("two were asked for")
+  for n in 0..1_000 { things.add(edit state, id, one, "{n}") }
+  for n in 1_000..499_999 { state.things.put((id, "others", "{n}"), ()) }
+
+  var overfull = copy state
+  expect things.add(edit overfull, id, one, "extra") fails error.Error { status: 409, .. }
+  expect overfull.things.count_under(id) <= 500_000
+  things.add(edit state, id, other, "last")
+  expect things.add(edit state, id, other, "extra") fails error.Error { status: 409, .. }
+}
+
+test "there can be 100 releases in a graph and no more" {
+  var state = State {}
+  graphs.create(edit state, "g")
+  terms = Terms { min_app_version: Version { major: 1 }, cluster_size: 2, seed: 0 }
+  for n in 0..100 {
+    create(edit state, ReleaseId { graph: "g", feature: "f{n}" }, terms)
+  }
+
+  expect create(edit state, Feature.polls.id(), terms) fails error.Error { status: 409, .. }
+}

@@ -21,8 +21,12 @@ pub fn enforce(before: State, after: State, edit tx: Tx) {
 }
 
 fn accounts_are_in_graphs(before: State, after: State) -> Bool {
-  after.accounts.all_changes(before.accounts, ((graph, _), _, account) => {
+  graphs_exist = after.accounts.all_changes(before.accounts, ((graph, _), _, account) => {
     account is none or after.graphs.has(graph)
+  })
+
+  graphs_exist and after.graphs.all_changes(before.graphs, (name, _, graph) => {
+    graph is not none or after.accounts.count_under(name) == 0
   })
 }
 

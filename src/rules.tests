@@ -52,6 +52,7 @@ expect broken_by(state => add(edit state, "ed")) == ""
 test "an account is in a graph" {
   account = Account { app_version: Version { major: 1 } }
   expect broken_by(state => state.accounts.put(("h", "ann"), account)) == "an account is in a graph"
+  expect broken_by(state => state.graphs.remove("g")) == "an account is in a graph"
 }
 
 test "widening never removes anyone" {

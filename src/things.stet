@@ -25,6 +25,7 @@ pub fn access(state: State, id: ReleaseId, account: Str) -> Access {
   }
 }
 
+// If this fails, it may have edited the state, so the change has to be discarded.
 pub fn add(edit state: State, id: ReleaseId, account: Str, thing: Str) {
   _ = state.release(id)
   _ = state.account(id.graph, account)
