@@ -10,6 +10,7 @@ const max_marks_in_a_graph = 1_000
 // Refuses if someone holds both, since only a manager can say which release should shrink.
 pub fn mark(edit state: State, graph: Str, one: Str, other: Str) {
   claim if is_valid(old state) { is_valid(state) }
+  claim if succeeds { state.incompatible.row((graph, one, other)) is not none }
 
   _ = state.graph(graph)
   if one == other {

@@ -58,6 +58,7 @@ pub fn set_aside(edit state: State, id: ReleaseId, size: Int?) {
 pub fn widen(edit state: State, id: ReleaseId, target: Size, limit: Size?) {
   claim if is_valid(old state) { is_valid(state) }
   claim everyone_stays(old state, state)
+  claim if succeeds { has_goal(state, id, target, limit) }
 
   var release = state.release(id)
   goal = goal_of(target, limit else max(release.goal.limit, target))
@@ -117,6 +118,7 @@ pub fn shrink(edit state: State, id: ReleaseId, target: Size, limit: Size?) {
   claim identical(state.things, (old state).things)
   claim if succeeds { state.testers.count_in(:under(id)) <= target }
   claim removes_only_excess(old state, state, id, target)
+  claim if succeeds { has_goal(state, id, target, limit else target) }
 
   var release = state.release(id)
   goal = goal_of(target, limit else target)
@@ -127,6 +129,13 @@ pub fn shrink(edit state: State, id: ReleaseId, target: Size, limit: Size?) {
   release.goal = goal
   state.releases.put(id, release)
   withdrawal.reduce_to(edit state, id, target)
+}
+
+// The guarantees go by the saved limit, so it has to be the one that was asked for.
+spec fn has_goal(state: State, id: ReleaseId, target: Size, limit: Size?) -> Bool {
+  state.releases.row(id) is some(release)
+    and release.goal.target == target
+    and (limit is none or limit == release.goal.limit)
 }
 
 fn goal_of(target: Size, limit: Size) -> Goal {
