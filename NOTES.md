@@ -17,3 +17,31 @@
 5. Nobody in the comparison group gets the feature, by invitation or any other way.
 6. Nobody is given a feature that their app is too old for, or that none of their friends has.
 7. Someone who loses a feature can still read what they made with it.
+
+## Other rules
+- A cluster is connected, and ends where a circle of friends does or at `cluster_size`. It has just
+  one account only if that account's friend is already in the group.
+- Widening starts with the accounts that have the largest share of their friends in the audience, so
+  widening after a shrink may not bring back the same people. It stops short of the target if nobody
+  eligible is left who would have a friend in it. Widening to the same target tries again.
+- Widening can't lower the target or the limit, and shrinking can't raise them. Without a `limit`,
+  widening raises it only to meet the target, and shrinking sets it to the target.
+- The comparison group is chosen in clusters when the release is made, before any tester, and never
+  changes. By default it's a tenth of the eligible accounts, and at least two. A release for which
+  nobody can be set aside is refused, unless its `comparison_size` is 0.
+- A release passes over both the audience and the comparison group of an incompatible one.
+- Two features can't be marked as incompatible while someone holds both. A mark needs no release,
+  and outlasts one.
+- An invitation takes effect at once, and someone who was withdrawn can be invited back.
+- App versions and friendships are checked when someone joins. A later downgrade or an ended
+  friendship doesn't take the feature away. An account can only be removed with its whole graph.
+- A version has one to three numbers, which compare in turn, so 5.10 is newer than 5.9.
+- Only a tester can make a thing, but anyone can delete their own. Read-only access ends with the
+  last one.
+- A batch is loaded whole or not at all, and its `ended_friendships` come last.
+- Names and ids have 1 to 64 letters, digits or `_-.@+`, and don't begin with a dot.
+- There can be 100 graphs. Each can have 100 releases and 1,000 incompatible pairs, with 20 for one
+  feature. An account can have 5,000 friends. A release can have 500,000 things, with 1,000 for one
+  account. Passing one of these gets 409 `over_quota`.
+- A batch can have 32 MiB, and the friend lists that it touches 64 MiB. Past that it gets 413, so a
+  large graph with long ids has to be loaded in smaller batches.

@@ -1,4 +1,90 @@
 # Early Access Among Friends
 
-An HTTP service that grants unfinished social features to clusters of friends, and withdraws them in
-the same clusters.
+An HTTP service that grants unfinished social features to clusters of friends, so that testers have
+someone to use them with, and withdraws them in the same clusters. Each release keeps a comparison
+group aside, and stays clear of the trials that it's incompatible with.
+
+## Run it
+
+    stet build
+    MANAGER_TOKENS=mia:[REDACTED] tmp/main
+
+It listens on `HOST` and `PORT` (127.0.0.1:8080), and saves its data in the folder `DATA` (data/).
+`MANAGER_TOKENS` lists release managers as `name:token,…`, and they all share every graph.
+`APP_TOKENS` lists the app's own servers, which may only use the last four routes below.
+
+    api() { curl -s -H 'Authorization: Bearer [REDACTED]' "127.0.0.1:8080$@"; echo; }
+    api /graphs --json '{"name":"town","made_up":{"accounts":1000,"app_versions":["5.9","5.10","5.10"]}}'
+    api /graphs/town/incompatible/polls/events -X PUT
+    api /graphs/town/releases --json '{"feature":"polls","target":50,"limit":60,"min_app_version":"5.10"}'
+    api /graphs/town/releases/polls/widen --json '{"target":200,"limit":220}'
+    api '/graphs/town/releases/polls/shrink/preview?target=100'
+    api /graphs/town/releases/polls/shrink --json '{"target":100}'
+    api /graphs/town/releases/polls/accounts/user-7
+
+To load accounts of your own:
+
+    api /graphs --json '{"name":"ours","friendships":[["ann","bo"]],
+      "accounts":[{"id":"ann","app_version":"5.10"},{"id":"bo","app_version":"5.10.2"}]}'
+
+## Routes
+
+`G` is `/graphs/:graph`, and `R` is `G/releases/:feature`.
+
+| Route | What it does |
+|-|-|
+| `POST /graphs` | Makes a graph, from a `name` and any of `accounts`, `friendships` and `made_up` (`accounts`, `seed`, `app_versions`) |
+| `PATCH G` | Adds `accounts` or updates their versions, adds `friendships`, and removes `ended_friendships` |
+| `GET /graphs`, `GET G`, `GET G/accounts` | Show graphs, and a graph's accounts with their friends |
+| `DELETE G` | Removes a graph that has no releases |
+| `PUT`, `DELETE G/incompatible/:one/:other` | Marks two features as incompatible, or unmarks them. `GET G/incompatible` lists the pairs |
+| `POST G/releases` | Releases a `feature` to a `target` number of accounts. It may have a `limit`, a `min_app_version`, a largest `cluster_size` (20), a `comparison_size` and a `seed` |
+| `GET G/releases`, `GET R` | Show releases. `R` counts the friendships that are `inside` the audience, `crossing` its edge and `crossing_to_comparison` |
+| `GET R/audience`, `R/comparison`, `R/read-only` | List those accounts, with their clusters or the things that they made |
+| `POST R/widen`, `POST R/shrink` | Take a `target` and perhaps a `limit`. The reply has the `release` as it now is, the clusters `granted` or `withdrawn`, and who is `left_read_only` |
+| `GET R/widen/preview`, `R/shrink/preview` | Give the same reply for `?target=…&limit=…`, and change nothing |
+| `DELETE R` | Removes a release that has no audience. It needs `?forget_things=true` if anyone has read-only access |
+| `GET R/accounts/:account` | Says whether an account's `access` is `full`, `read_only` or `none` |
+| `POST R/invitations` | Brings a friend (`to`) into the cluster of a tester (`from`) |
+| `PUT R/accounts/:account/things/:thing` | Records that a tester made something |
+| `DELETE R/accounts/:account/things/:thing` | Records that it's gone |
+
+Clusters fill a release up to its target, and invitations may go on up to its limit. Lists of
+accounts come as `items` and `next`, and take `?from=NEXT&limit=N`. A refusal looks like
+`{"error":"in_comparison_group","message":"…"}`.
+
+A graph can have 100,000 accounts and 1,000,000 friendships. At that size, loading it or releasing
+to all of it takes one to four seconds, during which other writes wait. NOTES.md has the other limits.
+
+## What's proved
+
+For every route, whatever was done before (src/guarantees.stet):
+- An audience never exceeds its limit.
+- Nobody holds two features that are marked as incompatible.
+- Nobody in a comparison group has the feature, and nobody leaves the group while the release lasts.
+- Anyone who loses a feature was in a newer cluster than everyone who keeps it. It only happens when
+  the audience is over its target, and neither the target nor the limit has just been raised.
+
+For the functions that the routes call:
+- Widening removes nobody, and each cluster that it adds is newer than those that were there.
+- A shrink that's accepted ends within its target, withdraws no cluster that would have fitted along
+  with the older ones, and leaves the record of what people made alone.
+- An invitation is accepted exactly when a tester invites a friend who has a new enough app, isn't in
+  this trial or an incompatible one, and fits within the limit. They join the inviter's cluster.
+- Access is `full` exactly for the audience, and `read_only` exactly for others who have made something.
+
+The proofs take the store's word for what its tables do.
+
+## What's checked as it runs
+
+Nothing is proved about how clusters are chosen. Each account that's proposed is checked as it's
+added, and the request fails and saves nothing if it isn't eligible or would pass the target. The
+proofs about widening rest on that check. Every change is also checked against the rules in
+src/rules.stet before it's saved, which include that a new tester has a friend in the audience.
+
+## What's only tested
+
+That clusters are tight and reach the target when they can, the counts of friendships, previews and
+lists, loading graphs, comparing versions, who may call what, and what survives a crash or a race.
+src/releases.tests compares generated histories with a plain model, and test/largest.py runs the
+largest graph through the built server.
