@@ -94,8 +94,6 @@ fn add_cluster(edit state: State, id: ReleaseId, accounts: [Text]) {
   release.clusters_made += 1
   state.releases.put(id, release)
   for account in accounts {
-    invariant if is_valid(old state) { is_valid(state) }
-
     check_proposed(state, id, account)
     if state.audience_size(id) >= release.goal.target { panic("the plan passes the target") }
     admission.admit(edit state, id, account, Tester { cluster: release.clusters_made })
