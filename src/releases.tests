@@ -7,27 +7,36 @@ import ./invitations
 import ./made_up { Recipe }
 import ./reports
 import ./rules
+import ./state { Name }
 import ./things
 import ./version { Version }
 
 type Feature = polls | events | albums
 type Person = Int where 1 <= it <= 24
 type Count = Int where 0 <= it <= 12
+type Thing = lunch | dinner
 
-// A Count picks one of the testers, or of a tester's friends.
+// A Count picks one of the testers, of an account's friends, or of the things that were made.
 type Step =
   | widen(Feature, more: Count, spare: Count)
   | shrink(Feature, fewer: Count)
+  | widen_to(Feature, target: Count, limit: Count?)
+  | shrink_to(Feature, target: Count, limit: Count?)
   | invite(Feature, tester: Count, friend: Count)
-  | make(Feature, tester: Count)
+  | make(Feature, tester: Count, Thing)
+  | delete(Feature, thing: Count)
   | mark(Feature, Feature)
   | unmark(Feature, Feature)
   | update_app(Person)
+  | downgrade_app(Person)
+  | befriend(Person, Person)
+  | unfriend(Person, friend: Count)
+  | remake(Feature, empties_first: Bool, forget_things: Bool)
 
 data Trial {
   clusters: Map<Text, Int> = Map(),
-  aside: Set<Text>,
-  makers: Set<Text> = Set(),
+  aside: Set<Text> = Set(),
+  things: Set<(Text, Thing)> = Set(),
   target: Size = 0,
   limit: Size = 0,
 }
@@ -36,40 +45,58 @@ type Model {
   trials: Map<Feature, Trial> = Map(),
   marks: Set<(Feature, Feature)> = Set(),
   friendships: Set<(Text, Text)> = Set(),
+  ever_friends: Set<(Text, Text)> = Set(),  // This keeps the friendships that have ended.
   up_to_date: Set<Text> = Set(),
 }
 
+const old_app = Version { major: 1 }
+const new_app = Version { major: 2 }
+
 fn Feature.id(self) -> ReleaseId { ReleaseId { graph: "g", feature: @name } }
+
+fn name_of(person: Person) -> Name { "user-{person}" }
 
 fn clusters_in(state: State, feature: Feature) -> Map<Text, Int> {
   Map.of(state.testers.all().under(feature.id()).to_list(), row => (row.0.1, row.1.cluster))
 }
 
+fn aside_in(state: State, feature: Feature) -> Set<Text> {
+  Set.of(state.comparison.all().under(feature.id()).map(row => row.key().1))
+}
+
+// Does what the store does for a request: the edit is dropped if it fails, and otherwise has to
+// follow the rules. Returns the status that it was refused with, or none.
+fn refusal_of(edit state: State, make_edit: fn(edit State) fails error.Error) -> Int? {
+  var after = copy state, tx = saved_state.fake_tx("mia", Moment.epoch())
+  make_edit(edit after) catch e { return e.status }
+  rules.enforce(state, after, edit tx)
+  expect tx.broken_rule is none
+  state = after
+  none
+}
+
+fn change(edit state: State, make_edit: fn(edit State) fails error.Error) {
+  expect refusal_of(edit state, make_edit) is none
+}
+
 fn Model.new(edit state: State, seed: Int) -> Model {
-  (old_app, new_app) = (Version { major: 1 }, Version { major: 2 })
   batch = Recipe { accounts: 24, seed, app_versions: [old_app, new_app, new_app, new_app] }.batch()
   graphs.create(edit state, "g")
   graphs.load(edit state, "g", batch)
 
   var model = Model {}
-  for (one, other) in batch.friendships { model.friendships.extend([(one, other), (other, one)]) }
+  for (one, other) in batch.friendships { model.befriend(one, other) }
   for account in batch.accounts {
     if account.app_version == new_app { model.up_to_date.add(account.id) }
   }
 
-  for feature in Feature.all {
-    create(edit state, feature.id(), Terms {
-      min_app_version: new_app,
-      cluster_size: 4,
-      seed: Int(feature),
-    })
-
-    set_aside(edit state, feature.id(), 3)
-    aside = Set.of(state.comparison.all().under(feature.id()).map(row => row.key().1))
-    model.trials[feature] = Trial { aside }
-  }
-
+  for feature in Feature.all { model.release(edit state, feature) }
   model
+}
+
+fn Model.befriend(edit self, one: Str, other: Str) {
+  @friendships.extend([(one, other), (other, one)])
+  @ever_friends.extend([(one, other), (other, one)])
 }
 
 fn Model.may_join(self, feature: Feature, account: Str) -> Bool {
@@ -79,12 +106,49 @@ fn Model.may_join(self, feature: Feature, account: Str) -> Bool {
   })
 }
 
-fn Model.widen(edit self, edit state: State, feature: Feature, target: Size, limit: Size) {
-  widen(edit state, feature.id(), target, limit)
-  (was, now) = (copy @trials[feature].clusters, clusters_in(state, feature))
+// Sets up to three accounts aside, or none if no two friends are left who could take part.
+fn Model.release(edit self, edit state: State, feature: Feature) {
+  @trials[feature] = Trial {}
+  has_pair = @friendships.any(((a, b)) => @may_join(feature, a) and @may_join(feature, b))
+  terms = Terms { min_app_version: new_app, cluster_size: 4, seed: Int(feature) }
+  change(edit state, after => {
+    create(edit after, feature.id(), terms)
+    set_aside(edit after, feature.id(), if has_pair { 3 } else { 0 })
+  })
+
+  aside = aside_in(state, feature)
+  expect aside.size <= 3 and aside.all(account => @may_join(feature, account))
+  @trials[feature].aside = aside
+}
+
+fn Model.remake(edit self, edit state: State, feature: Feature, forget_things: Bool) {
+  Trial { clusters, things: made, .. } = @trials[feature]
+  is_allowed = clusters.is_empty() and (made.is_empty() or forget_things)
+  refusal = refusal_of(edit state, after => remove(edit after, feature.id(), forget_things))
+  expect refusal == if is_allowed { none } else { some(409) }
+  if is_allowed { @release(edit state, feature) }
+}
+
+fn Model.widen(edit self, edit state: State, feature: Feature, target: Size, asked: Size?) {
+  earlier = copy @trials[feature]
+  limit = asked else max(earlier.limit, target)
+  refusal = refusal_of(edit state, after => widen(edit after, feature.id(), target, asked))
+  if limit < target or target < earlier.target or limit < earlier.limit {
+    expect refusal == if limit < target { 400 } else { 409 }
+    return
+  }
+
+  expect refusal is none
+  (was, now) = (earlier.clusters, clusters_in(state, feature))
   for account, cluster in now {
-    expect was.has(account)
-      or (@may_join(feature, account) and was.all((_, older) => older < cluster))
+    if was.has(account) { continue }
+    expect @may_join(feature, account) and was.all((_, older) => older < cluster)
+
+    // Their friend is in their own cluster, unless they're alone in it.
+    is_alone = now.count((_, number) => number == cluster) == 1
+    expect now.any((other, number) => {
+      @friendships.has((account, other)) and (number == cluster or (is_alone and number < cluster))
+    })
   }
 
   expect was.all((account, cluster) => now.get(account) == cluster)
@@ -99,10 +163,17 @@ fn Model.widen(edit self, edit state: State, feature: Feature, target: Size, lim
   }
 }
 
-fn Model.shrink(edit self, edit state: State, feature: Feature, target: Size) {
-  shrink(edit state, feature.id(), target, none)
+fn Model.shrink(edit self, edit state: State, feature: Feature, target: Size, asked: Size?) {
   edit trial = @trials[feature]
-  (trial.target, trial.limit) = (target, target)
+  limit = asked else target
+  refusal = refusal_of(edit state, after => shrink(edit after, feature.id(), target, asked))
+  if limit < target or target > trial.target or limit > trial.limit {
+    expect refusal == if limit < target { 400 } else { 409 }
+    return
+  }
+
+  expect refusal is none
+  (trial.target, trial.limit) = (target, limit)
   while trial.clusters.size > target {
     newest = trial.clusters.values().max()
     trial.clusters.retain((_, cluster) => cluster != newest)
@@ -111,28 +182,36 @@ fn Model.shrink(edit self, edit state: State, feature: Feature, target: Size) {
 
 fn Model.invite(edit self, edit state: State, feature: Feature, inviter: Str, guest: Str) {
   has_room = @trials[feature].clusters.size < @trials[feature].limit
-  if has_room and @may_join(feature, guest) {
-    invitations.invite(edit state, feature.id(), inviter, guest)
+  refusal =
+    refusal_of(edit state, after => invitations.invite(edit after, feature.id(), inviter, guest))
+  if has_room and @friendships.has((inviter, guest)) and @may_join(feature, guest) {
+    expect refusal is none
     @trials[feature].clusters[guest] = @trials[feature].clusters[inviter]
   } else {
-    expect invitations.invite(edit state, feature.id(), inviter, guest) fails error.Error {
-      status: 409,
-      ..,
-    }
+    expect refusal == 409
   }
 }
 
 fn Model.mark(edit self, edit state: State, one: Feature, other: Feature) {
+  refusal = refusal_of(edit state, after => clashes.mark(edit after, "g", one.name, other.name))
   if one == other
       or @trials[one].clusters.any((account, _) => @trials[other].clusters.has(account)) {
-    expect clashes.mark(edit state, "g", one.name, other.name) fails error.Error { .. }
+    expect refusal == if one == other { 400 } else { 409 }
   } else {
-    clashes.mark(edit state, "g", one.name, other.name)
+    expect refusal is none
     @marks.extend([(one, other), (other, one)])
   }
 }
 
-fn pick(accounts: [Text], choice: Count) -> Text? { accounts.get(choice % max(accounts.size, 1)) }
+fn pick<T: Copy + Owned>(items: [T], choice: Count) -> T? { items.get(choice % max(items.size, 1)) }
+
+fn load(edit state: State, batch: Batch) {
+  change(edit state, after => graphs.load(edit after, "g", batch))
+}
+
+fn set_app(edit state: State, person: Person, app_version: Version) {
+  load(edit state, Batch { accounts: [NewAccount { id: name_of(person), app_version }] })
+}
 
 fn Model.take_step(edit self, edit state: State, step: Step) {
   match step {
@@ -140,42 +219,74 @@ fn Model.take_step(edit self, edit state: State, step: Step) {
       Trial { target, limit, .. } = @trials[feature]
       @widen(edit state, feature, target + more, max(limit, target + more + spare))
     }
-    :shrink(feature, fewer) => @shrink(edit state, feature, max(@trials[feature].target - fewer, 0))
+    :shrink(feature, fewer) => {
+      @shrink(edit state, feature, max(@trials[feature].target - fewer, 0), none)
+    }
+    :widen_to(feature, target, limit) => @widen(edit state, feature, target, limit)
+    :shrink_to(feature, target, limit) => @shrink(edit state, feature, target, limit)
     :invite(feature, tester, friend) => {
       inviter = pick(@trials[feature].clusters.keys(), tester) else return
-      friends = @friendships.filter(pair => pair.0 == inviter).map(pair => pair.1)
-      @invite(
-        edit state,
-        feature,
-        inviter,
-        pick(friends, friend) else panic("a tester has a friend"),
-      )
+      friends = @ever_friends.filter(pair => pair.0 == inviter).map(pair => pair.1)
+      guest = pick(friends, friend) else panic("a tester had a friend when they joined")
+      @invite(edit state, feature, inviter, guest)
     }
-    :make(feature, tester) => {
+    :make(feature, tester, thing) => {
       maker = pick(@trials[feature].clusters.keys(), tester) else return
-      things.add(edit state, feature.id(), maker, "thing")
-      @trials[feature].makers.add(maker)
+      change(edit state, after => things.add(edit after, feature.id(), maker, thing.name))
+      @trials[feature].things.add((maker, thing))
+    }
+    :delete(feature, choice) => {
+      (maker, thing) = pick(@trials[feature].things.keys(), choice) else return
+      change(edit state, after => things.remove(edit after, feature.id(), maker, thing.name))
+      @trials[feature].things.retain(made => made != (maker, thing))
     }
     :mark(one, other) => @mark(edit state, one, other)
     :unmark(one, other) => if @marks.has((one, other)) {
-      clashes.unmark(edit state, "g", one.name, other.name)
+      change(edit state, after => clashes.unmark(edit after, "g", one.name, other.name))
       @marks.retain(pair => pair != (one, other) and pair != (other, one))
     }
     :update_app(person) => {
-      account = NewAccount { id: "user-{person}", app_version: Version { major: 3 } }
-      graphs.load(edit state, "g", Batch { accounts: [account] })
-      @up_to_date.add(account.id)
+      set_app(edit state, person, Version { major: 3 })
+      @up_to_date.add(name_of(person))
+    }
+    :downgrade_app(person) => {
+      set_app(edit state, person, old_app)
+      @up_to_date.retain(account => account != name_of(person))
+    }
+    :befriend(one, other) => if one != other {
+      load(edit state, Batch { friendships: [(name_of(one), name_of(other))] })
+      @befriend(name_of(one), name_of(other))
+    }
+    :unfriend(person, friend) => {
+      theirs = @friendships.keys().filter(pair => pair.0 == name_of(person))
+      (one, other) = pick(theirs, friend) else return
+      load(edit state, Batch { ended_friendships: [(one, other)] })
+      @friendships.retain(pair => pair != (one, other) and pair != (other, one))
+    }
+    :remake(feature, empties_first, forget_things) => {
+      if empties_first { @shrink(edit state, feature, 0, none) }
+      @remake(edit state, feature, forget_things)
     }
   }
 }
 
 fn Model.compare(self, state: State, feature: Feature) {
-  Trial { clusters, aside, makers, limit, .. } = @trials[feature]
-  expect clusters_in(state, feature) == clusters
+  Trial { clusters, aside, things: made, target, limit } = @trials[feature]
+  expect clusters_in(state, feature) == clusters and aside_in(state, feature) == aside
+  expect state.release(feature.id()).goal == Goal { target, limit }
+  expect Set.of(state.incompatible_with(feature.id()))
+    == Set.of(@marks.filter(pair => pair.0 == feature).map(pair => copy pair.1.name))
   expect clusters.size <= limit and not aside.any(account => clusters.has(account))
   for account, _ in clusters {
-    expect @friendships.any(((one, other)) => one == account and clusters.has(other))
+    expect @ever_friends.any(((one, other)) => one == account and clusters.has(other))
     expect @marks.all(((one, other)) => one != feature or not @trials[other].clusters.has(account))
+  }
+
+  expect state.things.count_under(feature.id()) == made.size
+  for (maker, thing) in made {
+    expect state.things.has((feature.id(), maker, thing.name))
+    expect things.access(state, feature.id(), maker)
+      == if clusters.has(maker) { :full } else { :read_only }
   }
 
   report = reports.report(state, feature.id())
@@ -184,20 +295,17 @@ fn Model.compare(self, state: State, feature: Feature) {
   expect report.friendships.crossing_to_comparison == leaving.count(pair => aside.has(pair.1))
   expect 2 * report.friendships.inside
     == @friendships.count(pair => clusters.has(pair.0)) - leaving.size
-  expect report.read_only_accounts == makers.count(account => not clusters.has(account))
+  expect report.read_only_accounts
+    == Set.of(made.map(pair => pair.0)).count(account => not clusters.has(account))
 }
 
 fn check_steps(seed: Int, steps: [Step]) {
   var state = State {}
   var model = Model(edit state, seed)
   for step in steps {
-    before = copy state
     model.take_step(edit state, step)
     for feature in Feature.all { model.compare(state, feature) }
-
-    var tx = saved_state.fake_tx("mia", Moment.epoch())
-    rules.enforce(before, state, edit tx)
-    expect tx.broken_rule is none
+    expect 2 * state.graph("g").friendship_count == model.friendships.size
   }
 }
 
@@ -212,6 +320,23 @@ test "so do releases that start with testers, a clash and room to invite" (
     :widen(:polls, 6, 4),
     :widen(:events, 5, 4),
     :widen(:albums, 9, 2),
+  ]
+  check_steps(seed, opening + steps)
+}
+
+test "and so do releases that start with things, and someone who can only read theirs" (
+  seed: u8,
+  steps: List<Step>,
+) {
+  opening: List<Step> = [
+    :widen(:polls, 8, 2),
+    :make(:polls, 0, :lunch),
+    :make(:polls, 0, :dinner),
+    :make(:polls, 7, :lunch),
+    :shrink(:polls, 8),
+    :widen(:polls, 4, 4),
+    :widen(:events, 6, 4),
+    :make(:events, 1, :lunch),
   ]
   check_steps(seed, opening + steps)
 }
