@@ -11,6 +11,7 @@ const max_marks_in_a_graph = 1_000
 pub fn mark(edit state: State, graph: Str, one: Str, other: Str) {
   claim if is_valid(old state) { is_valid(state) }
   claim if succeeds { state.incompatible.row((graph, one, other)) is not none }
+  claim succeeds == may_mark(old state, graph, one, other)
 
   _ = state.graph(graph)
   if one == other {
@@ -23,6 +24,9 @@ pub fn mark(edit state: State, graph: Str, one: Str, other: Str) {
   holders = state.testers.all().under(ReleaseId { graph, feature: one }).keys()
   shared = holders.count(((_, account)) => state.testers.has((rival, account)))
   if shared > 0 {
+    spec at = holders.find_where(((_, account)) => holds(state, rival, account)) else 0
+    prove holds(state, rival, holders[at].1)
+    prove holds(state, ReleaseId { graph, feature: one }, holders[at].1)
     fail error.conflict(
       "Both features are held by {shared} of the accounts.",
       code: "held_together",
@@ -36,6 +40,23 @@ pub fn mark(edit state: State, graph: Str, one: Str, other: Str) {
   check_quotas(state, graph, [one, other])
   state.incompatible.put((graph, one, other), ())
   state.incompatible.put((graph, other, one), ())
+}
+
+// The quotas are written out, as NOTES.md gives them. A pair has two rows.
+spec fn may_mark(state: State, graph: Text, one: Text, other: Text) -> Bool {
+  is_held_together = any account: Text {
+    holds(state, ReleaseId { graph, feature: one }, account)
+      and holds(state, ReleaseId { graph, feature: other }, account)
+  }
+
+  has_room = state.incompatible.count_in(:under((graph, one))) < 20
+    and state.incompatible.count_in(:under((graph, other))) < 20
+    and state.incompatible.count_in(:under(graph)) < 2 * 1_000
+
+  state.graphs.row(graph) is not none
+    and one != other
+    and (state.incompatible.row((graph, one, other)) is not none
+      or (has_room and not is_held_together))
 }
 
 fn check_quotas(state: State, graph: Str, features: [Str]) {
@@ -58,6 +79,8 @@ fn check_quotas(state: State, graph: Str, features: [Str]) {
 
 pub fn unmark(edit state: State, graph: Str, one: Str, other: Str) {
   claim if is_valid(old state) { is_valid(state) }
+  claim succeeds == ((old state).incompatible.row((graph, one, other)) is not none)
+  claim state.incompatible.row((graph, one, other)) is none
 
   if not state.incompatible.has((graph, one, other)) {
     fail error.not_found("Those features aren't marked as incompatible.")

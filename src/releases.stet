@@ -15,6 +15,11 @@ const max_releases = 100  // in a graph
 // Makes a release that nobody has yet.
 pub fn create(edit state: State, id: ReleaseId, terms: Terms) {
   claim if is_valid(old state) { is_valid(state) }
+  claim if succeeds { state.releases.row(id) == Release { terms } }
+  claim succeeds
+    == ((old state).graphs.row(id.graph) is not none
+      and (old state).releases.row(id) is none
+      and (old state).releases.rows_with(it => it.graph, id.graph).size() < 100)
 
   _ = state.graph(id.graph)
   if state.releases.has(id) {
@@ -58,7 +63,18 @@ pub fn set_aside(edit state: State, id: ReleaseId, size: Int?) {
 pub fn widen(edit state: State, id: ReleaseId, target: Size, limit: Size?) {
   claim if is_valid(old state) { is_valid(state) }
   claim everyone_stays(old state, state)
-  claim if succeeds { has_goal(state, id, target, limit) }
+  claim succeeds
+    == (goal_in(old state, id) is some(was)
+      and target >= was.target
+      and (limit is none or (limit is some(asked) and asked >= target and asked >= was.limit)))
+
+  // The guarantees go by the saved limit, so it has to be the one that was asked for.
+  claim if succeeds {
+    goal_in(old state, id) is some(was)
+      and goal_in(state, id) is some(now)
+      and now.target == target
+      and now.limit == (limit else max(was.limit, target))
+  }
 
   var release = state.release(id)
   goal = goal_of(target, limit else max(release.goal.limit, target))
@@ -116,7 +132,13 @@ pub fn shrink(edit state: State, id: ReleaseId, target: Size, limit: Size?) {
   claim identical(state.things, (old state).things)
   claim if succeeds { state.testers.count_in(:under(id)) <= target }
   claim removes_only_excess(old state, state, id, target)
-  claim if succeeds { has_goal(state, id, target, limit else target) }
+  claim succeeds
+    == (goal_in(old state, id) is some(was)
+      and target <= was.target
+      and (limit is none or (limit is some(asked) and target <= asked <= was.limit)))
+  claim if succeeds {
+    goal_in(state, id) is some(now) and now.target == target and now.limit == (limit else target)
+  }
 
   var release = state.release(id)
   goal = goal_of(target, limit else target)
@@ -129,12 +151,7 @@ pub fn shrink(edit state: State, id: ReleaseId, target: Size, limit: Size?) {
   withdrawal.reduce_to(edit state, id, target)
 }
 
-// The guarantees go by the saved limit, so it has to be the one that was asked for.
-spec fn has_goal(state: State, id: ReleaseId, target: Size, limit: Size?) -> Bool {
-  state.releases.row(id) is some(release)
-    and release.goal.target == target
-    and (limit is none or limit == release.goal.limit)
-}
+spec fn goal_in(state: State, id: ReleaseId) -> Goal? { state.releases.row(id)?.goal }
 
 fn goal_of(target: Size, limit: Size) -> Goal {
   if limit < target {
@@ -148,6 +165,10 @@ fn goal_of(target: Size, limit: Size) -> Goal {
 pub fn remove(edit state: State, id: ReleaseId, forget_things: Bool) {
   claim if is_valid(old state) { is_valid(state) }
   claim comparison_groups_stay(old state, state)
+  claim succeeds
+    == ((old state).releases.row(id) is not none
+      and (old state).testers.count_in(:under(id)) == 0
+      and (forget_things or (old state).things.count_in(:under(id)) == 0))
 
   _ = state.release(id)
   if state.audience_size(id) > 0 {

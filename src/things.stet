@@ -27,6 +27,19 @@ pub fn access(state: State, id: ReleaseId, account: Str) -> Access {
 
 // If this fails, it may have edited the state, so the change has to be discarded.
 pub fn add(edit state: State, id: ReleaseId, account: Str, thing: Str) {
+  claim if succeeds {
+    guarantees.holds(old state, id, account) and state.things.row((id, account, thing)) is not none
+  }
+
+  // A tester is only refused at a quota.
+  claim if guarantees.holds(old state, id, account)
+      and (old state).releases.row(id) is not none
+      and (old state).accounts.row((id.graph, account)) is not none
+      and (old state).things.count_in(:under((id, account))) < 1_000
+      and (old state).things.count_in(:under(id)) < 500_000 {
+    succeeds
+  }
+
   _ = state.release(id)
   _ = state.account(id.graph, account)
   if access(state, id, account) is not :full {
@@ -51,6 +64,9 @@ pub fn add(edit state: State, id: ReleaseId, account: Str, thing: Str) {
 
 // People can delete what they made even when their access is read-only.
 pub fn remove(edit state: State, id: ReleaseId, account: Str, thing: Str) {
+  claim succeeds == ((old state).things.row((id, account, thing)) is not none)
+  claim state.things.row((id, account, thing)) is none
+
   if not state.things.has((id, account, thing)) { fail error.not_found("There's no such thing.") }
   state.things.remove((id, account, thing))
 }
