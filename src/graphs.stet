@@ -1,7 +1,7 @@
 // Making, loading and removing graphs of friends.
 import error
 import json { Json }
-import ./guarantees { is_valid }
+import ./guarantees { are_friends, friends_are_listed_once, graphs_are_valid, is_account, is_valid }
 import ./state { Account, Graph, Name, State }
 import ./version { Version }
 
@@ -33,6 +33,7 @@ pub fn create(edit state: State, name: Str) {
 
 pub fn remove(edit state: State, name: Str) {
   claim if is_valid(old state) { is_valid(state) }
+  claim if graphs_are_valid(old state) { graphs_are_valid(state) }
 
   _ = state.graph(name)
   if not state.releases_in(name).is_empty() {
@@ -47,12 +48,36 @@ pub fn remove(edit state: State, name: Str) {
 
 // If this fails, part of the batch may have been loaded, so the change has to be discarded.
 pub fn load(edit state: State, graph: Str, batch: Batch) {
+  claim if succeeds and graphs_are_valid(old state) { graphs_are_valid(state) }
+  claim if succeeds { has_friendships_of(old state, state, graph, batch) }
+
   _ = state.graph(graph)
   load_accounts(edit state, graph, batch.accounts)
   load_friendships(edit state, graph, batch)
 }
 
+// The batch's friendships are made and then its ended ones are ended, and no others change.
+spec fn has_friendships_of(before: State, after: State, graph: Text, batch: Batch) -> Bool {
+  every name: Text, one: Text, other: Text {
+    is_made = name == graph and pairs_up(batch.friendships, one, other)
+    is_ended = name == graph and pairs_up(batch.ended_friendships, one, other)
+    are_friends(after, name, one, other)
+      == ((are_friends(before, name, one, other) or is_made) and not is_ended)
+  }
+}
+
+spec fn pairs_up(pairs: [(Name, Name)], one: Text, other: Text) -> Bool {
+  opaque
+  any pair in pairs {
+    (pair.0 == one and pair.1 == other) or (pair.0 == other and pair.1 == one)
+  }
+}
+
 fn load_accounts(edit state: State, graph: Str, accounts: [NewAccount]) {
+  claim every name: Text, id: Text {
+    if is_account(old state, name, id) { is_account(state, name, id) }
+  }
+
   var seen = Set<Text>()
   for at, account in accounts {
     if seen.has(account.id) {
@@ -69,23 +94,56 @@ fn load_accounts(edit state: State, graph: Str, accounts: [NewAccount]) {
 }
 
 fn load_friendships(edit state: State, graph: Str, batch: Batch) {
+  claim if succeeds and graphs_are_valid(old state) { graphs_are_valid(state) }
+  claim if succeeds { has_friendships_of(old state, state, graph, batch) }
+
   gained = by_account(state, graph, batch.friendships, "friendships")
   lost = by_account(state, graph, batch.ended_friendships, "ended_friendships")
 
   var ends_added = 0  // A friendship has two ends.
-  for account in Set.of(gained.keys() + lost.keys()) {
+  touched = Set.of(gained.keys() + lost.keys()).keys()
+  prove touched.all_distinct(it => it)
+  prove every one: Text, other: Text {
+    if lists(gained, one, other) or lists(lost, one, other) { touched.has(one) }
+  }
+
+  for at, account in touched {
+    invariant if friends_are_listed_once(old state) { friends_are_listed_once(state) }
+    invariant every name: Text, one: Text, other: Text {
+      was = are_friends(old state, name, one, other)
+      are_friends(state, name, one, other)
+        == if name == graph and touched[..at].has(one) {
+          (was or lists(gained, one, other)) and not lists(lost, one, other)
+        } else {
+          was
+        }
+    }
+
     var friends = state.friends_of(graph, account)
     ends_added -= friends.size
-    if gained.get(account) is some(more) { friends.extend(more.keys()) }
-    if lost.get(account) is some(ended) { friends.retain(friend => not ended.has(friend)) }
-    friends.sort()
-    friends.dedup()
+    update_list(edit friends, account, gained, lost)
     if friends.size > max_friends {
       fail error.conflict("An account can have at most {max_friends} friends.", code: "over_quota")
     }
 
     ends_added += friends.size
     state.friends.put((graph, account), friends)
+  }
+
+  prove every name: Text, one: Text, other: Text {
+    are_friends(state, name, one, other)
+      == ((are_friends(old state, name, one, other)
+          or (name == graph and lists(gained, one, other)))
+        and not (name == graph and lists(lost, one, other)))
+  }
+
+  prove every one: Text, other: Text {
+    lists(gained, one, other) == lists(gained, other, one)
+      and lists(lost, one, other) == lists(lost, other, one)
+  }
+
+  prove every one: Text, other: Text {
+    if lists(gained, one, other) { one != other and is_account(state, graph, other) }
   }
 
   friendship_count = state.graph(graph).friendship_count + ends_added / 2
@@ -99,10 +157,63 @@ fn load_friendships(edit state: State, graph: Str, batch: Batch) {
   state.graphs.put(graph, Graph { friendship_count })
 }
 
+// The other half of each pair that an account is in.
+type Partners = Map<Text, Set<Text>>
+
+spec fn lists(partners: Partners, one: Text, other: Text) -> Bool {
+  partners.get(one) is some(others) and others.has(other)
+}
+
+fn update_list(edit friends: List<Text>, account: Str, gained: Partners, lost: Partners) {
+  claim friends.all_distinct(it => it)
+  claim every other: Text {
+    friends.has(other)
+      == (((old friends).has(other) or lists(gained, account, other))
+        and not lists(lost, account, other))
+  }
+
+  if gained.get(account) is some(more) { friends.extend(more.keys()) }
+  prove every other: Text {
+    friends.has(other) == ((old friends).has(other) or lists(gained, account, other))
+  }
+
+  spec with_gains = friends
+  if lost.get(account) is some(ended) { friends.retain(friend => not ended.has(friend)) }
+  prove every other: Text {
+    friends.has(other) == (with_gains.has(other) and not lists(lost, account, other))
+  }
+
+  spec unsorted = friends
+  friends.sort()
+  prove every other: Text { friends.has(other) == unsorted.has(other) }
+  spec sorted = friends
+  friends.dedup()
+  prove every other: Text { friends.has(other) == sorted.has(other) }
+}
+
 // Lists each pair under both of its accounts. `field` is where the pairs were in the request.
-fn by_account(state: State, graph: Str, pairs: [(Name, Name)], field: Str) -> Map<Text, Set<Text>> {
+fn by_account(state: State, graph: Str, pairs: [(Name, Name)], field: Str) -> Partners {
+  claim if succeeds {
+    every one: Text, other: Text { lists(result, one, other) == pairs_up(pairs, one, other) }
+  }
+
+  claim if succeeds {
+    every pair in pairs {
+      pair.0 != pair.1 and is_account(state, graph, pair.0) and is_account(state, graph, pair.1)
+    }
+  }
+
   var others = Map<Text, Set<Text>>()
   for at, (one, other) in pairs {
+    invariant every id: Text {
+      if others.has(id) { is_account(state, graph, id) }
+    }
+
+    invariant every a: Text, b: Text { lists(others, a, b) == pairs_up(pairs[..at], a, b) }
+    invariant every pair in pairs[..at] {
+      pair.0 != pair.1 and is_account(state, graph, pair.0) and is_account(state, graph, pair.1)
+    }
+
     are_known = [one[..], other[..]].all(id => others.has(id) or state.accounts.has((graph, id)))
     if one == other or not are_known {
       problem = error.bad_request("must be two different accounts of the graph")

@@ -74,7 +74,37 @@ pub spec fn is_valid(state: State) -> Bool {
     and clusters_are_numbered(state)
 }
 
-pub proof fn a_new_state_is_valid() { claim is_valid(State {}) }
+// ## Graphs
+
+// Whether `other` is in the list of `one`.
+pub spec fn are_friends(state: State, graph: Text, one: Text, other: Text) -> Bool {
+  state.friends.row((graph, one)) is some(friends) and friends.has(other)
+}
+
+pub spec fn is_account(state: State, graph: Text, account: Text) -> Bool {
+  state.accounts.row((graph, account)) is not none
+}
+
+// A friendship joins two different accounts of a graph, and is in both of their lists.
+pub spec fn friendships_go_both_ways(state: State) -> Bool {
+  every graph: Text, one: Text, other: Text {
+    if are_friends(state, graph, one, other) {
+      one != other and is_account(state, graph, other) and are_friends(state, graph, other, one)
+    }
+  }
+}
+
+pub spec fn friends_are_listed_once(state: State) -> Bool {
+  every graph: Text, account: Text {
+    if state.friends.row((graph, account)) is some(friends) { friends.all_distinct(it => it) }
+  }
+}
+
+pub spec fn graphs_are_valid(state: State) -> Bool {
+  friendships_go_both_ways(state) and friends_are_listed_once(state)
+}
+
+pub proof fn a_new_state_is_valid() { claim is_valid(State {}) and graphs_are_valid(State {}) }
 
 // ## How the data may change
 

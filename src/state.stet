@@ -121,6 +121,7 @@ pub State is saved_state.Stored {
     // Only tests that break a rule on purpose skip the proof.
     if not tx.skips_proof {
       proved require if guarantees.is_valid(before) { guarantees.is_valid(after) }
+      proved require if guarantees.graphs_are_valid(before) { guarantees.graphs_are_valid(after) }
       proved require guarantees.only_shrinking_removes(before, after)
       proved require guarantees.newest_leave_first(before, after)
       proved require guarantees.comparison_groups_stay(before, after)
