@@ -1,7 +1,9 @@
 // Making, loading and removing graphs of friends.
 import error
 import json { Json }
-import ./guarantees { are_friends, friends_are_listed_once, graphs_are_valid, is_account, is_valid }
+import ./guarantees {
+  are_friends, friendships_in, friends_are_listed_once, graphs_are_valid, is_account, is_valid,
+}
 import ./state { Account, Graph, Name, State }
 import ./version { Version }
 
@@ -20,6 +22,8 @@ pub data Batch is Json {
 }
 
 pub fn create(edit state: State, name: Str) {
+  claim if graphs_are_valid(old state) { graphs_are_valid(state) }
+
   if state.graphs.has(name) {
     fail error.conflict("That name is taken.", code: "name_taken")
   }
@@ -44,6 +48,14 @@ pub fn remove(edit state: State, name: Str) {
   _ = state.accounts.remove_range(:under(name))
   _ = state.friends.remove_range(:under(name))
   _ = state.incompatible.remove_range(:under(name))
+  prove friendships_in(state, name) == 0
+  prove every other: Text {
+    if other != name {
+      friendships_in(state, other) == friendships_in(old state, other)
+    }
+  } by {
+    guarantees.same_lists_same_count(state, old state, other)
+  }
 }
 
 // If this fails, part of the batch may have been loaded, so the change has to be discarded.
@@ -100,7 +112,7 @@ fn load_friendships(edit state: State, graph: Str, batch: Batch) {
   gained = by_account(state, graph, batch.friendships, "friendships")
   lost = by_account(state, graph, batch.ended_friendships, "ended_friendships")
 
-  var ends_added = 0  // A friendship has two ends.
+  var added = 0
   touched = Set.of(gained.keys() + lost.keys()).keys()
   prove touched.all_distinct(it => it)
   prove every one: Text, other: Text {
@@ -108,6 +120,11 @@ fn load_friendships(edit state: State, graph: Str, batch: Batch) {
   }
 
   for at, account in touched {
+    invariant every name: Text {
+      friendships_in(state, name)
+        == friendships_in(old state, name) + if name == graph { added } else { 0 }
+    }
+
     invariant if friends_are_listed_once(old state) { friends_are_listed_once(state) }
     invariant every name: Text, one: Text, other: Text {
       was = are_friends(old state, name, one, other)
@@ -120,14 +137,14 @@ fn load_friendships(edit state: State, graph: Str, batch: Batch) {
     }
 
     var friends = state.friends_of(graph, account)
-    ends_added -= friends.size
+    added -= counted_in_list(account, friends)
     update_list(edit friends, account, gained, lost)
     if friends.size > max_friends {
       fail error.conflict("An account can have at most {max_friends} friends.", code: "over_quota")
     }
 
-    ends_added += friends.size
-    state.friends.put((graph, account), friends)
+    added += counted_in_list(account, friends)
+    put_friends(edit state, graph, account, friends)
   }
 
   prove every name: Text, one: Text, other: Text {
@@ -146,7 +163,7 @@ fn load_friendships(edit state: State, graph: Str, batch: Batch) {
     if lists(gained, one, other) { one != other and is_account(state, graph, other) }
   }
 
-  friendship_count = state.graph(graph).friendship_count + ends_added / 2
+  friendship_count = state.graph(graph).friendship_count + added
   if friendship_count > max_friendships {
     fail error.conflict(
       "A graph can have at most {max_friendships} friendships.",
@@ -155,6 +172,28 @@ fn load_friendships(edit state: State, graph: Str, batch: Batch) {
   }
 
   state.graphs.put(graph, Graph { friendship_count })
+}
+
+// A friendship is in two lists, and is counted in just one of them.
+fn counted_in_list(account: Str, friends: [Text]) -> Int {
+  friends.count(friend => friend > account)
+}
+
+fn put_friends(edit state: State, graph: Str, account: Str, take friends: List<Text>) {
+  claim state.friends.row((graph, account)) == some(old friends)
+  claim state.friends.differs_only_at((old state).friends, (graph, account))
+  claim every name: Text {
+    was = (old state).friends.row((graph, account)) else []
+    friendships_in(state, name)
+      == friendships_in(old state, name)
+        + if name == graph {
+          (old friends).count(friend => friend > account) - was.count(friend => friend > account)
+        } else {
+          0
+        }
+  }
+
+  state.friends.put((graph, account), friends)
 }
 
 // The other half of each pair that an account is in.

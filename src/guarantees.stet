@@ -100,8 +100,50 @@ pub spec fn friends_are_listed_once(state: State) -> Bool {
   }
 }
 
+// Each friendship is in two lists, so it's counted in that of the account whose id comes first.
+pub spec fn friendships_in(state: State, graph: Text) -> Int {
+  state.friends.entries().sum(((key, friends)) => {
+    if key.0 == graph { friends.count(friend => friend > key.1) } else { 0 }
+  })
+}
+
+// A graph's count depends on its own lists alone.
+pub proof fn same_lists_same_count(one: State, other: State, graph: Text) {
+  require every account: Text {
+    identical(one.friends.row((graph, account)), other.friends.row((graph, account)))
+  }
+
+  claim friendships_in(one, graph) == friendships_in(other, graph)
+
+  spec ones = one.friends.entries().filter(row => row.0.0 == graph)
+  spec others = other.friends.entries().filter(row => row.0.0 == graph)
+  prove ones.strictly_sorted((a, b) => a.0 < b.0)
+  prove others.strictly_sorted((a, b) => a.0 < b.0)
+  prove every row in ones { other.friends.entries().has(row) }
+  prove every row in others { one.friends.entries().has(row) }
+  same_members_sorted(ones, others, (a, b) => a.0 < b.0)
+  filter_sum(
+    one.friends.entries(),
+    row => row.0.0 == graph,
+    row => row.1.count(friend => friend > row.0.1),
+  )
+  filter_sum(
+    other.friends.entries(),
+    row => row.0.0 == graph,
+    row => row.1.count(friend => friend > row.0.1),
+  )
+}
+
+pub spec fn friendship_counts_are_right(state: State) -> Bool {
+  every graph: Text {
+    (state.graphs.row(graph)?.friendship_count else 0) == friendships_in(state, graph)
+  }
+}
+
 pub spec fn graphs_are_valid(state: State) -> Bool {
-  friendships_go_both_ways(state) and friends_are_listed_once(state)
+  friendships_go_both_ways(state)
+    and friends_are_listed_once(state)
+    and friendship_counts_are_right(state)
 }
 
 pub proof fn a_new_state_is_valid() { claim is_valid(State {}) and graphs_are_valid(State {}) }
