@@ -3,6 +3,7 @@ import error
 import json { Json }
 import ./guarantees {
   are_friends, friendships_in, friends_are_listed_once, graphs_are_valid, is_account, is_valid,
+  nothing_is_orphaned,
 }
 import ./state { Account, Graph, Name, State }
 import ./version { Version }
@@ -37,6 +38,7 @@ pub fn create(edit state: State, name: Str) {
 
 pub fn remove(edit state: State, name: Str) {
   claim if is_valid(old state) { is_valid(state) }
+  claim if nothing_is_orphaned(old state) { nothing_is_orphaned(state) }
   claim if graphs_are_valid(old state) { graphs_are_valid(state) }
 
   _ = state.graph(name)

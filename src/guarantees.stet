@@ -146,7 +146,27 @@ pub spec fn graphs_are_valid(state: State) -> Bool {
     and friendship_counts_are_right(state)
 }
 
-pub proof fn a_new_state_is_valid() { claim is_valid(State {}) and graphs_are_valid(State {}) }
+// ## Things
+
+pub spec fn has_made(state: State, id: ReleaseId, account: Text, thing: Text) -> Bool {
+  state.things.row((id, account, thing)) is not none
+}
+
+// Access is looked up by release and account, so a thing is only readable while both are there.
+pub spec fn nothing_is_orphaned(state: State) -> Bool {
+  (every id: ReleaseId {
+    if state.releases.row(id) is not none { state.graphs.row(id.graph) is not none }
+  })
+    and every id: ReleaseId, account: Text, thing: Text {
+      if has_made(state, id, account, thing) {
+        state.releases.row(id) is not none and is_account(state, id.graph, account)
+      }
+    }
+}
+
+pub proof fn a_new_state_is_valid() {
+  claim is_valid(State {}) and graphs_are_valid(State {}) and nothing_is_orphaned(State {})
+}
 
 // ## How the data may change
 
@@ -203,5 +223,30 @@ pub spec fn comparison_groups_stay(before: State, after: State) -> Bool {
     if is_set_aside(before, id, account) and after.releases.row(id) is not none {
       is_set_aside(after, id, account)
     }
+  }
+}
+
+pub spec fn only_testers_make_things(before: State, after: State) -> Bool {
+  every id: ReleaseId, account: Text, thing: Text {
+    if has_made(after, id, account, thing) and not has_made(before, id, account, thing) {
+      holds(after, id, account)
+    }
+  }
+}
+
+// A thing goes in a change that does nothing else, or with a release that already had no audience.
+pub spec fn things_stay(before: State, after: State) -> Bool {
+  every id: ReleaseId, account: Text, thing: Text {
+    if has_made(before, id, account, thing) and not has_made(after, id, account, thing) {
+      (after.things.differs_only_at(before.things, (id, account, thing))
+          and identical(after, State { ..before, things: after.things }))
+        or (after.releases.row(id) is none and before.testers.count_in(:under(id)) == 0)
+    }
+  }
+}
+
+pub spec fn no_thing_is_lost(before: State, after: State) -> Bool {
+  every id: ReleaseId, account: Text, thing: Text {
+    if has_made(before, id, account, thing) { has_made(after, id, account, thing) }
   }
 }

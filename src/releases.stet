@@ -3,8 +3,8 @@
 import error
 import ./admission
 import ./guarantees {
-  comparison_groups_stay, everyone_stays, holds, is_valid, newest_leave_first,
-  only_shrinking_removes, removes_only_excess,
+  comparison_groups_stay, everyone_stays, holds, is_valid, newest_leave_first, nothing_is_orphaned,
+  only_shrinking_removes, removes_only_excess, things_stay,
 }
 import ./planning
 import ./state { Goal, Release, ReleaseId, State, Terms, Tester }
@@ -165,6 +165,9 @@ fn goal_of(target: Size, limit: Size) -> Goal {
 pub fn remove(edit state: State, id: ReleaseId, forget_things: Bool) {
   claim if is_valid(old state) { is_valid(state) }
   claim comparison_groups_stay(old state, state)
+  claim if nothing_is_orphaned(old state) { nothing_is_orphaned(state) }
+  claim things_stay(old state, state)
+  claim if not forget_things { guarantees.no_thing_is_lost(old state, state) }
   claim succeeds
     == ((old state).releases.row(id) is not none
       and (old state).testers.count_in(:under(id)) == 0

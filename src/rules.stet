@@ -14,10 +14,8 @@ pub fn enforce(before: State, after: State, edit tx: Tx) {
   tx.guard_rule("a comparison group is fixed", comparison_is_fixed(before, after))
   tx.guard_rule("a new tester's app is new enough", apps_are_new_enough(before, after))
   tx.guard_rule("a new tester has a friend who's in", newcomers_have_friends(before, after))
-  tx.guard_rule(
-    "only a tester makes things, and losing the feature keeps them",
-    things_are_kept(before, after),
-  )
+  tx.guard_rule("only a tester makes things", only_testers_make_things(before, after))
+  tx.guard_rule("a thing is deleted alone, or with its release", things_are_kept(before, after))
 }
 
 fn accounts_are_in_graphs(before: State, after: State) -> Bool {
@@ -131,8 +129,32 @@ fn newcomers_have_friends(before: State, after: State) -> Bool {
   })
 }
 
-fn things_are_kept(before: State, after: State) -> Bool {
+fn only_testers_make_things(before: State, after: State) -> Bool {
   after.things.all_changes(before.things, ((id, account, _), _, new) => {
-    after.testers.has((id, account)) or (new is none and not before.testers.has((id, account)))
+    new is none or after.testers.has((id, account))
   })
+}
+
+// So no route can delete what someone made as a side effect, whether or not they're a tester.
+fn things_are_kept(before: State, after: State) -> Bool {
+  after.things.all_changes(before.things, (key, _, new) => {
+    if new is not none { return true }
+    if not after.releases.has(key.0) { return before.testers.count_under(key.0) == 0 }
+    after.things.all_changes(before.things, (other, _, _) => other == key)
+      and graphs_are_unchanged(before, after)
+      and releases_are_unchanged(before, after)
+      and after.incompatible.all_changes(before.incompatible, (_, _, _) => false)
+  })
+}
+
+fn graphs_are_unchanged(before: State, after: State) -> Bool {
+  after.graphs.all_changes(before.graphs, (_, _, _) => false)
+    and after.accounts.all_changes(before.accounts, (_, _, _) => false)
+    and after.friends.all_changes(before.friends, (_, _, _) => false)
+}
+
+fn releases_are_unchanged(before: State, after: State) -> Bool {
+  after.releases.all_changes(before.releases, (_, _, _) => false)
+    and after.testers.all_changes(before.testers, (_, _, _) => false)
+    and after.comparison.all_changes(before.comparison, (_, _, _) => false)
 }

@@ -125,11 +125,44 @@ test "a new tester has a new enough app, and a friend who won't lose the feature
   expect broken_by(state => add(edit state, "ed", 0)) == "a new tester has a friend who's in"
 }
 
-test "only a tester makes things, and losing the feature keeps them" {
-  rule = "only a tester makes things, and losing the feature keeps them"
-  expect broken_by(state => state.things.put((polls, "ed", "poll"), ())) == rule
+test "only a tester makes things" {
+  expect broken_by(state => state.things.put((polls, "ann", "poll"), ())) == ""
+  expect broken_by(state => state.things.put((polls, "ed", "poll"), ()))
+    == "only a tester makes things"
+}
+
+const keeps_things = "a thing is deleted alone, or with its release"
+
+test "losing the feature keeps what was made with it" {
   expect broken_by(state => {
     shrink_to_two(edit state, ["cy", "di"])
     state.things.remove((polls, "di", "poll"))
-  }) == rule
+  }) == keeps_things
+}
+
+test "no other change deletes a thing either, whether its maker is a tester or can only read it" {
+  var saved = sample()
+  key = (polls, each("ann", "flo"), "lunch")
+  saved.things.put(key, ())
+  expect broken_in(saved, state => state.things.remove(key)) == ""
+  expect broken_in(saved, state => {
+    state.things.remove(key)
+    match each(0..5) {
+      0 => state.things.remove((polls, "di", "poll"))
+      1 => add(edit state, "ed")
+      2 => set_goal(edit state, 6, 6)
+      3 => mark(edit state)
+      else => state.accounts.put(("g", "flo"), Account { app_version: Version { major: 3 } })
+    }
+  }) == keeps_things
+}
+
+test "things can go with a release that has no audience" {
+  var saved = sample()
+  _ = saved.testers.remove_range(:under(polls))
+  saved.things.put((polls, "ann", "poll"), ())
+  expect broken_in(saved, state => {
+    state.releases.remove(polls)
+    _ = state.things.remove_range(:under(polls))
+  }) == ""
 }

@@ -122,9 +122,15 @@ pub State is saved_state.Stored {
     if not tx.skips_proof {
       proved require if guarantees.is_valid(before) { guarantees.is_valid(after) }
       proved require if guarantees.graphs_are_valid(before) { guarantees.graphs_are_valid(after) }
+      proved require if guarantees.nothing_is_orphaned(before) {
+        guarantees.nothing_is_orphaned(after)
+      }
+
       proved require guarantees.only_shrinking_removes(before, after)
       proved require guarantees.newest_leave_first(before, after)
       proved require guarantees.comparison_groups_stay(before, after)
+      proved require guarantees.only_testers_make_things(before, after)
+      proved require guarantees.things_stay(before, after)
     }
   }
 }

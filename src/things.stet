@@ -66,6 +66,7 @@ pub fn add(edit state: State, id: ReleaseId, account: Str, thing: Str) {
 pub fn remove(edit state: State, id: ReleaseId, account: Str, thing: Str) {
   claim succeeds == ((old state).things.row((id, account, thing)) is not none)
   claim state.things.row((id, account, thing)) is none
+  claim state.things.differs_only_at((old state).things, (id, account, thing))
 
   if not state.things.has((id, account, thing)) { fail error.not_found("There's no such thing.") }
   state.things.remove((id, account, thing))
