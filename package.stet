@@ -8,3 +8,5 @@ limits src/main.stet
   may edit ($DATA or data) including $MORE_DATA
   // So that the guarantees are proved for every route.
   nobody may use saved_state.Tx.skip_proof
+  // So that a request makes one change, and can't make room in one and use it in the next.
+  nobody may use saved_state.Database.change

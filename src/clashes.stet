@@ -81,6 +81,7 @@ pub fn unmark(edit state: State, graph: Str, one: Str, other: Str) {
   claim if is_valid(old state) { is_valid(state) }
   claim succeeds == ((old state).incompatible.row((graph, one, other)) is not none)
   claim state.incompatible.row((graph, one, other)) is none
+  claim guarantees.marks_stay(old state, state)
 
   if not state.incompatible.has((graph, one, other)) {
     fail error.not_found("Those features aren't marked as incompatible.")

@@ -250,3 +250,66 @@ pub spec fn no_thing_is_lost(before: State, after: State) -> Bool {
     if has_made(before, id, account, thing) { has_made(after, id, account, thing) }
   }
 }
+
+// ## Making room
+//
+// The guarantees above go by the saved limits and marks. These keep a route from loosening one of
+// those in order to let someone in.
+
+pub spec fn is_newcomer(before: State, after: State, id: ReleaseId, account: Text) -> Bool {
+  holds(after, id, account) and not holds(before, id, account)
+}
+
+// A mark goes in a change that drops that pair and does nothing else, or with its whole graph.
+pub spec fn marks_stay(before: State, after: State) -> Bool {
+  every graph: Text, one: Text, other: Text {
+    if before.incompatible.row((graph, one, other)) is not none
+        and after.incompatible.row((graph, one, other)) is none {
+      identical(after.testers, before.testers)
+        and identical(after.releases, before.releases)
+        and (after.graphs.row(graph) is none or only_unmarks(before, after, graph, one, other))
+    }
+  }
+}
+
+spec fn only_unmarks(before: State, after: State, graph: Text, one: Text, other: Text) -> Bool {
+  identical(after, State { ..before, incompatible: after.incompatible })
+    and every key: (Text, Text, Text) {
+      key == (graph, one, other)
+        or key == (graph, other, one)
+        or after.incompatible.row(key) == before.incompatible.row(key)
+    }
+}
+
+// A release's terms never change. Its target and limit only do in a change that's about that
+// release alone and invites nobody.
+pub spec fn goals_change_alone(before: State, after: State) -> Bool {
+  every id: ReleaseId {
+    if before.releases.row(id) is some(earlier) and after.releases.row(id) is some(later) {
+      later.terms == earlier.terms
+        and (later.goal == earlier.goal or only_resizes(before, after, id))
+    }
+  }
+}
+
+pub spec fn only_resizes(before: State, after: State, id: ReleaseId) -> Bool {
+  identical(after, State { ..before, releases: after.releases, testers: after.testers })
+    and (every other: ReleaseId {
+      other == id or after.releases.row(other) == before.releases.row(other)
+    })
+    and every other: ReleaseId, account: Text {
+      after.testers.row((other, account)) == before.testers.row((other, account))
+        or (other == id and after.testers.row((id, account))?.invited_by is none)
+    }
+}
+
+// So raising a limit lets nobody in by itself.
+pub spec fn only_invitations_pass_targets(before: State, after: State) -> Bool {
+  every id: ReleaseId, account: Text {
+    if is_newcomer(before, after, id, account)
+        and after.testers.row((id, account))?.invited_by is none {
+      after.releases.row(id) is some(release)
+        and after.testers.count_in(:under(id)) <= release.goal.target
+    }
+  }
+}

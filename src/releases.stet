@@ -4,7 +4,8 @@ import error
 import ./admission
 import ./guarantees {
   comparison_groups_stay, everyone_stays, holds, is_valid, newest_leave_first, nothing_is_orphaned,
-  only_shrinking_removes, removes_only_excess, things_stay,
+  only_invitations_pass_targets, only_resizes, only_shrinking_removes, removes_only_excess,
+  things_stay,
 }
 import ./planning
 import ./state { Goal, Release, ReleaseId, State, Terms, Tester }
@@ -63,6 +64,9 @@ pub fn set_aside(edit state: State, id: ReleaseId, size: Int?) {
 pub fn widen(edit state: State, id: ReleaseId, target: Size, limit: Size?) {
   claim if is_valid(old state) { is_valid(state) }
   claim everyone_stays(old state, state)
+  claim only_resizes(old state, state, id)
+  claim state.releases.row(id)?.terms == (old state).releases.row(id)?.terms
+  claim only_invitations_pass_targets(old state, state)
   claim succeeds
     == (goal_in(old state, id) is some(was)
       and target >= was.target
@@ -86,6 +90,11 @@ pub fn widen(edit state: State, id: ReleaseId, target: Size, limit: Size?) {
   state.releases.put(id, release)
   for cluster in planning.widening(state, id, target) {
     invariant if is_valid(old state) { is_valid(state) }
+    invariant only_resizes(old state, state, id)
+    invariant only_invitations_pass_targets(old state, state)
+    invariant state.releases.row(id) is some(now)
+      and now.terms == release.terms
+      and now.goal == goal
 
     add_cluster(edit state, id, cluster)
   }
@@ -94,6 +103,11 @@ pub fn widen(edit state: State, id: ReleaseId, target: Size, limit: Size?) {
 fn add_cluster(edit state: State, id: ReleaseId, accounts: [Text]) {
   claim if is_valid(old state) { is_valid(state) }
   claim everyone_stays(old state, state)
+  claim only_resizes(old state, state, id)
+  claim state.releases.row(id)?.terms == (old state).releases.row(id)?.terms
+  claim goal_in(state, id) == goal_in(old state, id)
+  claim identical(state.testers, (old state).testers)
+    or (goal_in(state, id) is some(goal) and state.testers.count_in(:under(id)) <= goal.target)
 
   // The new cluster is newer than any other.
   claim if succeeds and is_valid(old state) {
@@ -129,6 +143,7 @@ pub fn shrink(edit state: State, id: ReleaseId, target: Size, limit: Size?) {
   claim if is_valid(old state) { is_valid(state) }
   claim newest_leave_first(old state, state)
   claim only_shrinking_removes(old state, state)
+  claim only_resizes(old state, state, id)
   claim identical(state.things, (old state).things)
   claim if succeeds { state.testers.count_in(:under(id)) <= target }
   claim removes_only_excess(old state, state, id, target)

@@ -1,6 +1,7 @@
 // Takes generated steps on three features in a small graph, and after each one compares what
 // happened with the spec's words. The model doesn't choose clusters, since any would do.
 import server/saved_state
+import ./access { manager_role }
 import ./clashes
 import ./graphs { Batch, NewAccount }
 import ./invitations
@@ -67,7 +68,7 @@ fn aside_in(state: State, feature: Feature) -> Set<Text> {
 // Does what the store does for a request: the edit is dropped if it fails, and otherwise has to
 // follow the rules. Returns the status that it was refused with, or none.
 fn refusal_of(edit state: State, make_edit: fn(edit State) fails error.Error) -> Int? {
-  var after = copy state, tx = saved_state.fake_tx("mia", Moment.epoch())
+  var after = copy state, tx = saved_state.fake_tx("mia", Moment.epoch(), manager_role)
   make_edit(edit after) catch e { return e.status }
   rules.enforce(state, after, edit tx)
   expect tx.broken_rule is none

@@ -2,6 +2,7 @@
 // that breaks one isn't saved. They don't call the code that they check, so that one slip can't be
 // in both.
 import server/saved_state { Tx }
+import ./access { manager_role }
 import ./state { ReleaseId, State }
 
 pub fn enforce(before: State, after: State, edit tx: Tx) {
@@ -16,6 +17,15 @@ pub fn enforce(before: State, after: State, edit tx: Tx) {
   tx.guard_rule("a new tester has a friend who's in", newcomers_have_friends(before, after))
   tx.guard_rule("only a tester makes things", only_testers_make_things(before, after))
   tx.guard_rule("a thing is deleted alone, or with its release", things_are_kept(before, after))
+  tx.guard_rule("a mark is dropped alone, or with its graph", marks_are_kept(before, after))
+  tx.guard_rule(
+    "a release is resized alone, and keeps its terms",
+    goals_change_alone(before, after),
+  )
+  tx.guard_rule(
+    "only a manager changes a release or a mark",
+    tx.role >= manager_role or limits_and_marks_are_unchanged(before, after),
+  )
 }
 
 fn accounts_are_in_graphs(before: State, after: State) -> Bool {
@@ -145,6 +155,39 @@ fn things_are_kept(before: State, after: State) -> Bool {
       and releases_are_unchanged(before, after)
       and after.incompatible.all_changes(before.incompatible, (_, _, _) => false)
   })
+}
+
+fn marks_are_kept(before: State, after: State) -> Bool {
+  after.incompatible.all_changes(before.incompatible, ((graph, one, other), _, new) => {
+    if new is not none { return true }
+    if not releases_are_unchanged(before, after) { return false }
+    if not after.graphs.has(graph) { return true }
+    graphs_are_unchanged(before, after)
+      and after.incompatible.all_changes(before.incompatible, (key, _, _) => {
+        key == (graph, one, other) or key == (graph, other, one)
+      })
+  })
+}
+
+fn goals_change_alone(before: State, after: State) -> Bool {
+  after.releases.all_changes(before.releases, (id, was, new) => {
+    earlier = was else return true
+    later = new else return true
+    later.terms == earlier.terms and (later.goal == earlier.goal or only_resizes(before, after, id))
+  })
+}
+
+fn only_resizes(before: State, after: State, id: ReleaseId) -> Bool {
+  graphs_are_unchanged(before, after)
+    and after.releases.all_changes(before.releases, (other, _, _) => other == id)
+    and after.testers.all_changes(before.testers, ((other, _), _, new) => {
+      other == id and new?.invited_by is none
+    })
+}
+
+fn limits_and_marks_are_unchanged(before: State, after: State) -> Bool {
+  after.releases.all_changes(before.releases, (_, _, _) => false)
+    and after.incompatible.all_changes(before.incompatible, (_, _, _) => false)
 }
 
 fn graphs_are_unchanged(before: State, after: State) -> Bool {

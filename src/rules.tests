@@ -40,8 +40,8 @@ fn set_goal(edit state: State, target: Size, limit: Size) {
 fn broken_by(make_edit: fn(edit State)) -> Text { broken_in(sample(), make_edit) }
 
 // The first rule that an edit breaks, or "".
-fn broken_in(before: State, make_edit: fn(edit State)) -> Text {
-  var after = copy before, tx = saved_state.fake_tx("mia", Moment.epoch())
+fn broken_in(before: State, make_edit: fn(edit State), role: Int = manager_role) -> Text {
+  var after = copy before, tx = saved_state.fake_tx("mia", Moment.epoch(), role)
   make_edit(edit after)
   saved_state.run_rules(before, after, edit tx)
   if tx.broken_rule is some(broken) { "{broken.text()}" } else { "" }
@@ -165,4 +165,64 @@ test "things can go with a release that has no audience" {
     state.releases.remove(polls)
     _ = state.things.remove_range(:under(polls))
   }) == ""
+}
+
+fn invite(edit state: State, account: Str) {
+  state.testers.put((polls, account), Tester { cluster: 1, invited_by: "ann" })
+}
+
+fn unmark(edit state: State) {
+  state.incompatible.remove(("g", "polls", "events"))
+  state.incompatible.remove(("g", "events", "polls"))
+}
+
+test "a mark can't be dropped to let someone in, or along with another" {
+  var saved = sample()
+  mark(edit saved)
+  release_events(edit saved, ["ed", "flo"])
+  for key in [("g", "polls", "albums"), ("g", "albums", "polls")] {
+    saved.incompatible.put(key, ())
+  }
+
+  expect broken_in(saved, unmark) == ""
+  expect broken_in(saved, state => {
+    unmark(edit state)
+    match each(0..4) {
+      0 => invite(edit state, "ed")
+      1 => set_goal(edit state, 6, 6)
+      2 => state.graphs.put("h", Graph {})
+      else => _ = state.incompatible.remove_range(:under("g"))
+    }
+  }) == "a mark is dropped alone, or with its graph"
+}
+
+test "a limit can't be raised for an invitation, or along with another release's" {
+  rule = "a release is resized alone, and keeps its terms"
+  expect broken_by(state => {
+    set_goal(edit state, 6, 6)
+    for name in ["ed", "flo"] { add(edit state, name) }
+  }) == ""
+
+  expect broken_by(state => {
+    set_goal(edit state, each(4, 6), 6)
+    match each(0..3) {
+      0 => for name in ["ed", "flo"] { invite(edit state, name) }
+      1 => release_events(edit state, [])
+      else => state.graphs.put("h", Graph {})
+    }
+  }) == rule
+
+  expect broken_by(state => {
+    _ = state.releases.update(polls, release => { release.terms.min_app_version.major = 1 })
+    invite(edit state, "outdated")
+  }) == rule
+}
+
+test "the app's servers can invite, but can't change a limit or a mark" {
+  rule = "only a manager changes a release or a mark"
+  var marked = sample()
+  mark(edit marked)
+  expect broken_in(marked, state => invite(edit state, "ed"), role: 0) == ""
+  expect broken_in(marked, state => set_goal(edit state, 4, 6), role: 0) == rule
+  expect broken_in(marked, unmark, role: 0) == rule
 }
