@@ -10,9 +10,26 @@ import server/saved_state
 import ./access
 import ./app_routes
 import ./clash_routes
+import ./clashes
 import ./graph_routes
 import ./release_routes
+import ./releases
 import ./state { database }
+import ./things
+
+// Only the route that's asked to may resize or remove a release, drop a mark or delete a thing.
+claim never uses releases.widen except [release_routes.create, release_routes.resize]
+claim never uses releases.shrink except [release_routes.resize]
+
+claim never uses release_routes.resize except [
+  release_routes.widen,
+  release_routes.shrink,
+  release_routes.preview,
+]
+
+claim never uses releases.remove except [release_routes.remove]
+claim never uses clashes.unmark except [clash_routes.unmark]
+claim never uses things.remove except [app_routes.remove_thing]
 
 fn add_routes(edit router: http.Router<Text>) {
   graph_routes.add_routes(edit router)

@@ -45,6 +45,14 @@ data NewRelease is Json {
 }
 
 fn create(manager: Manager, request: Request, graph: Name, new: NewRelease) -> Response {
+  claim before releases.widen(_, release, target, limit) {
+    release == ReleaseId { graph, feature: new.feature }
+      and target == new.target
+      and limit == new.limit
+  }
+
+  claim before releases.create(_, _, asked) { asked.min_app_version == new.min_app_version }
+
   id = ReleaseId { graph, feature: new.feature }
 
   // Each release gets its own seed, so that the same people aren't always the first, or left out.
@@ -80,6 +88,12 @@ fn widen(
   feature: Name,
   goal: NewGoal,
 ) -> Response {
+  claim before releases.widen(_, id, target, limit) {
+    id == ReleaseId { graph, feature } and target == goal.target and limit == goal.limit
+  }
+
+  claim releases.shrink never called
+
   database.write(request, manager, (state, _) => {
     http.json_of(200, resize(edit state, ReleaseId { graph, feature }, :wider, goal))
   })
@@ -92,6 +106,12 @@ fn shrink(
   feature: Name,
   goal: NewGoal,
 ) -> Response {
+  claim before releases.shrink(_, id, target, limit) {
+    id == ReleaseId { graph, feature } and target == goal.target and limit == goal.limit
+  }
+
+  claim releases.widen never called
+
   database.write(request, manager, (state, _) => {
     http.json_of(200, resize(edit state, ReleaseId { graph, feature }, :narrower, goal))
   })
@@ -137,6 +157,10 @@ fn remove(
   feature: Name,
   removal: Removal,
 ) -> Response {
+  claim before releases.remove(_, id, forget_things) {
+    id == ReleaseId { graph, feature } and forget_things == removal.forget_things
+  }
+
   database.write(request, manager, (state, _) => {
     releases.remove(edit state, ReleaseId { graph, feature }, removal.forget_things)
     http.empty(204)
