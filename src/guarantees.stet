@@ -178,6 +178,26 @@ pub spec fn everyone_stays(before: State, after: State) -> Bool {
   }
 }
 
+pub spec fn is_newcomer(before: State, after: State, id: ReleaseId, account: Text) -> Bool {
+  holds(after, id, account) and not holds(before, id, account)
+}
+
+// Someone who's invited joins their inviter's cluster. Anyone else is in a cluster that's newer
+// than all of those that were there.
+pub spec fn new_clusters_are_newest(before: State, after: State) -> Bool {
+  every id: ReleaseId, account: Text {
+    if after.testers.row((id, account)) is some(new) and not holds(before, id, account) {
+      if new.invited_by is some(inviter) {
+        before.testers.row((id, inviter))?.cluster == new.cluster
+      } else {
+        every other: Text {
+          if before.testers.row((id, other)) is some(earlier) { earlier.cluster < new.cluster }
+        }
+      }
+    }
+  }
+}
+
 // A tester stays as they are, unless the audience was over a target that hasn't just been raised.
 pub spec fn only_shrinking_removes(before: State, after: State) -> Bool {
   every id: ReleaseId, account: Text {
@@ -255,10 +275,6 @@ pub spec fn no_thing_is_lost(before: State, after: State) -> Bool {
 //
 // The guarantees above go by the saved limits and marks. These keep a route from loosening one of
 // those in order to let someone in.
-
-pub spec fn is_newcomer(before: State, after: State, id: ReleaseId, account: Text) -> Bool {
-  holds(after, id, account) and not holds(before, id, account)
-}
 
 // A mark goes in a change that drops that pair and does nothing else, or with its whole graph.
 pub spec fn marks_stay(before: State, after: State) -> Bool {

@@ -3,11 +3,11 @@
 import error
 import ./admission
 import ./guarantees {
-  comparison_groups_stay, everyone_stays, holds, is_valid, newest_leave_first, nothing_is_orphaned,
-  only_invitations_pass_targets, only_resizes, only_shrinking_removes, removes_only_excess,
-  things_stay,
+  comparison_groups_stay, everyone_stays, holds, is_newcomer, is_valid, new_clusters_are_newest,
+  newest_leave_first, nothing_is_orphaned, only_invitations_pass_targets, only_resizes,
+  only_shrinking_removes, removes_only_excess, things_stay,
 }
-import ./planning
+import ./planning { Cluster }
 import ./state { Goal, Release, ReleaseId, State, Terms, Tester }
 import ./withdrawal
 
@@ -67,6 +67,11 @@ pub fn widen(edit state: State, id: ReleaseId, target: Size, limit: Size?) {
   claim only_resizes(old state, state, id)
   claim state.releases.row(id)?.terms == (old state).releases.row(id)?.terms
   claim only_invitations_pass_targets(old state, state)
+  claim if is_valid(old state) { new_clusters_are_newest(old state, state) }
+  claim if succeeds and planning.widening(old state, id, target) returns plan {
+    adds_clusters(old state, state, id, plan)
+  }
+
   claim succeeds
     == (goal_in(old state, id) is some(was)
       and target >= was.target
@@ -86,9 +91,13 @@ pub fn widen(edit state: State, id: ReleaseId, target: Size, limit: Size?) {
     fail error.conflict("Widening can't lower the target or the limit.", code: "not_wider")
   }
 
+  plan = planning.widening(state, id, target)
   release.goal = goal
   state.releases.put(id, release)
-  for cluster in planning.widening(state, id, target) {
+  for at, cluster in plan {
+    invariant everyone_stays(old state, state)
+    invariant adds_clusters(old state, state, id, plan[..at])
+    invariant clusters_made(state, id) == clusters_made(old state, id) + at
     invariant if is_valid(old state) { is_valid(state) }
     invariant only_resizes(old state, state, id)
     invariant only_invitations_pass_targets(old state, state)
@@ -100,6 +109,25 @@ pub fn widen(edit state: State, id: ReleaseId, target: Size, limit: Size?) {
   }
 }
 
+spec fn clusters_made(state: State, id: ReleaseId) -> Int {
+  state.releases.row(id)?.clusters_made else 0
+}
+
+// The accounts of a cluster share a number, which is what makes them leave together. The clusters
+// take the next numbers in turn, and nobody else is added.
+spec fn adds_clusters(before: State, after: State, id: ReleaseId, plan: [Cluster]) -> Bool {
+  (every at, cluster in plan {
+    every account in cluster {
+      after.testers.row((id, account))?.cluster == clusters_made(before, id) + at + 1
+    }
+  })
+    and every account: Text {
+      if is_newcomer(before, after, id, account) {
+        any cluster in plan { cluster.has(account) }
+      }
+    }
+}
+
 fn add_cluster(edit state: State, id: ReleaseId, accounts: [Text]) {
   claim if is_valid(old state) { is_valid(state) }
   claim everyone_stays(old state, state)
@@ -109,15 +137,15 @@ fn add_cluster(edit state: State, id: ReleaseId, accounts: [Text]) {
   claim identical(state.testers, (old state).testers)
     or (goal_in(state, id) is some(goal) and state.testers.count_in(:under(id)) <= goal.target)
 
-  // The new cluster is newer than any other.
-  claim if succeeds and is_valid(old state) {
-    every newcomer: Text, earlier: Text {
-      if state.testers.row((id, newcomer)) is some(new)
-          and not holds(old state, id, newcomer)
-          and (old state).testers.row((id, earlier)) is some(tester) {
-        tester.cluster < new.cluster
-      }
+  claim if succeeds { clusters_made(state, id) == clusters_made(old state, id) + 1 }
+  claim if succeeds {
+    every account in accounts {
+      state.testers.row((id, account))?.cluster == clusters_made(state, id)
     }
+  }
+
+  claim every account: Text {
+    if is_newcomer(old state, state, id, account) { accounts.has(account) }
   }
 
   var release = state.release(id)

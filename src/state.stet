@@ -127,6 +127,10 @@ pub State is saved_state.Stored {
       }
 
       proved require guarantees.only_shrinking_removes(before, after)
+      proved require if guarantees.is_valid(before) {
+        guarantees.new_clusters_are_newest(before, after)
+      }
+
       proved require guarantees.newest_leave_first(before, after)
       proved require guarantees.comparison_groups_stay(before, after)
       proved require guarantees.only_testers_make_things(before, after)
