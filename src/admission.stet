@@ -13,6 +13,7 @@ pub table Refusal     | message: Literal {
 // Returns why an account can't join a release, or none if it can.
 pub fn refusal(state: State, id: ReleaseId, account: Str) -> Refusal? {
   claim (result is none) == may_join(state, id, account)
+  claim if result is some(:already_in) { guarantees.holds(state, id, account) }
 
   release = state.releases.get(id) else return :unknown
   found = state.accounts.get((id.graph, account)) else return :unknown

@@ -16,20 +16,70 @@ pub data Network { friends: List<List<u32>>, standings: List<Standing> }
 // Clusters start from the accounts with the largest share of their friends inside, which completes
 // a circle that an earlier call had no room for. Ties go by the order of `starts`.
 pub fn grow(network: Network, starts: [u32], room: Int, cluster_size: Int) -> List<List<u32>> {
+  claim every at, cluster in result {
+    every account in cluster { has_company(network, result[..=at], account) }
+  }
+
   var standings = copy network.standings, clusters = List<List<u32>>(), room_left = room
   for start in by_share_inside(network, starts) {
+    invariant every at, cluster in clusters {
+      every account in cluster { has_company(network, clusters[..=at], account) }
+    }
+
+    invariant every account: u32 {
+      if standings.get(account) is some(:inside) { is_in(network, clusters, account) }
+    }
+
     if room_left <= 0 { break }
     if standings[start] is not :free { continue }
 
     cluster = grow_one(network.friends, standings, start, min(cluster_size, room_left))
     if cluster.size == 1 and friends_inside(network.friends[start], standings) == 0 { continue }
 
-    for account in cluster { standings[account] = :inside }
+    spec grown = clusters + [cluster]
+    prove has_company(network, grown, start) by {
+      if cluster.size > 1 {
+        prove lists(network.friends, start, cluster[1]) and is_in(network, grown, cluster[1])
+      } else {
+        spec at =
+          network.friends[start].find_where(friend => standings.get(friend) is some(:inside)) else 0
+        prove is_in(network, grown, network.friends[start][at])
+        prove lists(network.friends, start, network.friends[start][at])
+      }
+    }
+
+    prove every account in cluster { is_in(network, grown, account) }
+    prove every account in cluster { has_company(network, grown, account) }
+    for account in cluster {
+      invariant every other: u32 {
+        if standings.get(other) is some(:inside) { is_in(network, grown, other) }
+      }
+
+      standings[account] = :inside
+    }
+
     room_left -= cluster.size
     clusters.push(cluster)
   }
 
   clusters
+}
+
+pub spec fn lists(friends: [List<u32>], one: u32, other: u32) -> Bool {
+  friends.get(one) is some(listed) and listed.has(other)
+}
+
+pub spec fn is_in(network: Network, clusters: [List<u32>], account: u32) -> Bool {
+  network.standings.get(account) is some(:inside)
+    or any cluster in clusters { cluster.has(account) }
+}
+
+// Whether an account has a friend who's inside, or in one of these clusters.
+pub spec fn has_company(network: Network, clusters: [List<u32>], account: u32) -> Bool {
+  any friend: u32 {
+    (lists(network.friends, account, friend) or lists(network.friends, friend, account))
+      and is_in(network, clusters, friend)
+  }
 }
 
 fn by_share_inside(network: Network, accounts: [u32]) -> List<u32> {
@@ -60,7 +110,18 @@ fn is_stronger(one: Offer, other: Offer) -> Bool {
   (one.pull, other.account) > (other.pull, one.account)
 }
 
+spec fn is_known_to(friends: [List<u32>], members: [u32], account: u32) -> Bool {
+  any member in members { lists(friends, member, account) }
+}
+
+// Each account after the first is a friend of an earlier one.
+spec fn is_connected(friends: [List<u32>], cluster: [u32]) -> Bool {
+  every at in 1..cluster.size { is_known_to(friends, cluster[..at], cluster[at]) }
+}
+
 fn grow_one(friends: [List<u32>], standings: [Standing], start: u32, max_size: Int) -> List<u32> {
+  claim result.first() == start and is_connected(friends, result)
+
   var cluster: List<u32> = [start]
   if max_size == 1 { return cluster }
 
@@ -70,8 +131,14 @@ fn grow_one(friends: [List<u32>], standings: [Standing], start: u32, max_size: I
   // Of the members' friendships, counted from each member's end, how many stay in the cluster.
   var ends = friends[start].size, ends_inside = 0
   while cluster.size < max_size {
+    invariant cluster.first() == start and is_connected(friends, cluster) and cluster.has(newest)
+    invariant every offer in offers.items() { is_known_to(friends, cluster, offer.account) }
+
     candidates.get_or_insert(newest, Candidate {}).has_joined = true
     for friend in friends[newest] {
+      invariant every offer in offers.items() { is_known_to(friends, cluster, offer.account) }
+
+      prove lists(friends, newest, friend)
       if standings[friend] is not :free { continue }
       edit candidate = candidates.get_or_insert(friend, Candidate {})
       candidate.links += 1
@@ -81,6 +148,9 @@ fn grow_one(friends: [List<u32>], standings: [Standing], start: u32, max_size: I
 
     // An account that's passed over is offered again when another of its friends joins.
     loop {
+      invariant cluster.first() == start and is_connected(friends, cluster) and cluster.has(newest)
+      invariant every offer in offers.items() { is_known_to(friends, cluster, offer.account) }
+
       account = offers.pop(is_stronger)?.account else return cluster
       Candidate { links, has_joined, .. } = candidates[account]
       keeps_it_tight = 2 * links * ends >= ends_inside * friends[account].size

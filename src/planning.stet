@@ -3,6 +3,7 @@
 import random
 import ./admission
 import ./clusters { Network, Standing }
+import ./guarantees { are_friends, friendships_go_both_ways, holds }
 import ./state { ReleaseId, State }
 
 // The accounts of one cluster.
@@ -17,17 +18,50 @@ pub fn comparison_group(state: State, id: ReleaseId, size: Int?) -> List<Cluster
 
 // Clusters that bring the audience as close to `target` as they can without passing it.
 pub fn widening(state: State, id: ReleaseId, target: Int) -> List<Cluster> {
+  claim if succeeds and friendships_go_both_ways(state) {
+    every at, cluster in result {
+      every account in cluster { has_company(state, id, result[..=at], account) }
+    }
+  }
+
   Survey.of(state, id).grow(target - state.audience_size(id))
+}
+
+// Whether an account has a friend in the audience, or in one of these clusters.
+pub spec fn has_company(state: State, id: ReleaseId, planned: [Cluster], account: Text) -> Bool {
+  any friend: Text {
+    are_friends(state, id.graph, account, friend)
+      and (holds(state, id, friend) or any cluster in planned { cluster.has(friend) })
+  }
 }
 
 // A graph as one release sees it, with its accounts numbered by their places in `ids`.
 type Survey { ids: List<Text>, network: Network, starts: List<u32>, cluster_size: Int }
 
+spec fn Survey.agrees_with(self, state: State, id: ReleaseId) -> Bool {
+  (every one: u32, other: u32 {
+    if clusters.lists(@network.friends, one, other) {
+      one < @ids.size and other < @ids.size and are_friends(state, id.graph, @ids[one], @ids[other])
+    }
+  })
+    and every number: u32 {
+      if @network.standings.get(number) is some(:inside) {
+        number < @ids.size and holds(state, id, @ids[number])
+      }
+    }
+}
+
 fn Survey.of(state: State, id: ReleaseId) -> Survey {
+  claim if succeeds { result.agrees_with(state, id) }
+
   terms = state.release(id).terms
   ids = state.accounts.all().under(id.graph).map(row => row.key().1)
   var numbers = Map<Text, u32>()
-  for number, account in ids { numbers[account] = u32(number) }
+  for number, account in ids {
+    invariant every known, at in numbers { ids.get(at) == known }
+
+    numbers[account] = u32(number)
+  }
 
   network = Network {
     friends: ids.map(account => state.friends_of(id.graph, account).map(friend => numbers[friend])),
@@ -40,6 +74,8 @@ fn Survey.of(state: State, id: ReleaseId) -> Survey {
 }
 
 fn standing(state: State, id: ReleaseId, account: Str) -> Standing {
+  claim if result is :inside { holds(state, id, account) }
+
   match admission.refusal(state, id, account) {
     none => :free
     some(:already_in) => :inside
