@@ -198,6 +198,36 @@ pub spec fn new_clusters_are_newest(before: State, after: State) -> Bool {
   }
 }
 
+// A change that lets someone in can't also load the app version or the friendship that allows it.
+pub spec fn newcomers_have_new_apps(before: State, after: State) -> Bool {
+  every id: ReleaseId, account: Text {
+    if is_newcomer(before, after, id, account) {
+      identical(after.accounts, before.accounts)
+        and identical(after.friends, before.friends)
+        and after.accounts.row((id.graph, account)) is some(found)
+        and after.releases.row(id) is some(release)
+        and found.app_version >= release.terms.min_app_version
+    }
+  }
+}
+
+// The friend is in the same cluster or an older one, so no shrink takes the feature from them
+// first.
+pub spec fn has_lasting_friend(state: State, id: ReleaseId, account: Text) -> Bool {
+  any friend: Text {
+    are_friends(state, id.graph, account, friend)
+      and state.testers.row((id, account)) is some(tester)
+      and state.testers.row((id, friend)) is some(other)
+      and other.cluster <= tester.cluster
+  }
+}
+
+pub spec fn newcomers_have_friends(before: State, after: State) -> Bool {
+  every id: ReleaseId, account: Text {
+    if is_newcomer(before, after, id, account) { has_lasting_friend(after, id, account) }
+  }
+}
+
 // A tester stays as they are, unless the audience was over a target that hasn't just been raised.
 pub spec fn only_shrinking_removes(before: State, after: State) -> Bool {
   every id: ReleaseId, account: Text {

@@ -7,6 +7,10 @@ import ./state { ReleaseId, State, Tester }
 pub fn invite(edit state: State, id: ReleaseId, inviter: Str, guest: Str) {
   claim if is_valid(old state) { is_valid(state) }
   claim everyone_stays(old state, state)
+  claim guarantees.newcomers_have_new_apps(old state, state)
+  claim if guarantees.friendships_go_both_ways(old state) {
+    guarantees.newcomers_have_friends(old state, state)
+  }
 
   // Just when an invitation is accepted, since refusing them all would keep the other rules.
   claim succeeds

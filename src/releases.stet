@@ -3,7 +3,8 @@
 import error
 import ./admission
 import ./guarantees {
-  comparison_groups_stay, everyone_stays, holds, is_newcomer, is_valid, new_clusters_are_newest,
+  comparison_groups_stay, everyone_stays, holds, friendships_go_both_ways, has_lasting_friend,
+  is_newcomer, is_valid, newcomers_have_friends, newcomers_have_new_apps, new_clusters_are_newest,
   newest_leave_first, nothing_is_orphaned, only_invitations_pass_targets, only_resizes,
   only_shrinking_removes, removes_only_excess, things_stay,
 }
@@ -68,6 +69,11 @@ pub fn widen(edit state: State, id: ReleaseId, target: Size, limit: Size?) {
   claim state.releases.row(id)?.terms == (old state).releases.row(id)?.terms
   claim only_invitations_pass_targets(old state, state)
   claim if is_valid(old state) { new_clusters_are_newest(old state, state) }
+  claim newcomers_have_new_apps(old state, state)
+  claim if succeeds and is_valid(old state) and friendships_go_both_ways(old state) {
+    newcomers_have_friends(old state, state)
+  }
+
   claim if succeeds and planning.widening(old state, id, target) returns plan {
     adds_clusters(old state, state, id, plan)
   }
@@ -96,6 +102,7 @@ pub fn widen(edit state: State, id: ReleaseId, target: Size, limit: Size?) {
   state.releases.put(id, release)
   for at, cluster in plan {
     invariant everyone_stays(old state, state)
+    invariant newcomers_have_new_apps(old state, state)
     invariant adds_clusters(old state, state, id, plan[..at])
     invariant clusters_made(state, id) == clusters_made(old state, id) + at
     invariant if is_valid(old state) { is_valid(state) }
@@ -106,6 +113,12 @@ pub fn widen(edit state: State, id: ReleaseId, target: Size, limit: Size?) {
       and now.goal == goal
 
     add_cluster(edit state, id, cluster)
+  }
+
+  prove if is_valid(old state) and friendships_go_both_ways(old state) {
+    every cluster in plan {
+      every account in cluster { has_lasting_friend(state, id, account) }
+    }
   }
 }
 
@@ -137,6 +150,7 @@ fn add_cluster(edit state: State, id: ReleaseId, accounts: [Text]) {
   claim identical(state.testers, (old state).testers)
     or (goal_in(state, id) is some(goal) and state.testers.count_in(:under(id)) <= goal.target)
 
+  claim newcomers_have_new_apps(old state, state)
   claim if succeeds { clusters_made(state, id) == clusters_made(old state, id) + 1 }
   claim if succeeds {
     every account in accounts {

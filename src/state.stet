@@ -131,6 +131,11 @@ pub State is saved_state.Stored {
         guarantees.new_clusters_are_newest(before, after)
       }
 
+      proved require guarantees.newcomers_have_new_apps(before, after)
+      proved require if guarantees.is_valid(before) and guarantees.graphs_are_valid(before) {
+        guarantees.newcomers_have_friends(before, after)
+      }
+
       proved require guarantees.newest_leave_first(before, after)
       proved require guarantees.comparison_groups_stay(before, after)
       proved require guarantees.only_testers_make_things(before, after)
