@@ -3,6 +3,7 @@ import json { Json }
 import server/http { Created, Reply, Request, Response }
 import server/verbs { Verbs }
 import ./access { App }
+import ./guarantees { has_made, holds, nothing_is_orphaned }
 import ./invitations
 import ./state { database, Name, ReleaseId, State }
 import ./things { Access }
@@ -20,6 +21,13 @@ pub fn add_routes(edit router: http.Router<Text>) {
 data AccessView is Json { account: Text, access: Access, cluster: Int? }
 
 fn view(state: State, id: ReleaseId, account: Str) -> AccessView {
+  claim if succeeds { (result.access is :full) == holds(state, id, account) }
+
+  // Whoever has made something is never turned away.
+  claim if nothing_is_orphaned(state) and any thing: Text { has_made(state, id, account, thing) } {
+    succeeds and result.access is not :no_access
+  }
+
   _ = state.release(id)
   _ = state.account(id.graph, account)
   cluster = state.testers.get((id, account))?.cluster

@@ -133,6 +133,7 @@ fn Model.remake(edit self, edit state: State, feature: Feature, forget_things: B
 fn Model.widen(edit self, edit state: State, feature: Feature, target: Size, asked: Size?) {
   earlier = copy @trials[feature]
   limit = asked else max(earlier.limit, target)
+  before = copy state
   refusal = refusal_of(edit state, after => widen(edit after, feature.id(), target, asked))
   if limit < target or target < earlier.target or limit < earlier.limit {
     expect refusal == if limit < target { 400 } else { 409 }
@@ -152,6 +153,11 @@ fn Model.widen(edit self, edit state: State, feature: Feature, target: Size, ask
     })
   }
 
+  shown = reports.outcome(before, state, feature.id())
+  granted = shown.granted.flat_map(each => each.accounts.map(account => (account, each.cluster)))
+  expect Map.of_pairs(granted) == now.filter((account, _) => not was.has(account))
+  expect shown.withdrawn.is_empty() and shown.left_read_only.is_empty()
+
   expect was.all((account, cluster) => now.get(account) == cluster)
   expect now.size <= max(target, was.size)
   @trials[feature] = Trial { ..@trials[feature], clusters: now, target, limit }
@@ -167,6 +173,7 @@ fn Model.widen(edit self, edit state: State, feature: Feature, target: Size, ask
 fn Model.shrink(edit self, edit state: State, feature: Feature, target: Size, asked: Size?) {
   edit trial = @trials[feature]
   limit = asked else target
+  before = copy state
   refusal = refusal_of(edit state, after => shrink(edit after, feature.id(), target, asked))
   if limit < target or target > trial.target or limit > trial.limit {
     expect refusal == if limit < target { 400 } else { 409 }
@@ -175,10 +182,22 @@ fn Model.shrink(edit self, edit state: State, feature: Feature, target: Size, as
 
   expect refusal is none
   (trial.target, trial.limit) = (target, limit)
+  var withdrawn = List<reports.Cluster>(), left_read_only = List<reports.Maker>()
   while trial.clusters.size > target {
-    newest = trial.clusters.values().max()
+    newest = trial.clusters.values().max() else panic("there's a tester")
+    accounts = trial.clusters.filter((_, cluster) => cluster == newest).keys().sorted()
+    for account in accounts {
+      made = trial.things.count(thing => thing.0 == account)
+      if made > 0 { left_read_only.push(reports.Maker { account, things: made }) }
+    }
+
+    withdrawn.push(reports.Cluster { cluster: newest, accounts })
     trial.clusters.retain((_, cluster) => cluster != newest)
   }
+
+  shown = reports.outcome(before, state, feature.id())
+  expect shown.withdrawn == withdrawn and shown.left_read_only == left_read_only
+  expect shown.granted.is_empty()
 }
 
 fn Model.invite(edit self, edit state: State, feature: Feature, inviter: Str, guest: Str) {
