@@ -119,14 +119,18 @@ pub proof fn same_lists_same_count(one: State, other: State, graph: Text) {
   spec others = other.friends.entries().filter(row => row.0.0 == graph)
   prove ones.strictly_sorted((a, b) => a.0 < b.0)
   prove others.strictly_sorted((a, b) => a.0 < b.0)
-  prove every row in ones { other.friends.entries().has(row) }
+
+  // Each has the other's rows, so the two are one list.
   prove every row in others { one.friends.entries().has(row) }
+  prove every row in ones { other.friends.entries().has(row) }
   same_members_sorted(ones, others, (a, b) => a.0 < b.0)
   filter_sum(
     one.friends.entries(),
     row => row.0.0 == graph,
     row => row.1.count(friend => friend > row.0.1),
   )
+
+  // And the same for the other's sum.
   filter_sum(
     other.friends.entries(),
     row => row.0.0 == graph,

@@ -103,6 +103,14 @@ pub fn widen(edit state: State, id: ReleaseId, target: Size, limit: Size?) {
   for at, cluster in plan {
     invariant everyone_stays(old state, state)
     invariant newcomers_have_new_apps(old state, state)
+
+    // So they're newer than any tester who was there.
+    invariant every account: Text {
+      if state.testers.row((id, account)) is some(new) and not holds(old state, id, account) {
+        new.invited_by is none and new.cluster > release.clusters_made
+      }
+    }
+
     invariant adds_clusters(old state, state, id, plan[..at])
     invariant clusters_made(state, id) == clusters_made(old state, id) + at
     invariant if is_valid(old state) { is_valid(state) }
