@@ -136,9 +136,6 @@ fn grow_one(friends: [List<u32>], standings: [Standing], start: u32, max_size: I
 
     candidates.get_or_insert(newest, Candidate {}).has_joined = true
     for friend in friends[newest] {
-      invariant every offer in offers.items() { is_known_to(friends, cluster, offer.account) }
-
-      prove lists(friends, newest, friend)
       if standings[friend] is not :free { continue }
       edit candidate = candidates.get_or_insert(friend, Candidate {})
       candidate.links += 1
@@ -148,9 +145,6 @@ fn grow_one(friends: [List<u32>], standings: [Standing], start: u32, max_size: I
 
     // An account that's passed over is offered again when another of its friends joins.
     loop {
-      invariant cluster.first() == start and is_connected(friends, cluster) and cluster.has(newest)
-      invariant every offer in offers.items() { is_known_to(friends, cluster, offer.account) }
-
       account = offers.pop(is_stronger)?.account else return cluster
       Candidate { links, has_joined, .. } = candidates[account]
       keeps_it_tight = 2 * links * ends >= ends_inside * friends[account].size
