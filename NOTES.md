@@ -16,7 +16,11 @@
 4. A release's audience never exceeds its limit.
 5. Nobody in the comparison group gets the feature, by invitation or any other way.
 6. Nobody is given a feature that their app is too old for, or that none of their friends has.
-7. Someone who loses a feature can still read what they made with it.
+7. Someone who loses a feature can still read what they made with it, until that thing is deleted or
+   a manager removes the release and asks to forget its things.
+8. A limit is only raised, and a mark only dropped, when a manager asks for that. Neither happens as
+   a side effect, to make room for someone.
+9. A friendship is between two accounts of one graph, goes both ways, and is counted once.
 
 ## Other rules
 - A cluster is connected, and ends where a circle of friends does or at `cluster_size`. It has just

@@ -54,37 +54,73 @@ accounts come as `items` and `next`, and take `?from=NEXT&limit=N`. A refusal lo
 `{"error":"in_comparison_group","message":"…"}`.
 
 A graph can have 100,000 accounts and 1,000,000 friendships. At that size, loading it or releasing
-to all of it takes one to four seconds, during which other writes wait. NOTES.md has the other limits.
+to all of it takes one to six seconds, or up to ten if many accounts have thousands of friends.
+Other writes wait meanwhile. NOTES.md has the other limits.
 
 ## What's proved
 
 For every route, whatever was done before (src/guarantees.stet):
-- An audience never exceeds its limit.
+- An audience never exceeds its limit, and only an invitation can take it past its target.
 - Nobody holds two features that are marked as incompatible.
 - Nobody in a comparison group has the feature, and nobody leaves the group while the release lasts.
+- A release's target and limit only change in a request that invites nobody and changes no other
+  release, no mark and no graph. Its oldest allowed app never changes.
+- A mark is only dropped by a request that does nothing else, or along with its whole graph.
+- When someone gets a feature, their app is new enough, and a friend of theirs has it in the same
+  cluster or an older one. That request can't also load an app version or a friendship.
+- Someone who's invited joins their inviter's cluster. Any other newcomer is in a newer cluster than
+  everyone who was there.
 - Anyone who loses a feature was in a newer cluster than everyone who keeps it. It only happens when
   the audience is over its target, and neither the target nor the limit has just been raised.
+- Only a tester makes a thing. It's only deleted by a request that does nothing else, or along with
+  a release that already had no audience. Until then its release and its maker's account are there.
+- A friendship joins two different accounts of one graph, and is in each of their lists once. The
+  graph's count of friendships is right.
 
 For the functions that the routes call:
-- Widening removes nobody, and each cluster that it adds is newer than those that were there.
+- Widening removes nobody. It adds just the planned clusters, and a cluster's accounts share a
+  number, so they leave together.
 - A shrink that's accepted ends within its target, withdraws no cluster that would have fitted along
   with the older ones, and leaves the record of what people made alone.
+- A widening is accepted exactly when the release exists, the limit isn't below the target, and
+  neither is lowered. So is a shrink, when neither is raised. They save the target and the limit
+  that the route was sent. Without a limit, widening raises it just to meet the target, and a shrink
+  sets it to the target. The widening route never calls the shrink.
 - An invitation is accepted exactly when a tester invites a friend who has a new enough app, isn't in
-  this trial or an incompatible one, and fits within the limit. They join the inviter's cluster.
-- Access is `full` exactly for the audience, and `read_only` exactly for others who have made something.
+  this trial or an incompatible one, and fits within the limit.
+- A new mark on two different features of a graph is accepted exactly when nobody holds both and
+  it's within the quotas. Any mark can be dropped.
+- A release can be removed exactly when it has no audience, and has no things unless the request
+  says to forget them. A thing can always be deleted.
+- Loading a batch makes and ends exactly the friendships that it names.
+- Access is `full` exactly for the audience, and `read_only` exactly for others who have made
+  something. Looking up a maker's access is never refused as not found.
 
-The proofs take the store's word for what its tables do.
+Where the proofs stop:
+- They take the store's word for what its tables do, and say nothing of a request that panics or
+  runs out of time or memory, which saves nothing.
+- They start from an empty store, and follow what this code saves. Nothing checks the rows that an
+  earlier version saved.
+- The rules for every route can't see the request. Only today's routes may call the functions that
+  resize or remove a release, drop a mark or delete a thing (src/main.stet), but a new route could
+  do one of those by editing the tables itself, if that's all that it did.
+- They don't say that the planner finds anyone, so a widening that added nobody would meet them.
 
 ## What's checked as it runs
 
-Nothing is proved about how clusters are chosen. Each account that's proposed is checked as it's
-added, and the request fails and saves nothing if it isn't eligible or would pass the target. The
-proofs about widening rest on that check. Every change is also checked against the rules in
-src/rules.stet before it's saved, which include that a new tester has a friend in the audience.
+Each account that the planner proposes is checked as it's added, and the request fails and saves
+nothing if it isn't eligible or would pass the target. The proofs about widening rest on that check.
+
+Every change is also checked against the rules in src/rules.stet before it's saved. Most of those
+repeat what's proved. Three are only checked: that only a manager changes a release or a mark, that
+nobody joins a comparison group after its release is made, and that an account is in a graph.
 
 ## What's only tested
 
-That clusters are tight and reach the target when they can, the counts of friendships, previews and
-lists, loading graphs, comparing versions, who may call what, and what survives a crash or a race.
-src/releases.tests compares generated histories with a plain model, and test/largest.py runs the
-largest graph through the built server.
+That clusters are tight and reach the target when they can, choosing the comparison group, that a
+valid batch or new release is accepted, the counts of friendships at a release's edge, previews and
+lists, loading accounts, comparing versions, who may call what, and what survives a crash or a race.
+
+src/releases.tests compares generated histories with a plain model. They widen, shrink, invite, mark
+and unmark, make and end friendships, update and downgrade apps, make and delete things, and remove
+releases and make them again. test/largest.py runs the largest graph through the built server.
