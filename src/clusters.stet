@@ -36,6 +36,7 @@ pub fn grow(network: Network, starts: [u32], room: Int, cluster_size: Int) -> Li
     cluster = grow_one(network.friends, standings, start, min(cluster_size, room_left))
     if cluster.size == 1 and friends_inside(network.friends[start], standings) == 0 { continue }
 
+    // The first account knows the second, or else someone inside. The rest know an earlier one.
     spec grown = clusters + [cluster]
     prove has_company(network, grown, start) by {
       if cluster.size > 1 {

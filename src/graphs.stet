@@ -149,6 +149,7 @@ fn load_friendships(edit state: State, graph: Str, batch: Batch) {
     put_friends(edit state, graph, account, friends)
   }
 
+  // Both ends of each friendship were treated alike, so friendships still go both ways.
   prove every name: Text, one: Text, other: Text {
     are_friends(state, name, one, other)
       == ((are_friends(old state, name, one, other)

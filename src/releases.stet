@@ -78,6 +78,7 @@ pub fn widen(edit state: State, id: ReleaseId, target: Size, limit: Size?) {
     adds_clusters(old state, state, id, plan)
   }
 
+  // Just when it's accepted, since refusing every widening would keep the claims above.
   claim succeeds
     == (goal_in(old state, id) is some(was)
       and target >= was.target
