@@ -1,12 +1,17 @@
 """Starts and calls the built server, for the scripts here and in slow/."""
+import contextlib
 import json
 import os
+import pathlib
+import socket
 import subprocess
+import tempfile
 import time
 import urllib.error
 import urllib.request
 
 TOKEN = "a-token-for-this-test-only"
+HEADERS = {"authorization": f"Bearer {TOKEN}", "content-type": "application/json"}
 
 
 def start():
@@ -16,10 +21,20 @@ def start():
     return server
 
 
+@contextlib.contextmanager
+def own_setting():
+    """Gives a script in slow/ what `stet test` gives one here: a program, a port and a folder."""
+    with socket.create_server(("127.0.0.1", 0)) as probe:
+        port = probe.getsockname()[1]
+    os.environ.setdefault("PROGRAM", str(pathlib.Path(__file__).parents[1] / "tmp/main"))
+    with tempfile.TemporaryDirectory() as folder:
+        os.environ.update(PORT=str(port), URL=f"http://127.0.0.1:{port}", DATA=f"{folder}/data")
+        yield
+
+
 def call(method, path, body=None, status=200):
     data = None if body is None else json.dumps(body, separators=(",", ":")).encode()
-    headers = {"authorization": f"Bearer {TOKEN}", "content-type": "application/json"}
-    request = urllib.request.Request(os.environ["URL"] + path, data, headers, method=method)
+    request = urllib.request.Request(os.environ["URL"] + path, data, HEADERS, method=method)
     began = time.monotonic()
     try:
         reply = urllib.request.urlopen(request, timeout=150)
