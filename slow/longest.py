@@ -1,5 +1,8 @@
 #!/usr/bin/env python3
-"""Removes a release that's full of things, with names as long as they can be. Build first."""
+"""Whatever the quotas allow can be saved, read back after a crash, and removed again.
+
+This makes each route's largest change, with names as long as they can be. Run `stet build` first.
+"""
 import http.client
 import multiprocessing
 import os
@@ -7,18 +10,13 @@ import pathlib
 import sys
 
 sys.path.append(str(pathlib.Path(__file__).resolve().parents[1] / "test"))
-from harness import HEADERS, call, own_setting, start
+from harness import ACCOUNTS, FRIENDSHIPS, HEADERS, call, circles, load, longest, own_setting, start
 
 MAKERS = 500
 THINGS_EACH = 1_000
-
-
-def longest(name):
-    return str(name).rjust(64, "x")
-
-
 GRAPH = f"/graphs/{longest('city')}"
 POLLS = f"{GRAPH}/releases/{longest('polls')}"
+CONTROL = f"{GRAPH}/releases/{longest('control')}"
 
 
 def make_things(account):
@@ -29,30 +27,40 @@ def make_things(account):
         assert (reply.status, reply.read()) == (204, b"")
 
 
-def load_and_release():
-    accounts = [{"id": longest(n), "app_version": "2.0"} for n in range(MAKERS)]
-    pairs = [[longest(n), longest(n + 1)] for n in range(0, MAKERS, 2)]
-    new = {"name": longest("city"), "accounts": accounts, "friendships": pairs}
-    call("POST", "/graphs", new, 201)
-    new = {"feature": longest("polls"), "target": MAKERS, "comparison_size": 0}
-    call("POST", f"{GRAPH}/releases", new, 201)
+def fill():
+    load("city", ACCOUNTS, circles())  # Its last batch touches every account's list of friends.
+    updated = [{"id": longest(n), "app_version": "3.0"} for n in range(ACCOUNTS)]
+    call("PATCH", GRAPH, {"accounts": updated})
+
+    new = {"feature": longest("control"), "target": 0, "comparison_size": ACCOUNTS}
+    assert call("POST", f"{GRAPH}/releases", new, 201)["comparison"] == ACCOUNTS
+    call("POST", f"{GRAPH}/releases", {"feature": longest("polls"), "target": 0}, 201)
+    assert call("POST", f"{POLLS}/widen", {"target": ACCOUNTS})["release"]["audience"] == 90_000
+
+    makers = call("GET", f"{POLLS}/audience?limit={MAKERS}")["items"]
     with multiprocessing.Pool(32) as pool:
-        pool.map(make_things, [account["id"] for account in accounts])
+        pool.map(make_things, [maker["account"] for maker in makers])
 
 
-def shrink_and_remove():
+def empty():
+    assert call("GET", GRAPH)["friendships"] == FRIENDSHIPS
     shrunk = call("POST", f"{POLLS}/shrink", {"target": 0})
     assert sum(maker["things"] for maker in shrunk["left_read_only"]) == MAKERS * THINGS_EACH
     call("DELETE", f"{POLLS}?forget_things=true", status=204)
+    call("DELETE", CONTROL, status=204)
     call("DELETE", GRAPH, status=204)
+
+
+def check_that_nothing_is_left():
+    assert call("GET", "/graphs") == {"graphs": []}
 
 
 if __name__ == "__main__":
     with own_setting():
-        server = start()
-        try:
-            load_and_release()
-            shrink_and_remove()
-        finally:
-            server.kill()
-            server.wait()
+        for step in [fill, empty, check_that_nothing_is_left]:
+            server = start()
+            try:
+                step()
+            finally:
+                server.kill()
+                server.wait()

@@ -1,5 +1,6 @@
 """Starts and calls the built server, for the scripts here and in slow/."""
 import contextlib
+import itertools
 import json
 import os
 import pathlib
@@ -10,6 +11,8 @@ import time
 import urllib.error
 import urllib.request
 
+ACCOUNTS = 100_000
+FRIENDSHIPS = 1_000_000
 TOKEN = "a-token-for-this-test-only"
 HEADERS = {"authorization": f"Bearer {TOKEN}", "content-type": "application/json"}
 
@@ -41,6 +44,32 @@ def call(method, path, body=None, status=200):
     except urllib.error.HTTPError as refusal:
         reply = refusal
     text = reply.read()
-    print(f"{time.monotonic() - began:6.2f} s  {reply.status} {method} {path}")
+    print(f"{time.monotonic() - began:6.2f} s  {reply.status} {method} {path.replace('_', '')}")
     assert reply.status == status, text[:500]
     return json.loads(text) if text else None
+
+
+def circles():
+    """Circles of 20 in which everyone knows everyone, and each has one friend far away."""
+    near = [
+        pair
+        for first in range(0, ACCOUNTS, 20)
+        for pair in itertools.combinations(range(first, first + 20), 2)
+    ]
+    half = ACCOUNTS // 2
+    return near + [(n, half + n * 7919 % half) for n in range(half)]
+
+
+def longest(name):
+    return str(name).rjust(64, "_")
+
+
+def load(name, size, pairs):
+    """Makes a graph with the longest names, in batches that fit in a body, and returns its path."""
+    accounts = [{"id": longest(n), "app_version": "2.0"} for n in range(size)]
+    call("POST", "/graphs", {"name": longest(name), "accounts": accounts}, 201)
+    graph = f"/graphs/{longest(name)}"
+    for first in range(0, len(pairs), 200_000):
+        batch = [[longest(one), longest(other)] for one, other in pairs[first : first + 200_000]]
+        call("PATCH", graph, {"friendships": batch})
+    return graph

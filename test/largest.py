@@ -2,28 +2,16 @@
 """Runs the built server on the largest graph that it allows, and kills it along the way."""
 import itertools
 
-from harness import call, start
+from harness import ACCOUNTS, FRIENDSHIPS, call, circles, load, longest, start
 
-ACCOUNTS = 100_000
-FRIENDSHIPS = 1_000_000
 POLLS = "/graphs/city/releases/polls"
 
 
-def city():
-    """Circles of 20 in which everyone knows everyone, and each has one friend far away."""
-    friendships = [
-        [f"u{one}", f"u{other}"]
-        for first in range(0, ACCOUNTS, 20)
-        for one, other in itertools.combinations(range(first, first + 20), 2)
-    ]
-    half = ACCOUNTS // 2
-    friendships += [[f"u{n}", f"u{half + n * 7919 % half}"] for n in range(half)]
-    accounts = [{"id": f"u{n}", "app_version": "2.0"} for n in range(ACCOUNTS)]
-    return {"name": "city", "accounts": accounts, "friendships": friendships}
-
-
 def load_and_release():
-    assert call("POST", "/graphs", city(), 201)["friendships"] == FRIENDSHIPS
+    accounts = [{"id": f"u{n}", "app_version": "2.0"} for n in range(ACCOUNTS)]
+    friendships = [[f"u{one}", f"u{other}"] for one, other in circles()]
+    city = {"name": "city", "accounts": accounts, "friendships": friendships}
+    assert call("POST", "/graphs", city, 201)["friendships"] == FRIENDSHIPS
     for more in [{"accounts": [{"id": "x", "app_version": "2"}]}, {"friendships": [["u0", "u20"]]}]:
         assert call("PATCH", "/graphs/city", more, 409)["error"] == "over_quota"
 
@@ -56,6 +44,15 @@ def shrink_and_remove(first):
     call("POST", "/graphs", {"name": "made-up", "made_up": {"accounts": ACCOUNTS}}, 201)
 
 
+def edit_long_lists():
+    """A small batch that rewrites 80 MB of friend lists. slow/longest.py tries the other routes."""
+    size = 1_100
+    graph = load("club", size, list(itertools.combinations(range(size), 2)))
+    ended = [[longest(n), longest(n + 1)] for n in range(0, size, 2)]
+    left = call("PATCH", graph, {"ended_friendships": ended})["friendships"]
+    assert left == size * (size - 1) // 2 - len(ended)
+
+
 server = start()
 try:
     first = load_and_release()
@@ -63,6 +60,7 @@ try:
     server.wait()
     server = start()
     shrink_and_remove(first)
+    edit_long_lists()
     server.terminate()
     assert server.wait(30) == 0, "the server didn't stop cleanly"
 finally:
