@@ -47,5 +47,5 @@
 - There can be 100 graphs. Each can have 100 releases and 1,000 incompatible pairs, with 20 for one
   feature. An account can have 5,000 friends. A release can have 500,000 things, with 1,000 for one
   account. Passing one of these gets 409 `over_quota`.
-- A batch can have 32 MiB, and the friend lists that it touches 64 MiB. Past that it gets 413, so a
-  large graph with long ids has to be loaded in smaller batches.
+- A batch can have 32 MiB. Past that it gets 413, so a large graph with long ids has to be loaded in
+  several.

@@ -3,6 +3,7 @@ import json { Json }
 import server/http { Created, Reply, Request, Response }
 import server/verbs { Verbs }
 import ./access { App }
+import ./budgets
 import ./guarantees { has_made, holds, nothing_is_orphaned }
 import ./invitations
 import ./state { database, Name, ReleaseId, State }
@@ -10,12 +11,14 @@ import ./things { Access }
 
 pub fn add_routes(edit router: http.Router<Text>) {
   router.read("GET /graphs/:graph/releases/:feature/accounts/:account", show)
-  router.write("POST /graphs/:graph/releases/:feature/invitations", invite)
-  router.write("PUT /graphs/:graph/releases/:feature/accounts/:account/things/:thing", add_thing)
-  router.write(
-    "DELETE /graphs/:graph/releases/:feature/accounts/:account/things/:thing",
-    remove_thing,
-  )
+  router.with(budgets.small_write, group => {
+    group.write("POST /graphs/:graph/releases/:feature/invitations", invite)
+    group.write("PUT /graphs/:graph/releases/:feature/accounts/:account/things/:thing", add_thing)
+    group.write(
+      "DELETE /graphs/:graph/releases/:feature/accounts/:account/things/:thing",
+      remove_thing,
+    )
+  })
 }
 
 data AccessView is Json { account: Text, access: Access, cluster: Int? }

@@ -51,9 +51,13 @@ fn main() {
     logged_params: ["graph", "feature", "one", "other"],  // The log names no account.
   }
 
+  // The quotas limit a change, to under 200 MB. With a lower limit here, a release could fill up
+  // with more things than could be removed with it.
+  store_options = saved_state.Options { max_change_bytes: system.no_limit }
+
   // Check the settings first, since opening the data may upgrade it, and that can't be undone.
   http_config.validate(host)
-  with saved_state.Store = database.open() {
+  with saved_state.Store = database.open(store_options) {
     cores.each(config.core_count(port), _ => {
       http.serve(
         host,
