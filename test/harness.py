@@ -1,4 +1,5 @@
 """Starts and calls the built server, for the scripts here and in slow/."""
+import concurrent.futures
 import contextlib
 import itertools
 import json
@@ -7,6 +8,7 @@ import pathlib
 import socket
 import subprocess
 import tempfile
+import threading
 import time
 import urllib.error
 import urllib.request
@@ -35,7 +37,7 @@ def own_setting():
         yield
 
 
-def call(method, path, body=None, status=200):
+def call(method, path, body=None, status=200, quiet=False):
     data = None if body is None else json.dumps(body, separators=(",", ":")).encode()
     request = urllib.request.Request(os.environ["URL"] + path, data, HEADERS, method=method)
     began = time.monotonic()
@@ -44,9 +46,36 @@ def call(method, path, body=None, status=200):
     except urllib.error.HTTPError as refusal:
         reply = refusal
     text = reply.read()
-    print(f"{time.monotonic() - began:6.2f} s  {reply.status} {method} {path.replace('_', '')}")
+    if not quiet:
+        print(f"{time.monotonic() - began:6.2f} s  {reply.status} {method} {path.replace('@', '')}")
     assert reply.status == status, text[:500]
     return json.loads(text) if text else None
+
+
+@contextlib.contextmanager
+def app_in_use():
+    """Keeps making a thing in another graph, as a live app would, and checks each reply."""
+    call("POST", "/graphs", {"name": "live", "made_up": {"accounts": 2}}, 201, quiet=True)
+    new = {"feature": "chat", "target": 2, "comparison_size": 0}
+    call("POST", "/graphs/live/releases", new, 201, quiet=True)
+    chat = "/graphs/live/releases/chat"
+    done = threading.Event()
+
+    def keep_writing():
+        while not done.wait(0.1):
+            call("PUT", f"{chat}/accounts/user-1/things/note", status=204, quiet=True)
+
+    with concurrent.futures.ThreadPoolExecutor() as pool:
+        writer = pool.submit(keep_writing)
+        try:
+            yield
+        finally:
+            done.set()
+        writer.result()
+
+    call("POST", f"{chat}/shrink", {"target": 0}, quiet=True)
+    call("DELETE", f"{chat}?forget_things=true", status=204, quiet=True)
+    call("DELETE", "/graphs/live", status=204, quiet=True)
 
 
 def circles():
@@ -61,7 +90,7 @@ def circles():
 
 
 def longest(name):
-    return str(name).rjust(64, "_")
+    return str(name).rjust(64, "@")
 
 
 def load(name, size, pairs):
