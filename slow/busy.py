@@ -1,14 +1,16 @@
 #!/usr/bin/env python3
-"""A manager can release to a large graph while the app is in use. Run `stet build` first.
+"""A manager can run a release on any graph while the app is in use. Run `stet build` first.
 
-The store drops a change that keeps other writers waiting for 10 s.
+The store drops a change that keeps other writers waiting for 10 s. So this tries the shapes of
+graph that cost the most, with the longest names and as many incompatible releases as there can be.
 """
+import itertools
 import pathlib
 import random
 import sys
 
 sys.path.append(str(pathlib.Path(__file__).resolve().parents[1] / "test"))
-from harness import ACCOUNTS, app_in_use, call, load, longest, own_setting, start
+from harness import ACCOUNTS, app_in_use, call, circles, load, longest, own_setting, start
 
 RIVALS = 20
 
@@ -21,23 +23,63 @@ def celebrities():
     return sorted(pairs + [(fan, fan + 1) for fan in fans[::2]])
 
 
-def release_to_all():
-    graph = load("city", ACCOUNTS, celebrities())
+def fan_club():
+    """5,000 accounts come in couples, and they all know the same 199 others."""
+    fans = range(199, 5_199)
+    return list(itertools.product(fans, range(199))) + [(fan, fan + 1) for fan in fans[::2]]
+
+
+def village():
+    """Everyone knows everyone."""
+    return list(itertools.combinations(range(1_414), 2))
+
+
+def strangers():
+    """Friendships are drawn at random, so there are no circles to follow."""
+    rng = random.Random(1)
+    return [rng.sample(range(ACCOUNTS), 2) for _ in range(1_000_000)]
+
+
+def run_releases(shape, rivals_share):
+    print(f"{shape.__name__}, with {rivals_share:.0%} of it in each incompatible release")
+    pairs = shape()
+    size = 1 + max(map(max, pairs))
+    graph = load("city", size, pairs)
+    polls = f"{graph}/releases/{longest('polls')}"
     for n in range(RIVALS):
-        new = {"feature": longest(n), "target": 5_000, "comparison_size": 1_000, "seed": 2}
-        call("POST", f"{graph}/releases", new, 201, quiet=True)
+        taken = int(size * rivals_share / 2)
+        new = {"feature": longest(n), "target": taken, "comparison_size": taken, "seed": 2}
+        rival = call("POST", f"{graph}/releases", new, 201, quiet=True)
         call("PUT", f"{graph}/incompatible/{longest('polls')}/{longest(n)}", status=204, quiet=True)
 
-    new = {"feature": longest("polls"), "target": ACCOUNTS, "cluster_size": 2, "seed": 1}
-    made = call("POST", f"{graph}/releases", new, 201)
-    assert made["audience"] + made["comparison"] == ACCOUNTS - 6_000
+    # The rivals have one seed, and so the same accounts. A few others may have no friend left.
+    free = size - rival["audience"] - rival["comparison"]
+    for cluster_size in [2, 1_000]:
+        new = {"feature": longest("polls"), "target": size, "cluster_size": cluster_size, "seed": 1}
+        made = call("POST", f"{graph}/releases", new, 201)
+        assert 0.98 * free <= made["audience"] + made["comparison"] <= free
+
+        call("POST", f"{polls}/shrink", {"target": 0})
+        widened = call("POST", f"{polls}/widen", {"target": size})
+        assert widened["release"] == made
+
+        call("POST", f"{polls}/shrink", {"target": 0}, quiet=True)
+        call("DELETE", polls, status=204, quiet=True)
 
 
-with own_setting():
-    server = start()
-    try:
-        with app_in_use():
-            release_to_all()
-    finally:
-        server.kill()
-        server.wait()
+for case in [
+    (circles, 0.05),
+    (circles, 0.5),
+    (celebrities, 0.05),
+    (fan_club, 0.05),
+    (village, 0.05),
+    (strangers, 0.05),
+]:
+    with own_setting():
+        server = start()
+        try:
+            with app_in_use():
+                run_releases(*case)
+        finally:
+            server.kill()
+            server.wait()

@@ -1,7 +1,8 @@
 #!/usr/bin/env python3
 """Whatever the quotas allow can be saved, read back after a crash, and removed again.
 
-This makes each route's largest change, with names as long as they can be. Run `stet build` first.
+This makes each route's largest change, with names as long as they can be, while the app is in use.
+Run `stet build` first.
 """
 import http.client
 import multiprocessing
@@ -10,7 +11,9 @@ import pathlib
 import sys
 
 sys.path.append(str(pathlib.Path(__file__).resolve().parents[1] / "test"))
-from harness import ACCOUNTS, FRIENDSHIPS, HEADERS, call, circles, load, longest, own_setting, start
+from harness import (
+    ACCOUNTS, FRIENDSHIPS, HEADERS, app_in_use, call, circles, load, longest, own_setting, start,
+)
 
 MAKERS = 500
 THINGS_EACH = 1_000
@@ -51,16 +54,17 @@ def empty():
     call("DELETE", GRAPH, status=204)
 
 
-def check_that_nothing_is_left():
-    assert call("GET", "/graphs") == {"graphs": []}
+def check_that_it_is_gone():
+    assert [graph["name"] for graph in call("GET", "/graphs")["graphs"]] == ["live"]
 
 
 if __name__ == "__main__":
     with own_setting():
-        for step in [fill, empty, check_that_nothing_is_left]:
+        for step in [fill, empty, check_that_it_is_gone]:
             server = start()
             try:
-                step()
+                with app_in_use():
+                    step()
             finally:
                 server.kill()
                 server.wait()
