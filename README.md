@@ -54,8 +54,9 @@ accounts come as `items` and `next`, and take `?from=NEXT&limit=N`. A refusal lo
 `{"error":"in_comparison_group","message":"…"}`.
 
 A graph can have 100,000 accounts and 1,000,000 friendships. At that size, loading it or releasing
-to all of it takes one to six seconds, or up to ten if many accounts have thousands of friends.
-Other writes wait meanwhile. NOTES.md has the other limits.
+to all of it takes one to five seconds, and other writes wait meanwhile. If a much slower machine
+keeps one waiting for ten seconds, the long request gets 503 and saves nothing. NOTES.md has the
+other limits.
 
 ## What's proved
 
@@ -108,8 +109,8 @@ Where the proofs stop:
 
 ## What's checked as it runs
 
-Each account that the planner proposes is checked as it's added, and the request fails and saves
-nothing if it isn't eligible or would pass the target. The proofs about widening rest on that check.
+What the planner proposes is checked as it's added, and the request fails and saves nothing if an
+account isn't eligible or a cluster would pass the target. The proofs about widening rest on that check.
 
 Every change is also checked against the rules in src/rules.stet before it's saved. Most of those
 repeat what's proved. Three are only checked: that only a manager changes a release or a mark, that
@@ -124,3 +125,7 @@ lists, loading accounts, comparing versions, who may call what, and what survive
 src/releases.tests compares generated histories with a plain model. They widen, shrink, invite, mark
 and unmark, make and end friendships, update and downgrade apps, make and delete things, and remove
 releases and make them again. test/largest.py runs the largest graph through the built server.
+
+Two scripts take minutes, so run them by hand after `stet build`. Both keep an app writing, and use
+the longest names. slow/longest.py makes each route's largest change, and slow/busy.py runs releases
+on the shapes of graph that cost the most.

@@ -1,5 +1,5 @@
 // Who may be brought into a release.
-import ./guarantees { is_valid, may_join }
+import ./guarantees { holds, is_in_rival_trial, is_set_aside, is_valid, may_join }
 import ./state { ReleaseId, State, Tester }
 
 pub table Refusal     | message: Literal {
@@ -10,23 +10,76 @@ pub table Refusal     | message: Literal {
   in_clashing_trial   | "They're in the trial of an incompatible feature."
 }
 
+// The other trial's testers can't have this feature, so a fair comparison group can't either.
+pub fn clashes(state: State, id: ReleaseId, account: Str) -> Bool {
+  claim result == is_in_rival_trial(state, id, account)
+
+  for rival in rivals(state, id) {
+    if state.testers.has((rival, account)) or state.comparison.has((rival, account)) { return true }
+  }
+
+  false
+}
+
+// The same for a whole graph, where that's much quicker than asking about each account.
+pub fn all_who_clash(state: State, id: ReleaseId) -> Set<Text> {
+  claim are_all_who_clash(state, id, result)
+
+  var accounts = Set<Text>()
+  others = rivals(state, id)
+  for at, rival in others {
+    invariant every account: Text {
+      accounts.has(account) == any other in others[..at] {
+        holds(state, other, account) or is_set_aside(state, other, account)
+      }
+    }
+
+    accounts.extend(in_trial(state, rival))
+  }
+
+  accounts
+}
+
+fn in_trial(state: State, id: ReleaseId) -> List<Text> {
+  claim every account: Text {
+    result.has(account) == (holds(state, id, account) or is_set_aside(state, id, account))
+  }
+
+  audience = state.testers.all().under(id).keys()
+  aside = state.comparison.all().under(id).keys()
+  prove every key in aside { key.0 == id and state.comparison.row(key) is not none }
+  prove every key in aside { is_set_aside(state, id, key.1) }
+  prove every key in audience { holds(state, id, key.1) }
+  (audience + aside).map(key => key.1)
+}
+
+pub spec fn are_all_who_clash(state: State, id: ReleaseId, accounts: Set<Text>) -> Bool {
+  every account: Text {
+    accounts.has(account) == is_in_rival_trial(state, id, account)
+  }
+}
+
+fn rivals(state: State, id: ReleaseId) -> List<ReleaseId> {
+  claim every other: ReleaseId {
+    result.has(other) == (other != id and guarantees.are_incompatible(state, id, other))
+  }
+
+  marked = state.incompatible_with(id).map(feature => ReleaseId { graph: id.graph, feature })
+  marked.filter(other => other != id)
+}
+
 // Returns why an account can't join a release, or none if it can.
-pub fn refusal(state: State, id: ReleaseId, account: Str) -> Refusal? {
+pub fn refusal(state: State, id: ReleaseId, account: Str, is_clashing: Bool) -> Refusal? {
+  proved require is_clashing == is_in_rival_trial(state, id, account)
   claim (result is none) == may_join(state, id, account)
-  claim if result is some(:already_in) { guarantees.holds(state, id, account) }
+  claim if result is some(:already_in) { holds(state, id, account) }
 
   release = state.releases.get(id) else return :unknown
   found = state.accounts.get((id.graph, account)) else return :unknown
   if state.testers.has((id, account)) { return :already_in }
   if state.comparison.has((id, account)) { return :in_comparison_group }
   if found.app_version < release.terms.min_app_version { return :app_too_old }
-
-  // The other trial's testers can't have this feature, so a fair comparison group can't either.
-  for feature in state.incompatible_with(id) {
-    key = (ReleaseId { graph: id.graph, feature }, copy account)
-    if state.testers.has(key) or state.comparison.has(key) { return :in_clashing_trial }
-  }
-
+  if is_clashing { return :in_clashing_trial }
   none
 }
 

@@ -20,6 +20,7 @@ pub fn grow(network: Network, starts: [u32], room: Int, cluster_size: Int) -> Li
     every account in cluster { has_company(network, result[..=at], account) }
   }
 
+  circles = network.friends.map(friends => Set.of(friends))
   var standings = copy network.standings, clusters = List<List<u32>>(), room_left = room
   for start in by_share_inside(network, starts) {
     invariant every at, cluster in clusters {
@@ -33,7 +34,7 @@ pub fn grow(network: Network, starts: [u32], room: Int, cluster_size: Int) -> Li
     if room_left <= 0 { break }
     if standings[start] is not :free { continue }
 
-    cluster = grow_one(network.friends, standings, start, min(cluster_size, room_left))
+    cluster = grow_one(network.friends, circles, standings, start, min(cluster_size, room_left))
     if cluster.size == 1 and friends_inside(network.friends[start], standings) == 0 { continue }
 
     // The first account knows the second, or else someone inside. The rest know an earlier one.
@@ -120,13 +121,20 @@ spec fn is_connected(friends: [List<u32>], cluster: [u32]) -> Bool {
   every at in 1..cluster.size { is_known_to(friends, cluster[..at], cluster[at]) }
 }
 
-fn grow_one(friends: [List<u32>], standings: [Standing], start: u32, max_size: Int) -> List<u32> {
+// `circles` has the same friends, as sets.
+fn grow_one(
+  friends: [List<u32>],
+  circles: [Set<u32>],
+  standings: [Standing],
+  start: u32,
+  max_size: Int,
+) -> List<u32> {
   claim result.first() == start and is_connected(friends, result)
 
   var cluster: List<u32> = [start]
   if max_size == 1 { return cluster }
 
-  var candidates = first_candidates(friends, standings, start), offers = Heap<Offer>()
+  var candidates = first_candidates(circles, standings, start), offers = Heap<Offer>()
   var newest = start
 
   // Of the members' friendships, counted from each member's end, how many stay in the cluster.
@@ -162,17 +170,22 @@ fn grow_one(friends: [List<u32>], standings: [Standing], start: u32, max_size: I
   cluster
 }
 
-fn first_candidates(
-  friends: [List<u32>],
-  standings: [Standing],
-  start: u32,
-) -> Map<u32, Candidate> {
-  circle = Set.of(friends[start])
+fn first_candidates(circles: [Set<u32>], standings: [Standing], start: u32) -> Map<u32, Candidate> {
   var candidates = Map<u32, Candidate>()
-  for friend in friends[start] {
+  for friend in circles[start] {
     if standings[friend] is not :free { continue }
-    candidates[friend] = Candidate { mutual: friends[friend].count(other => circle.has(other)) }
+    candidates[friend] = Candidate { mutual: count_shared(circles[start], circles[friend]) }
   }
 
   candidates
+}
+
+// This goes through the smaller set, since thousands of clusters may start next to one account who
+// has thousands of friends.
+fn count_shared(one: Set<u32>, other: Set<u32>) -> Int {
+  if one.size < other.size {
+    one.count(account => other.has(account))
+  } else {
+    other.count(account => one.has(account))
+  }
 }

@@ -22,11 +22,16 @@ pub spec fn may_join(state: State, id: ReleaseId, account: Text) -> Bool {
     and found.app_version >= release.terms.min_app_version
     and not holds(state, id, account)
     and not is_set_aside(state, id, account)
-    and every other: ReleaseId {
-      if are_incompatible(state, id, other) {
-        not holds(state, other, account) and not is_set_aside(state, other, account)
-      }
-    }
+    and not is_in_rival_trial(state, id, account)
+}
+
+// Whether an account is in the audience or the comparison group of an incompatible release.
+pub spec fn is_in_rival_trial(state: State, id: ReleaseId, account: Text) -> Bool {
+  any other: ReleaseId {
+    other != id
+      and are_incompatible(state, id, other)
+      and (holds(state, other, account) or is_set_aside(state, other, account))
+  }
 }
 
 pub spec fn audiences_are_within_limits(state: State) -> Bool {

@@ -63,9 +63,10 @@ fn Survey.of(state: State, id: ReleaseId) -> Survey {
     numbers[account] = u32(number)
   }
 
+  clashing = admission.all_who_clash(state, id)
   network = Network {
     friends: ids.map(account => state.friends_of(id.graph, account).map(friend => numbers[friend])),
-    standings: ids.map(account => standing(state, id, account)),
+    standings: ids.map(account => standing(state, id, account, clashing)),
   }
 
   var starts = numbers.values(), rng = random.new(terms.seed)
@@ -73,10 +74,11 @@ fn Survey.of(state: State, id: ReleaseId) -> Survey {
   Survey { ids, network, starts, cluster_size: terms.cluster_size }
 }
 
-fn standing(state: State, id: ReleaseId, account: Str) -> Standing {
+fn standing(state: State, id: ReleaseId, account: Str, clashing: Set<Text>) -> Standing {
+  proved require admission.are_all_who_clash(state, id, clashing)
   claim if result is :inside { holds(state, id, account) }
 
-  match admission.refusal(state, id, account) {
+  match admission.refusal(state, id, account, clashing.has(account)) {
     none => :free
     some(:already_in) => :inside
     some(_) => :barred

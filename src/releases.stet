@@ -1,7 +1,7 @@
 // What managers do to a release. If one of these functions fails, it may have edited the state, so
 // the change has to be discarded.
 import error
-import ./admission
+import ./admission { are_all_who_clash }
 import ./guarantees {
   comparison_groups_stay, everyone_stays, holds, friendships_go_both_ways, has_lasting_friend,
   is_newcomer, is_valid, newcomers_have_friends, newcomers_have_new_apps, new_clusters_are_newest,
@@ -50,12 +50,13 @@ pub fn set_aside(edit state: State, id: ReleaseId, size: Int?) {
     )
   }
 
+  clashing = admission.all_who_clash(state, id)
   for at, cluster in group {
     invariant if is_valid(old state) { is_valid(state) }
     invariant comparison_groups_stay(old state, state)
 
     for account in cluster {
-      check_proposed(state, id, account)
+      check_proposed(state, id, account, clashing)
       state.comparison.insert((id, account), at + 1)
     }
   }
@@ -99,9 +100,14 @@ pub fn widen(edit state: State, id: ReleaseId, target: Size, limit: Size?) {
   }
 
   plan = planning.widening(state, id, target)
+  clashing = admission.all_who_clash(state, id)
   release.goal = goal
   state.releases.put(id, release)
+
+  // Counting rows gets slow once a change has added many, so the audience is only counted once.
+  var room = target - state.audience_size(id)
   for at, cluster in plan {
+    invariant state.testers.count_in(:under(id)) + room == target
     invariant everyone_stays(old state, state)
     invariant newcomers_have_new_apps(old state, state)
 
@@ -121,7 +127,9 @@ pub fn widen(edit state: State, id: ReleaseId, target: Size, limit: Size?) {
       and now.terms == release.terms
       and now.goal == goal
 
-    add_cluster(edit state, id, cluster)
+    if cluster.size > room { panic("the plan passes the target") }
+    room -= cluster.size
+    add_cluster(edit state, id, cluster, clashing)
   }
 
   prove if is_valid(old state) and friendships_go_both_ways(old state) {
@@ -150,7 +158,13 @@ spec fn adds_clusters(before: State, after: State, id: ReleaseId, plan: [Cluster
     }
 }
 
-fn add_cluster(edit state: State, id: ReleaseId, accounts: [Text]) {
+fn add_cluster(edit state: State, id: ReleaseId, accounts: [Text], clashing: Set<Text>) {
+  proved require are_all_who_clash(state, id, clashing)
+  proved require goal_in(state, id) is some(goal)
+    and state.testers.count_in(:under(id)) + accounts.size <= goal.target
+  claim succeeds
+  claim state.testers.count_in(:under(id))
+    == (old state).testers.count_in(:under(id)) + accounts.size
   claim if is_valid(old state) { is_valid(state) }
   claim everyone_stays(old state, state)
   claim only_resizes(old state, state, id)
@@ -175,15 +189,16 @@ fn add_cluster(edit state: State, id: ReleaseId, accounts: [Text]) {
   release.clusters_made += 1
   state.releases.put(id, release)
   for account in accounts {
-    check_proposed(state, id, account)
-    if state.audience_size(id) >= release.goal.target { panic("the plan passes the target") }
+    check_proposed(state, id, account, clashing)
     admission.admit(edit state, id, account, Tester { cluster: release.clusters_made })
   }
 }
 
 // Nothing is proved about how clusters are planned, so each account in one is checked.
-fn check_proposed(state: State, id: ReleaseId, account: Str) {
-  if admission.refusal(state, id, account) is some(refusal) {
+fn check_proposed(state: State, id: ReleaseId, account: Str, clashing: Set<Text>) {
+  proved require are_all_who_clash(state, id, clashing)
+
+  if admission.refusal(state, id, account, clashing.has(account)) is some(refusal) {
     panic("the plan has an account that's refused: {refusal}")
   }
 }

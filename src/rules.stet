@@ -68,11 +68,30 @@ fn nothing_clashes(before: State, after: State) -> Bool {
 }
 
 fn new_testers_are_clear(before: State, after: State) -> Bool {
-  after.testers.all_changes(before.testers, ((id, account), _, new) => {
-    if new is none { return true }
+  newcomers(before, after).all((id, accounts) => {
     marks = after.incompatible.all().under((id.graph, id.feature)).keys()
-    not marks.any(((graph, _, feature)) => holds(after, graph, feature, account))
+    not marks.any(((graph, _, feature)) => any_holds(after, ReleaseId { graph, feature }, accounts))
   })
+}
+
+// The testers who were added or edited, so that a rule needn't read their release again for each.
+fn newcomers(before: State, after: State) -> Map<ReleaseId, Set<Text>> {
+  var found = Map<ReleaseId, Set<Text>>()
+  _ = after.testers.all_changes(before.testers, ((id, account), _, new) => {
+    if new is not none { found.get_or_insert(id, Set()).add(account) }
+    true
+  })
+
+  found
+}
+
+// There may be one account or most of a graph, so this goes through whichever side is smaller.
+fn any_holds(state: State, id: ReleaseId, accounts: Set<Text>) -> Bool {
+  if accounts.size < state.testers.count_under(id) {
+    accounts.any(account => state.testers.has((id, account)))
+  } else {
+    state.testers.all().under(id).keys().any(((_, tester)) => accounts.has(tester))
+  }
 }
 
 fn new_marks_are_clear(before: State, after: State) -> Bool {
@@ -90,10 +109,8 @@ fn holds(state: State, graph: Str, feature: Str, account: Str) -> Bool {
 
 // A limit can be broken by adding a tester, or by lowering it.
 fn is_within_limits(before: State, after: State) -> Bool {
-  after.testers.all_changes(
-    before.testers,
-    ((id, _), _, new) => new is none or is_within_limit(after, id),
-  ) and after.releases.all_changes(before.releases, (id, _, _) => is_within_limit(after, id))
+  newcomers(before, after).all((id, _) => is_within_limit(after, id))
+    and after.releases.all_changes(before.releases, (id, _, _) => is_within_limit(after, id))
 }
 
 fn is_within_limit(state: State, id: ReleaseId) -> Bool {

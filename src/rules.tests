@@ -100,6 +100,8 @@ test "nobody holds two incompatible features" {
   release_events(edit overlapping, ["di", "ed"])
   expect broken_in(marked, state => release_events(edit state, ["ed", "flo"])) == ""
   expect broken_in(marked, state => release_events(edit state, ["di", "ed"])) == rule
+  expect broken_in(marked, state => release_events(edit state, ["di", "ed", "flo", "aside"]))
+    == rule
   expect broken_in(overlapping, mark) == rule
   expect broken_in(marked, state => state.incompatible.remove(("g", "polls", "events"))) == rule
 }
