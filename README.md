@@ -103,8 +103,9 @@ Where the proofs stop:
 - They start from an empty store, and follow what this code saves. Nothing checks the rows that an
   earlier version saved.
 - The rules for every route can't see the request. Only today's routes may call the functions that
-  resize or remove a release, drop a mark or delete a thing (src/main.stet), but a new route could
-  do one of those by editing the tables itself, if that's all that it did.
+  resize a release, withdraw testers, drop a mark, or remove a graph, a release or a thing
+  (src/main.stet), but a new route could do one of those by editing the tables itself, if that's all
+  that it did.
 - They don't say that the planner finds anyone, so a widening that added nobody would meet them.
 
 ## What's checked as it runs
@@ -113,8 +114,9 @@ What the planner proposes is checked as it's added, and the request fails and sa
 account isn't eligible or a cluster would pass the target. The proofs about widening rest on that check.
 
 Every change is also checked against the rules in src/rules.stet before it's saved. Most of those
-repeat what's proved. Three are only checked: that only a manager changes a release or a mark, that
-nobody joins a comparison group after its release is made, and that an account is in a graph.
+repeat what's proved. Three are only checked: that the app's servers can only invite and make or
+delete things, that nobody joins a comparison group after its release is made, and that an account
+is in a graph.
 
 ## What's only tested
 

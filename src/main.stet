@@ -12,14 +12,18 @@ import ./app_routes
 import ./clash_routes
 import ./clashes
 import ./graph_routes
+import ./graphs
 import ./release_routes
 import ./releases
 import ./state { database }
 import ./things
+import ./withdrawal
 
-// Only the route that's asked to may resize or remove a release, drop a mark or delete a thing.
+// Only the route that's asked to may resize a release, drop a mark, or remove a graph, a release or
+// a thing.
 claim never uses releases.widen except [release_routes.create, release_routes.resize]
 claim never uses releases.shrink except [release_routes.resize]
+claim never uses withdrawal.reduce_to except [releases.shrink]
 
 claim never uses release_routes.resize except [
   release_routes.widen,
@@ -28,6 +32,7 @@ claim never uses release_routes.resize except [
 ]
 
 claim never uses releases.remove except [release_routes.remove]
+claim never uses graphs.remove except [graph_routes.remove]
 claim never uses clashes.unmark except [clash_routes.unmark]
 claim never uses things.remove except [app_routes.remove_thing]
 

@@ -23,8 +23,8 @@ pub fn enforce(before: State, after: State, edit tx: Tx) {
     goals_change_alone(before, after),
   )
   tx.guard_rule(
-    "only a manager changes a release or a mark",
-    tx.role >= manager_role or limits_and_marks_are_unchanged(before, after),
+    "only a manager does more than invite, or make or delete a thing",
+    tx.role >= manager_role or only_invites_or_edits_things(before, after),
   )
 }
 
@@ -202,8 +202,11 @@ fn only_resizes(before: State, after: State, id: ReleaseId) -> Bool {
     })
 }
 
-fn limits_and_marks_are_unchanged(before: State, after: State) -> Bool {
-  after.releases.all_changes(before.releases, (_, _, _) => false)
+fn only_invites_or_edits_things(before: State, after: State) -> Bool {
+  after.testers.all_changes(before.testers, (_, _, new) => new?.invited_by is not none)
+    and graphs_are_unchanged(before, after)
+    and after.releases.all_changes(before.releases, (_, _, _) => false)
+    and after.comparison.all_changes(before.comparison, (_, _, _) => false)
     and after.incompatible.all_changes(before.incompatible, (_, _, _) => false)
 }
 

@@ -220,11 +220,29 @@ test "a limit can't be raised for an invitation, or along with another release's
   }) == rule
 }
 
+const managers_only = "only a manager does more than invite, or make or delete a thing"
+
 test "the app's servers can invite, but can't change a limit or a mark" {
-  rule = "only a manager changes a release or a mark"
+  rule = managers_only
   var marked = sample()
   mark(edit marked)
   expect broken_in(marked, state => invite(edit state, "ed"), role: 0) == ""
   expect broken_in(marked, state => set_goal(edit state, 4, 6), role: 0) == rule
   expect broken_in(marked, unmark, role: 0) == rule
+}
+
+fn needs_a_manager(before: State, make_edit: fn(edit State)) -> Bool {
+  broken_in(before, make_edit) == "" and broken_in(before, make_edit, role: 0) == managers_only
+}
+
+test "nor can they withdraw a cluster, add someone uninvited or change a graph" {
+  var over_target = sample()
+  add(edit over_target, "ed")
+  expect needs_a_manager(over_target, state => {
+    for name in ["cy", "di", "ed"] { state.testers.remove((polls, name)) }
+  })
+
+  updated = Account { app_version: Version { major: 2 } }
+  expect needs_a_manager(sample(), state => add(edit state, "ed"))
+  expect needs_a_manager(sample(), state => state.accounts.put(("g", "outdated"), updated))
 }
