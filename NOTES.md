@@ -8,6 +8,18 @@
   made takes no place in the audience, and may be given an incompatible feature.
 - **Should a shrink hit its target exactly?** Here it withdraws only whole clusters, so it may end
   below the target.
+- **Should a shrink go by the audience, when invitations have taken that past the target?** Here it
+  goes by the target. With a target of 50 and an audience of 100, a shrink to 70 is refused, and the
+  manager has to widen to 70 first. Nor can they lower just the limit without going back to 50.
+- **Should the default comparison group count accounts that have no eligible friend?** Here it does,
+  though they can't be in either group. So while few people have a new enough app, the comparison
+  group may take everyone who could have been a tester, and it never changes. It could be a tenth of
+  those who have an eligible friend.
+- **Should a mark be refused if one feature's testers are in the other's comparison group?** Here
+  it's accepted without a warning, so that group may be using the incompatible feature. If the mark
+  comes before the releases, they keep apart.
+- **Should a tester keep the feature after an app downgrade, or with no friend left in it?** Here
+  they do, until their cluster is withdrawn. One account can't be withdrawn or erased by itself.
 
 ## What must always hold
 1. Widening a release never takes the feature from anyone.

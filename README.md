@@ -99,7 +99,8 @@ For the functions that the routes call:
 
 Where the proofs stop:
 - They take the store's word for what its tables do, and say nothing of a request that panics or
-  runs out of time or memory, which saves nothing.
+  runs out of time, memory or disk, which saves nothing. So a request can still fail where it's
+  "accepted" above.
 - They start from an empty store, and follow what this code saves. Nothing checks the rows that an
   earlier version saved.
 - The rules for every route can't see the request. Only today's routes may call the functions that
@@ -123,6 +124,7 @@ is in a graph.
 That clusters are tight and reach the target when they can, choosing the comparison group, that a
 valid batch or new release is accepted, the counts of friendships at a release's edge, previews and
 lists, loading accounts, comparing versions, who may call what, and what survives a crash or a race.
+So is that the routes for invitations, marks, things and batches pass on what they were sent.
 
 src/releases.tests compares generated histories with a plain model. They widen, shrink, invite, mark
 and unmark, make and end friendships, update and downgrade apps, make and delete things, and remove

@@ -9,7 +9,8 @@ import ./state { ReleaseId, State }
 // The accounts of one cluster.
 pub type Cluster = List<Text>
 
-// Without a `size`, the group has a tenth of the accounts that could take part, and at least two.
+// Without a `size`, the group has a tenth of the eligible accounts, and at least two. That counts
+// those who have no eligible friend, though they can't be in it.
 pub fn comparison_group(state: State, id: ReleaseId, size: Int?) -> List<Cluster> {
   survey = Survey.of(state, id)
   free_count = survey.network.standings.count(standing => standing is :free)
