@@ -365,6 +365,94 @@ test "when three invitations race for the last place, one gets it" {
   })
 }
 
+// Loads the graph "town" with these friendships, whose accounts have app 5.10.
+fn load_friends(friendships: [(Text, Text)]) {
+  app_version = version.Version { major: 5, minor: 10 }
+  ids = Set.of(friendships.map(pair => pair.0) + friendships.map(pair => pair.1))
+  accounts = ids.keys().map(id => graphs.NewAccount { id, app_version })
+  batch =
+    json.object().put("name", "town").put("accounts", accounts).put("friendships", friendships)
+  expect manager().post("/graphs", batch.finish()).status() == 201
+}
+
+fn post_release(body: Str) -> Reply { manager().post("/graphs/town/releases", body) }
+
+// Has a tester in cluster 1 invite one of the ten who's outside the audience.
+fn invite_another() -> Reply {
+  audience = manager().get("{polls}/audience")
+  testers = listed("{polls}/audience")
+  clusters = List.filled_by(testers.size, at => audience.int_at("items.{at}.cluster"))
+  inviter = testers[clusters.find(1) else panic("cluster 1 is in")]
+  outsiders = List.filled_by(10, n => "u{n}").filter(account => not testers.has(account))
+  invite(inviter, outsiders[0])
+}
+
+// Ten accounts are all friends. Polls has target 4 and limit 10, and two clusters of two. The first
+// of those has invited four more.
+fn grow_past_target() {
+  var friendships = List<(Text, Text)>()
+  for one in 0..10 {
+    for other in 0..one { friendships.push(("u{one}", "u{other}")) }
+  }
+
+  load_friends(friendships)
+  new = `{"feature":"polls","target":4,"limit":10,"cluster_size":2,"comparison_size":0}`
+  expect post_release(new).int_at("clusters") == 2
+  for _ in 0..4 { expect invite_another().status() == 201 }
+  expect manager().get(polls).int_at("audience") == 8
+}
+
+// The clusters that a shrink withdrew, and the audience, the target and the limit that it left.
+fn shrunk_to(reply: Reply) -> (List<Int>, Int, Int, Int) {
+  expect reply.status() == 200
+  (
+    List.filled_by(reply.int_at("withdrawn.size"), at => reply.int_at("withdrawn.{at}.cluster")),
+    reply.int_at("release.audience"),
+    reply.int_at("release.target"),
+    reply.int_at("release.limit"),
+  )
+}
+
+test "a shrink can trim an audience that invitations have taken past its target" {
+  with_server(() => {
+    grow_past_target()
+    preview = manager().get("{polls}/shrink/preview?target=7")
+    reply = shrink(7)
+    expect shrunk_to(reply) == ([2], 6, 4, 7)
+    expect preview.body == reply.body
+    expect invite_another().status() == 201
+    expect invite_another().text_at("error") == "audience_full"
+  })
+}
+
+test "a shrink can lower just the limit, or just the audience" {
+  with_server(() => {
+    grow_past_target()
+    expect shrunk_to(shrink(9)) == ([], 8, 4, 9)
+    expect shrunk_to(manager().post("{polls}/shrink", `{"target":7,"limit":9}`)) == ([2], 6, 4, 9)
+    expect shrunk_to(shrink(3)) == ([1], 0, 3, 3)
+  })
+}
+
+test "a shrink can't pass the old limit, or its own" {
+  with_server(() => {
+    grow_past_target()
+    before = manager().get(polls).body
+    for (body, query, status) in [
+      (`{"target":11}`, "target=11", 409),
+      (`{"target":7,"limit":11}`, "target=7&limit=11", 409),
+      (`{"target":7,"limit":6}`, "target=7&limit=6", 400),
+      (`{"target":12,"limit":11}`, "target=12&limit=11", 400),
+    ] {
+      refused = manager().post("{polls}/shrink", body)
+      expect refused.status() == status
+      expect status == 400 or refused.text_at("error") == "not_narrower"
+      expect manager().get("{polls}/shrink/preview?{query}").body == refused.body
+      expect manager().get(polls).body == before
+    }
+  })
+}
+
 fn make(account: Str, thing: Str) -> Reply {
   app().put("{polls}/accounts/{account}/things/{thing}", "")
 }
