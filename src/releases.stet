@@ -214,11 +214,23 @@ pub fn shrink(edit state: State, id: ReleaseId, target: Size, limit: Size?) {
   claim if succeeds { state.testers.count_in(:under(id)) <= target }
   claim removes_only_excess(old state, state, id, target)
   claim succeeds
-    == (goal_in(old state, id) is some(was)
-      and target <= was.target
-      and (limit is none or (limit is some(asked) and target <= asked <= was.limit)))
+    == (goal_in(old state, id) is some(was) and target <= (limit else target) <= was.limit)
   claim if succeeds {
-    goal_in(state, id) is some(now) and now.target == target and now.limit == (limit else target)
+    goal_in(old state, id) is some(was)
+      and goal_in(state, id) is some(now)
+      and now.target == min(target, was.target)
+      and now.limit == (limit else target)
+  }
+
+  // However an audience came to be its size, a manager can ask for any smaller one.
+  claim if is_valid(old state) and target < (old state).testers.count_in(:under(id)) {
+    succeeds or limit is not none
+  }
+
+  // And asking never makes the release larger, now or later.
+  claim every other: ReleaseId, account: Text { not is_newcomer(old state, state, other, account) }
+  claim if goal_in(old state, id) is some(was) {
+    goal_in(state, id) is some(now) and now.target <= was.target and now.limit <= was.limit
   }
 
   var release = state.release(id)

@@ -21,6 +21,7 @@ type Thing = lunch | dinner
 type Step =
   | widen(Feature, more: Count, spare: Count)
   | shrink(Feature, fewer: Count)
+  | trim_audience(Feature, fewer: Count)
   | widen_to(Feature, target: Count, limit: Count?)
   | shrink_to(Feature, target: Count, limit: Count?)
   | invite(Feature, tester: Count, friend: Count)
@@ -175,13 +176,13 @@ fn Model.shrink(edit self, edit state: State, feature: Feature, target: Size, as
   limit = asked else target
   before = copy state
   refusal = refusal_of(edit state, after => shrink(edit after, feature.id(), target, asked))
-  if limit < target or target > trial.target or limit > trial.limit {
+  if limit < target or target > trial.limit or limit > trial.limit {
     expect refusal == if limit < target { 400 } else { 409 }
     return
   }
 
   expect refusal is none
-  (trial.target, trial.limit) = (target, limit)
+  (trial.target, trial.limit) = (min(target, trial.target), limit)
   var withdrawn = List<reports.Cluster>(), left_read_only = List<reports.Maker>()
   while trial.clusters.size > target {
     newest = trial.clusters.values().max() else panic("there's a tester")
@@ -241,6 +242,9 @@ fn Model.take_step(edit self, edit state: State, step: Step) {
     }
     :shrink(feature, fewer) => {
       @shrink(edit state, feature, max(@trials[feature].target - fewer, 0), none)
+    }
+    :trim_audience(feature, fewer) => {
+      @shrink(edit state, feature, max(@trials[feature].clusters.size - fewer, 0), none)
     }
     :widen_to(feature, target, limit) => @widen(edit state, feature, target, limit)
     :shrink_to(feature, target, limit) => @shrink(edit state, feature, target, limit)
@@ -358,6 +362,16 @@ test "and so do releases that start with things, and someone who can only read t
     :widen(:events, 6, 4),
     :make(:events, 1, :lunch),
   ]
+  check_steps(seed, opening + steps)
+}
+
+test "and releases that invitations have taken past their targets" (seed: u8, steps: List<Step>) {
+  var opening = List<Step>()
+  for feature in Feature.all {
+    opening.push(:widen(feature, 5, 7))
+    for n in 0..10 { opening.push(:invite(feature, n, n)) }
+  }
+
   check_steps(seed, opening + steps)
 }
 
