@@ -8,9 +8,6 @@
   made takes no place in the audience, and may be given an incompatible feature.
 - **Should a shrink hit its target exactly?** Here it withdraws only whole clusters, so it may end
   below the target.
-- **Should a shrink go by the audience, when invitations have taken that past the target?** Here it
-  goes by the target. With a target of 50 and an audience of 100, a shrink to 70 is refused, and the
-  manager has to widen to 70 first. Nor can they lower just the limit without going back to 50.
 - **Should the default comparison group count accounts that have no eligible friend?** Here it does,
   though they can't be in either group. So while few people have a new enough app, the comparison
   group may take everyone who could have been a tester, and it never changes. It could be a tenth of
@@ -23,7 +20,8 @@
 
 ## What must always hold
 1. Widening a release never takes the feature from anyone.
-2. Shrinking a release withdraws whole clusters, newest first, and no more than it has to.
+2. Shrinking a release withdraws whole clusters, newest first, and no more than it must to get within
+   the number sent. It never raises a target or a limit, and lets nobody in.
 3. Nobody holds two features that are marked as incompatible.
 4. A release's audience never exceeds its limit.
 5. Nobody in the comparison group gets the feature, by invitation or any other way.
@@ -40,8 +38,11 @@
 - Widening starts with the accounts that have the largest share of their friends in the audience, so
   widening after a shrink may not bring back the same people. It stops short of the target if nobody
   eligible is left who would have a friend in it. Widening to the same target tries again.
-- Widening can't lower the target or the limit, and shrinking can't raise them. Without a `limit`,
-  widening raises it only to meet the target, and shrinking sets it to the target.
+- Widening can't lower the target or the limit. Without a `limit`, it raises that only to meet the
+  target.
+- A shrink may be sent any `target` up to the release's limit. It saves the smaller of that number and
+  the old target. The limit becomes the `limit` sent, or else the number sent. A `limit` below the
+  number gets 400. Otherwise, either one above the old limit gets 409 `not_narrower`.
 - The comparison group is chosen in clusters when the release is made, before any tester, and never
   changes. By default it's a tenth of the eligible accounts, and at least two. A release for which
   nobody can be set aside is refused, unless its `comparison_size` is 0.

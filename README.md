@@ -49,7 +49,8 @@ To load accounts of your own:
 | `PUT R/accounts/:account/things/:thing` | Records that a tester made something |
 | `DELETE R/accounts/:account/things/:thing` | Records that it's gone |
 
-Clusters fill a release up to its target, and invitations may go on up to its limit. Lists of
+Clusters fill a release up to its target, and invitations may go on up to its limit. A shrink's
+`target` may be anything up to that limit, so it can trim what invitations added. Lists of
 accounts come as `items` and `next`, and take `?from=NEXT&limit=N`. A refusal looks like
 `{"error":"in_comparison_group","message":"…"}`.
 
@@ -81,12 +82,15 @@ For every route, whatever was done before (src/guarantees.stet):
 For the functions that the routes call:
 - Widening removes nobody. It adds just the planned clusters, and a cluster's accounts share a
   number, so they leave together.
-- A shrink that's accepted ends within its target, withdraws no cluster that would have fitted along
-  with the older ones, and leaves the record of what people made alone.
 - A widening is accepted exactly when the release exists, the limit isn't below the target, and
-  neither is lowered. So is a shrink, when neither is raised. They save the target and the limit
-  that the route was sent. Without a limit, widening raises it just to meet the target, and a shrink
-  sets it to the target. The widening route never calls the shrink.
+  neither is lowered. It saves the target and the limit that the route was sent. Without a limit, it
+  raises that just to meet the target. The widening route never calls the shrink.
+- A shrink that's accepted ends within the number sent, and withdraws no cluster that would have
+  fitted in that number along with the older ones. It raises no target or limit, lets nobody in, and
+  leaves the record of what people made alone.
+- A shrink is accepted exactly when the release exists and the new limit is between the number sent
+  and the old limit. The new limit is the one sent, or else that number. So a manager can always ask
+  for a smaller audience. The saved target is the smaller of the number and the old target.
 - An invitation is accepted exactly when a tester invites a friend who has a new enough app, isn't in
   this trial or an incompatible one, and fits within the limit.
 - A new mark on two different features of a graph is accepted exactly when nobody holds both and

@@ -203,8 +203,9 @@ fn check_proposed(state: State, id: ReleaseId, account: Str, clashing: Set<Text>
   }
 }
 
-// Withdraws clusters until the audience is within the target. Without a `limit`, that becomes the
-// target, so that invitations don't undo the shrink.
+// Withdraws clusters until the audience is within `target`. That may be above the release's own
+// target, which then stays. Without a `limit`, it's the limit too, so that invitations don't undo
+// the shrink.
 pub fn shrink(edit state: State, id: ReleaseId, target: Size, limit: Size?) {
   claim if is_valid(old state) { is_valid(state) }
   claim newest_leave_first(old state, state)
@@ -234,12 +235,12 @@ pub fn shrink(edit state: State, id: ReleaseId, target: Size, limit: Size?) {
   }
 
   var release = state.release(id)
-  goal = goal_of(target, limit else target)
-  if goal.target > release.goal.target or goal.limit > release.goal.limit {
-    fail error.conflict("Shrinking can't raise the target or the limit.", code: "not_narrower")
+  wanted = goal_of(target, limit else target)
+  if wanted.limit > release.goal.limit {
+    fail error.conflict("Shrinking can't go above the release's limit.", code: "not_narrower")
   }
 
-  release.goal = goal
+  release.goal = Goal { target: min(target, release.goal.target), limit: wanted.limit }
   state.releases.put(id, release)
   withdrawal.reduce_to(edit state, id, target)
 }
