@@ -453,6 +453,58 @@ test "a shrink can't pass the old limit, or its own" {
   })
 }
 
+// Separate pairs of friends: a0 and b0, a1 and b1, and so on.
+fn couples(count: Size) -> List<(Text, Text)> { List.filled_by(count, n => ("a{n}", "b{n}")) }
+
+// Adds accounts to the graph "town", or changes their app.
+fn set_apps(ids: [Text], app_version: version.Version) {
+  batch = graphs.Batch { accounts: ids.map(id => graphs.NewAccount { id, app_version }) }
+  expect manager().patch("/graphs/town", json.encode(batch)).status() == 200
+}
+
+// The sizes of a new release's comparison group and audience.
+fn started_with(reply: Reply) -> (Int, Int) {
+  expect reply.status() == 201
+  (reply.int_at("comparison"), reply.int_at("audience"))
+}
+
+test "accounts with no friend don't make the default comparison group larger" {
+  with_server(() => {
+    load_friends(couples(4))
+    set_apps(List.filled_by(92, n => "loner{n}"), version.Version { major: 5, minor: 10 })
+    expect started_with(post_release(`{"feature":"polls","target":6}`)) == (2, 6)
+  })
+}
+
+test "nor do those whose only friend has too old an app" {
+  with_server(() => {
+    load_friends(couples(50))
+    set_apps(List.filled_by(30, n => "b{n}"), version.Version { major: 5, minor: 9 })
+    new = `{"feature":"polls","target":100,"min_app_version":"5.10"}`
+    expect started_with(post_release(new)) == (4, 36)
+  })
+}
+
+test "a release is refused if the default comparison group would leave it no testers" {
+  with_server(() => {
+    load_friends([("ann", "bo")])
+    refused = post_release(`{"feature":"polls","target":2}`)
+    expect refused.status() == 409 and refused.text_at("error") == "no_testers"
+    expect refused.text_at("message").contains("comparison_size")
+    expect manager().get("/graphs/town/releases").body == `{"releases":[]}`
+    expect post_release(`{"feature":"polls","target":2,"limit":1}`).status() == 400
+
+    for (new, sizes) in [
+      (`{"feature":"polls","target":2,"comparison_size":0}`, (0, 2)),
+      (`{"feature":"events","target":0}`, (2, 0)),
+      (`{"feature":"chat","target":1}`, (2, 0)),
+      (`{"feature":"albums","target":2,"comparison_size":2}`, (2, 0)),
+    ] {
+      expect started_with(post_release(new)) == sizes
+    }
+  })
+}
+
 fn make(account: Str, thing: Str) -> Reply {
   app().put("{polls}/accounts/{account}/things/{thing}", "")
 }
