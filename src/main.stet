@@ -21,7 +21,8 @@ import ./withdrawal
 
 // Only the route that's asked to may resize a release, drop a mark, or remove a graph, a release or
 // a thing.
-claim never uses releases.widen except [release_routes.create, release_routes.resize]
+claim never uses releases.launch except [release_routes.create]
+claim never uses releases.widen except [releases.launch, release_routes.resize]
 claim never uses releases.shrink except [release_routes.resize]
 claim never uses withdrawal.reduce_to except [releases.shrink]
 

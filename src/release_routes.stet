@@ -52,6 +52,7 @@ fn create(manager: Manager, request: Request, graph: Name, new: NewRelease) -> R
   }
 
   claim before releases.create(_, _, asked) { asked.min_app_version == new.min_app_version }
+  claim before releases.launch(_, _, _, size, _, _) { size == new.comparison_size }
 
   id = ReleaseId { graph, feature: new.feature }
 
@@ -59,9 +60,7 @@ fn create(manager: Manager, request: Request, graph: Name, new: NewRelease) -> R
   seed = new.seed else Random.below(1 << 32)
   terms = Terms { min_app_version: new.min_app_version, cluster_size: new.cluster_size, seed }
   database.write(request, manager, (state, _) => {
-    releases.create(edit state, id, terms)
-    releases.set_aside(edit state, id, new.comparison_size)
-    releases.widen(edit state, id, new.target, new.limit)
+    releases.launch(edit state, id, terms, new.comparison_size, new.target, new.limit)
     Created(reports.report(state, id)).respond()
   })
 }

@@ -14,8 +14,27 @@ import ./withdrawal
 
 const max_releases = 100  // in a graph
 
+// Makes a release, sets its comparison group aside, and then lets its first testers in.
+pub fn launch(
+  edit state: State,
+  id: ReleaseId,
+  terms: Terms,
+  comparison_size: Int?,
+  target: Size,
+  limit: Size?,
+) {
+  // A group that the manager didn't choose never leaves them with nobody to test the feature.
+  claim if succeeds and comparison_size is none and target >= 2 {
+    state.testers.count_in(:under(id)) > 0
+  }
+
+  create(edit state, id, terms)
+  set_aside(edit state, id, comparison_size)
+  widen(edit state, id, target, limit)
+}
+
 // Makes a release that nobody has yet.
-pub fn create(edit state: State, id: ReleaseId, terms: Terms) {
+fn create(edit state: State, id: ReleaseId, terms: Terms) {
   claim if is_valid(old state) { is_valid(state) }
   claim if succeeds { state.releases.row(id) == Release { terms } }
   claim succeeds
@@ -36,7 +55,7 @@ pub fn create(edit state: State, id: ReleaseId, terms: Terms) {
 }
 
 // Chooses the comparison group, in the change that makes the release.
-pub fn set_aside(edit state: State, id: ReleaseId, size: Int?) {
+fn set_aside(edit state: State, id: ReleaseId, size: Int?) {
   claim if is_valid(old state) { is_valid(state) }
   claim comparison_groups_stay(old state, state)
 

@@ -1,5 +1,6 @@
 // Takes generated steps on three features in a small graph, and after each one compares what
 // happened with the spec's words. The model doesn't choose clusters, since any would do.
+import random
 import server/saved_state
 import ./access { manager_role }
 import ./clashes
@@ -373,6 +374,80 @@ test "and releases that invitations have taken past their targets" (seed: u8, st
   }
 
   check_steps(seed, opening + steps)
+}
+
+type Population = Int where 2 <= it <= 150
+
+// Many of its accounts have no friend, or none who can take part. A quarter have an old app, and up
+// to `taken` are in the trial of events, which is incompatible with polls.
+fn sparse_graph(seed: Int, size: Population, pair_count: Int, taken: Count) -> State {
+  var state = State {}, batch = Batch {}, rng = random.new(seed)
+  for n in 0..size {
+    app_version = if rng.below(4) == 0 { old_app } else { new_app }
+    batch.accounts.push(NewAccount { id: "u{n}", app_version })
+  }
+
+  for _ in 0..pair_count {
+    (one, other) = (rng.below(size), rng.below(size))
+    if one != other { batch.friendships.push(("u{one}", "u{other}")) }
+  }
+
+  graphs.create(edit state, "g")
+  graphs.load(edit state, "g", batch)
+  clashes.mark(edit state, "g", "polls", "events")
+  terms = Terms { min_app_version: old_app, cluster_size: 2, seed }
+  launch(edit state, Feature.events.id(), terms, 0, taken, none)
+  state
+}
+
+// Releases polls with the default comparison group. Returns the code that it's refused with, or "".
+fn launch_polls(edit state: State, seed: Int, target: Size) -> Text {
+  terms = Terms { min_app_version: new_app, cluster_size: 4, seed }
+  launch(edit state, Feature.polls.id(), terms, none, target, none) catch e { return "{e.code}" }
+  ""
+}
+
+test "a default comparison group is a tenth of those who could take part, and leaves testers" (
+  seed: u8,
+  size: Population,
+  pair_count: u8,
+  taken: Count,
+  target: Count,
+) {
+  var state = sparse_graph(seed, size, pair_count, taken)
+  eligible = List.filled_by(size, n => "u{n}").filter(account => {
+    state.account("g", account).app_version == new_app
+      and not state.testers.has((Feature.events.id(), account))
+  })
+
+  pairs = eligible.flat_map(one => {
+    state.friends_of("g", one).filter(other => eligible.has(other)).map(other => (one, other))
+  })
+
+  if pairs.is_empty() {
+    expect launch_polls(edit state, seed, target) == "no_comparison_group"
+    return
+  }
+
+  // The target doesn't affect the group, so a release to nobody shows who's in it.
+  var unreleased = copy state
+  expect launch_polls(edit unreleased, seed, 0) == ""
+  aside = aside_in(unreleased, :polls)
+
+  // Its last place stays empty if nobody who's left has a friend in it.
+  wanted = max(Set.of(pairs.map(pair => pair.0)).size / 10, 2)
+  can_grow = pairs.any(((one, other)) => aside.has(one) and not aside.has(other))
+  expect aside.size == wanted or (aside.size == wanted - 1 and not can_grow)
+
+  has_testers =
+    target >= 2 and pairs.any(((one, other)) => not aside.has(one) and not aside.has(other))
+  if target >= 2 and not has_testers {
+    expect launch_polls(edit state, seed, target) == "no_testers"
+  } else {
+    expect launch_polls(edit state, seed, target) == ""
+    expect aside_in(state, :polls) == aside
+    expect (state.audience_size(Feature.polls.id()) > 0) == has_testers
+  }
 }
 
 test "far fewer friendships cross the edge than if testers were chosen at random" {
