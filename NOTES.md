@@ -8,10 +8,6 @@
   made takes no place in the audience, and may be given an incompatible feature.
 - **Should a shrink hit its target exactly?** Here it withdraws only whole clusters, so it may end
   below the target.
-- **Should the default comparison group count accounts that have no eligible friend?** Here it does,
-  though they can't be in either group. So while few people have a new enough app, the comparison
-  group may take everyone who could have been a tester, and it never changes. It could be a tenth of
-  those who have an eligible friend.
 - **Should a mark be refused if one feature's testers are in the other's comparison group?** Here
   it's accepted without a warning, so that group may be using the incompatible feature. If the mark
   comes before the releases, they keep apart.
@@ -31,6 +27,8 @@
 8. A limit is only raised, and a mark only dropped, when a manager asks for that. Neither happens as
    a side effect, to make room for someone.
 9. A friendship is between two accounts of one graph, goes both ways, and is counted once.
+10. A default comparison group never leaves a new release that asked for two or more testers with
+    none.
 
 ## Other rules
 - A cluster is connected, and ends where a circle of friends does or at `cluster_size`. It has just
@@ -44,8 +42,11 @@
   the old target. The limit becomes the `limit` sent, or else the number sent. A `limit` below the
   number gets 400. Otherwise, either one above the old limit gets 409 `not_narrower`.
 - The comparison group is chosen in clusters when the release is made, before any tester, and never
-  changes. By default it's a tenth of the eligible accounts, and at least two. A release for which
-  nobody can be set aside is refused, unless its `comparison_size` is 0.
+  changes. By default it's a tenth, rounded down, of the eligible accounts that have an eligible
+  friend, and at least two. Its last place stays empty if nobody who's left has a friend in it.
+- A release for which nobody can be set aside gets 409 `no_comparison_group`, unless its
+  `comparison_size` is 0. Otherwise, one with no `comparison_size` and a target of 2 or more gets 409
+  `no_testers` if it would start with no tester. Neither saves anything.
 - A release passes over both the audience and the comparison group of an incompatible one.
 - Two features can't be marked as incompatible while someone holds both. A mark needs no release,
   and outlasts one.

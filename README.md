@@ -118,6 +118,10 @@ Where the proofs stop:
 What the planner proposes is checked as it's added, and the request fails and saves nothing if an
 account isn't eligible or a cluster would pass the target. The proofs about widening rest on that check.
 
+A new release with the default comparison group and a target of two or more never starts with no
+testers. That's checked on every call, which is refused if it would, and it's proved that no call
+gets past the check. That only those are refused is tested.
+
 Every change is also checked against the rules in src/rules.stet before it's saved. Most of those
 repeat what's proved. Three are only checked: that the app's servers can only invite and make or
 delete things, that nobody joins a comparison group after its release is made, and that an account
@@ -132,7 +136,8 @@ So is that the routes for invitations, marks, things and batches pass on what th
 
 src/releases.tests compares generated histories with a plain model. They widen, shrink, invite, mark
 and unmark, make and end friendships, update and downgrade apps, make and delete things, and remove
-releases and make them again. test/largest.py runs the largest graph through the built server.
+releases and make them again. It also checks the default comparison group on generated sparse graphs.
+test/largest.py runs the largest graph through the built server.
 
 Two scripts take minutes, so run them by hand after `stet build`. Both keep an app writing, and use
 the longest names. slow/longest.py makes each route's largest change, and slow/busy.py runs releases

@@ -84,6 +84,17 @@ pub spec fn has_company(network: Network, clusters: [List<u32>], account: u32) -
   }
 }
 
+// How many free accounts have a free friend.
+pub fn count_free_with_friend(network: Network) -> Int {
+  var count = 0
+  for account, friends in network.friends {
+    if network.standings[account] is not :free { continue }
+    if friends.any(friend => network.standings[friend] is :free) { count += 1 }
+  }
+
+  count
+}
+
 fn by_share_inside(network: Network, accounts: [u32]) -> List<u32> {
   shares = network.friends.map(friends => {
     share(friends_inside(friends, network.standings), friends.size)

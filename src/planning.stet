@@ -9,12 +9,11 @@ import ./state { ReleaseId, State }
 // The accounts of one cluster.
 pub type Cluster = List<Text>
 
-// Without a `size`, the group has a tenth of the eligible accounts, and at least two. That counts
-// those who have no eligible friend, though they can't be in it.
+// Without a `size`, the group has a tenth of the eligible accounts that have an eligible friend,
+// and at least two. The others can't be in it or in the audience.
 pub fn comparison_group(state: State, id: ReleaseId, size: Int?) -> List<Cluster> {
   survey = Survey.of(state, id)
-  free_count = survey.network.standings.count(standing => standing is :free)
-  survey.grow(size else max(free_count / 10, 2))
+  survey.grow(size else max(clusters.count_free_with_friend(survey.network) / 10, 2))
 }
 
 // Clusters that bring the audience as close to `target` as they can without passing it.

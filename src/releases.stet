@@ -31,6 +31,14 @@ pub fn launch(
   create(edit state, id, terms)
   set_aside(edit state, id, comparison_size)
   widen(edit state, id, target, limit)
+
+  // A first tester needs a friend, so a target below two has none whatever the group is.
+  if comparison_size is none and target >= 2 and state.audience_size(id) == 0 {
+    fail error.conflict(
+      "The comparison group would leave no testers. Set comparison_size, to 0 if need be.",
+      code: "no_testers",
+    )
+  }
 }
 
 // Makes a release that nobody has yet.
