@@ -29,6 +29,8 @@
 9. A friendship is between two accounts of one graph, goes both ways, and is counted once.
 10. A default comparison group never leaves a new release that asked for two or more testers with
     none.
+11. While two features are marked as incompatible, nobody in one's comparison group is newly given
+    the other.
 
 ## Other rules
 - A cluster is connected, and ends where a circle of friends does or at `cluster_size`. It has just

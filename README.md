@@ -65,6 +65,8 @@ For every route, whatever was done before (src/guarantees.stet):
 - An audience never exceeds its limit, and only an invitation can take it past its target.
 - Nobody holds two features that are marked as incompatible.
 - Nobody in a comparison group has the feature, and nobody leaves the group while the release lasts.
+- While two features are marked as incompatible, nobody in one's comparison group is newly given the
+  other.
 - A release's target and limit only change in a request that invites nobody and changes no other
   release, no mark and no graph. Its oldest allowed app never changes.
 - A mark is only dropped by a request that does nothing else, or along with its whole graph.

@@ -220,6 +220,16 @@ pub spec fn newcomers_have_new_apps(before: State, after: State) -> Bool {
   }
 }
 
+// A late mark may find one release's testers in the other's comparison group, but no more are
+// added.
+pub spec fn newcomers_spoil_no_comparison(before: State, after: State) -> Bool {
+  every id: ReleaseId, other: ReleaseId, account: Text {
+    if is_newcomer(before, after, id, account) and are_incompatible(after, id, other) {
+      not is_set_aside(after, other, account)
+    }
+  }
+}
+
 // The friend is in the same cluster or an older one, so no shrink takes the feature from them
 // first.
 pub spec fn has_lasting_friend(state: State, id: ReleaseId, account: Text) -> Bool {

@@ -505,6 +505,25 @@ test "a release is refused if the default comparison group would leave it no tes
   })
 }
 
+test "after a late mark, nobody in one comparison group is newly given the other feature" {
+  with_server(() => {
+    load_friends([("ann", "bo")])
+    _ = post_release(`{"feature":"polls","target":0,"comparison_size":2}`)
+    _ = post_release(`{"feature":"events","target":2,"limit":9,"comparison_size":0}`)
+    expect manager().put(clash, "").status() == 204
+
+    // Ann and Bo lose events, and Cy and Di get it.
+    _ = manager().post("{events}/shrink", `{"target":0,"limit":9}`)
+    set_apps(["cy", "di"], version.Version { major: 6 })
+    _ = manager().patch("/graphs/town", `{"friendships":[["ann","cy"],["cy","di"]]}`)
+    expect widen(4, events).status() == 200 and listed("{events}/audience") == ["cy", "di"]
+    expect invite("cy", "ann", events).text_at("error") == "in_clashing_trial"
+
+    _ = manager().delete(clash)
+    expect invite("cy", "ann", events).status() == 201
+  })
+}
+
 fn make(account: Str, thing: Str) -> Reply {
   app().put("{polls}/accounts/{account}/things/{thing}", "")
 }

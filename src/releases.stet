@@ -4,9 +4,10 @@ import error
 import ./admission { are_all_who_clash }
 import ./guarantees {
   comparison_groups_stay, everyone_stays, holds, friendships_go_both_ways, has_lasting_friend,
-  is_newcomer, is_valid, newcomers_have_friends, newcomers_have_new_apps, new_clusters_are_newest,
-  newest_leave_first, nothing_is_orphaned, only_invitations_pass_targets, only_resizes,
-  only_shrinking_removes, removes_only_excess, things_stay,
+  is_newcomer, is_valid, newcomers_have_friends, newcomers_have_new_apps,
+  newcomers_spoil_no_comparison, new_clusters_are_newest, newest_leave_first, nothing_is_orphaned,
+  only_invitations_pass_targets, only_resizes, only_shrinking_removes, removes_only_excess,
+  things_stay,
 }
 import ./planning { Cluster }
 import ./state { Goal, Release, ReleaseId, State, Terms, Tester }
@@ -98,6 +99,7 @@ pub fn widen(edit state: State, id: ReleaseId, target: Size, limit: Size?) {
   claim only_invitations_pass_targets(old state, state)
   claim if is_valid(old state) { new_clusters_are_newest(old state, state) }
   claim newcomers_have_new_apps(old state, state)
+  claim newcomers_spoil_no_comparison(old state, state)
   claim if succeeds and is_valid(old state) and friendships_go_both_ways(old state) {
     newcomers_have_friends(old state, state)
   }
@@ -137,6 +139,7 @@ pub fn widen(edit state: State, id: ReleaseId, target: Size, limit: Size?) {
     invariant state.testers.count_in(:under(id)) + room == target
     invariant everyone_stays(old state, state)
     invariant newcomers_have_new_apps(old state, state)
+    invariant newcomers_spoil_no_comparison(old state, state)
 
     // So they're newer than any tester who was there.
     invariant every account: Text {
@@ -201,6 +204,7 @@ fn add_cluster(edit state: State, id: ReleaseId, accounts: [Text], clashing: Set
     or (goal_in(state, id) is some(goal) and state.testers.count_in(:under(id)) <= goal.target)
 
   claim newcomers_have_new_apps(old state, state)
+  claim newcomers_spoil_no_comparison(old state, state)
   claim if succeeds { clusters_made(state, id) == clusters_made(old state, id) + 1 }
   claim if succeeds {
     every account in accounts {

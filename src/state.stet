@@ -136,6 +136,7 @@ pub State is saved_state.Stored {
         guarantees.newcomers_have_friends(before, after)
       }
 
+      proved require guarantees.newcomers_spoil_no_comparison(before, after)
       proved require guarantees.newest_leave_first(before, after)
       proved require guarantees.comparison_groups_stay(before, after)
       proved require guarantees.only_testers_make_things(before, after)
