@@ -8,9 +8,6 @@
   made takes no place in the audience, and may be given an incompatible feature.
 - **Should a shrink hit its target exactly?** Here it withdraws only whole clusters, so it may end
   below the target.
-- **Should a mark be refused if one feature's testers are in the other's comparison group?** Here
-  it's accepted without a warning, so that group may be using the incompatible feature. If the mark
-  comes before the releases, they keep apart.
 - **Should a tester keep the feature after an app downgrade, or with no friend left in it?** Here
   they do, until their cluster is withdrawn. One account can't be withdrawn or erased by itself.
 
@@ -51,7 +48,9 @@
   `no_testers` if it would start with no tester. Neither saves anything.
 - A release passes over both the audience and the comparison group of an incompatible one.
 - Two features can't be marked as incompatible while someone holds both. A mark needs no release,
-  and outlasts one.
+  and outlasts one. It's accepted even if one's testers are in the other's comparison group.
+- `comparison_with_incompatible` and `holds_incompatible` go by today's marks and audiences. An
+  account counts once. Read-only access, or being in the other comparison group, doesn't count.
 - An invitation takes effect at once, and someone who was withdrawn can be invited back.
 - App versions and friendships are checked when someone joins. A later downgrade or an ended
   friendship doesn't take the feature away. An account can only be removed with its whole graph.

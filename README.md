@@ -39,8 +39,8 @@ To load accounts of your own:
 | `DELETE G` | Removes a graph that has no releases |
 | `PUT`, `DELETE G/incompatible/:one/:other` | Marks two features as incompatible, or unmarks them. `GET G/incompatible` lists the pairs |
 | `POST G/releases` | Releases a `feature` to a `target` number of accounts. It may have a `limit`, a `min_app_version`, a largest `cluster_size` (20), a `comparison_size` and a `seed` |
-| `GET G/releases`, `GET R` | Show releases. `R` counts the friendships that are `inside` the audience, `crossing` its edge and `crossing_to_comparison` |
-| `GET R/audience`, `R/comparison`, `R/read-only` | List those accounts, with their clusters or the things that they made |
+| `GET G/releases`, `GET R` | Show releases. `R` counts the friendships that are `inside` the audience, `crossing` its edge and `crossing_to_comparison`. Its `comparison_with_incompatible` counts those in the comparison group who hold an incompatible feature, as they may after a late mark |
+| `GET R/audience`, `R/comparison`, `R/read-only` | List those accounts, with their clusters or the things that they made. In the comparison group, `holds_incompatible` names each one's incompatible features, sorted |
 | `POST R/widen`, `POST R/shrink` | Take a `target` and perhaps a `limit`. The reply has the `release` as it now is, the clusters `granted` or `withdrawn`, and who is `left_read_only` |
 | `GET R/widen/preview`, `R/shrink/preview` | Give the same reply for `?target=…&limit=…`, and change nothing |
 | `DELETE R` | Removes a release that has no audience. It needs `?forget_things=true` if anyone has read-only access |
@@ -97,6 +97,9 @@ For the functions that the routes call:
   this trial or an incompatible one, and fits within the limit.
 - A new mark on two different features of a graph is accepted exactly when nobody holds both and
   it's within the quotas. Any mark can be dropped.
+- `holds_incompatible` has exactly the features that an account holds and that are marked as
+  incompatible with the release. `comparison_with_incompatible` counts the accounts in the comparison
+  group that hold any. That the names are sorted, and that the replies carry both, is only tested.
 - A release can be removed exactly when it has no audience, and has no things unless the request
   says to forget them. A thing can always be deleted.
 - Loading a batch makes and ends exactly the friendships that it names.

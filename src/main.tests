@@ -505,6 +505,70 @@ test "a release is refused if the default comparison group would leave it no tes
   })
 }
 
+// A release's `comparison_with_incompatible`, and the `holds_incompatible` of each in that group.
+fn spoiled(path: Str) -> (Int, List<Text>) {
+  group = manager().get("{path}/comparison")
+  (
+    manager().get(path).int_at("comparison_with_incompatible"),
+    List.filled_by(
+      group.int_at("items.size"),
+      at => group.json_at("items.{at}.holds_incompatible"),
+    ),
+  )
+}
+
+const albums_clash = "/graphs/town/incompatible/polls/albums"
+
+// Ann and Bo test events and albums, and are the comparison group of polls. The marks come last.
+fn mark_late() {
+  load_friends([("ann", "bo")])
+  _ = post_release(`{"feature":"events","target":2,"comparison_size":0}`)
+  _ = post_release(`{"feature":"albums","target":2,"comparison_size":0}`)
+  made = post_release(`{"feature":"polls","target":0,"comparison_size":2}`)
+  expect made.int_at("comparison_with_incompatible") == 0 and spoiled(polls) == (0, ["[]", "[]"])
+  for path in [clash, albums_clash] { expect manager().put(path, "").status() == 204 }
+}
+
+test "a late mark shows who in the comparison group holds an incompatible feature" {
+  with_server(() => {
+    mark_late()
+    expect spoiled(polls) == (2, [`["albums","events"]`, `["albums","events"]`])
+    expect spoiled(events) == (0, [])
+    expect manager().get("{events}/audience").json_at("items.0") == `{"account":"ann","cluster":1}`
+
+    for reply in [
+      manager().get("{polls}/widen/preview?target=2"),
+      manager().get("{polls}/shrink/preview?target=0"),
+      widen(2),
+      shrink(0),
+    ] {
+      expect reply.int_at("release.comparison_with_incompatible") == 2
+    }
+  })
+}
+
+test "that goes by today's marks and audiences, and not by read-only access" {
+  with_server(() => {
+    mark_late()
+    expect app().put("{events}/accounts/ann/things/party", "").status() == 204
+    expect shrink(0, events).int_at("release.read_only_accounts") == 1
+    expect spoiled(polls) == (2, [`["albums"]`, `["albums"]`])
+    expect widen(2, events).json_at("granted") == "[]"
+    expect manager().delete(albums_clash).status() == 204
+    expect spoiled(polls) == (0, ["[]", "[]"])
+  })
+}
+
+test "nor does being in the other release's comparison group count" {
+  with_server(() => {
+    load_friends([("ann", "bo")])
+    _ = post_release(`{"feature":"polls","target":0}`)
+    _ = post_release(`{"feature":"events","target":0}`)
+    expect manager().put(clash, "").status() == 204
+    expect spoiled(each(polls, events)) == (0, ["[]", "[]"])
+  })
+}
+
 test "after a late mark, nobody in one comparison group is newly given the other feature" {
   with_server(() => {
     load_friends([("ann", "bo")])

@@ -199,19 +199,27 @@ fn list_audience(
   })
 }
 
+data SetAside is Json { account: Text, cluster: Int, holds_incompatible: List<Text> }
+
 fn list_comparison(
   _: Manager,
   request: Request,
   graph: Name,
   feature: Name,
   wanted: Wanted,
-) -> Page<Member> {
+) -> Page<SetAside> {
   id = ReleaseId { graph, feature }
   database.read(request, state => {
     _ = state.release(id)
     rows = state.comparison.all().under(id)
-    page =
-      rows.page(wanted.from, wanted.limit, ((_, account), cluster) => Member { account, cluster })
+    page = rows.page(wanted.from, wanted.limit, ((_, account), cluster) => {
+      SetAside {
+        account,
+        cluster,
+        holds_incompatible: reports.incompatible_held(state, id, account),
+      }
+    })
+
     Page { items: page.items, next: page.next }
   })
 }

@@ -322,6 +322,19 @@ fn Model.compare(self, state: State, feature: Feature) {
     == @friendships.count(pair => clusters.has(pair.0)) - leaving.size
   expect report.read_only_accounts
     == Set.of(made.map(pair => pair.0)).count(account => not clusters.has(account))
+
+  var spoiled = 0
+  for account in aside {
+    held = Feature.all.filter(other => {
+      @marks.has((feature, other)) and @trials[other].clusters.has(account)
+    })
+
+    expect reports.incompatible_held(state, feature.id(), account)
+      == held.map(other => copy other.name).sorted()
+    if not held.is_empty() { spoiled += 1 }
+  }
+
+  expect report.comparison_with_incompatible == spoiled
 }
 
 fn check_steps(seed: Int, steps: [Step]) {
@@ -363,6 +376,14 @@ test "and so do releases that start with things, and someone who can only read t
     :widen(:events, 6, 4),
     :make(:events, 1, :lunch),
   ]
+  check_steps(seed, opening + steps)
+}
+
+test "and releases that are marked when one has testers in the others' comparison groups" (
+  seed: u8,
+  steps: List<Step>,
+) {
+  opening: List<Step> = [:widen(:events, 12, 4), :mark(:polls, :events), :mark(:albums, :events)]
   check_steps(seed, opening + steps)
 }
 

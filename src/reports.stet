@@ -1,6 +1,7 @@
 // What managers are shown about a release.
 import format
 import json { Json }
+import ./guarantees { are_incompatible, holds }
 import ./state { ReleaseId, State }
 import ./things
 import ./version { Version }
@@ -36,12 +37,13 @@ pub fn summary(state: State, id: ReleaseId) -> Summary {
 // counts those of them that reach the comparison group, where word of the feature may spread.
 pub data Friendships is Json { inside: Int, crossing: Int, crossing_to_comparison: Int }
 
-// This goes through the whole audience, which a Summary doesn't.
+// This goes through the whole audience and comparison group, which a Summary doesn't.
 pub data Report is Json {
   summary: format.Flat<Summary>,
   clusters: Int,
   friendships: Friendships,
   read_only_accounts: Int,
+  comparison_with_incompatible: Int,
 }
 
 pub fn report(state: State, id: ReleaseId) -> Report {
@@ -51,7 +53,35 @@ pub fn report(state: State, id: ReleaseId) -> Report {
     friendships: friendships(state, id),
     read_only_accounts: Set.of(state.things.all().under(id).map(row => row.key().1))
       .count(account => things.access(state, id, account) is :read_only),
+    comparison_with_incompatible: comparison_with_incompatible(state, id),
   }
+}
+
+fn comparison_with_incompatible(state: State, id: ReleaseId) -> Int {
+  claim result
+    == state.comparison.all().under(id).keys().count(key => holds_a_rival(state, id, key.1))
+
+  rivals = state.incompatible_with(id).map(feature => ReleaseId { graph: id.graph, feature })
+  group = state.comparison.all().under(id).keys()
+  group.count(((_, account)) => rivals.any(rival => state.testers.has((rival, account))))
+}
+
+spec fn holds_a_rival(state: State, id: ReleaseId, account: Text) -> Bool {
+  any other: ReleaseId {
+    are_incompatible(state, id, other) and holds(state, other, account)
+  }
+}
+
+// The features that an account holds and that are marked as incompatible with this one, by name.
+// Someone in the comparison group only has any if the mark came after they were given them.
+pub fn incompatible_held(state: State, id: ReleaseId, account: Str) -> List<Text> {
+  claim every feature: Text {
+    other = ReleaseId { graph: id.graph, feature }
+    result.has(feature) == (are_incompatible(state, id, other) and holds(state, other, account))
+  }
+
+  state.incompatible_with(id)
+    .filter(feature => state.testers.has((ReleaseId { graph: id.graph, feature }, account)))
 }
 
 fn friendships(state: State, id: ReleaseId) -> Friendships {
