@@ -66,6 +66,14 @@ def run_releases(shape, rivals_share):
         call("POST", f"{polls}/shrink", {"target": 0}, quiet=True)
         call("DELETE", polls, status=204, quiet=True)
 
+    # A report looks up each account of the comparison group in every incompatible release.
+    new = {"feature": longest("polls"), "target": size, "comparison_size": size, "seed": 1}
+    made = call("POST", f"{graph}/releases", new, 201)
+    assert made["comparison"] >= 0.98 * free and made["comparison_with_incompatible"] == 0
+    assert call("POST", f"{polls}/widen", {"target": size})["release"] == made
+    page = call("GET", f"{polls}/comparison?limit=1000")["items"]
+    assert page and all(item["holds_incompatible"] == [] for item in page)
+
 
 for case in [
     (circles, 0.05),

@@ -1,5 +1,6 @@
 #!/usr/bin/env python3
 """Runs the built server on the largest graph that it allows, and kills it along the way."""
+import collections
 import itertools
 
 from harness import ACCOUNTS, FRIENDSHIPS, call, circles, load, longest, start
@@ -41,7 +42,42 @@ def shrink_and_remove(first):
     call("POST", f"{POLLS}/shrink", {"target": 0})
     call("DELETE", POLLS, status=204)
     call("DELETE", "/graphs/city", status=204)
-    call("POST", "/graphs", {"name": "made-up", "made_up": {"accounts": ACCOUNTS}}, 201)
+
+
+def listed(path):
+    items, start_at = [], ""
+    while start_at is not None:
+        page = call("GET", f"{path}?limit=1000&from={start_at}", quiet=True)
+        items += page["items"]
+        start_at = page["next"]
+    return items
+
+
+def mark_late():
+    """The whole graph is one release's comparison group, and 20 others have testers in it."""
+    call("POST", "/graphs", {"name": "made-up", "made_up": {"accounts": ACCOUNTS, "seed": 1}}, 201)
+    graph = "/graphs/made-up"
+    polls = f"{graph}/releases/polls"
+    new = {"feature": "polls", "target": 0, "comparison_size": ACCOUNTS}
+    group_size = call("POST", f"{graph}/releases", new, 201)["comparison"]
+
+    held = collections.defaultdict(list)
+    for n in range(20):
+        rival = f"rival-{n}"
+        new = {"feature": rival, "target": 5_000, "comparison_size": 0, "seed": n}
+        assert call("POST", f"{graph}/releases", new, 201, quiet=True)["audience"] >= 4_999
+        call("PUT", f"{graph}/incompatible/polls/{rival}", status=204, quiet=True)
+        for tester in listed(f"{graph}/releases/{rival}/audience"):
+            held[tester["account"]].append(rival)
+
+    assert call("GET", polls)["comparison_with_incompatible"] == len(held)
+    preview = call("GET", f"{polls}/shrink/preview?target=0")
+    assert call("POST", f"{polls}/shrink", {"target": 0}) == preview
+    assert preview["release"]["comparison_with_incompatible"] == len(held)
+
+    group = listed(f"{polls}/comparison")
+    assert len(group) == group_size == ACCOUNTS
+    assert all(item["holds_incompatible"] == sorted(held[item["account"]]) for item in group)
 
 
 def edit_long_lists():
@@ -60,6 +96,7 @@ try:
     server.wait()
     server = start()
     shrink_and_remove(first)
+    mark_late()
     edit_long_lists()
     server.terminate()
     assert server.wait(30) == 0, "the server didn't stop cleanly"
