@@ -1,20 +1,12 @@
 # Notes
 
 ## Open questions
-- **Is the target also the limit?** The spec names both. If they were one number, a full release
-  could take no invitations. So clusters fill a release up to its `target`, and invitations may go on
-  up to its `limit`, which is the target unless a manager sets it higher.
-- **Is read-only access "holding" a feature?** Here it isn't. Someone who can only read what they
-  made takes no place in the audience, and may be given an incompatible feature.
-- **Should a shrink hit its target exactly?** Here it withdraws only whole clusters, so it may end
-  below the target.
-- **Should a tester keep the feature after an app downgrade, or with no friend left in it?** Here
-  they do, until their cluster is withdrawn. One account can't be withdrawn or erased by itself.
+None.
 
 ## What must always hold
 1. Widening a release never takes the feature from anyone.
-2. Shrinking a release withdraws whole clusters, newest first, and no more than it must to get within
-   the number sent. It never raises a target or a limit, and lets nobody in.
+2. Shrinking a release withdraws whole clusters, newest first, and no more than it must to get
+   within the number sent. It never raises a target or a limit, and lets nobody in.
 3. Nobody holds two features that are marked as incompatible.
 4. A release's audience never exceeds its limit.
 5. Nobody in the comparison group gets the feature, by invitation or any other way.
@@ -35,17 +27,19 @@
 - Widening starts with the accounts that have the largest share of their friends in the audience, so
   widening after a shrink may not bring back the same people. It stops short of the target if nobody
   eligible is left who would have a friend in it. Widening to the same target tries again.
+- A new release's limit is its target, unless the manager sets it higher.
 - Widening can't lower the target or the limit. Without a `limit`, it raises that only to meet the
   target.
-- A shrink may be sent any `target` up to the release's limit. It saves the smaller of that number and
-  the old target. The limit becomes the `limit` sent, or else the number sent. A `limit` below the
-  number gets 400. Otherwise, either one above the old limit gets 409 `not_narrower`.
+- A shrink may be sent any `target` up to the release's limit. It saves the smaller of that number
+  and the old target. The limit becomes the `limit` sent, or else the number sent. A `limit` below
+  the number gets 400. Otherwise, either one above the old limit gets 409 `not_narrower`.
+- A shrink takes whole clusters, so it may end below the number sent.
 - The comparison group is chosen in clusters when the release is made, before any tester, and never
   changes. By default it's a tenth, rounded down, of the eligible accounts that have an eligible
   friend, and at least two. Its last place stays empty if nobody who's left has a friend in it.
 - A release for which nobody can be set aside gets 409 `no_comparison_group`, unless its
-  `comparison_size` is 0. Otherwise, one with no `comparison_size` and a target of 2 or more gets 409
-  `no_testers` if it would start with no tester. Neither saves anything.
+  `comparison_size` is 0. Otherwise, one with no `comparison_size` and a target of 2 or more gets
+  409 `no_testers` if it would start with no tester. Neither saves anything.
 - A release passes over both the audience and the comparison group of an incompatible one.
 - Two features can't be marked as incompatible while someone holds both. A mark needs no release,
   and outlasts one. It's accepted even if one's testers are in the other's comparison group.
@@ -53,10 +47,13 @@
   account counts once. Read-only access, or being in the other comparison group, doesn't count.
 - An invitation takes effect at once, and someone who was withdrawn can be invited back.
 - App versions and friendships are checked when someone joins. A later downgrade or an ended
-  friendship doesn't take the feature away. An account can only be removed with its whole graph.
+  friendship doesn't take the feature away, even with no friend left in it. An account is only
+  withdrawn with its cluster, and only removed with its whole graph.
 - A version has one to three numbers, which compare in turn, so 5.10 is newer than 5.9.
 - Only a tester can make a thing, but anyone can delete their own. Read-only access ends with the
   last one.
+- Read-only access isn't holding a feature. It takes no place in the audience, and doesn't keep
+  anyone from being given an incompatible one.
 - A batch is loaded whole or not at all, and its `ended_friendships` come last.
 - Names and ids have 1 to 64 letters, digits or `_-.@+`, and don't begin with a dot.
 - There can be 100 graphs. Each can have 100 releases and 1,000 incompatible pairs, with 20 for one

@@ -98,8 +98,9 @@ For the functions that the routes call:
 - A new mark on two different features of a graph is accepted exactly when nobody holds both and
   it's within the quotas. Any mark can be dropped.
 - `holds_incompatible` has exactly the features that an account holds and that are marked as
-  incompatible with the release. `comparison_with_incompatible` counts the accounts in the comparison
-  group that hold any. That the names are sorted, and that the replies carry both, is only tested.
+  incompatible with the release. `comparison_with_incompatible` counts the accounts in the
+  comparison group that hold any. That the names are sorted, and that the replies carry both, is
+  only tested.
 - A release can be removed exactly when it has no audience, and has no things unless the request
   says to forget them. A thing can always be deleted.
 - Loading a batch makes and ends exactly the friendships that it names.
@@ -125,7 +126,7 @@ account isn't eligible or a cluster would pass the target. The proofs about wide
 
 A new release with the default comparison group and a target of two or more never starts with no
 testers. That's checked on every call, which is refused if it would, and it's proved that no call
-gets past the check. That only those are refused is tested.
+gets past the check. That no other release gets `no_testers` is only tested.
 
 Every change is also checked against the rules in src/rules.stet before it's saved. Most of those
 repeat what's proved. Three are only checked: that the app's servers can only invite and make or
@@ -141,8 +142,8 @@ So is that the routes for invitations, marks, things and batches pass on what th
 
 src/releases.tests compares generated histories with a plain model. They widen, shrink, invite, mark
 and unmark, make and end friendships, update and downgrade apps, make and delete things, and remove
-releases and make them again. It also checks the default comparison group on generated sparse graphs.
-test/largest.py runs the largest graph through the built server.
+releases and make them again. It also checks the default comparison group on generated sparse
+graphs. test/largest.py runs the largest graph through the built server.
 
 Two scripts take minutes, so run them by hand after `stet build`. Both keep an app writing, and use
 the longest names. slow/longest.py makes each route's largest change, and slow/busy.py runs releases
