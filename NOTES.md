@@ -1,7 +1,9 @@
 # Notes
 
 ## Open questions
-None.
+- Should a new comparison group also pass over the friends of volunteers? As built, it only passes
+  over the volunteers themselves. So it can take all of one's friends, who is then `no_friend` until
+  they make another.
 
 ## What must always hold
 1. Widening a release never takes the feature from anyone.
@@ -20,13 +22,35 @@ None.
     none.
 11. While two features are marked as incompatible, nobody in one's comparison group is newly given
     the other.
+12. Someone who has opted out holds no feature, and is in no list of volunteers, until they opt back
+    in. Nothing else ends an opt-out, short of removing the graph.
+13. Nobody loses a feature except with their whole cluster in a shrink, or by opting out themselves.
+14. Volunteering gets nobody past any rule, and each new cluster of testers has the earliest
+    volunteer who could join.
 
 ## Other rules
-- A cluster is connected, and ends where a circle of friends does or at `cluster_size`. It has just
-  one account only if that account's friend is already in the group.
-- Widening starts with the accounts that have the largest share of their friends in the audience, so
-  widening after a shrink may not bring back the same people. It stops short of the target if nobody
-  eligible is left who would have a friend in it. Widening to the same target tries again.
+- An account is eligible for a release if it hasn't opted out, its app is new enough, and it's in
+  neither the audience nor the comparison group of that release or an incompatible one.
+- A new cluster is connected, and ends where a circle of friends does or at `cluster_size`. It has
+  just one account only if that account's friend is already in the group.
+- Each new cluster of testers starts from the earliest volunteer who can join. That's one who's
+  eligible, and has a friend in the audience so far or, with room for two, an eligible friend.
+- When no volunteer can join, widening goes on with the accounts that had the largest share of their
+  friends in the audience when it began, so widening after a shrink may not bring back the same
+  people. It stops short of the target if nobody eligible is left who would have a friend in it.
+  Widening to the same target tries again.
+- Volunteering grants nothing by itself, and is open to those who can't have the feature. A repeat
+  keeps its first place, and so does someone who gets the feature. Leaving the list takes nothing
+  away, and a shrink takes no account of it. The list is removed with its release.
+- A new release can name 500 `volunteers`, counting repeats. The first that's unknown (404) or has
+  opted out (409 `opted_out`) refuses the release. After that, a list has no limit.
+- A volunteer's `status` is the first that applies of `in`, `in_comparison_group`, `app_too_old`,
+  `in_clashing_trial`, `no_friend` (none is in the audience or eligible) and `waiting`.
+- Someone who opts out leaves every audience and list of volunteers in the graph, and leaves alone.
+  Their cluster and those they invited stay, even with no friend left in the feature. So do targets,
+  limits, their things and their place in a comparison group. Opting back in gives nothing back.
+- Inviting or volunteering someone who has opted out gets 409 `opted_out`. For an invitation, that
+  comes after `inviter_not_in` and `not_friends`, and before the other 409s.
 - A new release's limit is its target, unless the manager sets it higher.
 - Widening can't lower the target or the limit. Without a `limit`, it raises that only to meet the
   target.
@@ -36,7 +60,8 @@ None.
 - A shrink takes whole clusters, so it may end below the number sent.
 - The comparison group is chosen in clusters when the release is made, before any tester, and never
   changes. By default it's a tenth, rounded down, of the eligible accounts that have an eligible
-  friend, and at least two. Its last place stays empty if nobody who's left has a friend in it.
+  friend, and at least two. It passes over the new release's `volunteers`, though they count toward
+  that size. It falls short if nobody who's left would have a friend in it.
 - A release for which nobody can be set aside gets 409 `no_comparison_group`, unless its
   `comparison_size` is 0. Otherwise, one with no `comparison_size` and a target of 2 or more gets
   409 `no_testers` if it would start with no tester. Neither saves anything.
@@ -48,7 +73,7 @@ None.
 - An invitation takes effect at once, and someone who was withdrawn can be invited back.
 - App versions and friendships are checked when someone joins. A later downgrade or an ended
   friendship doesn't take the feature away, even with no friend left in it. An account is only
-  withdrawn with its cluster, and only removed with its whole graph.
+  removed with its whole graph.
 - A version has one to three numbers, which compare in turn, so 5.10 is newer than 5.9.
 - Only a tester can make a thing, but anyone can delete their own. Read-only access ends with the
   last one.
@@ -59,5 +84,5 @@ None.
 - There can be 100 graphs. Each can have 100 releases and 1,000 incompatible pairs, with 20 for one
   feature. An account can have 5,000 friends. A release can have 500,000 things, with 1,000 for one
   account. Passing one of these gets 409 `over_quota`.
-- A batch can have 32 MiB. Past that it gets 413, so a large graph with long ids has to be loaded in
-  several.
+- A batch or a new release can have 32 MiB. Past that it gets 413, so a large graph with long ids
+  has to be loaded in several batches.
