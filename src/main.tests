@@ -694,6 +694,24 @@ test "when two releases widen while they're marked incompatible, nobody gets bot
   })
 }
 
+// These are the accounts that were picked before anyone could volunteer or opt out.
+test "a seed picks the people that it always has" {
+  with_server(() => {
+    recipe = `{"accounts":60,"seed":3,"app_versions":["5.9","5.10","5.10"]}`
+    _ = manager().post("/graphs", `{"name":"town","made_up":` + recipe + "}")
+    _ = post_release(
+      `{"feature":"polls","target":7,"min_app_version":"5.10","cluster_size":4,"seed":7}`
+    )
+    expect listed("{polls}/comparison") == ["user-36", "user-37", "user-38", "user-40"]
+    expect listed("{polls}/audience")
+      == ["user-11", "user-4", "user-42", "user-43", "user-44", "user-45", "user-5"]
+    expect widen(16).json_at("granted")
+      == `[{"cluster":3,"accounts":["user-46","user-49","user-50","user-53"]},`
+        + `{"cluster":4,"accounts":["user-1","user-2","user-8","user-9"]},`
+        + `{"cluster":5,"accounts":["user-6"]}]`
+  })
+}
+
 fn set_up_graph(name: Str) {
   made_up = `"made_up":{"accounts":12,"seed":1,"app_versions":["1","2"]}`
   supplied = `"accounts":[{"id":"ann","app_version":"1"},{"id":"bo","app_version":"2"}],`
