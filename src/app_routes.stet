@@ -8,6 +8,7 @@ import ./guarantees { has_made, holds, nothing_is_orphaned }
 import ./invitations
 import ./state { database, Name, ReleaseId, State }
 import ./things { Access }
+import ./volunteers
 
 pub fn add_routes(edit router: http.Router<Text>) {
   router.read("GET /graphs/:graph/releases/:feature/accounts/:account", show)
@@ -18,6 +19,8 @@ pub fn add_routes(edit router: http.Router<Text>) {
       "DELETE /graphs/:graph/releases/:feature/accounts/:account/things/:thing",
       remove_thing,
     )
+    group.write("PUT /graphs/:graph/releases/:feature/volunteers/:account", add_volunteer)
+    group.write("DELETE /graphs/:graph/releases/:feature/volunteers/:account", remove_volunteer)
   })
 }
 
@@ -81,6 +84,32 @@ fn remove_thing(
 ) -> Response {
   database.write(request, app, (state, _) => {
     things.remove(edit state, ReleaseId { graph, feature }, account, thing)
+    http.empty(204)
+  })
+}
+
+fn add_volunteer(
+  app: App,
+  request: Request,
+  graph: Name,
+  feature: Name,
+  account: Name,
+) -> Response {
+  database.write(request, app, (state, _) => {
+    volunteers.add(edit state, ReleaseId { graph, feature }, account)
+    http.empty(204)
+  })
+}
+
+fn remove_volunteer(
+  app: App,
+  request: Request,
+  graph: Name,
+  feature: Name,
+  account: Name,
+) -> Response {
+  database.write(request, app, (state, _) => {
+    volunteers.remove(edit state, ReleaseId { graph, feature }, account)
     http.empty(204)
   })
 }

@@ -712,6 +712,92 @@ test "a seed picks the people that it always has" {
   })
 }
 
+// Loads the graph "town" with four separate triangles of friends, a to d, and two accounts with no
+// friend: solo, and old, who has app 5.9.
+fn load_triangles() {
+  var friendships = List<(Text, Text)>()
+  for name in ["a", "b", "c", "d"] {
+    for (one, other) in [(1, 2), (1, 3), (2, 3)] {
+      friendships.push(("{name}{one}", "{name}{other}"))
+    }
+  }
+
+  load_friends(friendships)
+  set_apps(["solo"], version.Version { major: 5, minor: 10 })
+  set_apps(["old"], version.Version { major: 5, minor: 9 })
+}
+
+fn volunteer(account: Str, path: Str = polls) -> Reply {
+  app().put("{path}/volunteers/{account}", "")
+}
+
+fn stand_down(account: Str) -> Reply { app().delete("{polls}/volunteers/{account}") }
+
+// Each volunteer and their status, as in "a1 waiting", from pages of `limit`.
+fn statuses(path: Str = polls, limit: Int = 100) -> List<Text> {
+  var found = List<Text>(), from = ""
+  loop {
+    page = manager().get("{path}/volunteers?limit={limit}&from={from}")
+    expect page.int_at("items.size") <= limit
+    for at in 0..page.int_at("items.size") {
+      found.push("{page.text_at("items.{at}.account")} {page.text_at("items.{at}.status")}")
+    }
+
+    if page.json_at("next") == "null" { return found }
+    from = page.text_at("next")
+  }
+}
+
+test "volunteers are listed in the order that they came, until their release is removed" {
+  with_server(() => {
+    load_triangles()
+    expect volunteer("a1").status() == 404
+    new = `{"feature":"polls","target":0,"min_app_version":"5.10","comparison_size":0}`
+    _ = post_release(new)
+    _ = post_release(new.replace("polls", "events"))
+    for account in ["solo", "c2", "old", "a1", "c2"] { expect volunteer(account).status() == 204 }
+    expect volunteer("b1", events).status() == 204
+    expect volunteer("nobody").status() == 404 and stand_down("nobody").status() == 404
+    expect stand_down("solo").status() == 204 and stand_down("solo").status() == 404
+
+    kill()
+    start([])
+    _ = volunteer("solo")
+    expect statuses(polls, each(1, 3, 100))
+      == ["c2 waiting", "old app_too_old", "a1 waiting", "solo no_friend"]
+    expect app().get("{polls}/volunteers").status() == 403
+
+    expect manager().delete(polls).status() == 204
+    expect manager().get("{polls}/volunteers").status() == 404
+    _ = post_release(new)
+    expect statuses().is_empty() and statuses(events) == ["b1 waiting"]
+  })
+}
+
+test "a volunteer's status is the first that applies" {
+  with_server(() => {
+    load_friends([("ann", "bo")])
+    _ = post_release(`{"feature":"events","target":2,"comparison_size":0}`)
+    _ = post_release(`{"feature":"polls","target":0,"min_app_version":"5.10"}`)
+    _ = manager().put(clash, "")
+    _ = volunteer("ann")
+    _ = volunteer("ann", events)
+    set_apps(["ann"], version.Version { major: 1 })
+    expect statuses() == ["ann in_comparison_group"] and statuses(events) == ["ann in"]
+
+    _ = manager().delete(polls)
+    _ = post_release(`{"feature":"polls","target":0,"min_app_version":"5.10","comparison_size":0}`)
+    _ = volunteer("ann")
+    expect statuses() == ["ann app_too_old"]
+    set_apps(["ann"], version.Version { major: 6 })
+    expect statuses() == ["ann in_clashing_trial"]
+    _ = manager().delete(clash)
+    expect statuses() == ["ann waiting"]
+    set_apps(["bo"], version.Version { major: 1 })
+    expect statuses() == ["ann no_friend"]
+  })
+}
+
 fn set_up_graph(name: Str) {
   made_up = `"made_up":{"accounts":12,"seed":1,"app_versions":["1","2"]}`
   supplied = `"accounts":[{"id":"ann","app_version":"1"},{"id":"bo","app_version":"2"}],`
@@ -737,6 +823,8 @@ fn set_up_customer(name: Str) -> Customer {
   _ = manager().delete("{graph}/releases/events?forget_things=true")
   _ = manager().post("{graph}/releases", `{"feature":"events","target":0,"comparison_size":0}`)
   _ = manager().get("{trial}/comparison")
+  for account in ["user-3", "ann", "bo"] { _ = volunteer(account, trial) }
+  _ = app().delete("{trial}/volunteers/ann")
   _ = widen(4, trial)
   testers = listed("{trial}/audience")
   for tester in testers { _ = app().put("{trial}/accounts/{tester}/things/lunch", "") }
@@ -744,8 +832,11 @@ fn set_up_customer(name: Str) -> Customer {
   inviter = listed("{trial}/audience")[0]
   for guest in testers { _ = invite(inviter, guest, trial) }
 
-  app_routes =
-    "/graphs/:graph/releases/:feature/accounts/* /graphs/:graph/releases/:feature/invitations"
+  app_routes = [
+    "/graphs/:graph/releases/:feature/accounts/*",
+    "/graphs/:graph/releases/:feature/invitations",
+    "/graphs/:graph/releases/:feature/volunteers/:account",
+  ].join(" ")
   Customer { people: [manager(), app()], refused: [(app(), "/graphs/* except {app_routes}")] }
 }
 

@@ -11,6 +11,7 @@ import ./reports { Outcome, Report, Summary }
 import ./state { ClusterSize, database, Name, ReleaseId, State, Terms }
 import ./things
 import ./version { Version }
+import ./volunteers { Status, Statuses }
 
 pub fn add_routes(edit router: http.Router<Text>) {
   router.read("GET /graphs/:graph/releases", list)
@@ -24,6 +25,7 @@ pub fn add_routes(edit router: http.Router<Text>) {
     group.read("GET /graphs/:graph/releases/:feature/widen/preview", preview_widen)
     group.read("GET /graphs/:graph/releases/:feature/shrink/preview", preview_shrink)
     group.read("GET /graphs/:graph/releases/:feature/read-only", list_read_only)
+    group.read("GET /graphs/:graph/releases/:feature/volunteers", list_volunteers)
     group.write("DELETE /graphs/:graph/releases/:feature", remove)
   })
 }
@@ -239,6 +241,28 @@ fn list_read_only(
     page = state.accounts.all().under(graph).page(wanted.from, wanted.limit, ((_, account), _) => {
       if things.access(state, id, account) is not :read_only { return none }
       Reader { account, things: state.things.all().under((id, account)).map(row => row.key().2) }
+    })
+
+    Page { items: page.items, next: page.next }
+  })
+}
+
+data Volunteer is Json { account: Text, status: Status }
+
+fn list_volunteers(
+  _: Manager,
+  request: Request,
+  graph: Name,
+  feature: Name,
+  wanted: Wanted,
+) -> Page<Volunteer> {
+  id = ReleaseId { graph, feature }
+  database.read(request, state => {
+    _ = state.release(id)
+    var statuses = Statuses(id)
+    rows = state.volunteers.all_by(it => it.place).under(id)
+    page = rows.page(wanted.from, wanted.limit, ((_, account), _) => {
+      Volunteer { account, status: statuses.of(state, account) }
     })
 
     Page { items: page.items, next: page.next }

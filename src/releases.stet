@@ -310,4 +310,5 @@ pub fn remove(edit state: State, id: ReleaseId, forget_things: Bool) {
   state.releases.remove(id)
   _ = state.things.remove_range(:under(id))
   _ = state.comparison.remove_range(:under(id))
+  _ = state.volunteers.remove_range(:under(id))
 }

@@ -19,12 +19,17 @@ pub fn enforce(before: State, after: State, edit tx: Tx) {
   tx.guard_rule("a thing is deleted alone, or with its release", things_are_kept(before, after))
   tx.guard_rule("a mark is dropped alone, or with its graph", marks_are_kept(before, after))
   tx.guard_rule(
+    "a volunteer is an account, in a release's list",
+    volunteers_are_known(before, after),
+  )
+  tx.guard_rule("a volunteer keeps their place", volunteers_keep_places(before, after))
+  tx.guard_rule(
     "a release is resized alone, and keeps its terms",
     goals_change_alone(before, after),
   )
   tx.guard_rule(
-    "only a manager does more than invite, or make or delete a thing",
-    tx.role >= manager_role or only_invites_or_edits_things(before, after),
+    "only a manager does more than act for an account",
+    tx.role >= manager_role or only_acts_for_accounts(before, after),
   )
 }
 
@@ -186,6 +191,20 @@ fn marks_are_kept(before: State, after: State) -> Bool {
   })
 }
 
+fn volunteers_are_known(before: State, after: State) -> Bool {
+  are_known = after.volunteers.all_changes(before.volunteers, ((id, account), _, new) => {
+    new is none or (after.releases.has(id) and after.accounts.has((id.graph, account)))
+  })
+
+  are_known and after.releases.all_changes(before.releases, (id, _, release) => {
+    release is not none or after.volunteers.count_under(id) == 0
+  })
+}
+
+fn volunteers_keep_places(before: State, after: State) -> Bool {
+  after.volunteers.all_changes(before.volunteers, (_, was, new) => was is none or new is none)
+}
+
 fn goals_change_alone(before: State, after: State) -> Bool {
   after.releases.all_changes(before.releases, (id, was, new) => {
     earlier = was else return true
@@ -202,7 +221,8 @@ fn only_resizes(before: State, after: State, id: ReleaseId) -> Bool {
     })
 }
 
-fn only_invites_or_edits_things(before: State, after: State) -> Bool {
+// That's inviting, volunteering, and making or deleting things.
+fn only_acts_for_accounts(before: State, after: State) -> Bool {
   after.testers.all_changes(before.testers, (_, _, new) => new?.invited_by is not none)
     and graphs_are_unchanged(before, after)
     and after.releases.all_changes(before.releases, (_, _, _) => false)

@@ -220,7 +220,22 @@ test "a limit can't be raised for an invitation, or along with another release's
   }) == rule
 }
 
-const managers_only = "only a manager does more than invite, or make or delete a thing"
+test "a volunteer is an account, keeps their place, and goes with their release" {
+  rule = "a volunteer is an account, in a release's list"
+  events = ReleaseId { graph: "g", feature: "events" }
+  expect broken_in(sample(), state => state.volunteers.put((polls, "outdated"), 1), role: 0) == ""
+  expect broken_by(state => state.volunteers.put((polls, "nobody"), 1)) == rule
+  expect broken_by(state => state.volunteers.put((events, "ed"), 1)) == rule
+
+  var saved = sample()
+  release_events(edit saved, [])
+  saved.volunteers.put((events, "ed"), 2)
+  expect broken_in(saved, state => state.releases.remove(events)) == rule
+  expect broken_in(saved, state => state.volunteers.put((events, "ed"), 1))
+    == "a volunteer keeps their place"
+}
+
+const managers_only = "only a manager does more than act for an account"
 
 test "the app's servers can invite, but can't change a limit or a mark" {
   rule = managers_only

@@ -44,6 +44,12 @@ pub ReleaseIndexes is store.Indexes<ReleaseId, Release> {
   fn add_keys(edit self, id: ReleaseId, _release: Release) { @graph.add(id.graph) }
 }
 
+pub data VolunteerIndexes { place: store.Index<(ReleaseId, Int)> }
+
+pub VolunteerIndexes is store.Indexes<(ReleaseId, Text), Int> {
+  fn add_keys(edit self, key: (ReleaseId, Text), place: Int) { @place.add_unique((key.0, place)) }
+}
+
 pub type State {
   pub graphs: store.Table<Text, Graph> = store.Table(),
 
@@ -66,6 +72,11 @@ pub type State {
   // The ids of what accounts have made with a feature, by account. The app has the things
   // themselves.
   pub things: store.Table<(ReleaseId, Text, Text), ()> = store.Table(),
+
+  // Each release's volunteers, by account, with their places in its list. The earliest has the
+  // lowest, and someone who leaves the list leaves a gap.
+  pub volunteers: store.Table<(ReleaseId, Text), Int, store.InMemory, VolunteerIndexes> =
+    store.Table(),
 }
 
 pub State is store.Tables
@@ -114,6 +125,7 @@ pub State is saved_state.Stored {
       testers: _,
       comparison: _,
       things: _,
+      volunteers: _,
     } = after
 
     rules.enforce(before, after, edit tx)
