@@ -13,16 +13,24 @@ pub data Network { friends: List<List<u32>>, standings: List<Standing> }
 // Returns new clusters of free accounts, which together have at most `room` accounts. Each is
 // connected, and has only one account if that account has a friend inside or in an earlier cluster.
 //
-// Clusters start from the accounts with the largest share of their friends inside, which completes
-// a circle that an earlier call had no room for. Ties go by the order of `starts`.
-pub fn grow(network: Network, starts: [u32], room: Int, cluster_size: Int) -> List<List<u32>> {
+// Clusters start from the `volunteers`, in turn. One pass is enough, since a volunteer who can't
+// join when their turn comes can't join later either. The other clusters start from the accounts
+// with the largest share of their friends inside, which completes a circle that an earlier call had
+// no room for. Ties go by the order of `starts`.
+pub fn grow(
+  network: Network,
+  volunteers: [u32],
+  starts: [u32],
+  room: Int,
+  cluster_size: Int,
+) -> List<List<u32>> {
   claim every at, cluster in result {
     every account in cluster { has_company(network, result[..=at], account) }
   }
 
   circles = network.friends.map(friends => Set.of(friends))
   var standings = copy network.standings, clusters = List<List<u32>>(), room_left = room
-  for start in by_share_inside(network, starts) {
+  for start in volunteers + by_share_inside(network, starts) {
     invariant every at, cluster in clusters {
       every account in cluster { has_company(network, clusters[..=at], account) }
     }

@@ -28,7 +28,7 @@ test "clusters follow circles of friends, wherever they start" (seed: Int) {
   network = ring_of_circles(5)
   var starts = everyone(network), rng = random.new(seed)
   rng.shuffle(edit starts)
-  found = grow(network, starts, room: 30, cluster_size: 20)
+  found = grow(network, [], starts, room: 30, cluster_size: 20)
   expect found.size == 5
   expect found.all(cluster => cluster.size == 6 and cluster.all(n => n / 6 == cluster[0] / 6))
 }
@@ -36,17 +36,25 @@ test "clusters follow circles of friends, wherever they start" (seed: Int) {
 test "a circle that was cut short is completed first" {
   var network = ring_of_circles(5)
   for account in 12..15 { network.standings[account] = :inside }
-  found = grow(network, everyone(network), room: 3, cluster_size: 20)
+  found = grow(network, [], everyone(network), room: 3, cluster_size: 20)
   expect found.map(cluster => cluster.sorted()) == [[15, 16, 17]]
 }
 
 test "a popular account's friends can all follow it in, and someone with no friends can't" {
   network = network_of(7, [(0, 1), (0, 2), (0, 3), (0, 4), (0, 5)])
-  found = grow(network, everyone(network), room: 7, cluster_size: 3)
+  found = grow(network, [], everyone(network), room: 7, cluster_size: 3)
   expect found == [[0, 1, 2], [3], [4], [5]]
 }
 
-test "an empty graph has no clusters" { expect grow(network_of(0, []), [], 5, 5).is_empty() }
+test "volunteers start clusters in turn, even ahead of a circle that was cut short" {
+  var network = ring_of_circles(5)
+  for account in 12..15 { network.standings[account] = :inside }
+  network.standings[7] = :barred
+  found = grow(network, [13, 7, 26, 27, 2], everyone(network), room: 15, cluster_size: 20)
+  expect found.map(cluster => (cluster[0], cluster.size)) == [(26, 6), (2, 6), (15, 3)]
+}
+
+test "an empty graph has no clusters" { expect grow(network_of(0, []), [], [], 5, 5).is_empty() }
 
 type Account = Int where 0 <= it < 10
 type Room = Int where 0 <= it <= 12
@@ -55,6 +63,7 @@ type MaxSize = Int where 2 <= it <= 6
 test "clusters are connected, free and within their sizes, and leave no room that they could use" (
   pairs: List<(Account, Account)>,
   taken: List<(Account, Standing)>,
+  volunteers: List<Account>,
   room: Room,
   max_size: MaxSize,
 ) {
@@ -62,7 +71,14 @@ test "clusters are connected, free and within their sizes, and leave no room tha
   for (account, standing) in taken { network.standings[account] = standing }
 
   var standings = copy network.standings, room_left: Int = room
-  for cluster in grow(network, everyone(network), room, max_size) {
+  for cluster in grow(network, volunteers.map(n => u32(n)), everyone(network), room, max_size) {
+    earliest = volunteers.first_where(account => {
+      standings[account] is :free and network.friends[account].any(friend => {
+        standings[friend] is :inside or (room_left >= 2 and standings[friend] is :free)
+      })
+    })
+
+    if earliest is some(account) { expect cluster[0] == account }
     expect 1 <= cluster.size <= max_size
     expect cluster.size > 1 or network.friends[cluster[0]].any(n => standings[n] is :inside)
     for at, account in cluster {

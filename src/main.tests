@@ -774,6 +774,24 @@ test "volunteers are listed in the order that they came, until their release is 
   })
 }
 
+// The accounts that a widening granted, a cluster at a time.
+fn granted(reply: Reply) -> List<List<Text>> {
+  List.filled_by(reply.int_at("granted.size"), at => {
+    json.decode<List<Text>>(reply.json_at("granted.{at}.accounts"))
+  })
+}
+
+test "a widening starts from the earliest volunteers, who bring their friends" {
+  with_server(() => {
+    load_triangles()
+    _ = post_release(`{"feature":"polls","target":0,"min_app_version":"5.10","comparison_size":0}`)
+    for account in ["old", "solo", "d2", "d1", "b3"] { _ = volunteer(account) }
+    expect manager().get(polls).int_at("audience") == 0
+    expect granted(widen(6)) == [["d1", "d2", "d3"], ["b1", "b2", "b3"]]
+    expect statuses() == ["old app_too_old", "solo no_friend", "d2 in", "d1 in", "b3 in"]
+  })
+}
+
 test "a volunteer's status is the first that applies" {
   with_server(() => {
     load_friends([("ann", "bo")])

@@ -36,7 +36,13 @@ pub spec fn has_company(state: State, id: ReleaseId, planned: [Cluster], account
 }
 
 // A graph as one release sees it, with its accounts numbered by their places in `ids`.
-type Survey { ids: List<Text>, network: Network, starts: List<u32>, cluster_size: Int }
+type Survey {
+  ids: List<Text>,
+  network: Network,
+  volunteers: List<u32>,  // earliest first
+  starts: List<u32>,
+  cluster_size: Int,
+}
 
 spec fn Survey.agrees_with(self, state: State, id: ReleaseId) -> Bool {
   (every one: u32, other: u32 {
@@ -69,9 +75,11 @@ fn Survey.of(state: State, id: ReleaseId) -> Survey {
     standings: ids.map(account => standing(state, id, account, clashing)),
   }
 
+  queue = state.volunteers.all_by(it => it.place).under(id).keys()
+  volunteers = queue.map(((_, account)) => numbers[account])
   var starts = numbers.values(), rng = random.new(terms.seed)
   rng.shuffle(edit starts)
-  Survey { ids, network, starts, cluster_size: terms.cluster_size }
+  Survey { ids, network, volunteers, starts, cluster_size: terms.cluster_size }
 }
 
 fn standing(state: State, id: ReleaseId, account: Str, clashing: Set<Text>) -> Standing {
@@ -86,6 +94,6 @@ fn standing(state: State, id: ReleaseId, account: Str, clashing: Set<Text>) -> S
 }
 
 fn Survey.grow(self, room: Int) -> List<Cluster> {
-  found = clusters.grow(@network, @starts, room, @cluster_size)
+  found = clusters.grow(@network, @volunteers, @starts, room, @cluster_size)
   found.map(cluster => cluster.map(number => @ids[number]))
 }
