@@ -816,6 +816,97 @@ test "a volunteer's status is the first that applies" {
   })
 }
 
+// Releases a feature to version 5.10. `more` has any other JSON fields.
+fn release_to(feature: Str, target: Int, named: [Str], aside: Int = 0, more: Str = "") -> Reply {
+  new = json.object()
+    .put("feature", feature)
+    .put("target", target)
+    .put("min_app_version", "5.10")
+    .put("comparison_size", aside)
+    .put("volunteers", named.map(account => "{account}"))
+  post_release(new.finish().trim_suffix("}") + more + "}")
+}
+
+fn release_to_nine_volunteers() {
+  load_triangles()
+  named = ["solo", "old", "c2", "a1", "c1", "b3", "a2", "b1", "c2"]
+  expect release_to("polls", 3, named, aside: 3, more: `,"seed":` + "{each(0..4)}").status() == 201
+}
+
+test "a new release starts from its volunteers, and sets none of them aside" {
+  with_server(() => {
+    release_to_nine_volunteers()
+    expect listed("{polls}/comparison") == ["d1", "d2", "d3"]
+    expect listed("{polls}/audience") == ["c1", "c2", "c3"]
+    expect statuses() == statuses(polls, 3)
+    expect statuses().join(", ")
+      == "solo no_friend, old app_too_old, c2 in, a1 waiting, c1 in, b3 waiting, a2 waiting, b1 waiting"
+  })
+}
+
+test "volunteers keep their places through a widening and a shrink" {
+  with_server(() => {
+    release_to_nine_volunteers()
+    expect volunteer("d1").status() == 204
+    expect stand_down("a1").status() == 204 and stand_down("a1").status() == 404
+    expect volunteer("a1").status() == 204 and volunteer("b3").status() == 204
+    expect manager().get(polls).int_at("audience") == 3
+    expect statuses().last_items(5).join(", ")
+      == "b3 waiting, a2 waiting, b1 waiting, d1 in_comparison_group, a1 waiting"
+
+    preview = manager().get("{polls}/widen/preview?target=6")
+    expect widen(6).body == preview.body and granted(preview) == [["b1", "b2", "b3"]]
+    expect granted(widen(7)).is_empty()
+    expect granted(widen(9)) == [["a1", "a2", "a3"]]
+    expect shrink(3).status() == 200
+    expect granted(widen(6)) == [["b1", "b2", "b3"]]
+  })
+}
+
+test "a volunteer comes before the rest of a circle, unless there's no room for their friend" {
+  with_server(() => {
+    load_triangles()
+    _ = release_to("polls", 2, ["a1"], more: `,"seed":` + "{each(0..4)}")
+    first = listed("{polls}/audience")
+    expect first == ["a1", "a2"] or first == ["a1", "a3"]
+
+    _ = volunteer("b1")
+    expect granted(widen(5)) == [["b1", "b2", "b3"]]
+    _ = volunteer("c1")
+    expect granted(widen(6)) == [[if first.has("a2") { "a3" } else { "a2" }]]
+    expect statuses() == ["a1 in", "b1 in", "c1 waiting"]
+    expect stand_down("b1").status() == 204 and manager().get(polls).int_at("audience") == 6
+  })
+}
+
+test "volunteering gets nobody into an incompatible trial" {
+  with_server(() => {
+    load_triangles()
+    _ = manager().put(clash, "")
+    _ = release_to("events", 3, ["a1"])
+    _ = release_to("polls", 3, ["a1", "b1"])
+    expect listed("{polls}/audience") == ["b1", "b2", "b3"]
+    expect statuses() == ["a1 in_clashing_trial", "b1 in"]
+
+    _ = shrink(0)
+    expect manager().delete(polls).status() == 204
+    expect post_release(`{"feature":"polls","target":3,"comparison_size":0}`).status() == 201
+    expect statuses().is_empty()
+  })
+}
+
+test "a new release can name 500 volunteers, who have to be accounts of the graph" {
+  with_server(() => {
+    load_triangles()
+    unknown = release_to("polls", 3, ["a1", "nobody"])
+    expect unknown.status() == 404 and unknown.text_at("field") == "volunteers[1]"
+    expect release_to("polls", 3, ["a1"; 501]).status() == 400
+    expect release_to("polls", 3, ["a".repeat(64)[..]; 2_000]).status() == 400
+    expect manager().get("/graphs/town/releases").body == `{"releases":[]}`
+    expect release_to("polls", 3, ["a1"; 500]).status() == 201 and statuses() == ["a1 in"]
+  })
+}
+
 fn set_up_graph(name: Str) {
   made_up = `"made_up":{"accounts":12,"seed":1,"app_versions":["1","2"]}`
   supplied = `"accounts":[{"id":"ann","app_version":"1"},{"id":"bo","app_version":"2"}],`
@@ -835,7 +926,7 @@ fn set_up_customer(name: Str) -> Customer {
   _ = manager().post(
     "{graph}/releases",
     `{"feature":"polls","target":2,"limit":12,"cluster_size":2,"comparison_size":2,"seed":1,`
-      + `"min_app_version":"1"}`,
+      + `"min_app_version":"1","volunteers":["user-2","user-4"]}`,
   )
   _ = manager().post("{graph}/releases", `{"feature":"events","target":0,"comparison_size":0}`)
   _ = manager().delete("{graph}/releases/events?forget_things=true")

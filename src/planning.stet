@@ -10,10 +10,13 @@ import ./state { ReleaseId, State }
 pub type Cluster = List<Text>
 
 // Without a `size`, the group has a tenth of the eligible accounts that have an eligible friend,
-// and at least two. The others can't be in it or in the audience.
+// and at least two. The others can't be in it or in the audience. Volunteers count toward that
+// size, but aren't chosen.
 pub fn comparison_group(state: State, id: ReleaseId, size: Int?) -> List<Cluster> {
-  survey = Survey.of(state, id)
-  survey.grow(size else max(clusters.count_free_with_friend(survey.network) / 10, 2))
+  var survey = Survey.of(state, id)
+  room = size else max(clusters.count_free_with_friend(survey.network) / 10, 2)
+  for volunteer in survey.volunteers { survey.network.standings[volunteer] = :barred }
+  survey.grow(room)
 }
 
 // Clusters that bring the audience as close to `target` as they can without passing it.

@@ -17,8 +17,8 @@ pub fn add_routes(edit router: http.Router<Text>) {
   router.read("GET /graphs/:graph/releases", list)
   router.read("GET /graphs/:graph/releases/:feature/audience", list_audience)
   router.read("GET /graphs/:graph/releases/:feature/comparison", list_comparison)
+  router.with(budgets.upload, group => group.write("POST /graphs/:graph/releases", create))
   router.with(budgets.whole_graph, group => {
-    group.write("POST /graphs/:graph/releases", create)
     group.read("GET /graphs/:graph/releases/:feature", show)
     group.write("POST /graphs/:graph/releases/:feature/widen", widen)
     group.write("POST /graphs/:graph/releases/:feature/shrink", shrink)
@@ -36,6 +36,8 @@ type ComparisonSize = Int
   where it == 0 or 2 <= it <= max_accounts,
     "must be 0, or from 2 to the most accounts that a graph can have"
 
+type FirstVolunteers = List<Name> where it.size <= 500, "can have at most 500 accounts"
+
 data NewRelease is Json {
   feature: Name,
   target: GroupSize,
@@ -44,6 +46,7 @@ data NewRelease is Json {
   cluster_size: ClusterSize = 20,
   comparison_size: ComparisonSize? = none,
   seed: Int? = none,
+  volunteers: FirstVolunteers = [],
 }
 
 fn create(manager: Manager, request: Request, graph: Name, new: NewRelease) -> Response {
@@ -54,7 +57,9 @@ fn create(manager: Manager, request: Request, graph: Name, new: NewRelease) -> R
   }
 
   claim before releases.create(_, _, asked) { asked.min_app_version == new.min_app_version }
-  claim before releases.launch(_, _, _, size, _, _) { size == new.comparison_size }
+  claim before releases.launch(_, _, _, size, _, _, named) {
+    size == new.comparison_size and named == new.volunteers
+  }
 
   id = ReleaseId { graph, feature: new.feature }
 
@@ -62,7 +67,15 @@ fn create(manager: Manager, request: Request, graph: Name, new: NewRelease) -> R
   seed = new.seed else Random.below(1 << 32)
   terms = Terms { min_app_version: new.min_app_version, cluster_size: new.cluster_size, seed }
   database.write(request, manager, (state, _) => {
-    releases.launch(edit state, id, terms, new.comparison_size, new.target, new.limit)
+    releases.launch(
+      edit state,
+      id,
+      terms,
+      new.comparison_size,
+      new.target,
+      new.limit,
+      new.volunteers,
+    )
     Created(reports.report(state, id)).respond()
   })
 }

@@ -10,12 +10,14 @@ import ./guarantees {
   things_stay,
 }
 import ./planning { Cluster }
-import ./state { Goal, Release, ReleaseId, State, Terms, Tester }
+import ./state { Goal, Name, Release, ReleaseId, State, Terms, Tester }
+import ./volunteers
 import ./withdrawal
 
 const max_releases = 100  // in a graph
 
-// Makes a release, sets its comparison group aside, and then lets its first testers in.
+// Makes a release with its volunteers, sets its comparison group aside, and then lets its first
+// testers in.
 pub fn launch(
   edit state: State,
   id: ReleaseId,
@@ -23,6 +25,7 @@ pub fn launch(
   comparison_size: Int?,
   target: Size,
   limit: Size?,
+  first_volunteers: [Name],
 ) {
   // A group that the manager didn't choose never leaves them with nobody to test the feature.
   claim if succeeds and comparison_size is none and target >= 2 {
@@ -30,6 +33,10 @@ pub fn launch(
   }
 
   create(edit state, id, terms)
+  for at, account in first_volunteers {
+    volunteers.add(edit state, id, account) catch e { fail error.with_field(e, "volunteers[{at}]") }
+  }
+
   set_aside(edit state, id, comparison_size)
   widen(edit state, id, target, limit)
 

@@ -417,14 +417,17 @@ fn sparse_graph(seed: Int, size: Population, pair_count: Int, taken: Count) -> S
   graphs.load(edit state, "g", batch)
   clashes.mark(edit state, "g", "polls", "events")
   terms = Terms { min_app_version: old_app, cluster_size: 2, seed }
-  launch(edit state, Feature.events.id(), terms, 0, taken, none)
+  launch(edit state, Feature.events.id(), terms, 0, taken, none, [])
   state
 }
 
 // Releases polls with the default comparison group. Returns the code that it's refused with, or "".
-fn launch_polls(edit state: State, seed: Int, target: Size) -> Text {
+fn launch_polls(edit state: State, seed: Int, target: Size, named: [Name]) -> Text {
   terms = Terms { min_app_version: new_app, cluster_size: 4, seed }
-  launch(edit state, Feature.polls.id(), terms, none, target, none) catch e { return "{e.code}" }
+  launch(edit state, Feature.polls.id(), terms, none, target, none, named) catch e {
+    return "{e.code}"
+  }
+
   ""
 }
 
@@ -434,6 +437,20 @@ test "a default comparison group is a tenth of those who could take part, and le
   pair_count: u8,
   taken: Count,
   target: Count,
+  picks: List<u8>,
+) {
+  check_default_group(seed, size, pair_count, taken, target, [])
+  check_default_group(seed, size, pair_count, taken, target, picks.map(n => "u{n % size}"))
+}
+
+// Those who are `named` as volunteers count toward the group's size, but are never in it.
+fn check_default_group(
+  seed: Int,
+  size: Population,
+  pair_count: Int,
+  taken: Count,
+  target: Count,
+  named: [Name],
 ) {
   var state = sparse_graph(seed, size, pair_count, taken)
   eligible = List.filled_by(size, n => "u{n}").filter(account => {
@@ -445,27 +462,33 @@ test "a default comparison group is a tenth of those who could take part, and le
     state.friends_of("g", one).filter(other => eligible.has(other)).map(other => (one, other))
   })
 
-  if pairs.is_empty() {
-    expect launch_polls(edit state, seed, target) == "no_comparison_group"
+  choices = pairs.filter(((one, other)) => not named.has(one) and not named.has(other))
+  if choices.is_empty() {
+    expect launch_polls(edit state, seed, target, named) == "no_comparison_group"
     return
   }
 
   // The target doesn't affect the group, so a release to nobody shows who's in it.
   var unreleased = copy state
-  expect launch_polls(edit unreleased, seed, 0) == ""
+  expect launch_polls(edit unreleased, seed, 0, named) == ""
   aside = aside_in(unreleased, :polls)
 
-  // Its last place stays empty if nobody who's left has a friend in it.
+  expect not aside.any(account => named.has(account))
+
+  // Its last place stays empty if nobody who's left has a friend in it. It only falls further short
+  // if it already has everyone who could be chosen.
   wanted = max(Set.of(pairs.map(pair => pair.0)).size / 10, 2)
-  can_grow = pairs.any(((one, other)) => aside.has(one) and not aside.has(other))
-  expect aside.size == wanted or (aside.size == wanted - 1 and not can_grow)
+  can_grow = choices.any(((one, other)) => aside.has(one) and not aside.has(other))
+  expect aside.size == wanted
+    or (aside.size == wanted - 1 and not can_grow)
+    or (aside.size < wanted and aside == Set.of(choices.map(pair => pair.0)))
 
   has_testers =
     target >= 2 and pairs.any(((one, other)) => not aside.has(one) and not aside.has(other))
   if target >= 2 and not has_testers {
-    expect launch_polls(edit state, seed, target) == "no_testers"
+    expect launch_polls(edit state, seed, target, named) == "no_testers"
   } else {
-    expect launch_polls(edit state, seed, target) == ""
+    expect launch_polls(edit state, seed, target, named) == ""
     expect aside_in(state, :polls) == aside
     expect (state.audience_size(Feature.polls.id()) > 0) == has_testers
   }
