@@ -4,6 +4,7 @@ import ./state { ReleaseId, State, Tester }
 
 pub table Refusal     | message: Literal {
   unknown             | "There's no such account."
+  opted_out           | "They've opted out of early access."
   already_in          | "They already have this feature."
   in_comparison_group | "They're in the comparison group."
   app_too_old         | "Their app is too old for this feature."
@@ -76,6 +77,7 @@ pub fn refusal(state: State, id: ReleaseId, account: Str, is_clashing: Bool) -> 
 
   release = state.releases.get(id) else return :unknown
   found = state.accounts.get((id.graph, account)) else return :unknown
+  if state.opted_out.has((id.graph, account)) { return :opted_out }
   if state.testers.has((id, account)) { return :already_in }
   if state.comparison.has((id, account)) { return :in_comparison_group }
   if found.app_version < release.terms.min_app_version { return :app_too_old }

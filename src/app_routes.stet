@@ -6,6 +6,7 @@ import ./access { App }
 import ./budgets
 import ./guarantees { has_made, holds, nothing_is_orphaned }
 import ./invitations
+import ./opt_outs
 import ./state { database, Name, ReleaseId, State }
 import ./things { Access }
 import ./volunteers
@@ -21,6 +22,8 @@ pub fn add_routes(edit router: http.Router<Text>) {
     )
     group.write("PUT /graphs/:graph/releases/:feature/volunteers/:account", add_volunteer)
     group.write("DELETE /graphs/:graph/releases/:feature/volunteers/:account", remove_volunteer)
+    group.write("PUT /graphs/:graph/accounts/:account/opt-out", opt_out)
+    group.write("DELETE /graphs/:graph/accounts/:account/opt-out", opt_in)
   })
 }
 
@@ -110,6 +113,21 @@ fn remove_volunteer(
 ) -> Response {
   database.write(request, app, (state, _) => {
     volunteers.remove(edit state, ReleaseId { graph, feature }, account)
+    http.empty(204)
+  })
+}
+
+data OptedOut is Json { left: List<Text> }
+
+fn opt_out(app: App, request: Request, graph: Name, account: Name) -> Response {
+  database.write(request, app, (state, _) => {
+    http.json_of(200, OptedOut { left: opt_outs.opt_out(edit state, graph, account) })
+  })
+}
+
+fn opt_in(app: App, request: Request, graph: Name, account: Name) -> Response {
+  database.write(request, app, (state, _) => {
+    opt_outs.opt_in(edit state, graph, account)
     http.empty(204)
   })
 }

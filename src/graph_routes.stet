@@ -40,13 +40,18 @@ fn show(_: Manager, request: Request, graph: Name) -> GraphView {
   database.read(request, state => view(state, graph))
 }
 
-data AccountView is Json { id: Text, app_version: Version, friends: List<Text> }
+data AccountView is Json { id: Text, app_version: Version, friends: List<Text>, opted_out: Bool }
 
 fn list_accounts(_: Manager, request: Request, graph: Name, wanted: Wanted) -> Page<AccountView> {
   database.read(request, state => {
     _ = state.graph(graph)
     page = state.accounts.all().under(graph).page(wanted.from, wanted.limit, ((_, id), account) => {
-      AccountView { id, app_version: account.app_version, friends: state.friends_of(graph, id) }
+      AccountView {
+        id,
+        app_version: account.app_version,
+        friends: state.friends_of(graph, id),
+        opted_out: state.opted_out.has((graph, id)),
+      }
     })
 
     Page { items: page.items, next: page.next }

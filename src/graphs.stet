@@ -50,6 +50,7 @@ pub fn remove(edit state: State, name: Str) {
   _ = state.accounts.remove_range(:under(name))
   _ = state.friends.remove_range(:under(name))
   _ = state.incompatible.remove_range(:under(name))
+  _ = state.opted_out.remove_range(:under(name))
   prove friendships_in(state, name) == 0
   prove every other: Text {
     if other != name {

@@ -10,6 +10,10 @@ pub spec fn is_set_aside(state: State, id: ReleaseId, account: Text) -> Bool {
   state.comparison.row((id, account)) is not none
 }
 
+pub spec fn has_opted_out(state: State, graph: Text, account: Text) -> Bool {
+  state.opted_out.row((graph, account)) is not none
+}
+
 pub spec fn are_incompatible(state: State, one: ReleaseId, other: ReleaseId) -> Bool {
   one.graph == other.graph
     and state.incompatible.row((one.graph, one.feature, other.feature)) is not none
@@ -20,6 +24,7 @@ pub spec fn may_join(state: State, id: ReleaseId, account: Text) -> Bool {
   state.releases.row(id) is some(release)
     and state.accounts.row((id.graph, account)) is some(found)
     and found.app_version >= release.terms.min_app_version
+    and not has_opted_out(state, id.graph, account)
     and not holds(state, id, account)
     and not is_set_aside(state, id, account)
     and not is_in_rival_trial(state, id, account)

@@ -55,9 +55,11 @@ test "a graph is loaded, changed and removed" {
     }
 
     first = manager().get("/graphs/trio/accounts?limit=2")
-    expect first.json_at("items.1") == `{"id":"bo","app_version":"2.1.0","friends":["ann"]}`
+    expect first.json_at("items.1")
+      == `{"id":"bo","app_version":"2.1.0","friends":["ann"],"opted_out":false}`
     second = manager().get("/graphs/trio/accounts?from={first.text_at("next")}")
-    expect second.json_at("items.0") == `{"id":"cy","app_version":"3.0.0","friends":["ann","di"]}`
+    expect second.json_at("items.0")
+      == `{"id":"cy","app_version":"3.0.0","friends":["ann","di"],"opted_out":false}`
 
     expect manager().delete("/graphs/trio").status() == 204
     expect manager().get("/graphs/trio").status() == 404
@@ -907,6 +909,123 @@ test "a new release can name 500 volunteers, who have to be accounts of the grap
   })
 }
 
+fn opt_out(account: Str) -> Reply { app().put("/graphs/town/accounts/{account}/opt-out", "") }
+fn opt_in(account: Str) -> Reply { app().delete("/graphs/town/accounts/{account}/opt-out") }
+
+// The a's and the b's have polls and events. Then a1 makes a poll, and opts out.
+fn opt_out_of_two() {
+  load_triangles()
+  for feature in ["polls", "events"] { _ = release_to(feature, 6, ["a1", "b1"]) }
+  expect make("a1", "lunch").status() == 204
+  reply = opt_out("a1")
+  expect reply.status() == 200 and reply.body == `{"left":["events","polls"]}`
+}
+
+test "someone who opts out leaves every audience and list alone, and can read what they made" {
+  with_server(() => {
+    opt_out_of_two()
+    expect opt_out("a1").body == `{"left":[]}`
+    expect opt_out("nobody").status() == 404 and opt_in("nobody").status() == 404
+    for path in [polls, events] {
+      report = manager().get(path)
+      expect ["audience", "target", "limit"].map(field => report.int_at(field)) == [5, 6, 6]
+      expect report.json_at("friendships") == `{"inside":4,"crossing":2,"crossing_to_comparison":0}`
+      expect statuses(path) == ["b1 in"]
+      expect app().get("{path}/accounts/a2").int_at("cluster") == 1
+      expect app().get("{path}/accounts/b2").int_at("cluster") == 2
+    }
+
+    expect access_of("a1") == "read_only"
+    expect app().get("{events}/accounts/a1").text_at("access") == "none"
+  })
+}
+
+test "an opt-out keeps someone out through a batch and a restart, until they opt back in" {
+  with_server(() => {
+    opt_out_of_two()
+    for refused in [invite("a2", "a1"), volunteer("a1"), release_to("albums", 6, ["b1", "a1"])] {
+      expect refused.status() == 409 and refused.text_at("error") == "opted_out"
+    }
+
+    expect manager().get("/graphs/town/releases/albums").status() == 404
+    expect widen(14).int_at("release.audience") == 11
+
+    set_apps(["a1"], version.Version { major: 6 })
+    kill()
+    start([])
+    expect manager().get("/graphs/town/accounts").json_at("items.0")
+      == `{"id":"a1","app_version":"6.0.0","friends":["a2","a3"],"opted_out":true}`
+    expect granted(widen(14)).is_empty()
+
+    expect opt_in("a1").status() == 204 and opt_in("a1").status() == 404
+    expect access_of("a1") == "read_only" and statuses() == ["b1 in"]
+    invited = invite("a2", "a1")
+    expect invited.status() == 201 and invited.int_at("cluster") == 1
+  })
+}
+
+test "an invitation is refused as opted out after the inviter is checked, and before the guest is" {
+  with_server(() => {
+    load_friends([("ann", "bo"), ("bo", "cy"), ("cy", "di")])
+    _ = release_to("polls", 2, ["ann", "bo"], aside: 2)
+    expect opt_out("cy").body == `{"left":[]}`
+    set_apps(["cy"], version.Version { major: 1 })
+    expect invite("di", "cy").text_at("error") == "inviter_not_in"
+    expect invite("ann", "cy").text_at("error") == "not_friends"
+    expect invite("bo", "cy").text_at("error") == "opted_out"
+  })
+}
+
+test "a cluster stays when the friend who held it together opts out, and still leaves together" {
+  with_server(() => {
+    load_friends([("ann", "bo"), ("bo", "cy")])
+    _ = release_to("polls", 2, ["ann"], more: `,"limit":3`)
+    expect listed("{polls}/audience") == ["ann", "bo"]
+    expect invite("bo", "cy").status() == 201
+    expect opt_out("bo").body == `{"left":["polls"]}`
+    for account in ["ann", "cy"] {
+      shown = app().get("{polls}/accounts/{account}")
+      expect shown.text_at("access") == "full" and shown.int_at("cluster") == 1
+    }
+
+    expect manager().get(polls).json_at("friendships")
+      == `{"inside":0,"crossing":2,"crossing_to_comparison":0}`
+    expect shrink(1).json_at("withdrawn") == `[{"cluster":1,"accounts":["ann","cy"]}]`
+  })
+}
+
+test "someone who opts out stays in a comparison group, but joins no new one" {
+  with_server(() => {
+    load_friends([("ann", "bo")])
+    _ = release_to("polls", 0, [], aside: 2)
+    expect opt_out("ann").body == `{"left":[]}`
+    expect listed("{polls}/comparison") == ["ann", "bo"]
+
+    new = `{"feature":"events","target":0,"min_app_version":"5.10"}`
+    refused = post_release(new)
+    expect refused.status() == 409 and refused.text_at("error") == "no_comparison_group"
+    _ = opt_in("ann")
+    expect post_release(new).status() == 201
+  })
+}
+
+test "an opt-out is for one graph, and ends when that's removed" {
+  with_server(() => {
+    load_friends([("ann", "bo")])
+    _ = manager().post("/graphs", trio)
+    _ = manager()
+      .post("/graphs/trio/releases", `{"feature":"polls","target":3,"comparison_size":0}`)
+    expect opt_out("ann").body == `{"left":[]}`
+    expect listed("/graphs/trio/releases/polls/audience") == ["ann", "bo", "cy"]
+    expect manager().get("/graphs/trio/accounts").json_at("items.0.opted_out") == "false"
+
+    expect manager().delete("/graphs/town").status() == 204
+    expect opt_out("ann").status() == 404
+    load_friends([("ann", "bo")])
+    expect release_to("polls", 2, ["ann"]).int_at("audience") == 2
+  })
+}
+
 fn set_up_graph(name: Str) {
   made_up = `"made_up":{"accounts":12,"seed":1,"app_versions":["1","2"]}`
   supplied = `"accounts":[{"id":"ann","app_version":"1"},{"id":"bo","app_version":"2"}],`
@@ -941,7 +1060,11 @@ fn set_up_customer(name: Str) -> Customer {
   inviter = listed("{trial}/audience")[0]
   for guest in testers { _ = invite(inviter, guest, trial) }
 
+  for account in ["user-4", "bo"] { _ = app().put("{graph}/accounts/{account}/opt-out", "") }
+  _ = app().delete("{graph}/accounts/user-4/opt-out")
+
   app_routes = [
+    "/graphs/:graph/accounts/:account/opt-out",
     "/graphs/:graph/releases/:feature/accounts/*",
     "/graphs/:graph/releases/:feature/invitations",
     "/graphs/:graph/releases/:feature/volunteers/:account",

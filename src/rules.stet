@@ -22,6 +22,11 @@ pub fn enforce(before: State, after: State, edit tx: Tx) {
     "a volunteer is an account, in a release's list",
     volunteers_are_known(before, after),
   )
+  tx.guard_rule("whoever has opted out takes no part", opted_out_take_no_part(before, after))
+  tx.guard_rule(
+    "an opt-out starts or ends alone, or ends with its graph",
+    opt_outs_change_alone(before, after),
+  )
   tx.guard_rule("a volunteer keeps their place", volunteers_keep_places(before, after))
   tx.guard_rule(
     "a release is resized alone, and keeps its terms",
@@ -43,11 +48,16 @@ fn accounts_are_in_graphs(before: State, after: State) -> Bool {
   })
 }
 
-// A tester's row is never edited. It's removed only if the audience was over the target, and
-// neither that nor the limit has just been raised.
+// `opt_outs_change_alone` keeps such a change from touching anyone else.
+fn has_just_opted_out(before: State, after: State, graph: Str, account: Str) -> Bool {
+  after.opted_out.has((graph, account)) and not before.opted_out.has((graph, account))
+}
+
+// A tester's row is never edited. Unless they opt out, it's removed only if the audience was over
+// the target, and neither that nor the limit has just been raised.
 fn only_shrinking_removes(before: State, after: State) -> Bool {
-  after.testers.all_changes(before.testers, ((id, _), was, new) => {
-    if was is none { return true }
+  after.testers.all_changes(before.testers, ((id, account), was, new) => {
+    if was is none or has_just_opted_out(before, after, id.graph, account) { return true }
     new is none
       and before.releases.get(id) is some(earlier)
       and after.releases.get(id) is some(later)
@@ -59,8 +69,9 @@ fn only_shrinking_removes(before: State, after: State) -> Bool {
 
 fn newest_go_first(before: State, after: State) -> Bool {
   var newest_left = Map<ReleaseId, Int>()  // so that a release is only gone through once
-  after.testers.all_changes(before.testers, ((id, _), was, _) => {
+  after.testers.all_changes(before.testers, ((id, account), was, _) => {
     withdrawn = was else return true
+    if has_just_opted_out(before, after, id.graph, account) { return true }
     withdrawn.cluster > newest_left.get_or_insert_by(id, () => {
       after.testers.all().under(id).map(row => row.value().cluster).max() else 0
     })
@@ -201,6 +212,55 @@ fn volunteers_are_known(before: State, after: State) -> Bool {
   })
 }
 
+// This can be broken by adding someone to a release, or by an opt-out that leaves them in one.
+fn opted_out_take_no_part(before: State, after: State) -> Bool {
+  after.testers.all_changes(before.testers, (key, _, new) => new is none or is_willing(after, key))
+    and after.comparison.all_changes(
+      before.comparison,
+      (key, _, new) => new is none or is_willing(after, key),
+    )
+    and after.volunteers.all_changes(
+      before.volunteers,
+      (key, _, new) => new is none or is_willing(after, key),
+    )
+    and after.opted_out.all_changes(before.opted_out, ((graph, account), _, new) => {
+      new is none or not after.releases.all_with_key(it => it.graph, graph).keys().any(id => {
+        after.testers.has((id, account)) or after.volunteers.has((id, account))
+      })
+    })
+}
+
+fn is_willing(state: State, key: (ReleaseId, Text)) -> Bool {
+  not state.opted_out.has((key.0.graph, key.1))
+}
+
+// So nobody else leaves with someone who opts out, and opting back in gives nothing back.
+fn opt_outs_change_alone(before: State, after: State) -> Bool {
+  are_alone = after.opted_out.all_changes(before.opted_out, (key, _, new) => {
+    if new is none and not after.graphs.has(key.0) { return true }
+    after.accounts.has(key) and only_changes_opt_out(before, after, key, is_out: new is not none)
+  })
+
+  are_alone and after.graphs.all_changes(before.graphs, (name, _, graph) => {
+    graph is not none or after.opted_out.count_under(name) == 0
+  })
+}
+
+fn only_changes_opt_out(before: State, after: State, who: (Text, Text), is_out: Bool) -> Bool {
+  after.opted_out.all_changes(before.opted_out, (key, _, _) => key == who)
+    and after.testers.all_changes(
+      before.testers,
+      ((id, account), _, _) => is_out and (id.graph, account) == who,
+    )
+    and after.volunteers.all_changes(
+      before.volunteers,
+      ((id, account), _, _) => is_out and (id.graph, account) == who,
+    )
+    and graphs_are_unchanged(before, after)
+    and decisions_are_unchanged(before, after)
+    and after.things.all_changes(before.things, (_, _, _) => false)
+}
+
 fn volunteers_keep_places(before: State, after: State) -> Bool {
   after.volunteers.all_changes(before.volunteers, (_, was, new) => was is none or new is none)
 }
@@ -221,11 +281,18 @@ fn only_resizes(before: State, after: State, id: ReleaseId) -> Bool {
     })
 }
 
-// That's inviting, volunteering, and making or deleting things.
+// That's inviting, volunteering, opting out or back in, and making or deleting things.
 fn only_acts_for_accounts(before: State, after: State) -> Bool {
-  after.testers.all_changes(before.testers, (_, _, new) => new?.invited_by is not none)
+  after.testers.all_changes(before.testers, ((id, account), _, new) => {
+    new?.invited_by is not none or has_just_opted_out(before, after, id.graph, account)
+  })
     and graphs_are_unchanged(before, after)
-    and after.releases.all_changes(before.releases, (_, _, _) => false)
+    and decisions_are_unchanged(before, after)
+}
+
+// What managers have decided: the releases, their comparison groups and the marks.
+fn decisions_are_unchanged(before: State, after: State) -> Bool {
+  after.releases.all_changes(before.releases, (_, _, _) => false)
     and after.comparison.all_changes(before.comparison, (_, _, _) => false)
     and after.incompatible.all_changes(before.incompatible, (_, _, _) => false)
 }

@@ -235,6 +235,71 @@ test "a volunteer is an account, keeps their place, and goes with their release"
     == "a volunteer keeps their place"
 }
 
+fn opt_out(edit state: State, account: Str) {
+  state.opted_out.put(("g", account), ())
+  state.testers.remove((polls, account))
+}
+
+test "whoever has opted out is in no audience, no list of volunteers and no new comparison group" {
+  rule = "whoever has opted out takes no part"
+  var saved = sample()
+  opt_out(edit saved, "ed")
+  saved.volunteers.put((polls, "flo"), 1)
+  expect broken_in(saved, state => match each(0..5) {
+    0 => invite(edit state, "ed")
+    1 => state.volunteers.put((polls, "ed"), 2)
+    2 => {
+      release_events(edit state, [])
+      state.comparison.put((ReleaseId { graph: "g", feature: "events" }, "ed"), 1)
+    }
+    3 => state.opted_out.put(("g", "ann"), ())
+    else => state.opted_out.put(("g", "flo"), ())
+  }) == rule
+}
+
+const opts_out_alone = "an opt-out starts or ends alone, or ends with its graph"
+
+test "someone who opts out leaves alone, from any cluster" {
+  expect broken_in(sample(), state => opt_out(edit state, each("ann", "di", "aside")), role: 0)
+    == ""
+  expect broken_by(state => opt_out(edit state, "nobody")) == opts_out_alone
+  expect broken_by(state => {
+    opt_out(edit state, "cy")
+    state.testers.remove((polls, "di"))
+  }) == "widening never removes anyone"
+
+  expect broken_by(state => {
+    opt_out(edit state, "cy")
+    match each(0..6) {
+      0 => opt_out(edit state, "di")
+      1 => invite(edit state, "ed")
+      2 => set_goal(edit state, 3, 3)
+      3 => state.volunteers.put((polls, "ed"), 1)
+      4 => state.things.put((polls, "ann", "poll"), ())
+      else => mark(edit state)
+    }
+  }) == opts_out_alone
+}
+
+test "an opt-out can't be ended to let someone in, or by a batch, and doesn't outlast its graph" {
+  var saved = sample()
+  opt_out(edit saved, "ed")
+  expect broken_in(saved, state => state.opted_out.remove(("g", "ed")), role: 0) == ""
+  expect broken_in(saved, state => {
+    state.opted_out.remove(("g", "ed"))
+    match each(0..3) {
+      0 => invite(edit state, "ed")
+      1 => state.volunteers.put((polls, "ed"), 1)
+      else => state.accounts.put(("g", "ed"), Account { app_version: Version { major: 3 } })
+    }
+  }) == opts_out_alone
+
+  expect broken_in(saved, state => {
+    state.graphs.remove("g")
+    _ = state.accounts.remove_range(:under("g"))
+  }) == opts_out_alone
+}
+
 const managers_only = "only a manager does more than act for an account"
 
 test "the app's servers can invite, but can't change a limit or a mark" {

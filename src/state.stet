@@ -77,6 +77,9 @@ pub type State {
   // lowest, and someone who leaves the list leaves a gap.
   pub volunteers: store.Table<(ReleaseId, Text), Int, store.InMemory, VolunteerIndexes> =
     store.Table(),
+
+  // The accounts that want no early access, by graph. Loading a batch leaves these alone.
+  pub opted_out: store.Table<(Text, Text), ()> = store.Table(),
 }
 
 pub State is store.Tables
@@ -126,6 +129,7 @@ pub State is saved_state.Stored {
       comparison: _,
       things: _,
       volunteers: _,
+      opted_out: _,
     } = after
 
     rules.enforce(before, after, edit tx)

@@ -8,6 +8,10 @@ import ./state { ReleaseId, State }
 pub fn add(edit state: State, id: ReleaseId, account: Str) {
   _ = state.release(id)
   _ = state.account(id.graph, account)
+  if state.opted_out.has((id.graph, account)) {
+    fail error.conflict("{Refusal.opted_out.message}", code: "opted_out")
+  }
+
   if state.volunteers.has((id, account)) { return }
 
   last = state.volunteers.all_by(it => it.place).under(id).reversed().limit(1).values().first()
@@ -41,7 +45,7 @@ pub fn Statuses.of(edit self, state: State, account: Str) -> Status {
     some(:in_comparison_group) => :in_comparison_group
     some(:app_too_old) => :app_too_old
     some(:in_clashing_trial) => :in_clashing_trial
-    some(:unknown) => panic("a volunteer is an account of the release's graph")
+    some(:unknown | :opted_out) => panic("a volunteer is an account that hasn't opted out")
     none => if @has_company(state, account) { :waiting } else { :no_friend }
   }
 }

@@ -1,4 +1,4 @@
-// The only way out of an audience.
+// The only way out of an audience, apart from opting out.
 import ./guarantees { holds, newest_leave_first, removes_only_excess, size_up_to }
 import ./state { ReleaseId, State }
 
