@@ -1026,6 +1026,53 @@ test "an opt-out is for one graph, and ends when that's removed" {
   })
 }
 
+test "an opt-out wins a race with a widening, an invitation and volunteering" {
+  with_server(() => {
+    load_triangles()
+    _ = release_to("polls", 2, ["a1"], more: `,"limit":14`)
+    guest = if access_of("a2") == "full" { "a3" } else { "a2" }
+    replies = simulate(only: [], () => tasks.map_index(4, turn => match turn {
+      0 => opt_out(guest)
+      1 => widen(14)
+      2 => invite("a1", guest)
+      else => volunteer(guest)
+    }))
+
+    was_let_in =
+      replies[2].status() == 201 or granted(replies[1]).any(cluster => cluster.has(guest))
+    expect replies[0].json_at("left") == if was_let_in { `["polls"]` } else { "[]" }
+    expect replies[3].status() == 204 or replies[3].text_at("error") == "opted_out"
+    expect access_of(guest) == "none" and statuses() == ["a1 in"]
+    expect manager().get(polls).int_at("audience") == 11
+  })
+}
+
+test "those who volunteer at the same time each get one place, after those who were there" {
+  with_server(() => {
+    load_triangles()
+    _ = release_to("polls", 0, ["d1"])
+    accounts = ["a1", "b1", "a1"]
+    replies = simulate(only: [], () => tasks.map_index(3, at => volunteer(accounts[at])))
+    expect replies.all(reply => reply.status() == 204)
+    queue = listed("{polls}/volunteers")
+    expect queue == ["d1", "a1", "b1"] or queue == ["d1", "b1", "a1"]
+  })
+}
+
+test "whatever fails, an opt-out happens wholly or not at all, and is kept once it's acknowledged" {
+  with_server(() => {
+    load_triangles()
+    for feature in ["polls", "events"] { _ = release_to(feature, 3, ["a1"]) }
+    reply = simulate(() => opt_out("a1"))
+    is_out = manager().get("/graphs/town/accounts").json_at("items.0.opted_out") == "true"
+    expect is_out or reply.end is not :status(200)
+    for path in [polls, events] {
+      expect listed("{path}/audience").has("a1") == not is_out
+      expect statuses(path).is_empty() == is_out
+    }
+  })
+}
+
 fn set_up_graph(name: Str) {
   made_up = `"made_up":{"accounts":12,"seed":1,"app_versions":["1","2"]}`
   supplied = `"accounts":[{"id":"ann","app_version":"1"},{"id":"bo","app_version":"2"}],`

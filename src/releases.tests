@@ -1,5 +1,6 @@
 // Takes generated steps on three features in a small graph, and after each one compares what
-// happened with the spec's words. The model doesn't choose clusters, since any would do.
+// happened with the spec's words. The model doesn't choose clusters, since any would do
+// that have the right volunteers.
 import random
 import server/saved_state
 import ./access { manager_role }
@@ -7,18 +8,21 @@ import ./clashes
 import ./graphs { Batch, NewAccount }
 import ./invitations
 import ./made_up { Recipe }
+import ./opt_outs
 import ./reports
 import ./rules
 import ./state { Name }
 import ./things
 import ./version { Version }
+import ./volunteers { Status, Statuses }
 
 type Feature = polls | events | albums
 type Person = Int where 1 <= it <= 24
 type Count = Int where 0 <= it <= 12
 type Thing = lunch | dinner
 
-// A Count picks one of the testers, of an account's friends, or of the things that were made.
+// A Count picks one of the testers, of an account's friends, of the things that were made, of the
+// volunteers, or of those who have opted out.
 type Step =
   | widen(Feature, more: Count, spare: Count)
   | shrink(Feature, fewer: Count)
@@ -35,6 +39,11 @@ type Step =
   | befriend(Person, Person)
   | unfriend(Person, friend: Count)
   | remake(Feature, empties_first: Bool, forget_things: Bool)
+  | volunteer(Feature, Person)
+  | stand_down(Feature, volunteer: Count)
+  | opt_out(Person)
+  | opt_out_tester(Feature, tester: Count)
+  | opt_in(Count)
 
 data Trial {
   clusters: Map<Text, Int> = Map(),
@@ -42,6 +51,8 @@ data Trial {
   things: Set<(Text, Thing)> = Set(),
   target: Size = 0,
   limit: Size = 0,
+  queue: List<Text> = [],       // the volunteers, earliest first
+  quitters: Set<Text> = Set(),  // those who have left the audience by opting out
 }
 
 type Model {
@@ -50,6 +61,7 @@ type Model {
   friendships: Set<(Text, Text)> = Set(),
   ever_friends: Set<(Text, Text)> = Set(),  // This keeps the friendships that have ended.
   up_to_date: Set<Text> = Set(),
+  opted_out: Set<Text> = Set(),
 }
 
 const old_app = Version { major: 1 }
@@ -103,7 +115,7 @@ fn Model.befriend(edit self, one: Str, other: Str) {
 }
 
 fn Model.may_join(self, feature: Feature, account: Str) -> Bool {
-  @up_to_date.has(account) and @trials.all((other, trial) => {
+  @up_to_date.has(account) and not @opted_out.has(account) and @trials.all((other, trial) => {
     matters = other == feature or @marks.has((feature, other))
     not (matters and (trial.clusters.has(account) or trial.aside.has(account)))
   })
@@ -155,6 +167,7 @@ fn Model.widen(edit self, edit state: State, feature: Feature, target: Size, ask
     })
   }
 
+  @check_volunteers_came_first(feature, now, target)
   shown = reports.outcome(before, state, feature.id())
   granted = shown.granted.flat_map(each => each.accounts.map(account => (account, each.cluster)))
   expect Map.of_pairs(granted) == now.filter((account, _) => not was.has(account))
@@ -169,6 +182,59 @@ fn Model.widen(edit self, edit state: State, feature: Feature, target: Size, ask
     if not @may_join(feature, one) { continue }
     expect now.size >= target or not now.has(other)
     expect now.size >= target - 1 or not @may_join(feature, other)
+  }
+}
+
+// Each new cluster in `now` has the earliest volunteer who could join when it was made.
+fn Model.check_volunteers_came_first(self, feature: Feature, now: Map<Text, Int>, target: Size) {
+  Trial { clusters: was, queue, .. } = @trials[feature]
+  for cluster in Set.of(now.filter((account, _) => not was.has(account)).values()) {
+    so_far = now.filter((_, number) => number < cluster)
+    earliest = queue.first_where(account => {
+      @may_join(feature, account)
+        and not so_far.has(account)
+        and @friendships.any(((one, friend)) => {
+          one == account
+            and (so_far.has(friend) or (target - so_far.size >= 2 and @may_join(feature, friend)))
+        })
+    })
+
+    if earliest is some(account) { expect now.get(account) == cluster }
+  }
+}
+
+fn Model.status(self, feature: Feature, account: Str) -> Status {
+  trial = @trials[feature]
+  if trial.clusters.has(account) { return :already_in }
+  if trial.aside.has(account) { return :in_comparison_group }
+  if not @up_to_date.has(account) { return :app_too_old }
+  if not @may_join(feature, account) { return :in_clashing_trial }
+  has_friend = @friendships.any(((one, friend)) => {
+    one == account and (trial.clusters.has(friend) or @may_join(feature, friend))
+  })
+
+  if has_friend { :waiting } else { :no_friend }
+}
+
+fn Model.volunteer(edit self, edit state: State, feature: Feature, account: Str) {
+  refusal = refusal_of(edit state, after => volunteers.add(edit after, feature.id(), account))
+  expect refusal == if @opted_out.has(account) { some(409) } else { none }
+  if refusal is none { @trials[feature].queue.push_unique(account) }
+}
+
+fn Model.opt_out(edit self, edit state: State, account: Str) {
+  held = Feature.all.filter(feature => @trials[feature].clusters.has(account))
+  change(edit state, after => {
+    left = opt_outs.opt_out(edit after, "g", account)
+    expect left == held.map(feature => copy feature.name).sorted()
+  })
+
+  @opted_out.add(account)
+  for feature in Feature.all {
+    edit trial = @trials[feature]
+    if trial.clusters.has(account) { trial.quitters.add(account) }
+    trial.clusters.retain((tester, _) => tester != account)
+    trial.queue.retain(volunteer => volunteer != account)
   }
 }
 
@@ -292,19 +358,45 @@ fn Model.take_step(edit self, edit state: State, step: Step) {
       if empties_first { @shrink(edit state, feature, 0, none) }
       @remake(edit state, feature, forget_things)
     }
+    :volunteer(feature, person) => @volunteer(edit state, feature, name_of(person))
+    :stand_down(feature, choice) => {
+      account = pick(@trials[feature].queue, choice) else return
+      change(edit state, after => volunteers.remove(edit after, feature.id(), account))
+      @trials[feature].queue.retain(volunteer => volunteer != account)
+    }
+    :opt_out(person) => @opt_out(edit state, name_of(person))
+    :opt_out_tester(feature, tester) => {
+      account = pick(@trials[feature].clusters.keys(), tester) else return
+      @opt_out(edit state, account)
+    }
+    :opt_in(choice) => {
+      account = pick(@opted_out.keys(), choice) else return
+      change(edit state, after => opt_outs.opt_in(edit after, "g", account))
+      @opted_out.retain(other => other != account)
+    }
   }
 }
 
 fn Model.compare(self, state: State, feature: Feature) {
-  Trial { clusters, aside, things: made, target, limit } = @trials[feature]
+  Trial { clusters, aside, things: made, target, limit, queue, quitters } = @trials[feature]
   expect clusters_in(state, feature) == clusters and aside_in(state, feature) == aside
   expect state.release(feature.id()).goal == Goal { target, limit }
   expect Set.of(state.incompatible_with(feature.id()))
     == Set.of(@marks.filter(pair => pair.0 == feature).map(pair => copy pair.1.name))
   expect clusters.size <= limit and not aside.any(account => clusters.has(account))
   for account, _ in clusters {
-    expect @ever_friends.any(((one, other)) => one == account and clusters.has(other))
+    expect @ever_friends.any(
+      ((one, other)) => one == account and (clusters.has(other) or quitters.has(other))
+    )
+    expect not @opted_out.has(account)
     expect @marks.all(((one, other)) => one != feature or not @trials[other].clusters.has(account))
+  }
+
+  listed = state.volunteers.all_by(it => it.place).under(feature.id()).keys()
+  expect listed.map(key => key.1) == queue
+  var statuses = Statuses(feature.id())
+  for account in queue {
+    expect statuses.of(state, account) == @status(feature, account)
   }
 
   expect state.things.count_under(feature.id()) == made.size
@@ -344,6 +436,7 @@ fn check_steps(seed: Int, steps: [Step]) {
     model.take_step(edit state, step)
     for feature in Feature.all { model.compare(state, feature) }
     expect 2 * state.graph("g").friendship_count == model.friendships.size
+    expect Set.of(state.opted_out.all().keys().map(key => key.1)) == model.opted_out
   }
 }
 
@@ -394,6 +487,20 @@ test "and releases that invitations have taken past their targets" (seed: u8, st
     for n in 0..10 { opening.push(:invite(feature, n, n)) }
   }
 
+  check_steps(seed, opening + steps)
+}
+
+test "and releases with long lists of volunteers, a clash and a tester who has opted out" (
+  seed: u8,
+  steps: List<Step>,
+) {
+  var opening: List<Step> = [:mark(:polls, :events)], rng = random.new(seed)
+  for feature in Feature.all {
+    for _ in 0..12 { opening.push(:volunteer(feature, 1 + rng.below(24))) }
+    opening.push(:widen(feature, rng.below(10), 4))
+  }
+
+  opening.extend([:opt_out_tester(:polls, 0), :widen(:polls, 0, 0), :widen(:albums, 5, 0)])
   check_steps(seed, opening + steps)
 }
 
