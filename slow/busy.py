@@ -4,40 +4,16 @@
 The store drops a change that keeps other writers waiting for 10 s. So this tries the shapes of
 graph that cost the most, with the longest names and as many incompatible releases as there can be.
 """
-import itertools
 import pathlib
-import random
 import sys
 
 sys.path.append(str(pathlib.Path(__file__).resolve().parents[1] / "test"))
-from harness import ACCOUNTS, app_in_use, call, circles, load, longest, own_setting, start
+from harness import (
+    app_in_use, call, celebrities, circles, fan_club, load, longest, own_setting, start, strangers,
+    village,
+)
 
 RIVALS = 20
-
-
-def celebrities():
-    """190 accounts have 5,000 friends each, and the rest come in couples."""
-    rng = random.Random(1)
-    fans = range(190, ACCOUNTS)
-    pairs = [(fan, star) for star in range(190) for fan in rng.sample(fans, 5_000)]
-    return sorted(pairs + [(fan, fan + 1) for fan in fans[::2]])
-
-
-def fan_club():
-    """5,000 accounts come in couples, and they all know the same 199 others."""
-    fans = range(199, 5_199)
-    return list(itertools.product(fans, range(199))) + [(fan, fan + 1) for fan in fans[::2]]
-
-
-def village():
-    """Everyone knows everyone."""
-    return list(itertools.combinations(range(1_414), 2))
-
-
-def strangers():
-    """Friendships are drawn at random, so there are no circles to follow."""
-    rng = random.Random(1)
-    return [rng.sample(range(ACCOUNTS), 2) for _ in range(1_000_000)]
 
 
 def run_releases(shape, rivals_share):

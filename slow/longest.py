@@ -12,7 +12,8 @@ import sys
 
 sys.path.append(str(pathlib.Path(__file__).resolve().parents[1] / "test"))
 from harness import (
-    ACCOUNTS, FRIENDSHIPS, HEADERS, app_in_use, call, circles, load, longest, own_setting, start,
+    ACCOUNTS, FRIENDSHIPS, HEADERS, app_in_use, call, circles, load, longest, own_setting, put_all,
+    start,
 )
 
 MAKERS = 500
@@ -38,6 +39,7 @@ def fill():
     new = {"feature": longest("control"), "target": 0, "comparison_size": ACCOUNTS}
     assert call("POST", f"{GRAPH}/releases", new, 201)["comparison"] == ACCOUNTS
     call("POST", f"{GRAPH}/releases", {"feature": longest("polls"), "target": 0}, 201)
+    put_all([f"{POLLS}/volunteers/{longest(n)}" for n in range(ACCOUNTS)], 204)
     assert call("POST", f"{POLLS}/widen", {"target": ACCOUNTS})["release"]["audience"] == 90_000
 
     makers = call("GET", f"{POLLS}/audience?limit={MAKERS}")["items"]
@@ -50,6 +52,7 @@ def empty():
     shrunk = call("POST", f"{POLLS}/shrink", {"target": 0})
     assert sum(maker["things"] for maker in shrunk["left_read_only"]) == MAKERS * THINGS_EACH
     call("DELETE", f"{POLLS}?forget_things=true", status=204)
+    put_all([f"{GRAPH}/accounts/{longest(n)}/opt-out" for n in range(ACCOUNTS)], 200)
     call("DELETE", CONTROL, status=204)
     call("DELETE", GRAPH, status=204)
 

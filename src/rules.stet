@@ -48,16 +48,28 @@ fn accounts_are_in_graphs(before: State, after: State) -> Bool {
   })
 }
 
-// `opt_outs_change_alone` keeps such a change from touching anyone else.
-fn has_just_opted_out(before: State, after: State, graph: Str, account: Str) -> Bool {
-  after.opted_out.has((graph, account)) and not before.opted_out.has((graph, account))
+// Those who have just opted out, by graph, so that a rule needn't look up everyone in a large
+// shrink. `opt_outs_change_alone` keeps such a change from touching anyone else.
+fn quitters(before: State, after: State) -> List<(Text, Text)> {
+  var found = List<(Text, Text)>()
+  _ = after.opted_out.all_changes(before.opted_out, (key, was, _) => {
+    if was is none { found.push(key) }
+    true
+  })
+
+  found
+}
+
+fn is_among(accounts: [(Text, Text)], graph: Str, account: Str) -> Bool {
+  accounts.any(each => each.0 == graph and each.1 == account)
 }
 
 // A tester's row is never edited. Unless they opt out, it's removed only if the audience was over
 // the target, and neither that nor the limit has just been raised.
 fn only_shrinking_removes(before: State, after: State) -> Bool {
+  quitting = quitters(before, after)
   after.testers.all_changes(before.testers, ((id, account), was, new) => {
-    if was is none or has_just_opted_out(before, after, id.graph, account) { return true }
+    if was is none or is_among(quitting, id.graph, account) { return true }
     new is none
       and before.releases.get(id) is some(earlier)
       and after.releases.get(id) is some(later)
@@ -68,10 +80,11 @@ fn only_shrinking_removes(before: State, after: State) -> Bool {
 }
 
 fn newest_go_first(before: State, after: State) -> Bool {
+  quitting = quitters(before, after)
   var newest_left = Map<ReleaseId, Int>()  // so that a release is only gone through once
   after.testers.all_changes(before.testers, ((id, account), was, _) => {
     withdrawn = was else return true
-    if has_just_opted_out(before, after, id.graph, account) { return true }
+    if is_among(quitting, id.graph, account) { return true }
     withdrawn.cluster > newest_left.get_or_insert_by(id, () => {
       after.testers.all().under(id).map(row => row.value().cluster).max() else 0
     })
@@ -214,6 +227,8 @@ fn volunteers_are_known(before: State, after: State) -> Bool {
 
 // This can be broken by adding someone to a release, or by an opt-out that leaves them in one.
 fn opted_out_take_no_part(before: State, after: State) -> Bool {
+  if after.opted_out.size() == 0 { return true }
+
   after.testers.all_changes(before.testers, (key, _, new) => new is none or is_willing(after, key))
     and after.comparison.all_changes(
       before.comparison,
@@ -283,8 +298,9 @@ fn only_resizes(before: State, after: State, id: ReleaseId) -> Bool {
 
 // That's inviting, volunteering, opting out or back in, and making or deleting things.
 fn only_acts_for_accounts(before: State, after: State) -> Bool {
+  quitting = quitters(before, after)
   after.testers.all_changes(before.testers, ((id, account), _, new) => {
-    new?.invited_by is not none or has_just_opted_out(before, after, id.graph, account)
+    new?.invited_by is not none or is_among(quitting, id.graph, account)
   })
     and graphs_are_unchanged(before, after)
     and decisions_are_unchanged(before, after)

@@ -1,10 +1,12 @@
 """Starts and calls the built server, for the scripts here and in slow/."""
 import concurrent.futures
 import contextlib
+import http.client
 import itertools
 import json
 import os
 import pathlib
+import random
 import socket
 import subprocess
 import tempfile
@@ -52,6 +54,37 @@ def call(method, path, body=None, status=200, quiet=False):
     return json.loads(text) if text else None
 
 
+def listed(path):
+    items, start_at, slowest = [], "", 0
+    while start_at is not None:
+        began = time.monotonic()
+        page = call("GET", f"{path}?limit=1000&from={start_at}", quiet=True)
+        slowest = max(slowest, time.monotonic() - began)
+        items += page["items"]
+        start_at = page["next"]
+    print(f"{slowest:6.2f} s  for the slowest page of {path.replace('@', '')}")
+    return items
+
+
+def put_all(paths, status):
+    """Sends these over 32 connections at once, so they arrive only roughly in order."""
+
+    def put_each(some):
+        address = os.environ["URL"].removeprefix("http://")
+        connection = http.client.HTTPConnection(address, timeout=150)
+        with contextlib.closing(connection):
+            for path in some:
+                connection.request("PUT", path, None, HEADERS)
+                reply = connection.getresponse()
+                text = reply.read()
+                assert reply.status == status, text[:500]
+
+    began = time.monotonic()
+    with concurrent.futures.ThreadPoolExecutor(32) as pool:
+        list(pool.map(put_each, [paths[n::32] for n in range(32)]))
+    print(f"{time.monotonic() - began:6.2f} s  for {len(paths)} PUTs")
+
+
 @contextlib.contextmanager
 def app_in_use():
     """Keeps making a thing in another graph, as a live app would, and checks each reply."""
@@ -87,6 +120,31 @@ def circles():
     ]
     half = ACCOUNTS // 2
     return near + [(n, half + n * 7919 % half) for n in range(half)]
+
+
+def celebrities():
+    """190 accounts have 5,000 friends each, and the rest come in couples."""
+    rng = random.Random(1)
+    fans = range(190, ACCOUNTS)
+    pairs = [(fan, star) for star in range(190) for fan in rng.sample(fans, 5_000)]
+    return sorted(pairs + [(fan, fan + 1) for fan in fans[::2]])
+
+
+def fan_club():
+    """5,000 accounts come in couples, and they all know the same 199 others."""
+    fans = range(199, 5_199)
+    return list(itertools.product(fans, range(199))) + [(fan, fan + 1) for fan in fans[::2]]
+
+
+def village():
+    """Everyone knows everyone."""
+    return list(itertools.combinations(range(1_414), 2))
+
+
+def strangers():
+    """Friendships are drawn at random, so there are no circles to follow."""
+    rng = random.Random(1)
+    return [rng.sample(range(ACCOUNTS), 2) for _ in range(1_000_000)]
 
 
 def longest(name):

@@ -3,7 +3,7 @@
 import collections
 import itertools
 
-from harness import ACCOUNTS, FRIENDSHIPS, call, circles, load, longest, start
+from harness import ACCOUNTS, FRIENDSHIPS, call, circles, listed, load, longest, start
 
 POLLS = "/graphs/city/releases/polls"
 
@@ -42,15 +42,6 @@ def shrink_and_remove(first):
     call("POST", f"{POLLS}/shrink", {"target": 0})
     call("DELETE", POLLS, status=204)
     call("DELETE", "/graphs/city", status=204)
-
-
-def listed(path):
-    items, start_at = [], ""
-    while start_at is not None:
-        page = call("GET", f"{path}?limit=1000&from={start_at}", quiet=True)
-        items += page["items"]
-        start_at = page["next"]
-    return items
 
 
 def mark_late():

@@ -1,0 +1,68 @@
+#!/usr/bin/env python3
+"""Everyone in the largest graph volunteers, and then some opt out. slow/ has costlier cases."""
+import random
+
+from harness import ACCOUNTS, call, circles, listed, put_all, start
+
+CITY = "/graphs/city"
+POLLS = f"{CITY}/releases/polls"
+
+
+def volunteer_and_widen():
+    ids = [f"u{n}" for n in range(ACCOUNTS)]
+    accounts = [{"id": account, "app_version": "2.0"} for account in ids]
+    friendships = [[ids[one], ids[other]] for one, other in circles()]
+    call("POST", "/graphs", {"name": "city", "accounts": accounts, "friendships": friendships}, 201)
+
+    random.Random(1).shuffle(ids)
+    new = {"feature": "polls", "target": 10_000, "seed": 1}
+    call("POST", f"{CITY}/releases", {**new, "volunteers": ids}, 400)
+    made = call("POST", f"{CITY}/releases", {**new, "volunteers": ids[:500]}, 201)
+    assert (made["audience"], made["comparison"]) == (10_000, 10_000)
+
+    put_all([f"{POLLS}/volunteers/{account}" for account in ids[500:]], 204)
+    queue = listed(f"{POLLS}/volunteers")
+    assert len(queue) == ACCOUNTS
+
+    # The first 500 are in, unless the comparison group has taken all of their friends.
+    aside = {item["account"] for item in listed(f"{POLLS}/comparison")}
+    friends = {item["id"]: set(item["friends"]) for item in listed(f"{CITY}/accounts")}
+    assert queue[:500] == [
+        {"account": account, "status": "no_friend" if friends[account] <= aside else "in"}
+        for account in ids[:500]
+    ]
+
+    preview = call("GET", f"{POLLS}/widen/preview?target={ACCOUNTS}")
+    assert call("POST", f"{POLLS}/widen", {"target": ACCOUNTS}) == preview
+    waiting = (item["account"] for item in queue if item["status"] == "waiting")
+    granted = set()
+    for cluster in preview["granted"]:
+        assert next(account for account in waiting if account not in granted) in cluster["accounts"]
+        granted.update(cluster["accounts"])
+    assert len(granted) == sum(item["status"] == "waiting" for item in queue)
+    testers = [item["account"] for item in queue[:500] if item["status"] == "in"]
+    return testers, preview["release"]["audience"]
+
+
+def opt_out_and_remove(leavers, audience):
+    assert call("PUT", f"{CITY}/accounts/{leavers[0]}/opt-out") == {"left": ["polls"]}
+    put_all([f"{CITY}/accounts/{account}/opt-out" for account in leavers], 200)
+    assert call("POST", f"{POLLS}/widen", {"target": ACCOUNTS})["granted"] == []
+    assert call("GET", POLLS)["audience"] == audience - len(leavers)
+    assert len(listed(f"{POLLS}/volunteers")) == ACCOUNTS - len(leavers)
+    assert {item["id"] for item in listed(f"{CITY}/accounts") if item["opted_out"]} == set(leavers)
+
+    call("POST", f"{POLLS}/shrink", {"target": 0})
+    call("DELETE", POLLS, status=204)
+    call("DELETE", CITY, status=204)
+
+
+server = start()
+try:
+    leavers, audience = volunteer_and_widen()
+    server.kill()
+    server.wait()
+    server = start()
+    opt_out_and_remove(leavers, audience)
+finally:
+    server.kill()
