@@ -120,12 +120,16 @@ fn remove_volunteer(
 data OptedOut is Json { left: List<Text> }
 
 fn opt_out(app: App, request: Request, graph: Name, account: Name) -> Response {
+  claim before opt_outs.opt_out(_, name, id) { name == graph and id == account }
+
   database.write(request, app, (state, _) => {
     http.json_of(200, OptedOut { left: opt_outs.opt_out(edit state, graph, account) })
   })
 }
 
 fn opt_in(app: App, request: Request, graph: Name, account: Name) -> Response {
+  claim before opt_outs.opt_in(_, name, id) { name == graph and id == account }
+
   database.write(request, app, (state, _) => {
     opt_outs.opt_in(edit state, graph, account)
     http.empty(204)

@@ -28,15 +28,54 @@ pub fn grow(
     every account in cluster { has_company(network, result[..=at], account) }
   }
 
+  claim every cluster in result {
+    every account in cluster { is_free(network, account) }
+  }
+
+  claim if cluster_size >= 2 {
+    every at, cluster in result {
+      has_earliest(network, volunteers, result[..at], room, cluster)
+    }
+  }
+
+  claim if cluster_size >= 2 {
+    every account in volunteers { not can_join(network, result, room, account) }
+  }
+
   circles = network.friends.map(friends => Set.of(friends))
   var standings = copy network.standings, clusters = List<List<u32>>(), room_left = room
-  for start in volunteers + by_share_inside(network, starts) {
+  order = volunteers + by_share_inside(network, starts)
+  for turn, start in order {
     invariant every at, cluster in clusters {
       every account in cluster { has_company(network, clusters[..=at], account) }
     }
 
     invariant every account: u32 {
       if standings.get(account) is some(:inside) { is_in(network, clusters, account) }
+    }
+
+    invariant room_left == room - size_of(clusters)
+    invariant every account: u32 {
+      standings.get(account)
+        == if is_in(network, clusters, account) {
+          some(:inside)
+        } else {
+          network.standings.get(account)
+        }
+    }
+
+    invariant every cluster in clusters {
+      every account in cluster { is_free(network, account) }
+    }
+
+    invariant if cluster_size >= 2 {
+      every i in 0..turn { not can_join(network, clusters, room, order[i]) }
+    }
+
+    invariant if cluster_size >= 2 {
+      every at, cluster in clusters {
+        has_earliest(network, volunteers, clusters[..at], room, cluster)
+      }
     }
 
     if room_left <= 0 { break }
@@ -60,9 +99,22 @@ pub fn grow(
 
     prove every account in cluster { is_in(network, grown, account) }
     prove every account in cluster { has_company(network, grown, account) }
-    for account in cluster {
+    prove if cluster_size >= 2 { can_join(network, clusters, room, start) }
+    prove if cluster_size >= 2 { has_earliest(network, volunteers, clusters, room, cluster) }
+    prove size_of(grown) == size_of(clusters) + cluster.size
+    prove every account: u32 {
+      is_in(network, grown, account) == (is_in(network, clusters, account) or cluster.has(account))
+    }
+
+    prove every account: u32 {
+      if can_join(network, grown, room, account) { can_join(network, clusters, room, account) }
+    }
+
+    spec earlier = standings
+    for done, account in cluster {
       invariant every other: u32 {
-        if standings.get(other) is some(:inside) { is_in(network, grown, other) }
+        standings.get(other)
+          == if cluster[..done].has(other) { some(:inside) } else { earlier.get(other) }
       }
 
       standings[account] = :inside
@@ -89,6 +141,41 @@ pub spec fn has_company(network: Network, clusters: [List<u32>], account: u32) -
   any friend: u32 {
     (lists(network.friends, account, friend) or lists(network.friends, friend, account))
       and is_in(network, clusters, friend)
+  }
+}
+
+pub spec fn is_free(network: Network, account: u32) -> Bool {
+  network.standings.get(account) is some(:free)
+}
+
+pub spec fn size_of(clusters: [List<u32>]) -> Int { clusters.sum(cluster => cluster.size) }
+
+// Whether an account could start the next cluster after these, which have used up some of `room`.
+pub spec fn can_join(network: Network, clusters: [List<u32>], room: Int, account: u32) -> Bool {
+  room_left = room - size_of(clusters)
+  room_left >= 1
+    and is_free(network, account)
+    and not is_in(network, clusters, account)
+    and any friend: u32 {
+      friend != account
+        and lists(network.friends, account, friend)
+        and (is_in(network, clusters, friend) or (room_left >= 2 and is_free(network, friend)))
+    }
+}
+
+// Whether a cluster has the earliest volunteer who could join after the `older` ones, if any could.
+pub spec fn has_earliest(
+  network: Network,
+  volunteers: [u32],
+  older: [List<u32>],
+  room: Int,
+  cluster: [u32],
+) -> Bool {
+  every at, account in volunteers {
+    if can_join(network, older, room, account)
+        and every i in 0..at { not can_join(network, older, room, volunteers[i]) } {
+      cluster.has(account)
+    }
   }
 }
 
@@ -140,6 +227,12 @@ spec fn is_connected(friends: [List<u32>], cluster: [u32]) -> Bool {
   every at in 1..cluster.size { is_known_to(friends, cluster[..at], cluster[at]) }
 }
 
+spec fn has_free_friend(friends: [List<u32>], standings: [Standing], account: u32) -> Bool {
+  any friend: u32 {
+    friend != account and lists(friends, account, friend) and standings.get(friend) is some(:free)
+  }
+}
+
 // `circles` has the same friends, as sets.
 fn grow_one(
   friends: [List<u32>],
@@ -149,6 +242,12 @@ fn grow_one(
   max_size: Int,
 ) -> List<u32> {
   claim result.first() == start and is_connected(friends, result)
+  claim result.size <= max(max_size, 1)
+  claim every i in 1..result.size {
+    result[i] != start and standings.get(result[i]) is some(:free)
+  }
+
+  claim if max_size >= 2 and has_free_friend(friends, standings, start) { result.size >= 2 }
 
   var cluster: List<u32> = [start]
   if max_size == 1 { return cluster }
@@ -161,9 +260,28 @@ fn grow_one(
   while cluster.size < max_size {
     invariant cluster.first() == start and is_connected(friends, cluster) and cluster.has(newest)
     invariant every offer in offers.items() { is_known_to(friends, cluster, offer.account) }
+    invariant every offer in offers.items() { standings.get(offer.account) is some(:free) }
+    invariant cluster.size <= max(max_size, 1)
+    invariant every i in 1..cluster.size {
+      cluster[i] != start and standings.get(cluster[i]) is some(:free)
+    }
+
+    invariant newest == start or candidates.get(start)?.has_joined == true
+    invariant cluster.size > 1
+      or (newest == start and ends_inside == 0 and ends >= 0 and is_fresh(candidates, start))
 
     candidates.get_or_insert(newest, Candidate {}).has_joined = true
-    for friend in friends[newest] {
+    for at, friend in friends[newest] {
+      invariant every offer in offers.items() { is_known_to(friends, cluster, offer.account) }
+      invariant every offer in offers.items() { standings.get(offer.account) is some(:free) }
+      invariant candidates.get(start)?.has_joined == true
+      invariant cluster.size > 1 or is_fresh(candidates, start)
+      invariant every other in friends[newest][..at] {
+        if standings.get(other) is some(:free) {
+          any offer in offers.items() { offer.account == other }
+        }
+      }
+
       if standings[friend] is not :free { continue }
       edit candidate = candidates.get_or_insert(friend, Candidate {})
       candidate.links += 1
@@ -173,6 +291,12 @@ fn grow_one(
 
     // An account that's passed over is offered again when another of its friends joins.
     loop {
+      invariant every offer in offers.items() { is_known_to(friends, cluster, offer.account) }
+      invariant every offer in offers.items() { standings.get(offer.account) is some(:free) }
+      invariant if cluster.size == 1 and has_free_friend(friends, standings, start) {
+        any offer in offers.items() { offer.account != start }
+      }
+
       account = offers.pop(is_stronger)?.account else return cluster
       Candidate { links, has_joined, .. } = candidates[account]
       keeps_it_tight = 2 * links * ends >= ends_inside * friends[account].size
@@ -189,7 +313,16 @@ fn grow_one(
   cluster
 }
 
+// Nobody but the first account has joined yet.
+spec fn is_fresh(candidates: Map<u32, Candidate>, start: u32) -> Bool {
+  every account, candidate in candidates {
+    candidate.links >= 0 and (account == start or not candidate.has_joined)
+  }
+}
+
 fn first_candidates(circles: [Set<u32>], standings: [Standing], start: u32) -> Map<u32, Candidate> {
+  claim is_fresh(result, start)
+
   var candidates = Map<u32, Candidate>()
   for friend in circles[start] {
     if standings[friend] is not :free { continue }

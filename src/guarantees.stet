@@ -14,6 +14,10 @@ pub spec fn has_opted_out(state: State, graph: Text, account: Text) -> Bool {
   state.opted_out.row((graph, account)) is not none
 }
 
+pub spec fn is_volunteer(state: State, id: ReleaseId, account: Text) -> Bool {
+  state.volunteers.row((id, account)) is not none
+}
+
 pub spec fn are_incompatible(state: State, one: ReleaseId, other: ReleaseId) -> Bool {
   one.graph == other.graph
     and state.incompatible.row((one.graph, one.feature, other.feature)) is not none
@@ -76,12 +80,29 @@ pub spec fn clusters_are_numbered(state: State) -> Bool {
   }
 }
 
+// So a list of volunteers goes with its release, and a release that's made again starts without it.
+pub spec fn volunteers_have_releases(state: State) -> Bool {
+  every id: ReleaseId, account: Text {
+    if is_volunteer(state, id, account) { state.releases.row(id) is not none }
+  }
+}
+
+pub spec fn opted_out_take_no_part(state: State) -> Bool {
+  every id: ReleaseId, account: Text {
+    if has_opted_out(state, id.graph, account) {
+      not holds(state, id, account) and not is_volunteer(state, id, account)
+    }
+  }
+}
+
 pub spec fn is_valid(state: State) -> Bool {
   audiences_are_within_limits(state)
     and comparison_groups_are_out(state)
     and nobody_holds_a_clash(state)
     and marks_go_both_ways(state)
     and clusters_are_numbered(state)
+    and volunteers_have_releases(state)
+    and opted_out_take_no_part(state)
 }
 
 // ## Graphs
@@ -252,19 +273,28 @@ pub spec fn newcomers_have_friends(before: State, after: State) -> Bool {
   }
 }
 
-// A tester stays as they are, unless the audience was over a target that hasn't just been raised.
+spec fn quits(before: State, after: State, graph: Text, account: Text) -> Bool {
+  has_opted_out(after, graph, account) and not has_opted_out(before, graph, account)
+}
+
+// A tester stays as they are, unless they opt out, or the audience was over a target that hasn't
+// just been raised.
 pub spec fn only_shrinking_removes(before: State, after: State) -> Bool {
   every id: ReleaseId, account: Text {
     if holds(before, id, account)
         and after.testers.row((id, account)) != before.testers.row((id, account)) {
       not holds(after, id, account)
-        and before.releases.row(id) is some(earlier)
-        and after.releases.row(id) is some(later)
-        and later.goal.target <= earlier.goal.target
-        and later.goal.limit <= earlier.goal.limit
-        and before.testers.count_in(:under(id)) > later.goal.target
+        and (quits(before, after, id.graph, account) or is_shrunk(before, after, id))
     }
   }
+}
+
+spec fn is_shrunk(before: State, after: State, id: ReleaseId) -> Bool {
+  before.releases.row(id) is some(earlier)
+    and after.releases.row(id) is some(later)
+    and later.goal.target <= earlier.goal.target
+    and later.goal.limit <= earlier.goal.limit
+    and before.testers.count_in(:under(id)) > later.goal.target
 }
 
 // How large an audience would be without its clusters that are newer than this one.
@@ -281,11 +311,13 @@ pub spec fn removes_only_excess(before: State, after: State, id: ReleaseId, targ
   }
 }
 
-// Whoever is left is in an older cluster than anyone who has gone, so no cluster is split.
+// Whoever is left is in an older cluster than anyone who was withdrawn, so only an opt-out splits a
+// cluster.
 pub spec fn newest_leave_first(before: State, after: State) -> Bool {
   every id: ReleaseId, leaver: Text, stayer: Text {
     if before.testers.row((id, leaver)) is some(gone)
         and not holds(after, id, leaver)
+        and not quits(before, after, id.graph, leaver)
         and after.testers.row((id, stayer)) is some(left) {
       left.cluster < gone.cluster
     }
@@ -322,6 +354,63 @@ pub spec fn things_stay(before: State, after: State) -> Bool {
 pub spec fn no_thing_is_lost(before: State, after: State) -> Bool {
   every id: ReleaseId, account: Text, thing: Text {
     if has_made(before, id, account, thing) { has_made(after, id, account, thing) }
+  }
+}
+
+// ## Volunteers and opt-outs
+
+// A volunteer keeps their place, until a change that only takes them off the list, or they opt out,
+// or the release is removed.
+pub spec fn volunteers_stay(before: State, after: State) -> Bool {
+  every id: ReleaseId, account: Text {
+    if is_volunteer(before, id, account)
+        and after.volunteers.row((id, account)) != before.volunteers.row((id, account)) {
+      not is_volunteer(after, id, account)
+        and (only_lists(before, after, id, account)
+          or quits(before, after, id.graph, account)
+          or after.releases.row(id) is none)
+    }
+  }
+}
+
+// Nothing changes but whether this account is in this release's list of volunteers.
+pub spec fn only_lists(before: State, after: State, id: ReleaseId, account: Text) -> Bool {
+  after.volunteers.differs_only_at(before.volunteers, (id, account))
+    and identical(after, State { ..before, volunteers: after.volunteers })
+}
+
+// Someone who opts out takes nobody with them, and changes no target, limit, group or thing.
+pub spec fn quitters_leave_alone(before: State, after: State) -> Bool {
+  every graph: Text, account: Text {
+    if quits(before, after, graph, account) { only_opts_out(before, after, graph, account) }
+  }
+}
+
+pub spec fn only_opts_out(before: State, after: State, graph: Text, account: Text) -> Bool {
+  after.opted_out.differs_only_at(before.opted_out, (graph, account))
+    and identical(after, State {
+      ..before,
+      opted_out: after.opted_out,
+      testers: after.testers,
+      volunteers: after.volunteers,
+    })
+    and every id: ReleaseId, other: Text {
+      is_them = id.graph == graph and other == account
+      (after.testers.row((id, other)) == before.testers.row((id, other))
+          or (is_them and not holds(after, id, other)))
+        and (after.volunteers.row((id, other)) == before.volunteers.row((id, other))
+          or (is_them and not is_volunteer(after, id, other)))
+    }
+}
+
+// An opt-out ends in a change that does nothing else, or with its whole graph.
+pub spec fn opt_outs_stay(before: State, after: State) -> Bool {
+  every graph: Text, account: Text {
+    if has_opted_out(before, graph, account) and not has_opted_out(after, graph, account) {
+      after.graphs.row(graph) is none
+        or (after.opted_out.differs_only_at(before.opted_out, (graph, account))
+          and identical(after, State { ..before, opted_out: after.opted_out }))
+    }
   }
 }
 

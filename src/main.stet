@@ -13,14 +13,16 @@ import ./clash_routes
 import ./clashes
 import ./graph_routes
 import ./graphs
+import ./opt_outs
 import ./release_routes
 import ./releases
 import ./state { database }
 import ./things
+import ./volunteers
 import ./withdrawal
 
-// Only the route that's asked to may resize a release, drop a mark, or remove a graph, a release or
-// a thing.
+// Only the route that's asked to may resize a release, drop a mark, opt someone out or back in, or
+// remove a graph, a release, a thing or a volunteer.
 claim never uses releases.launch except [release_routes.create]
 claim never uses releases.widen except [releases.launch, release_routes.resize]
 claim never uses releases.shrink except [release_routes.resize]
@@ -36,6 +38,9 @@ claim never uses releases.remove except [release_routes.remove]
 claim never uses graphs.remove except [graph_routes.remove]
 claim never uses clashes.unmark except [clash_routes.unmark]
 claim never uses things.remove except [app_routes.remove_thing]
+claim never uses volunteers.remove except [app_routes.remove_volunteer]
+claim never uses opt_outs.opt_out except [app_routes.opt_out]
+claim never uses opt_outs.opt_in except [app_routes.opt_in]
 
 fn add_routes(edit router: http.Router<Text>) {
   graph_routes.add_routes(edit router)

@@ -4,10 +4,10 @@ import error
 import ./admission { are_all_who_clash }
 import ./guarantees {
   comparison_groups_stay, everyone_stays, holds, friendships_go_both_ways, has_lasting_friend,
-  is_newcomer, is_valid, newcomers_have_friends, newcomers_have_new_apps,
-  newcomers_spoil_no_comparison, new_clusters_are_newest, newest_leave_first, nothing_is_orphaned,
-  only_invitations_pass_targets, only_resizes, only_shrinking_removes, removes_only_excess,
-  things_stay,
+  is_newcomer, is_set_aside, is_valid, is_volunteer, newcomers_have_friends,
+  newcomers_have_new_apps, newcomers_spoil_no_comparison, new_clusters_are_newest,
+  newest_leave_first, nothing_is_orphaned, only_invitations_pass_targets, only_resizes,
+  only_shrinking_removes, removes_only_excess, things_stay,
 }
 import ./planning { Cluster }
 import ./state { Goal, Name, Release, ReleaseId, State, Terms, Tester }
@@ -30,6 +30,14 @@ pub fn launch(
   // A group that the manager didn't choose never leaves them with nobody to test the feature.
   claim if succeeds and comparison_size is none and target >= 2 {
     state.testers.count_in(:under(id)) > 0
+  }
+
+  // Those who asked for the feature are listed, and none of them is set aside.
+  claim if succeeds {
+    every account in first_volunteers {
+      is_volunteer(state, id, account)
+        and (is_set_aside(old state, id, account) or not is_set_aside(state, id, account))
+    }
   }
 
   create(edit state, id, terms)
@@ -74,6 +82,11 @@ fn create(edit state: State, id: ReleaseId, terms: Terms) {
 fn set_aside(edit state: State, id: ReleaseId, size: Int?) {
   claim if is_valid(old state) { is_valid(state) }
   claim comparison_groups_stay(old state, state)
+  claim every account: Text {
+    if is_volunteer(state, id, account) {
+      is_set_aside(state, id, account) == is_set_aside(old state, id, account)
+    }
+  }
 
   group = planning.comparison_group(state, id, size)
 

@@ -157,6 +157,9 @@ pub State is saved_state.Stored {
       proved require guarantees.comparison_groups_stay(before, after)
       proved require guarantees.only_testers_make_things(before, after)
       proved require guarantees.things_stay(before, after)
+      proved require guarantees.volunteers_stay(before, after)
+      proved require guarantees.quitters_leave_alone(before, after)
+      proved require guarantees.opt_outs_stay(before, after)
       proved require guarantees.marks_stay(before, after)
       proved require guarantees.goals_change_alone(before, after)
       proved require guarantees.only_invitations_pass_targets(before, after)

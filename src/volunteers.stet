@@ -2,10 +2,24 @@
 import error
 import json { Json }
 import ./admission { Refusal }
+import ./guarantees { has_opted_out, is_account, is_valid, is_volunteer, only_lists }
 import ./state { ReleaseId, State }
 
 // Adds an account at the end of the list, unless it's already listed. It needn't be eligible.
 pub fn add(edit state: State, id: ReleaseId, account: Str) {
+  claim if is_valid(old state) { is_valid(state) }
+  claim only_lists(old state, state, id, account)
+  claim succeeds
+    == ((old state).releases.row(id) is not none
+      and is_account(old state, id.graph, account)
+      and not has_opted_out(old state, id.graph, account))
+  claim if is_volunteer(old state, id, account) { identical(state, old state) }
+  claim if succeeds and not is_volunteer(old state, id, account) {
+    state.volunteers.row((id, account)) is some(place) and every other: Text {
+      if (old state).volunteers.row((id, other)) is some(earlier) { earlier < place }
+    }
+  }
+
   _ = state.release(id)
   _ = state.account(id.graph, account)
   if state.opted_out.has((id.graph, account)) {
@@ -14,11 +28,24 @@ pub fn add(edit state: State, id: ReleaseId, account: Str) {
 
   if state.volunteers.has((id, account)) { return }
 
-  last = state.volunteers.all_by(it => it.place).under(id).reversed().limit(1).values().first()
-  state.volunteers.insert((id, account), (last else 0) + 1)
+  state.volunteers.insert((id, account), last_place(state, id) + 1)
+}
+
+fn last_place(state: State, id: ReleaseId) -> Int {
+  claim every account: Text {
+    if state.volunteers.row((id, account)) is some(place) { place <= result }
+  }
+
+  rows = state.volunteers.all_by(it => it.place).under(id).reversed().limit(1).to_list()
+  rows.first()?.1 else 0
 }
 
 pub fn remove(edit state: State, id: ReleaseId, account: Str) {
+  claim if is_valid(old state) { is_valid(state) }
+  claim only_lists(old state, state, id, account)
+  claim succeeds == is_volunteer(old state, id, account)
+  claim not is_volunteer(state, id, account)
+
   if not state.volunteers.has((id, account)) { fail error.not_found("There's no such volunteer.") }
   state.volunteers.remove((id, account))
 }
