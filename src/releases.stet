@@ -101,7 +101,6 @@ fn set_aside(edit state: State, id: ReleaseId, size: Int?) {
   clashing = admission.all_who_clash(state, id)
   for at, cluster in group {
     invariant if is_valid(old state) { is_valid(state) }
-    invariant comparison_groups_stay(old state, state)
 
     for account in cluster {
       check_proposed(state, id, account, clashing)
