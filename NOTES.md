@@ -2,8 +2,9 @@
 
 ## Open questions
 - Should a new comparison group also pass over the friends of volunteers? As built, it only passes
-  over the volunteers themselves. So it can take all of one's friends, who is then `no_friend` until
-  they make another.
+  over the volunteers themselves, as the ticket says. So it can take all of a volunteer's friends,
+  which leaves them `no_friend` until they make another. With 200 volunteers in a made-up graph of
+  20,000 and the default group, that happens to about 4.
 
 ## What must always hold
 1. Widening a release never takes the feature from anyone.

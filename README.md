@@ -2,7 +2,8 @@
 
 An HTTP service that grants unfinished social features to clusters of friends, so that testers have
 someone to use them with, and withdraws them in the same clusters. Each release keeps a comparison
-group aside, and stays clear of the trials that it's incompatible with.
+group aside, and stays clear of the trials that it's incompatible with. People can volunteer for a
+feature, or opt out of early access altogether.
 
 ## Run it
 
@@ -11,12 +12,15 @@ group aside, and stays clear of the trials that it's incompatible with.
 
 It listens on `HOST` and `PORT` (127.0.0.1:8080), and saves its data in the folder `DATA` (data/).
 `MANAGER_TOKENS` lists release managers as `name:token,…`, and they all share every graph.
-`APP_TOKENS` lists the app's own servers, which may only use the last four routes below.
+`APP_TOKENS` lists the app's own servers, which may only use the routes in the last seven rows
+below.
 
     api() { curl -s -H 'Authorization: Bearer [REDACTED]' "127.0.0.1:8080$@"; echo; }
     api /graphs --json '{"name":"town","made_up":{"accounts":1000,"app_versions":["5.9","5.10","5.10"]}}'
     api /graphs/town/incompatible/polls/events -X PUT
     api /graphs/town/releases --json '{"feature":"polls","target":50,"limit":60,"min_app_version":"5.10"}'
+    api /graphs/town/releases/polls/volunteers/user-7 -X PUT
+    api /graphs/town/accounts/user-8/opt-out -X PUT
     api /graphs/town/releases/polls/widen --json '{"target":200,"limit":220}'
     api '/graphs/town/releases/polls/shrink/preview?target=100'
     api /graphs/town/releases/polls/shrink --json '{"target":100}'
@@ -35,12 +39,13 @@ To load accounts of your own:
 |-|-|
 | `POST /graphs` | Makes a graph, from a `name` and any of `accounts`, `friendships` and `made_up` (`accounts`, `seed`, `app_versions`) |
 | `PATCH G` | Adds `accounts` or updates their versions, adds `friendships`, and removes `ended_friendships` |
-| `GET /graphs`, `GET G`, `GET G/accounts` | Show graphs, and a graph's accounts with their friends |
+| `GET /graphs`, `GET G`, `GET G/accounts` | Show graphs, and a graph's accounts with their friends and whether they've `opted_out` |
 | `DELETE G` | Removes a graph that has no releases |
 | `PUT`, `DELETE G/incompatible/:one/:other` | Marks two features as incompatible, or unmarks them. `GET G/incompatible` lists the pairs |
-| `POST G/releases` | Releases a `feature` to a `target` number of accounts. It may have a `limit`, a `min_app_version`, a largest `cluster_size` (20), a `comparison_size` and a `seed` |
+| `POST G/releases` | Releases a `feature` to a `target` number of accounts. It may have a `limit`, a `min_app_version`, a largest `cluster_size` (20), a `comparison_size`, a `seed` and up to 500 `volunteers`, in order |
 | `GET G/releases`, `GET R` | Show releases. `R` counts the friendships that are `inside` the audience, `crossing` its edge and `crossing_to_comparison`. Its `comparison_with_incompatible` counts those in the comparison group who hold an incompatible feature, as they may after a late mark |
 | `GET R/audience`, `R/comparison`, `R/read-only` | List those accounts, with their clusters or the things that they made. In the comparison group, `holds_incompatible` names each one's incompatible features, sorted |
+| `GET R/volunteers` | Lists the volunteers, earliest first. Each one's `status` is `in`, `in_comparison_group`, `app_too_old`, `in_clashing_trial`, `no_friend` or `waiting` |
 | `POST R/widen`, `POST R/shrink` | Take a `target` and perhaps a `limit`. The reply has the `release` as it now is, the clusters `granted` or `withdrawn`, and who is `left_read_only` |
 | `GET R/widen/preview`, `R/shrink/preview` | Give the same reply for `?target=…&limit=…`, and change nothing |
 | `DELETE R` | Removes a release that has no audience. It needs `?forget_things=true` if anyone has read-only access |
@@ -48,6 +53,9 @@ To load accounts of your own:
 | `POST R/invitations` | Brings a friend (`to`) into the cluster of a tester (`from`) |
 | `PUT R/accounts/:account/things/:thing` | Records that a tester made something |
 | `DELETE R/accounts/:account/things/:thing` | Records that it's gone |
+| `PUT`, `DELETE R/volunteers/:account` | Adds a volunteer at the end of the list, or takes one off. New clusters start from the earliest who can join |
+| `PUT G/accounts/:account/opt-out` | Takes an account out of all early access in the graph. `left` names the features that it just lost |
+| `DELETE G/accounts/:account/opt-out` | Opts it back in, and gives nothing back |
 
 Clusters fill a release up to its target, and invitations may go on up to its limit. A shrink's
 `target` may be anything up to that limit, so it can trim what invitations added. Lists of
@@ -55,7 +63,7 @@ accounts come as `items` and `next`, and take `?from=NEXT&limit=N`. A refusal lo
 `{"error":"in_comparison_group","message":"…"}`.
 
 A graph can have 100,000 accounts and 1,000,000 friendships. At that size, loading it or releasing
-to all of it takes one to five seconds, and other writes wait meanwhile. If a much slower machine
+to all of it takes one to six seconds, and other writes wait meanwhile. If a much slower machine
 keeps one waiting for ten seconds, the long request gets 503 and saves nothing. NOTES.md has the
 other limits.
 
@@ -74,8 +82,15 @@ For every route, whatever was done before (src/guarantees.stet):
   cluster or an older one. That request can't also load an app version or a friendship.
 - Someone who's invited joins their inviter's cluster. Any other newcomer is in a newer cluster than
   everyone who was there.
-- Anyone who loses a feature was in a newer cluster than everyone who keeps it. It only happens when
-  the audience is over its target, and neither the target nor the limit has just been raised.
+- Anyone who loses a feature has just opted out, or else was in a newer cluster than everyone who
+  keeps it. That only happens when the audience is over its target, and neither the target nor the
+  limit has just been raised.
+- Someone who has opted out holds no feature, and is in no list of volunteers. An opt-out only ends
+  by a request that does nothing else, or along with its whole graph.
+- Someone who opts out leaves alone. Nobody else's feature or place in a list changes, and nor does
+  any target, limit, comparison group or thing.
+- A volunteer keeps their place until they opt out, the release is removed, or a request that does
+  nothing else takes them off. All of the rules here hold for volunteers as for anyone else.
 - Only a tester makes a thing. It's only deleted by a request that does nothing else, or along with
   a release that already had no audience. Until then its release and its maker's account are there.
 - A friendship joins two different accounts of one graph, and is in each of their lists once. The
@@ -84,6 +99,14 @@ For every route, whatever was done before (src/guarantees.stet):
 For the functions that the routes call:
 - Widening removes nobody. It adds just the planned clusters, and a cluster's accounts share a
   number, so they leave together.
+- Each planned cluster of testers has the earliest volunteer who could join, and a plan doesn't end
+  while there's one who still could.
+- Volunteering is accepted exactly when the release and the account exist, and the account hasn't
+  opted out. It puts a newcomer after everyone who's listed, and changes nothing else.
+- Everyone who's named in a new release's `volunteers` is listed, and none of them is put in its
+  comparison group. That they're listed in the order sent is only tested.
+- Any account can opt out, and `left` has exactly the features that it held. That they're sorted is
+  only tested. Opting back in is accepted exactly when the account had opted out.
 - A widening is accepted exactly when the release exists, the limit isn't below the target, and
   neither is lowered. It saves the target and the limit that the route was sent. Without a limit, it
   raises that just to meet the target. The widening route never calls the shrink.
@@ -93,8 +116,8 @@ For the functions that the routes call:
 - A shrink is accepted exactly when the release exists and the new limit is between the number sent
   and the old limit. The new limit is the one sent, or else that number. So a manager can always ask
   for a smaller audience. The saved target is the smaller of the number and the old target.
-- An invitation is accepted exactly when a tester invites a friend who has a new enough app, isn't in
-  this trial or an incompatible one, and fits within the limit.
+- An invitation is accepted exactly when a tester invites a friend who hasn't opted out, has a new
+  enough app, isn't in this trial or an incompatible one, and fits within the limit.
 - A new mark on two different features of a graph is accepted exactly when nobody holds both and
   it's within the quotas. Any mark can be dropped.
 - `holds_incompatible` has exactly the features that an account holds and that are marked as
@@ -114,10 +137,11 @@ Where the proofs stop:
 - They start from an empty store, and follow what this code saves. Nothing checks the rows that an
   earlier version saved.
 - The rules for every route can't see the request. Only today's routes may call the functions that
-  resize a release, withdraw testers, drop a mark, or remove a graph, a release or a thing
-  (src/main.stet), but a new route could do one of those by editing the tables itself, if that's all
-  that it did.
-- They don't say that the planner finds anyone, so a widening that added nobody would meet them.
+  resize a release, withdraw testers, drop a mark, opt someone out or back in, or remove a graph, a
+  release, a thing or a volunteer (src/main.stet), but a new route could do one of those by editing
+  the tables itself, if that's all that it did.
+- They don't say that the planner finds anyone but volunteers, so with no volunteers, a widening
+  that added nobody would meet them.
 
 ## What's checked as it runs
 
@@ -129,22 +153,26 @@ testers. That's checked on every call, which is refused if it would, and it's pr
 gets past the check. That no other release gets `no_testers` is only tested.
 
 Every change is also checked against the rules in src/rules.stet before it's saved. Most of those
-repeat what's proved. Three are only checked: that the app's servers can only invite and make or
-delete things, that nobody joins a comparison group after its release is made, and that an account
-is in a graph.
+repeat what's proved. Four are only checked: that the app's servers can only invite, edit lists of
+volunteers, opt accounts out or back in, and make or delete things; that nobody joins a comparison
+group after its release is made, or while they're opted out; that an account is in a graph; and that
+only a graph's accounts volunteer or opt out.
 
 ## What's only tested
 
 That clusters are tight and reach the target when they can, choosing the comparison group, that a
 valid batch or new release is accepted, the counts of friendships at a release's edge, previews and
-lists, loading accounts, comparing versions, who may call what, and what survives a crash or a race.
-So is that the routes for invitations, marks, things and batches pass on what they were sent.
+lists, volunteers' statuses, which refusal comes first, loading accounts, comparing versions, who
+may call what, and what survives a crash or a race. So is that the routes for invitations,
+volunteers, marks, things and batches pass on what they were sent, and that a seed picks whom it
+always has.
 
 src/releases.tests compares generated histories with a plain model. They widen, shrink, invite, mark
-and unmark, make and end friendships, update and downgrade apps, make and delete things, and remove
-releases and make them again. It also checks the default comparison group on generated sparse
-graphs. test/largest.py runs the largest graph through the built server.
+and unmark, volunteer and stand down, opt out and back in, make and end friendships, update and
+downgrade apps, make and delete things, and remove releases and make them again. It also checks the
+default comparison group on generated sparse graphs. test/largest.py runs the largest graph through
+the built server, and in test/everyone.py all of it volunteers.
 
-Two scripts take minutes, so run them by hand after `stet build`. Both keep an app writing, and use
-the longest names. slow/longest.py makes each route's largest change, and slow/busy.py runs releases
-on the shapes of graph that cost the most.
+Three scripts take minutes, so run them by hand after `stet build`. They keep an app writing, and
+use the longest names. slow/longest.py makes each route's largest change, slow/busy.py runs releases
+on the shapes of graph that cost the most, and slow/volunteers.py has everyone in those volunteer.
