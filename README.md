@@ -63,7 +63,7 @@ accounts come as `items` and `next`, and take `?from=NEXT&limit=N`. A refusal lo
 `{"error":"in_comparison_group","message":"…"}`.
 
 A graph can have 100,000 accounts and 1,000,000 friendships. At that size, loading it or releasing
-to all of it takes one to six seconds, and other writes wait meanwhile. If a much slower machine
+to all of it takes one to seven seconds, and other writes wait meanwhile. If a much slower machine
 keeps one waiting for ten seconds, the long request gets 503 and saves nothing. NOTES.md has the
 other limits.
 
