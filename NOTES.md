@@ -1,10 +1,13 @@
 # Notes
 
 ## Open questions
-- Should a new comparison group also pass over the friends of volunteers? As built, it only passes
-  over the volunteers themselves, as the ticket says. So it can take all of a volunteer's friends,
-  which leaves them `no_friend` until they make another. With 200 volunteers in a made-up graph of
-  20,000 and the default group, that happens to about 4.
+- Should an account in a comparison group be removable? As built, it gets 409 `in_use` until that
+  release is removed. The group never changes, and if the account left it, a batch could load the id
+  again and it could get the feature (rule 5). By default, each release holds about a tenth of a
+  graph in this way.
+- Should removing an account forget its opt-out? As built, the account goes and the opt-out stays
+  (rule 12), so a batch that loads the id again can't put that person back in early access. The
+  price is that the id stays in the store until its graph is removed, and counts toward no quota.
 
 ## What must always hold
 1. Widening a release never takes the feature from anyone.
@@ -28,6 +31,9 @@
 13. Nobody loses a feature except with their whole cluster in a shrink, or by opting out themselves.
 14. Volunteering gets nobody past any rule, and each new cluster of testers has the earliest
     volunteer who could join.
+15. Removing an account leaves no friendship that names it, and the graph's counts stay right.
+16. Removing an account gives nobody a feature, takes none away, and deletes nothing that anyone
+    made.
 
 ## Other rules
 - An account is eligible for a release if it hasn't opted out, its app is new enough, and it's in
@@ -62,7 +68,8 @@
 - The comparison group is chosen in clusters when the release is made, before any tester, and never
   changes. By default it's a tenth, rounded down, of the eligible accounts that have an eligible
   friend, and at least two. It passes over the new release's `volunteers`, though they count toward
-  that size. It falls short if nobody who's left would have a friend in it.
+  that size. It doesn't pass over their friends, so it can leave a volunteer with `no_friend`. It
+  falls short if nobody who's left would have a friend in it.
 - A release for which nobody can be set aside gets 409 `no_comparison_group`, unless its
   `comparison_size` is 0. Otherwise, one with no `comparison_size` and a target of 2 or more gets
   409 `no_testers` if it would start with no tester. Neither saves anything.
@@ -73,8 +80,15 @@
   account counts once. Read-only access, or being in the other comparison group, doesn't count.
 - An invitation takes effect at once, and someone who was withdrawn can be invited back.
 - App versions and friendships are checked when someone joins. A later downgrade or an ended
-  friendship doesn't take the feature away, even with no friend left in it. An account is only
-  removed with its whole graph.
+  friendship doesn't take the feature away, even with no friend left in it.
+- An account can't be removed while it holds a feature, has a thing or is in a comparison group. The
+  409 `in_use` names the first such release, by name, and the first of those reasons. To remove one
+  tester without a shrink, opt them out first.
+- A removed account's friendships end, and it leaves every list of volunteers, where the others keep
+  their order. A request that names it, even to opt it back in, is then answered as for any unknown
+  account. Those whom it invited keep their `invited_by`.
+- A batch may load a removed id again. It has no friend and no place in a list, but if it had opted
+  out, it still has.
 - A version has one to three numbers, which compare in turn, so 5.10 is newer than 5.9.
 - Only a tester can make a thing, but anyone can delete their own. Read-only access ends with the
   last one.
