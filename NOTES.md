@@ -82,8 +82,8 @@
 - App versions and friendships are checked when someone joins. A later downgrade or an ended
   friendship doesn't take the feature away, even with no friend left in it.
 - An account can't be removed while it holds a feature, has a thing or is in a comparison group. The
-  409 `in_use` names the first such release, by name, and the first of those reasons. To remove one
-  tester without a shrink, opt them out first.
+  409 `in_use` gives one such reason, and doesn't name the release. To remove one tester without a
+  shrink, opt them out first.
 - A removed account's friendships end, and it leaves every list of volunteers, where the others keep
   their order. A request that names it, even to opt it back in, is then answered as for any unknown
   account. Those whom it invited keep their `invited_by`.

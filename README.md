@@ -41,6 +41,7 @@ To load accounts of your own:
 | `PATCH G` | Adds `accounts` or updates their versions, adds `friendships`, and removes `ended_friendships` |
 | `GET /graphs`, `GET G`, `GET G/accounts` | Show graphs, and a graph's accounts with their friends and whether they've `opted_out` |
 | `DELETE G` | Removes a graph that has no releases |
+| `DELETE G/accounts/:account` | Removes an account, with its friendships and its places in lists of volunteers. It gets 409 `in_use` while the account holds a feature, has a thing or is in a comparison group |
 | `PUT`, `DELETE G/incompatible/:one/:other` | Marks two features as incompatible, or unmarks them. `GET G/incompatible` lists the pairs |
 | `POST G/releases` | Releases a `feature` to a `target` number of accounts. It may have a `limit`, a `min_app_version`, a largest `cluster_size` (20), a `comparison_size`, a `seed` and up to 500 `volunteers`, in order |
 | `GET G/releases`, `GET R` | Show releases. `R` counts the friendships that are `inside` the audience, `crossing` its edge and `crossing_to_comparison`. Its `comparison_with_incompatible` counts those in the comparison group who hold an incompatible feature, as they may after a late mark |

@@ -3,6 +3,7 @@ import json { Json }
 import server/http { Created, Reply, Request, Response }
 import server/verbs { Verbs }
 import ./access { Manager }
+import ./accounts
 import ./budgets
 import ./graphs { Batch, NewAccount }
 import ./made_up { Recipe }
@@ -18,6 +19,10 @@ pub fn add_routes(edit router: http.Router<Text>) {
     group.write("POST /graphs", create)
     group.write("PATCH /graphs/:graph", load)
     group.write("DELETE /graphs/:graph", remove)
+  })
+
+  router.with(budgets.whole_graph, group => {
+    group.write("DELETE /graphs/:graph/accounts/:account", remove_account)
   })
 }
 
@@ -88,6 +93,13 @@ fn load(manager: Manager, request: Request, graph: Name, batch: Batch) -> Respon
 fn remove(manager: Manager, request: Request, graph: Name) -> Response {
   database.write(request, manager, (state, _) => {
     graphs.remove(edit state, graph)
+    http.empty(204)
+  })
+}
+
+fn remove_account(manager: Manager, request: Request, graph: Name, account: Name) -> Response {
+  database.write(request, manager, (state, _) => {
+    accounts.remove(edit state, graph, account)
     http.empty(204)
   })
 }

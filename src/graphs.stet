@@ -178,6 +178,20 @@ fn load_friendships(edit state: State, graph: Str, batch: Batch) {
   state.graphs.put(graph, Graph { friendship_count })
 }
 
+// Takes an account out of its friends' lists, and removes its own.
+pub fn end_friendships_of(edit state: State, graph: Str, account: Str) {
+  friends = state.friends_of(graph, account)
+  friendship_count = state.graph(graph).friendship_count - friends.size
+  for friend in friends {
+    var theirs = state.friends_of(graph, friend)
+    theirs.retain(other => other != account)
+    put_friends(edit state, graph, friend, theirs)
+  }
+
+  state.friends.remove((graph, account))
+  state.graphs.put(graph, Graph { friendship_count })
+}
+
 // A friendship is in two lists, and is counted in just one of them.
 fn counted_in_list(account: Str, friends: [Text]) -> Int {
   friends.count(friend => friend > account)

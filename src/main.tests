@@ -1073,6 +1073,159 @@ test "whatever fails, an opt-out happens wholly or not at all, and is kept once 
   })
 }
 
+// Ann, Bo and Cy are all friends, Dee's only friend is Cy, and Eve has none.
+fn load_five(name: Str = "town") {
+  app_version = version.Version { major: 5, minor: 10 }
+  ids: List<Text> = ["ann", "bo", "cy", "dee", "eve"]
+  friendships: List<(Text, Text)> = [("ann", "bo"), ("ann", "cy"), ("bo", "cy"), ("cy", "dee")]
+  batch = json.object()
+    .put("name", name)
+    .put("accounts", ids.map(id => graphs.NewAccount { id, app_version }))
+    .put("friendships", friendships)
+  expect manager().post("/graphs", batch.finish()).status() == 201
+}
+
+fn remove_account(account: Str) -> Reply { manager().delete("/graphs/town/accounts/{account}") }
+
+// A graph's numbers of accounts and friendships.
+fn counts(name: Str = "town") -> (Int, Int) {
+  graph = manager().get("/graphs/{name}")
+  (graph.int_at("accounts"), graph.int_at("friendships"))
+}
+
+// Each account and its friends, as in "ann: bo cy".
+fn friend_lists(name: Str = "town") -> List<Text> {
+  page = manager().get("/graphs/{name}/accounts")
+  List.filled_by(page.int_at("items.size"), at => {
+    friends = json.decode<List<Text>>(page.json_at("items.{at}.friends"))
+    "{page.text_at("items.{at}.id")}: {friends.join(" ")}"
+  })
+}
+
+test "a removed account is gone from the graph and from its friends' lists, even after a restart" {
+  with_server(() => {
+    load_five()
+    expect remove_account("dee").status() == 204 and remove_account("dee").status() == 404
+    expect counts() == (4, 3)
+    expect friend_lists() == ["ann: bo cy", "bo: ann cy", "cy: ann bo", "eve: "]
+    expect remove_account("eve").status() == 204 and counts() == (3, 3)
+
+    kill()
+    start([])
+    expect counts() == (3, 3) and friend_lists() == ["ann: bo cy", "bo: ann cy", "cy: ann bo"]
+  })
+}
+
+test "a batch can't name a removed account unless it loads it again, with no old friendship" {
+  with_server(() => {
+    load_five()
+    expect remove_account("cy").status() == 204
+    expect manager().patch("/graphs/town", `{"friendships":[["cy","ann"]]}`).status() == 400
+    expect counts() == (4, 1) and friend_lists() == ["ann: bo", "bo: ann", "dee: ", "eve: "]
+
+    batch = `{"accounts":[{"id":"cy","app_version":"6.0"}],"friendships":[["cy","dee"]]}`
+    expect manager().patch("/graphs/town", batch).status() == 200
+    expect counts() == (5, 2)
+    expect friend_lists() == ["ann: bo", "bo: ann", "cy: dee", "dee: cy", "eve: "]
+  })
+}
+
+test "only a manager removes an account, and only from the graph that's named" {
+  with_server(() => {
+    for name in ["town", "other"] {
+      load_five(name)
+      new = `{"feature":"polls","target":0,"comparison_size":0,"volunteers":["bo"]}`
+      expect manager().post("/graphs/{name}/releases", new).status() == 201
+    }
+
+    before = friend_lists()
+    expect app().delete("/graphs/town/accounts/bo").status() == 403
+    expect manager().delete("/graphs/nowhere/accounts/bo").status() == 404
+    expect counts() == (5, 4) and friend_lists() == before
+
+    expect remove_account("bo").status() == 204
+    expect counts() == (4, 2) and statuses().is_empty()
+    expect counts("other") == (5, 4) and friend_lists("other") == before
+    expect statuses("/graphs/other/releases/polls") == ["bo waiting"]
+  })
+}
+
+// Cy and Dee have polls. Ann, who had volunteered for it, is then removed.
+fn remove_a_volunteer() {
+  load_five()
+  new = `{"feature":"polls","target":2,"comparison_size":0,"volunteers":["dee","ann","eve","bo"]}`
+  made = post_release(new.replace("}", `,"seed":` + "{each(0..4)}}"))
+  expect made.json_at("friendships") == `{"inside":1,"crossing":2,"crossing_to_comparison":0}`
+  expect listed("{polls}/audience") == ["cy", "dee"]
+  expect remove_account("ann").status() == 204
+}
+
+test "a removed account leaves the volunteers and a release's counts, and is then unknown" {
+  with_server(() => {
+    remove_a_volunteer()
+    report = manager().get(polls)
+    expect ["audience", "target", "limit"].map(field => report.int_at(field)) == [2, 2, 2]
+    expect listed("{polls}/audience") == ["cy", "dee"]
+    expect report.json_at("friendships") == `{"inside":1,"crossing":1,"crossing_to_comparison":0}`
+    expect statuses() == ["dee in", "eve no_friend", "bo waiting"]
+    for reply in [app().get("{polls}/accounts/ann"), volunteer("ann"), invite("cy", "ann")] {
+      expect reply.status() == 404
+    }
+  })
+}
+
+fn load_ann_again_and_widen() {
+  set_apps(["ann"], version.Version { major: 5, minor: 10 })
+  expect access_of("ann") == "none" and listed("{polls}/volunteers") == ["dee", "eve", "bo"]
+  expect granted(widen(5)) == [["bo"]]
+}
+
+test "an account that's loaded again doesn't get its place in a list back" {
+  with_server(() => {
+    remove_a_volunteer()
+    load_ann_again_and_widen()
+  })
+}
+
+// Tries to remove an account that's in use, and returns the message that says why.
+fn why_kept(account: Str) -> Text {
+  before = (counts(), friend_lists(), statuses(), manager().get(polls).body)
+  refused = remove_account(account)
+  expect refused.status() == 409 and refused.text_at("error") == "in_use"
+  expect (counts(), friend_lists(), statuses(), manager().get(polls).body) == before
+  refused.text_at("message")
+}
+
+test "an account can't be removed while it holds a feature or has a thing" {
+  with_server(() => {
+    remove_a_volunteer()
+    load_ann_again_and_widen()
+    expect why_kept("dee") == "That account still holds a feature."
+    expect access_of("dee") == "full" and statuses()[0] == "dee in"
+
+    expect make("dee", "lunch").status() == 204 and shrink(0).status() == 200
+    expect why_kept("dee") == "That account still has a thing that it made."
+    expect access_of("dee") == "read_only"
+
+    expect app().delete("{polls}/accounts/dee/things/lunch").status() == 204
+    expect remove_account("dee").status() == 204
+    expect counts() == (4, 1) and listed("{polls}/volunteers") == ["eve", "bo"]
+  })
+}
+
+test "nor while it's in a comparison group, which lasts as long as its release" {
+  with_server(() => {
+    load_friends([("ann", "bo")])
+    _ = release_to("events", 0, ["ann"])
+    _ = release_to("polls", 0, [], aside: 2)
+    expect why_kept("ann") == "That account is in a release's comparison group."
+    expect listed("{polls}/comparison") == ["ann", "bo"] and statuses(events) == ["ann waiting"]
+
+    expect manager().delete(polls).status() == 204
+    expect remove_account("ann").status() == 204 and statuses(events).is_empty()
+  })
+}
+
 fn set_up_graph(name: Str) {
   made_up = `"made_up":{"accounts":12,"seed":1,"app_versions":["1","2"]}`
   supplied = `"accounts":[{"id":"ann","app_version":"1"},{"id":"bo","app_version":"2"}],`
@@ -1109,6 +1262,10 @@ fn set_up_customer(name: Str) -> Customer {
 
   for account in ["user-4", "bo"] { _ = app().put("{graph}/accounts/{account}/opt-out", "") }
   _ = app().delete("{graph}/accounts/user-4/opt-out")
+
+  typo = `{"accounts":[{"id":"typo","app_version":"2"}],"friendships":[["typo","ann"]]}`
+  _ = manager().patch(graph, typo)
+  _ = manager().delete("{graph}/accounts/typo")
 
   app_routes = [
     "/graphs/:graph/accounts/:account/opt-out",
