@@ -3,7 +3,7 @@ import error
 import ./graphs
 import ./state { ReleaseId, State }
 
-// Its friendships and its places in lists of volunteers go with it.
+// Its friendships and its places in lists of volunteers go with it. Any opt-out stays.
 pub fn remove(edit state: State, graph: Str, account: Str) {
   _ = state.graph(graph)
   _ = state.account(graph, account)

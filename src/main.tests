@@ -1226,6 +1226,59 @@ test "nor while it's in a comparison group, which lasts as long as its release" 
   })
 }
 
+test "an opt-out outlasts its account, and can't be ended until that's loaded again" {
+  with_server(() => {
+    load_five()
+    _ = release_to("polls", 2, ["dee"])
+    expect opt_out("dee").body == `{"left":["polls"]}`
+    expect remove_account("dee").status() == 204 and counts() == (4, 3)
+    expect opt_out("dee").status() == 404 and opt_in("dee").status() == 404
+
+    kill()
+    start([])
+    batch = `{"accounts":[{"id":"dee","app_version":"6"}],"friendships":[["cy","dee"]]}`
+    expect manager().patch("/graphs/town", batch).status() == 200
+    expect manager().get("/graphs/town/accounts").json_at("items.3.opted_out") == "true"
+    expect widen(5).status() == 200 and listed("{polls}/audience") == ["ann", "bo", "cy"]
+    expect opt_in("dee").status() == 204 and granted(widen(5)) == [["dee"]]
+  })
+}
+
+test "a removed account's opt-out still goes with its graph" {
+  with_server(() => {
+    load_five()
+    _ = opt_out("dee")
+    expect remove_account("dee").status() == 204
+    expect manager().delete("/graphs/town").status() == 204
+    load_five()
+    expect manager().get("/graphs/town/accounts").json_at("items.3.opted_out") == "false"
+  })
+}
+
+test "a tester who opts out can be removed, and those they invited stay as they were" {
+  with_server(() => {
+    load_five()
+    _ = release_to("polls", 2, ["dee"], more: `,"limit":4`)
+    expect invite("cy", "ann").status() == 201 and opt_out("cy").status() == 200
+    expect remove_account("cy").status() == 204
+    expect manager().get("{polls}/audience").json_at("items")
+      == `[{"account":"ann","cluster":1,"invited_by":"cy"},{"account":"dee","cluster":1}]`
+
+    for name in ["cy", "nobody"] {
+      expect invite(name, "bo").text_at("error") == "inviter_not_in"
+      for reply in [
+        invite("ann", name),
+        volunteer(name),
+        stand_down(name),
+        make(name, "lunch"),
+        release_to("events", 0, [name]),
+      ] {
+        expect reply.status() == 404
+      }
+    }
+  })
+}
+
 fn set_up_graph(name: Str) {
   made_up = `"made_up":{"accounts":12,"seed":1,"app_versions":["1","2"]}`
   supplied = `"accounts":[{"id":"ann","app_version":"1"},{"id":"bo","app_version":"2"}],`

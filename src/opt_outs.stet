@@ -51,11 +51,13 @@ pub fn opt_out(edit state: State, graph: Str, account: Str) -> List<Text> {
 // This gives back no feature, and no place in a list of volunteers.
 pub fn opt_in(edit state: State, graph: Str, account: Str) {
   claim if is_valid(old state) { is_valid(state) }
-  claim succeeds == has_opted_out(old state, graph, account)
-  claim not has_opted_out(state, graph, account)
+  claim succeeds
+    == (is_account(old state, graph, account) and has_opted_out(old state, graph, account))
+  claim if is_account(state, graph, account) { not has_opted_out(state, graph, account) }
   claim guarantees.opt_outs_stay(old state, state)
 
-  if not state.opted_out.has((graph, account)) {
+  // A removed account's opt-out is kept, but it's answered as any unknown account is.
+  if not state.accounts.has((graph, account)) or not state.opted_out.has((graph, account)) {
     fail error.not_found("That account hasn't opted out.")
   }
 

@@ -78,7 +78,8 @@ pub type State {
   pub volunteers: store.Table<(ReleaseId, Text), Int, store.InMemory, VolunteerIndexes> =
     store.Table(),
 
-  // The accounts that want no early access, by graph. Loading a batch leaves these alone.
+  // The accounts that want no early access, by graph. Loading a batch leaves these alone, and
+  // so does removing an account, since a batch may load it again.
   pub opted_out: store.Table<(Text, Text), ()> = store.Table(),
 }
 
