@@ -29,6 +29,10 @@ pub fn enforce(before: State, after: State, edit tx: Tx) {
   )
   tx.guard_rule("a volunteer keeps their place", volunteers_keep_places(before, after))
   tx.guard_rule(
+    "a removed account was unused, and is in no release",
+    removed_accounts_are_unused(before, after),
+  )
+  tx.guard_rule(
     "a release is resized alone, and keeps its terms",
     goals_change_alone(before, after),
   )
@@ -278,6 +282,24 @@ fn only_changes_opt_out(before: State, after: State, who: (Text, Text), is_out: 
 
 fn volunteers_keep_places(before: State, after: State) -> Bool {
   after.volunteers.all_changes(before.volunteers, (_, was, new) => was is none or new is none)
+}
+
+// So a release never counts or lists an account that's gone, and no feature or thing goes with one.
+fn removed_accounts_are_unused(before: State, after: State) -> Bool {
+  after.accounts.all_changes(before.accounts, ((graph, account), _, new) => {
+    if new is not none or not after.graphs.has(graph) { return true }
+    after.releases.all_with_key(it => it.graph, graph).keys().all(id => {
+      not is_in_use(before, id, account)
+        and not is_in_use(after, id, account)
+        and not after.volunteers.has((id, account))
+    })
+  })
+}
+
+fn is_in_use(state: State, id: ReleaseId, account: Str) -> Bool {
+  state.testers.has((id, account))
+    or state.comparison.has((id, account))
+    or state.things.count_under((id, account)) > 0
 }
 
 fn goals_change_alone(before: State, after: State) -> Bool {

@@ -300,6 +300,33 @@ test "an opt-out can't be ended to let someone in, or by a batch, and doesn't ou
   }) == opts_out_alone
 }
 
+test "an account is only removed if it was unused, and is then in no list of volunteers" {
+  rule = "a removed account was unused, and is in no release"
+  var saved = sample()
+  saved.things.put((polls, "ed", "poll"), ())
+  saved.volunteers.put((polls, "loner"), 1)
+  expect broken_in(
+    saved,
+    state => state.accounts.remove(("g", each("ann", "aside", "ed", "loner"))),
+  ) == rule
+
+  expect broken_in(saved, state => {
+    shrink_to_two(edit state, ["cy", "di"])
+    state.accounts.remove(("g", "cy"))
+  }) == rule
+
+  expect broken_in(saved, state => {
+    release_events(edit state, [])
+    state.comparison.put((ReleaseId { graph: "g", feature: "events" }, "flo"), 1)
+    state.accounts.remove(("g", "flo"))
+  }) == rule
+
+  expect needs_a_manager(saved, state => {
+    state.volunteers.remove((polls, "loner"))
+    state.accounts.remove(("g", "loner"))
+  })
+}
+
 const managers_only = "only a manager does more than act for an account"
 
 test "the app's servers can invite, but can't change a limit or a mark" {
