@@ -1279,6 +1279,48 @@ test "a tester who opts out can be removed, and those they invited stay as they 
   })
 }
 
+test "when a removal races a widening, volunteering and a batch, it's whole or it's refused" {
+  with_server(() => {
+    load_five()
+    _ = release_to("polls", 0, [])
+    replies = simulate(only: [], () => tasks.map_index(4, turn => match turn {
+      0 => remove_account("dee")
+      1 => widen(5)
+      2 => volunteer("dee")
+      else => manager().patch("/graphs/town", `{"friendships":[["dee","ann"]]}`)
+    }))
+
+    is_in = granted(replies[1]).any(cluster => cluster.has("dee"))
+    expect replies[0].status() == if is_in { 409 } else { 204 }
+    expect listed("{polls}/audience").has("dee") == is_in
+    expect listed("{polls}/volunteers").has("dee") == is_in
+    expect friend_lists().any(list => list.contains("dee")) == is_in
+    expect counts() == if is_in { (5, 5) } else { (4, 3) }
+  })
+}
+
+test "two friends can be removed at the same time, and each only once" {
+  with_server(() => {
+    load_five()
+    names = ["cy", "ann", "cy"]
+    replies = simulate(only: [], () => tasks.map_index(3, at => remove_account(names[at])))
+    expect replies.map(reply => reply.status()).sorted() == [204, 204, 404]
+    expect counts() == (3, 0) and friend_lists() == ["bo: ", "dee: ", "eve: "]
+  })
+}
+
+test "whatever fails, a removal happens wholly or not at all, and is kept once it's acknowledged" {
+  with_server(() => {
+    load_five()
+    _ = release_to("polls", 0, ["cy", "bo"])
+    before = (counts(), friend_lists(), statuses())
+    reply = simulate(() => remove_account("cy"))
+    after = (counts(), friend_lists(), statuses())
+    expect after == ((4, 1), ["ann: bo", "bo: ann", "dee: ", "eve: "], ["bo waiting"])
+      or (after == before and reply.end is not :status(204))
+  })
+}
+
 fn set_up_graph(name: Str) {
   made_up = `"made_up":{"accounts":12,"seed":1,"app_versions":["1","2"]}`
   supplied = `"accounts":[{"id":"ann","app_version":"1"},{"id":"bo","app_version":"2"}],`

@@ -4,6 +4,7 @@
 import random
 import server/saved_state
 import ./access { manager_role }
+import ./accounts
 import ./clashes
 import ./graphs { Batch, NewAccount }
 import ./invitations
@@ -22,7 +23,7 @@ type Count = Int where 0 <= it <= 12
 type Thing = lunch | dinner
 
 // A Count picks one of the testers, of an account's friends, of the things that were made, of the
-// volunteers, or of those who have opted out.
+// volunteers, of those who have opted out, or of those who have been removed.
 type Step =
   | widen(Feature, more: Count, spare: Count)
   | shrink(Feature, fewer: Count)
@@ -44,6 +45,10 @@ type Step =
   | opt_out(Person)
   | opt_out_tester(Feature, tester: Count)
   | opt_in(Count)
+  | remove_account(Person)
+  | remove_volunteer(Feature, volunteer: Count)
+  | remove_quitter(Count)
+  | load_again(Count)
 
 data Trial {
   clusters: Map<Text, Int> = Map(),
@@ -62,6 +67,7 @@ type Model {
   ever_friends: Set<(Text, Text)> = Set(),  // This keeps the friendships that have ended.
   up_to_date: Set<Text> = Set(),
   opted_out: Set<Text> = Set(),
+  removed: Set<Text> = Set(),
 }
 
 const old_app = Version { major: 1 }
@@ -77,6 +83,11 @@ fn clusters_in(state: State, feature: Feature) -> Map<Text, Int> {
 
 fn aside_in(state: State, feature: Feature) -> Set<Text> {
   Set.of(state.comparison.all().under(feature.id()).map(row => row.key().1))
+}
+
+fn friendships_of(state: State) -> Set<(Text, Text)> {
+  lists = state.friends.all().to_list()
+  Set.of(lists.flat_map(((key, friends)) => friends.map(friend => (key.1, friend))))
 }
 
 // Does what the store does for a request: the edit is dropped if it fails, and otherwise has to
@@ -218,11 +229,21 @@ fn Model.status(self, feature: Feature, account: Str) -> Status {
 
 fn Model.volunteer(edit self, edit state: State, feature: Feature, account: Str) {
   refusal = refusal_of(edit state, after => volunteers.add(edit after, feature.id(), account))
+  if @removed.has(account) {
+    expect refusal == 404
+    return
+  }
+
   expect refusal == if @opted_out.has(account) { some(409) } else { none }
   if refusal is none { @trials[feature].queue.push_unique(account) }
 }
 
 fn Model.opt_out(edit self, edit state: State, account: Str) {
+  if @removed.has(account) {
+    expect refusal_of(edit state, after => _ = opt_outs.opt_out(edit after, "g", account)) == 404
+    return
+  }
+
   held = Feature.all.filter(feature => @trials[feature].clusters.has(account))
   change(edit state, after => {
     left = opt_outs.opt_out(edit after, "g", account)
@@ -235,6 +256,28 @@ fn Model.opt_out(edit self, edit state: State, account: Str) {
     if trial.clusters.has(account) { trial.quitters.add(account) }
     trial.clusters.retain((tester, _) => tester != account)
     trial.queue.retain(volunteer => volunteer != account)
+  }
+}
+
+fn Model.remove_account(edit self, edit state: State, account: Str) {
+  is_in_use = @trials.any((_, trial) => {
+    trial.clusters.has(account)
+      or trial.aside.has(account)
+      or trial.things.any(thing => thing.0 == account)
+  })
+
+  refusal = refusal_of(edit state, after => accounts.remove(edit after, "g", account))
+  if @removed.has(account) or is_in_use {
+    expect refusal == if is_in_use { 409 } else { 404 }
+    return
+  }
+
+  expect refusal is none
+  @removed.add(account)
+  @up_to_date.retain(other => other != account)
+  @friendships.retain(pair => pair.0 != account and pair.1 != account)
+  for feature in Feature.all {
+    @trials[feature].queue.retain(volunteer => volunteer != account)
   }
 }
 
@@ -276,7 +319,7 @@ fn Model.invite(edit self, edit state: State, feature: Feature, inviter: Str, gu
     expect refusal is none
     @trials[feature].clusters[guest] = @trials[feature].clusters[inviter]
   } else {
-    expect refusal == 409
+    expect refusal == if @removed.has(guest) { 404 } else { 409 }
   }
 }
 
@@ -297,8 +340,12 @@ fn load(edit state: State, batch: Batch) {
   change(edit state, after => graphs.load(edit after, "g", batch))
 }
 
-fn set_app(edit state: State, person: Person, app_version: Version) {
-  load(edit state, Batch { accounts: [NewAccount { id: name_of(person), app_version }] })
+// This loads the account again if it was removed.
+fn Model.set_app(edit self, edit state: State, id: Name, app_version: Version) {
+  load(edit state, Batch { accounts: [NewAccount { id, app_version }] })
+  @removed.retain(account => account != id)
+  @up_to_date.retain(account => account != id)
+  if app_version != old_app { @up_to_date.add(id) }
 }
 
 fn Model.take_step(edit self, edit state: State, step: Step) {
@@ -336,17 +383,14 @@ fn Model.take_step(edit self, edit state: State, step: Step) {
       change(edit state, after => clashes.unmark(edit after, "g", one.name, other.name))
       @marks.retain(pair => pair != (one, other) and pair != (other, one))
     }
-    :update_app(person) => {
-      set_app(edit state, person, Version { major: 3 })
-      @up_to_date.add(name_of(person))
-    }
-    :downgrade_app(person) => {
-      set_app(edit state, person, old_app)
-      @up_to_date.retain(account => account != name_of(person))
-    }
+    :update_app(person) => @set_app(edit state, name_of(person), Version { major: 3 })
+    :downgrade_app(person) => @set_app(edit state, name_of(person), old_app)
     :befriend(one, other) => if one != other {
-      load(edit state, Batch { friendships: [(name_of(one), name_of(other))] })
-      @befriend(name_of(one), name_of(other))
+      batch = Batch { friendships: [(name_of(one), name_of(other))] }
+      refusal = refusal_of(edit state, after => graphs.load(edit after, "g", batch))
+      is_unknown = @removed.has(name_of(one)) or @removed.has(name_of(other))
+      expect refusal == if is_unknown { some(400) } else { none }
+      if not is_unknown { @befriend(name_of(one), name_of(other)) }
     }
     :unfriend(person, friend) => {
       theirs = @friendships.keys().filter(pair => pair.0 == name_of(person))
@@ -371,8 +415,22 @@ fn Model.take_step(edit self, edit state: State, step: Step) {
     }
     :opt_in(choice) => {
       account = pick(@opted_out.keys(), choice) else return
-      change(edit state, after => opt_outs.opt_in(edit after, "g", account))
-      @opted_out.retain(other => other != account)
+      refusal = refusal_of(edit state, after => opt_outs.opt_in(edit after, "g", account))
+      expect refusal == if @removed.has(account) { some(404) } else { none }
+      if refusal is none { @opted_out.retain(other => other != account) }
+    }
+    :remove_account(person) => @remove_account(edit state, name_of(person))
+    :remove_volunteer(feature, choice) => {
+      account = pick(@trials[feature].queue, choice) else return
+      @remove_account(edit state, account)
+    }
+    :remove_quitter(choice) => {
+      account = pick(@opted_out.keys(), choice) else return
+      @remove_account(edit state, account)
+    }
+    :load_again(choice) => {
+      account = pick(@removed.keys(), choice) else return
+      @set_app(edit state, account, new_app)
     }
   }
 }
@@ -436,6 +494,9 @@ fn check_steps(seed: Int, steps: [Step]) {
     model.take_step(edit state, step)
     for feature in Feature.all { model.compare(state, feature) }
     expect 2 * state.graph("g").friendship_count == model.friendships.size
+    expect friendships_of(state) == model.friendships
+    expect Set.of(state.accounts.all().keys().map(key => key.1))
+      == Set.of(List.filled_by(24, n => "user-{n + 1}")).difference(model.removed)
     expect Set.of(state.opted_out.all().keys().map(key => key.1)) == model.opted_out
   }
 }
@@ -501,6 +562,22 @@ test "and releases with long lists of volunteers, a clash and a tester who has o
   }
 
   opening.extend([:opt_out_tester(:polls, 0), :widen(:polls, 0, 0), :widen(:albums, 5, 0)])
+  check_steps(seed, opening + steps)
+}
+
+test "and releases whose volunteers and former testers have been removed from the graph" (
+  seed: u8,
+  steps: List<Step>,
+) {
+  var opening: List<Step> = [:widen(:polls, 6, 4), :make(:polls, 0, :lunch)], rng = random.new(seed)
+  for feature in Feature.all {
+    for _ in 0..6 { opening.push(:volunteer(feature, 1 + rng.below(24))) }
+  }
+
+  for n in 0..3 {
+    opening.extend([:opt_out_tester(:polls, 0), :remove_quitter(n), :remove_volunteer(:events, n)])
+  }
+
   check_steps(seed, opening + steps)
 }
 
