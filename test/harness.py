@@ -156,7 +156,11 @@ def load(name, size, pairs):
     accounts = [{"id": longest(n), "app_version": "2.0"} for n in range(size)]
     call("POST", "/graphs", {"name": longest(name), "accounts": accounts}, 201)
     graph = f"/graphs/{longest(name)}"
+    befriend(graph, pairs)
+    return graph
+
+
+def befriend(graph, pairs):
     for first in range(0, len(pairs), 200_000):
         batch = [[longest(one), longest(other)] for one, other in pairs[first : first + 200_000]]
         call("PATCH", graph, {"friendships": batch})
-    return graph

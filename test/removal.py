@@ -1,0 +1,63 @@
+#!/usr/bin/env python3
+"""Removes the costliest account, whose friends' lists have every friendship in the graph."""
+import itertools
+
+from harness import ACCOUNTS, FRIENDSHIPS, app_in_use, befriend, call, listed, load, longest, start
+
+FRIENDS = 5_000
+STAR = longest(FRIENDS)
+
+
+def star_and_ring():
+    """5,000 accounts know the star, and the 199 on each side of them in a ring."""
+    ring = itertools.product(range(FRIENDS), range(1, 200))
+    return [(n, FRIENDS) for n in range(FRIENDS)] + [(n, (n + step) % FRIENDS) for n, step in ring]
+
+
+def load_and_remove():
+    graph = load("city", FRIENDS + 1, [])  # The releases are quicker to make while it's small.
+    for n in range(100):
+        new = {"feature": longest(n), "target": 0, "comparison_size": 0}
+        new["volunteers"] = [longest(1), STAR, longest(0)]
+        call("POST", f"{graph}/releases", new, 201, quiet=True)
+
+    rest = [{"id": longest(n), "app_version": "2.0"} for n in range(FRIENDS + 1, ACCOUNTS)]
+    call("PATCH", graph, {"accounts": rest})
+    befriend(graph, star_and_ring())
+    shown = call("GET", graph)
+    assert (shown["accounts"], shown["friendships"]) == (ACCOUNTS, FRIENDSHIPS)
+
+    with app_in_use():
+        call("DELETE", f"{graph}/accounts/{STAR}", status=204)
+    return graph
+
+
+def check_that_it_is_gone(graph):
+    call("DELETE", f"{graph}/accounts/{STAR}", status=404)
+    shown = call("GET", graph)
+    assert (shown["accounts"], shown["friendships"]) == (ACCOUNTS - 1, FRIENDSHIPS - FRIENDS)
+
+    accounts = listed(f"{graph}/accounts")
+    assert sum(len(item["friends"]) for item in accounts) == 2 * shown["friendships"]
+    assert not any(STAR == item["id"] or STAR in item["friends"] for item in accounts)
+    for n in range(100):
+        queue = call("GET", f"{graph}/releases/{longest(n)}/volunteers", quiet=True)["items"]
+        assert [item["account"] for item in queue] == [longest(1), longest(0)]
+
+    # The graph was full, and has room again.
+    batch = {
+        "accounts": [{"id": STAR, "app_version": "2.0"}],
+        "friendships": [[STAR, longest(n)] for n in range(ACCOUNTS - FRIENDS, ACCOUNTS)],
+    }
+    assert call("PATCH", graph, batch)["friendships"] == FRIENDSHIPS
+
+
+server = start()
+try:
+    graph = load_and_remove()
+    server.kill()
+    server.wait()
+    server = start()
+    check_that_it_is_gone(graph)
+finally:
+    server.kill()
