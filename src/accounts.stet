@@ -1,22 +1,52 @@
 // Removing one account from a graph.
 import error
 import ./graphs
+import ./guarantees {
+  graphs_are_valid, is_account, is_in_use, is_used_by, is_valid, is_volunteer, nothing_is_orphaned,
+  only_removes,
+}
 import ./state { ReleaseId, State }
 
 // Its friendships and its places in lists of volunteers go with it. Any opt-out stays.
 pub fn remove(edit state: State, graph: Str, account: Str) {
+  claim if is_valid(old state) { is_valid(state) }
+  claim if graphs_are_valid(old state) { graphs_are_valid(state) }
+  claim if nothing_is_orphaned(old state) { nothing_is_orphaned(state) }
+  claim if fails { identical(state, old state) }
+  claim if succeeds { not is_account(state, graph, account) }
+  claim if succeeds and is_valid(old state) and graphs_are_valid(old state) {
+    only_removes(old state, state, graph, account)
+  }
+
+  // Just when it's accepted, since refusing every removal would keep the claims above.
+  claim succeeds
+    == ((old state).graphs.row(graph) is not none
+      and is_account(old state, graph, account)
+      and not is_in_use(old state, graph, account))
+
   _ = state.graph(graph)
   _ = state.account(graph, account)
+  check_unused(state, graph, account)
 
-  ids = state.releases_in(graph)
-  for id in ids { check_unused(state, id, account) }
-  for id in ids { state.volunteers.remove((id, account)) }
-
+  leave_lists(edit state, graph, account)
   graphs.end_friendships_of(edit state, graph, account)
   state.accounts.remove((graph, account))
 }
 
-fn check_unused(state: State, id: ReleaseId, account: Str) {
+fn check_unused(state: State, graph: Str, account: Str) {
+  claim fails == is_in_use(state, graph, account)
+
+  ids = state.releases_in(graph)
+  for at, id in ids {
+    invariant every done in ids[..at] { not is_used_by(state, done, account) }
+
+    check_release(state, id, account)
+  }
+}
+
+fn check_release(state: State, id: ReleaseId, account: Str) {
+  claim fails == is_used_by(state, id, account)
+
   if state.testers.has((id, account)) {
     fail error.conflict("That account still holds a feature.", code: "in_use")
   }
@@ -28,5 +58,24 @@ fn check_unused(state: State, id: ReleaseId, account: Str) {
   // If it left the group, a batch could load it again, and it could then get the feature.
   if state.comparison.has((id, account)) {
     fail error.conflict("That account is in a release's comparison group.", code: "in_use")
+  }
+}
+
+fn leave_lists(edit state: State, graph: Str, account: Str) {
+  claim every id: ReleaseId, other: Text {
+    is_them = id.graph == graph and other == account and state.releases.row(id) is not none
+    state.volunteers.row((id, other))
+      == if is_them { none } else { (old state).volunteers.row((id, other)) }
+  }
+
+  ids = state.releases_in(graph)
+  for at, done in ids {
+    invariant every id: ReleaseId, other: Text {
+      is_them = other == account and ids[..at].has(id)
+      state.volunteers.row((id, other))
+        == if is_them { none } else { (old state).volunteers.row((id, other)) }
+    }
+
+    state.volunteers.remove((done, account))
   }
 }

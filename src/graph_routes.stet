@@ -98,6 +98,8 @@ fn remove(manager: Manager, request: Request, graph: Name) -> Response {
 }
 
 fn remove_account(manager: Manager, request: Request, graph: Name, account: Name) -> Response {
+  claim before accounts.remove(_, name, id) { name == graph and id == account }
+
   database.write(request, manager, (state, _) => {
     accounts.remove(edit state, graph, account)
     http.empty(204)

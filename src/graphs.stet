@@ -180,16 +180,92 @@ fn load_friendships(edit state: State, graph: Str, batch: Batch) {
 
 // Takes an account out of its friends' lists, and removes its own.
 pub fn end_friendships_of(edit state: State, graph: Str, account: Str) {
+  claim succeeds == ((old state).graphs.row(graph) is not none)
+  claim state.graphs.differs_only_at((old state).graphs, graph)
+  claim if succeeds { state.graphs.row(graph) is not none }
+  claim if graphs_are_valid(old state) { graphs_are_valid(state) }
+  claim if succeeds and graphs_are_valid(old state) {
+    guarantees.ends_friendships_of(old state, state, graph, account)
+  }
+
   friends = state.friends_of(graph, account)
   friendship_count = state.graph(graph).friendship_count - friends.size
-  for friend in friends {
-    var theirs = state.friends_of(graph, friend)
-    theirs.retain(other => other != account)
-    put_friends(edit state, graph, friend, theirs)
+  for at, friend in friends {
+    invariant if friends_are_listed_once(old state) { friends_are_listed_once(state) }
+    invariant every name: Text, one: Text, other: Text {
+      is_ended = name == graph and other == account and friends[..at].has(one)
+      are_friends(state, name, one, other)
+        == (are_friends(old state, name, one, other) and not is_ended)
+    }
+
+    invariant if graphs_are_valid(old state) {
+      state.friends.row((graph, account)) == (old state).friends.row((graph, account))
+    }
+
+    invariant if graphs_are_valid(old state) {
+      every name: Text {
+        friendships_in(state, name)
+          == friendships_in(old state, name)
+            - if name == graph { friends[..at].count(other => other < account) } else { 0 }
+      }
+    }
+
+    prove if graphs_are_valid(old state) { not friends[..at].has(friend) }
+    prove if graphs_are_valid(old state) { are_friends(state, graph, friend, account) }
+    take_off_list(edit state, graph, friend, account)
+  }
+
+  // Each friendship was counted either in the friend's list or in the account's own.
+  prove if graphs_are_valid(old state) {
+    friends.count(other => other < account) + friends.count(other => other > account)
+      == friends.size
+  }
+
+  remove_list(edit state, graph, account)
+  state.graphs.put(graph, Graph { friendship_count })
+}
+
+fn take_off_list(edit state: State, graph: Str, owner: Str, account: Str) {
+  claim state.friends.differs_only_at((old state).friends, (graph, owner))
+  claim if friends_are_listed_once(old state) { friends_are_listed_once(state) }
+  claim every other: Text {
+    are_friends(state, graph, owner, other)
+      == (are_friends(old state, graph, owner, other) and other != account)
+  }
+
+  claim if friends_are_listed_once(old state) and are_friends(old state, graph, owner, account) {
+    every name: Text {
+      friendships_in(state, name)
+        == friendships_in(old state, name) - if name == graph and owner < account { 1 } else { 0 }
+    }
+  }
+
+  friends = state.friends_of(graph, owner)
+  proof count_without(friends, owner, account)
+  put_friends(edit state, graph, owner, friends.filter(other => other != account))
+}
+
+proof fn count_without(friends: [Text], owner: Text, account: Text) {
+  claim if friends.all_distinct(it => it) {
+    friends.filter(other => other != account).count(friend => friend > owner)
+      == friends.count(friend => friend > owner)
+        - if friends.has(account) and owner < account { 1 } else { 0 }
+  }
+
+  if friends.size > 0 { count_without(friends[..friends.size - 1], owner, account) }
+}
+
+fn remove_list(edit state: State, graph: Str, account: Str) {
+  claim state.friends.row((graph, account)) is none
+  claim state.friends.differs_only_at((old state).friends, (graph, account))
+  claim every name: Text {
+    was = (old state).friends.row((graph, account)) else []
+    friendships_in(state, name)
+      == friendships_in(old state, name)
+        - if name == graph { was.count(friend => friend > account) } else { 0 }
   }
 
   state.friends.remove((graph, account))
-  state.graphs.put(graph, Graph { friendship_count })
 }
 
 // A friendship is in two lists, and is counted in just one of them.

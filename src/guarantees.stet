@@ -360,7 +360,7 @@ pub spec fn no_thing_is_lost(before: State, after: State) -> Bool {
 // ## Volunteers and opt-outs
 
 // A volunteer keeps their place, until a change that only takes them off the list, or they opt out,
-// or the release is removed.
+// or their account or the release is removed.
 pub spec fn volunteers_stay(before: State, after: State) -> Bool {
   every id: ReleaseId, account: Text {
     if is_volunteer(before, id, account)
@@ -368,6 +368,7 @@ pub spec fn volunteers_stay(before: State, after: State) -> Bool {
       not is_volunteer(after, id, account)
         and (only_lists(before, after, id, account)
           or quits(before, after, id.graph, account)
+          or is_removed(before, after, id.graph, account)
           or after.releases.row(id) is none)
     }
   }
@@ -411,6 +412,62 @@ pub spec fn opt_outs_stay(before: State, after: State) -> Bool {
         or (after.opted_out.differs_only_at(before.opted_out, (graph, account))
           and identical(after, State { ..before, opted_out: after.opted_out }))
     }
+  }
+}
+
+// ## Removing an account
+
+spec fn is_removed(before: State, after: State, graph: Text, account: Text) -> Bool {
+  is_account(before, graph, account) and not is_account(after, graph, account)
+}
+
+pub spec fn is_used_by(state: State, id: ReleaseId, account: Text) -> Bool {
+  holds(state, id, account)
+    or is_set_aside(state, id, account)
+    or any thing: Text { has_made(state, id, account, thing) }
+}
+
+pub spec fn is_in_use(state: State, graph: Text, account: Text) -> Bool {
+  any id: ReleaseId {
+    id.graph == graph and state.releases.row(id) is not none and is_used_by(state, id, account)
+  }
+}
+
+// An account goes with its whole graph, or else it's unused and goes alone.
+pub spec fn accounts_go_alone(before: State, after: State) -> Bool {
+  every graph: Text, account: Text {
+    if is_removed(before, after, graph, account) and after.graphs.row(graph) is not none {
+      not is_in_use(before, graph, account) and only_removes(before, after, graph, account)
+    }
+  }
+}
+
+// Its own friendships and places in lists all go. No others do, and no feature, thing, comparison
+// group, opt-out, release or mark changes.
+pub spec fn only_removes(before: State, after: State, graph: Text, account: Text) -> Bool {
+  after.accounts.differs_only_at(before.accounts, (graph, account))
+    and after.graphs.differs_only_at(before.graphs, graph)
+    and identical(after, State {
+      ..before,
+      graphs: after.graphs,
+      accounts: after.accounts,
+      friends: after.friends,
+      volunteers: after.volunteers,
+    })
+    and ends_friendships_of(before, after, graph, account)
+    and every id: ReleaseId, other: Text {
+      if id.graph == graph and other == account {
+        not is_volunteer(after, id, other)
+      } else {
+        after.volunteers.row((id, other)) == before.volunteers.row((id, other))
+      }
+    }
+}
+
+pub spec fn ends_friendships_of(before: State, after: State, graph: Text, account: Text) -> Bool {
+  every name: Text, one: Text, other: Text {
+    names_it = name == graph and (one == account or other == account)
+    are_friends(after, name, one, other) == (are_friends(before, name, one, other) and not names_it)
   }
 }
 

@@ -8,6 +8,7 @@ import server/config
 import server/http
 import server/saved_state
 import ./access
+import ./accounts
 import ./app_routes
 import ./clash_routes
 import ./clashes
@@ -22,7 +23,7 @@ import ./volunteers
 import ./withdrawal
 
 // Only the route that's asked to may resize a release, drop a mark, opt someone out or back in, or
-// remove a graph, a release, a thing or a volunteer.
+// remove a graph, an account, a release, a thing or a volunteer.
 claim never uses releases.launch except [release_routes.create]
 claim never uses releases.widen except [releases.launch, release_routes.resize]
 claim never uses releases.shrink except [release_routes.resize]
@@ -36,6 +37,8 @@ claim never uses release_routes.resize except [
 
 claim never uses releases.remove except [release_routes.remove]
 claim never uses graphs.remove except [graph_routes.remove]
+claim never uses accounts.remove except [graph_routes.remove_account]
+claim never uses graphs.end_friendships_of except [accounts.remove]
 claim never uses clashes.unmark except [clash_routes.unmark]
 claim never uses things.remove except [app_routes.remove_thing]
 claim never uses volunteers.remove except [app_routes.remove_volunteer]

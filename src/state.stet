@@ -161,6 +161,10 @@ pub State is saved_state.Stored {
       proved require guarantees.volunteers_stay(before, after)
       proved require guarantees.quitters_leave_alone(before, after)
       proved require guarantees.opt_outs_stay(before, after)
+      proved require if guarantees.is_valid(before) and guarantees.graphs_are_valid(before) {
+        guarantees.accounts_go_alone(before, after)
+      }
+
       proved require guarantees.marks_stay(before, after)
       proved require guarantees.goals_change_alone(before, after)
       proved require guarantees.only_invitations_pass_targets(before, after)
