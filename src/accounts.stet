@@ -36,12 +36,7 @@ pub fn remove(edit state: State, graph: Str, account: Str) {
 fn check_unused(state: State, graph: Str, account: Str) {
   claim fails == is_in_use(state, graph, account)
 
-  ids = state.releases_in(graph)
-  for at, id in ids {
-    invariant every done in ids[..at] { not is_used_by(state, done, account) }
-
-    check_release(state, id, account)
-  }
+  for id in state.releases_in(graph) { check_release(state, id, account) }
 }
 
 fn check_release(state: State, id: ReleaseId, account: Str) {
