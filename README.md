@@ -30,6 +30,7 @@ To load accounts of your own:
 
     api /graphs --json '{"name":"ours","friendships":[["ann","bo"]],
       "accounts":[{"id":"ann","app_version":"5.10"},{"id":"bo","app_version":"5.10.2"}]}'
+    api /graphs/ours/accounts/bo -X DELETE
 
 ## Routes
 
@@ -41,7 +42,7 @@ To load accounts of your own:
 | `PATCH G` | Adds `accounts` or updates their versions, adds `friendships`, and removes `ended_friendships` |
 | `GET /graphs`, `GET G`, `GET G/accounts` | Show graphs, and a graph's accounts with their friends and whether they've `opted_out` |
 | `DELETE G` | Removes a graph that has no releases |
-| `DELETE G/accounts/:account` | Removes an account, with its friendships and its places in lists of volunteers. It gets 409 `in_use` while the account holds a feature, has a thing or is in a comparison group |
+| `DELETE G/accounts/:account` | Removes an account, with its friendships and its places in lists of volunteers. It gets 409 `in_use` while the account holds a feature, has a thing or is in a comparison group. An opt-out is kept, in case the id is loaded again |
 | `PUT`, `DELETE G/incompatible/:one/:other` | Marks two features as incompatible, or unmarks them. `GET G/incompatible` lists the pairs |
 | `POST G/releases` | Releases a `feature` to a `target` number of accounts. It may have a `limit`, a `min_app_version`, a largest `cluster_size` (20), a `comparison_size`, a `seed` and up to 500 `volunteers`, in order |
 | `GET G/releases`, `GET R` | Show releases. `R` counts the friendships that are `inside` the audience, `crossing` its edge and `crossing_to_comparison`. Its `comparison_with_incompatible` counts those in the comparison group who hold an incompatible feature, as they may after a late mark |
@@ -90,12 +91,17 @@ For every route, whatever was done before (src/guarantees.stet):
   by a request that does nothing else, or along with its whole graph.
 - Someone who opts out leaves alone. Nobody else's feature or place in a list changes, and nor does
   any target, limit, comparison group or thing.
-- A volunteer keeps their place until they opt out, the release is removed, or a request that does
-  nothing else takes them off. All of the rules here hold for volunteers as for anyone else.
+- A volunteer keeps their place until they opt out, their account or the release is removed, or a
+  request that does nothing else takes them off. All of the rules here hold for volunteers as for
+  anyone else.
 - Only a tester makes a thing. It's only deleted by a request that does nothing else, or along with
   a release that already had no audience. Until then its release and its maker's account are there.
 - A friendship joins two different accounts of one graph, and is in each of their lists once. The
   graph's count of friendships is right.
+- Unless its whole graph goes, an account is only removed if it held no feature, had no thing and
+  was in no release's comparison group. All of its friendships and places in lists go with it, and
+  no others do. No other account changes, and nor does any feature, thing, comparison group,
+  release, mark or opt-out.
 
 For the functions that the routes call:
 - Widening removes nobody. It adds just the planned clusters, and a cluster's accounts share a
@@ -107,7 +113,11 @@ For the functions that the routes call:
 - Everyone who's named in a new release's `volunteers` is listed, and none of them is put in its
   comparison group. That they're listed in the order sent is only tested.
 - Any account can opt out, and `left` has exactly the features that it held. That they're sorted is
-  only tested. Opting back in is accepted exactly when the account had opted out.
+  only tested. Opting back in is accepted exactly when the account exists and had opted out.
+- Removing an account is accepted exactly when it and its graph exist, and it holds no feature, has
+  no thing and is in no release's comparison group. The account that the route named is then gone. A
+  refusal changes nothing. Its status and message are only tested, and so is that later requests
+  are answered as for any unknown account.
 - A widening is accepted exactly when the release exists, the limit isn't below the target, and
   neither is lowered. It saves the target and the limit that the route was sent. Without a limit, it
   raises that just to meet the target. The widening route never calls the shrink.
@@ -138,9 +148,9 @@ Where the proofs stop:
 - They start from an empty store, and follow what this code saves. Nothing checks the rows that an
   earlier version saved.
 - The rules for every route can't see the request. Only today's routes may call the functions that
-  resize a release, withdraw testers, drop a mark, opt someone out or back in, or remove a graph, a
-  release, a thing or a volunteer (src/main.stet), but a new route could do one of those by editing
-  the tables itself, if that's all that it did.
+  resize a release, withdraw testers, drop a mark, opt someone out or back in, or remove a graph,
+  an account, a release, a thing or a volunteer (src/main.stet), but a new route could do one of
+  those by editing the tables itself, if that's all that it did.
 - They don't say that the planner finds anyone but volunteers, so with no volunteers, a widening
   that added nobody would meet them.
 
@@ -170,9 +180,10 @@ always has.
 
 src/releases.tests compares generated histories with a plain model. They widen, shrink, invite, mark
 and unmark, volunteer and stand down, opt out and back in, make and end friendships, update and
-downgrade apps, make and delete things, and remove releases and make them again. It also checks the
-default comparison group on generated sparse graphs. test/largest.py runs the largest graph through
-the built server, and in test/everyone.py all of it volunteers.
+downgrade apps, make and delete things, and remove releases and accounts and bring them back. It
+also checks the default comparison group on generated sparse graphs. test/largest.py runs the
+largest graph through the built server, in test/everyone.py all of it volunteers, and
+test/removal.py removes an account with 5,000 friends from it.
 
 Three scripts take minutes, so run them by hand after `stet build`. They keep an app writing, and
 use the longest names. slow/longest.py makes each route's largest change, slow/busy.py runs releases
