@@ -2,8 +2,7 @@
 import error
 import ./graphs
 import ./guarantees {
-  graphs_are_valid, is_account, is_in_use, is_used_by, is_valid, is_volunteer, nothing_is_orphaned,
-  only_removes,
+  graphs_are_valid, is_account, is_in_use, is_used_by, is_valid, nothing_is_orphaned, only_removes,
 }
 import ./state { ReleaseId, State }
 
