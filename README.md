@@ -71,7 +71,11 @@ other limits.
 
 ## What's proved
 
-For every route, whatever was done before (src/guarantees.stet):
+A release's *audience* is its *testers*, the accounts that hold its feature. Its *trial* is the
+audience and the comparison group together. A *mark* says that two features are incompatible.
+
+### For every route
+These hold whatever was done before (src/guarantees.stet).
 - An audience never exceeds its limit, and only an invitation can take it past its target.
 - Nobody holds two features that are marked as incompatible.
 - Nobody in a comparison group has the feature, and nobody leaves the group while the release lasts.
@@ -84,80 +88,79 @@ For every route, whatever was done before (src/guarantees.stet):
   cluster or an older one. That request can't also load an app version or a friendship.
 - Someone who's invited joins their inviter's cluster. Any other newcomer is in a newer cluster than
   everyone who was there.
-- Anyone who loses a feature has just opted out, or else was in a newer cluster than everyone who
-  keeps it. That only happens when the audience is over its target, and neither the target nor the
-  limit has just been raised.
+- A tester only loses a feature by opting out or by being withdrawn. Those withdrawn were in newer
+  clusters than everyone who stays. A request only withdraws anyone if the audience is over the new
+  target, and it raises neither the target nor the limit.
 - Someone who has opted out holds no feature, and is in no list of volunteers. An opt-out only ends
   by a request that does nothing else, or along with its whole graph.
-- Someone who opts out leaves alone. Nobody else's feature or place in a list changes, and nor does
-  any target, limit, comparison group or thing.
+- Opting out changes nobody else's features or place in a list of volunteers, and no target, limit,
+  comparison group or thing.
 - A volunteer keeps their place until they opt out, their account or the release is removed, or a
-  request that does nothing else takes them off. All of the rules here hold for volunteers as for
-  anyone else.
+  request that does nothing else takes them off. Volunteering gets nobody past any rule here.
 - Only a tester makes a thing. It's only deleted by a request that does nothing else, or along with
-  a release that already had no audience. Until then its release and its maker's account are there.
+  a release that already had no audience. Until then, its release and its maker's account stay.
 - A friendship joins two different accounts of one graph, and is in each of their lists once. The
   graph's count of friendships is right.
-- Unless its whole graph goes, an account is only removed if it held no feature, had no thing and
-  was in no release's comparison group. All of its friendships and places in lists go with it, and
-  no others do. No other account changes, and nor does any feature, thing, comparison group,
-  release, mark or opt-out.
+- Unless its whole graph goes, an account is only removed if it holds no feature, has no thing and
+  is in no comparison group. Its friendships and its places in lists of volunteers go with it.
+  Nothing else changes but the counts.
 
-For the functions that the routes call:
-- Widening removes nobody. It adds just the planned clusters, and a cluster's accounts share a
-  number, so they leave together.
-- Each planned cluster of testers has the earliest volunteer who could join, and a plan doesn't end
-  while there's one who still could.
-- Volunteering is accepted exactly when the release and the account exist, and the account hasn't
-  opted out. It puts a newcomer after everyone who's listed, and changes nothing else.
-- Everyone who's named in a new release's `volunteers` is listed, and none of them is put in its
-  comparison group. That they're listed in the order sent is only tested.
-- Any account can opt out, and `left` has exactly the features that it held. That they're sorted is
-  only tested. Opting back in is accepted exactly when the account exists and had opted out.
-- Removing an account is accepted exactly when it and its graph exist, and it holds no feature, has
-  no thing and is in no release's comparison group. The account that the route named is then gone. A
-  refusal changes nothing. Its status and message are only tested, and so is that later requests
-  are answered as for any unknown account.
+### For each action
+These are proved of the function that does the work. That the route calls it and replies with its
+answer is only tested. So is that the routes for access, invitations, volunteers, marks, things and
+batches pass on what they were sent.
 - A widening is accepted exactly when the release exists, the limit isn't below the target, and
-  neither is lowered. It saves the target and the limit that the route was sent. Without a limit, it
-  raises that just to meet the target. The widening route never calls the shrink.
-- A shrink that's accepted ends within the number sent, and withdraws no cluster that would have
-  fitted in that number along with the older ones. It raises no target or limit, lets nobody in, and
-  leaves the record of what people made alone.
+  neither is lowered. It saves both. If no limit is sent, the old one is raised only to meet the
+  target.
+- Widening removes nobody, and adds only the clusters that it planned. A later shrink takes all of
+  such a cluster or none of it.
+- Each new cluster of testers has the earliest volunteer who could join, and a widening doesn't stop
+  while another still could.
 - A shrink is accepted exactly when the release exists and the new limit is between the number sent
-  and the old limit. The new limit is the one sent, or else that number. So a manager can always ask
+  and the old limit. If no limit is sent, the new limit is that number. So a manager can always ask
   for a smaller audience. The saved target is the smaller of the number and the old target.
+- A shrink leaves at most the number sent, and withdraws no cluster that would have fitted in that
+  number along with the older ones. It raises no target or limit, lets nobody in, and deletes no
+  thing.
 - An invitation is accepted exactly when a tester invites a friend who hasn't opted out, has a new
   enough app, isn't in this trial or an incompatible one, and fits within the limit.
+- Volunteering is accepted exactly when the release and the account exist, and the account hasn't
+  opted out. A new volunteer goes to the end of the list, and nothing else changes.
+- Everyone who's named in a new release's `volunteers` is listed, and none of them is put in its
+  comparison group. That they're listed in the order sent is only tested.
+- Any account can opt out, and `left` has exactly the features that it held. Opting back in is
+  accepted exactly when the account exists and had opted out.
 - A new mark on two different features of a graph is accepted exactly when nobody holds both and
   it's within the quotas. Any mark can be dropped.
 - `holds_incompatible` has exactly the features that an account holds and that are marked as
   incompatible with the release. `comparison_with_incompatible` counts the accounts in the
-  comparison group that hold any. That the names are sorted, and that the replies carry both, is
-  only tested.
-- A release can be removed exactly when it has no audience, and has no things unless the request
-  says to forget them. A thing can always be deleted.
+  comparison group that hold any.
+- Removing an account is accepted exactly when it and its graph exist, and it holds no feature, has
+  no thing and is in no comparison group. The account is then gone. A refusal changes nothing.
+- Removing a release is accepted exactly when it exists, has no audience, and has no things unless
+  the request says to forget them. That it's then gone is only tested.
+- A thing can always be deleted.
 - Loading a batch makes and ends exactly the friendships that it names.
-- Access is `full` exactly for the audience, and `read_only` exactly for others who have made
-  something. Looking up a maker's access is never refused as not found.
+- When access is looked up, testers get `full`, and nobody else does. Anyone else who has a thing
+  always gets `read_only`. That the rest get `none` is only tested.
 
-Where the proofs stop:
-- They take the store's word for what its tables do, and say nothing of a request that panics or
-  runs out of time, memory or disk, which saves nothing. So a request can still fail where it's
-  "accepted" above.
+### Where the proofs stop
+- "Accepted" is about a well-formed request from a caller who's allowed to make it. Even that can
+  fail, by a panic or by running out of time, memory or disk, and then it saves nothing.
+- The proofs take the store's word for what its tables do.
 - They start from an empty store, and follow what this code saves. Nothing checks the rows that an
   earlier version saved.
-- The rules for every route can't see the request. Only today's routes may call the functions that
-  resize a release, withdraw testers, drop a mark, opt someone out or back in, or remove a graph,
-  an account, a release, a thing or a volunteer (src/main.stet), but a new route could do one of
-  those by editing the tables itself, if that's all that it did.
-- They don't say that the planner finds anyone but volunteers, so with no volunteers, a widening
-  that added nobody would meet them.
+- They don't say that a widening finds anyone but volunteers, or that its clusters are tight or
+  within `cluster_size`. With no volunteers, a widening that added nobody would meet them.
+- The rules for every route see what changed, and not what was asked for. A new route can't call the
+  functions that resize a release, opt someone out or back in, or remove a graph, an account, a
+  release, a mark, a thing or a volunteer (src/main.stet). But it could do one of those by editing
+  the tables itself, if that's all that it did.
 
 ## What's checked as it runs
 
-What the planner proposes is checked as it's added, and the request fails and saves nothing if an
-account isn't eligible or a cluster would pass the target. The proofs about widening rest on that check.
+Each planned cluster is checked as it's added, and the request fails and saves nothing if an account
+isn't eligible or the cluster would pass the target. The proofs about widening rest on that check.
 
 A new release with the default comparison group and a target of two or more never starts with no
 testers. That's checked on every call, which is refused if it would, and it's proved that no call
@@ -171,12 +174,13 @@ only a graph's accounts volunteer or opt out.
 
 ## What's only tested
 
-That clusters are tight and reach the target when they can, choosing the comparison group, that a
-valid batch or new release is accepted, the counts of friendships at a release's edge, previews and
-lists, volunteers' statuses, which refusal comes first, loading accounts, comparing versions, who
-may call what, and what survives a crash or a race. So is that the routes for invitations,
-volunteers, marks, things and batches pass on what they were sent, and that a seed picks whom it
-always has.
+- That clusters are tight, keep within `cluster_size` and reach the target when they can, choosing
+  the comparison group, and that a seed picks whom it always has.
+- That a valid batch or new release is accepted, loading accounts, and comparing versions.
+- Replies: their statuses and messages, which refusal comes first, previews, lists and their order,
+  volunteers' statuses, and the counts of friendships at a release's edge.
+- That a removed account is answered as any unknown account is.
+- Who may call what, and what survives a crash or a race.
 
 src/releases.tests compares generated histories with a plain model. They widen, shrink, invite, mark
 and unmark, volunteer and stand down, opt out and back in, make and end friendships, update and
