@@ -389,9 +389,8 @@ fn invite_another() -> Reply {
   invite(inviter, outsiders[0])
 }
 
-// Ten accounts are all friends. Polls has target 4 and limit 10, and two clusters of two. The first
-// of those has invited four more.
-fn grow_past_target() {
+// Ten accounts are all friends. Polls has target 4 and limit 10, and two clusters of two.
+fn release_to_four_of_ten() {
   var friendships = List<(Text, Text)>()
   for one in 0..10 {
     for other in 0..one { friendships.push(("u{one}", "u{other}")) }
@@ -400,6 +399,11 @@ fn grow_past_target() {
   load_friends(friendships)
   new = `{"feature":"polls","target":4,"limit":10,"cluster_size":2,"comparison_size":0}`
   expect post_release(new).int_at("clusters") == 2
+}
+
+// The first of those clusters then invites four more.
+fn grow_past_target() {
+  release_to_four_of_ten()
   for _ in 0..4 { expect invite_another().status() == 201 }
   expect manager().get(polls).int_at("audience") == 8
 }
@@ -1318,6 +1322,48 @@ test "whatever fails, a removal happens wholly or not at all, and is kept once i
     after = (counts(), friend_lists(), statuses())
     expect after == ((4, 1), ["ann: bo", "bo: ann", "dee: ", "eve: "], ["bo waiting"])
       or (after == before and reply.end is not :status(204))
+  })
+}
+
+// The query parameter that a write was refused for.
+fn unknown_name(reply: Reply) -> Text {
+  expect reply.status() == 400 and reply.text_at("error") == "unknown_name"
+  reply.text_at("field")
+}
+
+test "a shrink with a query parameter is refused, and withdraws nobody" {
+  with_server(() => {
+    release_to_four_of_ten()
+    body = `{"target":2}`
+    expect unknown_name(manager().post("{polls}/shrink?preview=true", body)) == "preview"
+    expect unknown_name(manager().post("{polls}/shrink?preview", body)) == "preview"
+    expect unknown_name(manager().post("{polls}/shrink?limit=3", body)) == "limit"
+    expect anonymous().post("{polls}/shrink?preview=true", body).status() == 401
+    expect app().post("{polls}/shrink?preview=true", body).status() == 403
+
+    report = manager().get(polls)
+    expect ["audience", "target", "limit"].map(field => report.int_at(field)) == [4, 4, 10]
+    expect manager().get("{polls}/audience?x=1").status() == 200
+    expect shrink(2).int_at("release.audience") == 2
+  })
+}
+
+test "a removal or a volunteer is refused for a query parameter that its own route doesn't take" {
+  with_server(() => {
+    release_to_four_of_ten()
+    _ = shrink(2)
+    testers = listed("{polls}/audience")
+    outsider = List.filled_by(10, n => "u{n}").filter(account => not testers.has(account))[0]
+    expect unknown_name(remove_account("{outsider}?dry_run=true")) == "dry_run"
+    expect counts() == (10, 45)
+    expect unknown_name(volunteer("{outsider}?x=1")) == "x" and statuses().is_empty()
+
+    _ = shrink(0)
+    expect unknown_name(manager().delete("{polls}?forget_things=true&dry_run=true")) == "dry_run"
+    expect manager().get(polls).status() == 200
+    expect manager().delete("{polls}?forget_things=true").status() == 204
+    expect unknown_name(manager().delete("/graphs/town?forget_things=true")) == "forget_things"
+    expect manager().delete("/graphs/town").status() == 204
   })
 }
 
