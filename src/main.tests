@@ -1367,6 +1367,51 @@ test "a removal or a volunteer is refused for a query parameter that its own rou
   })
 }
 
+// Each write route's method and pattern, and the query parameter that it takes.
+const taken_parameters: List<(Text, Text, Text)> = [
+  ("DELETE", "/graphs/:graph/releases/:feature", "forget_things"),
+]
+
+// Queries, each with the name of its first parameter.
+const stray_queries: List<(Text, Text)> = [
+  ("dry_run=true", "dry_run"),
+  ("x", "x"),
+  ("&x=", "x"),
+  ("a%20b+c=%zz", "a b c"),
+  ("target=2&target=2", "target"),
+  ("graph=town", "graph"),
+  ("forget_things=true", "forget_things"),
+  ("Forget_things=true", "Forget_things"),
+  ("forget_opt_outs=true", "forget_opt_outs"),
+]
+
+// This asks the server for its routes, so it covers those that are added later.
+test "no write goes ahead with a query parameter that its route doesn't take" {
+  with_server(() => {
+    load_five()
+    _ = release_to("polls", 2, ["dee"], more: `,"limit":5`)
+    before = scenarios.stored_rows()
+    writes = scenarios.served_routes().filter(((method, _)) => method != "GET")
+    expect writes.size >= 17
+    for (method, pattern) in writes {
+      named = pattern.replace(":graph", "town").replace(":feature", "polls")
+      path = scenarios.fill_in_path(named, ["dee"])[0]
+      is_for_app = app().call(method, path.replace("town", "nowhere"), "").status() != 403
+      for (query, name) in stray_queries {
+        if taken_parameters.has((method, pattern, name)) { continue }
+        target = "{path}?{query}"
+        expect unknown_name(manager().call(method, target, "")) == name
+        expect anonymous().call(method, target, "").status() == 401
+        expect app().call(method, target, "").status() == if is_for_app { 400 } else { 403 }
+      }
+
+      expect manager().call(method, "{path}?=1", "").text_at("error") == "unknown_name"
+    }
+
+    expect scenarios.stored_rows() == before
+  })
+}
+
 fn set_up_graph(name: Str) {
   made_up = `"made_up":{"accounts":12,"seed":1,"app_versions":["1","2"]}`
   supplied = `"accounts":[{"id":"ann","app_version":"1"},{"id":"bo","app_version":"2"}],`
