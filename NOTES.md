@@ -34,6 +34,7 @@
 15. Removing an account leaves no friendship that names it, and the graph's counts stay right.
 16. Removing an account gives nobody a feature, takes none away, and deletes nothing that anyone
     made.
+17. No write goes ahead with a query parameter that its route doesn't take.
 
 ## Other rules
 - An account is eligible for a release if it hasn't opted out, its app is new enough, and it's in
@@ -95,6 +96,9 @@
 - Read-only access isn't holding a feature. It takes no place in the audience, and doesn't keep
   anyone from being given an incompatible one.
 - A batch is loaded whole or not at all, and its `ended_friendships` come last.
+- A write's unknown query parameter gets 400 `unknown_name` even with no value. That comes after a
+  401 or a 403, and before its body, the names in its path or its idempotency key are looked at.
+  `field` is the first such parameter. A `GET` ignores them.
 - Names and ids have 1 to 64 letters, digits or `_-.@+`, and don't begin with a dot.
 - There can be 100 graphs. Each can have 100 releases and 1,000 incompatible pairs, with 20 for one
   feature. An account can have 5,000 friends. A release can have 500,000 things, with 1,000 for one

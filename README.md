@@ -62,7 +62,8 @@ To load accounts of your own:
 Clusters fill a release up to its target, and invitations may go on up to its limit. A shrink's
 `target` may be anything up to that limit, so it can trim what invitations added. Lists of
 accounts come as `items` and `next`, and take `?from=NEXT&limit=N`. A refusal looks like
-`{"error":"in_comparison_group","message":"…"}`.
+`{"error":"in_comparison_group","message":"…"}`. A write with a JSON field or a query parameter that
+its route doesn't take gets 400 `unknown_name`, and changes nothing.
 
 A graph can have 100,000 accounts and 1,000,000 friendships. At that size, loading it or releasing
 to all of it takes one to seven seconds, and other writes wait meanwhile. If a much slower machine
@@ -180,6 +181,8 @@ only a graph's accounts volunteer or opt out.
 - Replies: their statuses and messages, which refusal comes first, previews, lists and their order,
   volunteers' statuses, and the counts of friendships at a release's edge.
 - That a removed account is answered as any unknown account is.
+- That a write is refused for an unknown query parameter. One check (src/queries.stet) comes before
+  every route, and a test tries each write route that the server has.
 - Who may call what, and what survives a crash or a race.
 
 src/releases.tests compares generated histories with a plain model. They widen, shrink, invite, mark

@@ -15,6 +15,7 @@ import ./clashes
 import ./graph_routes
 import ./graphs
 import ./opt_outs
+import ./queries
 import ./release_routes
 import ./releases
 import ./state { database }
@@ -81,6 +82,7 @@ fn main() {
         http.coded_errors,
         add_routes,
         store: database.upkeep(),
+        order: queries.StrictWrites {},
       )
     })
   }
