@@ -1259,6 +1259,66 @@ test "a removed account's opt-out still goes with its graph" {
   })
 }
 
+test "a graph with an opt-out isn't removed unasked, and its releases are in the way first" {
+  with_server(() => {
+    load_friends([("ann", "bo")])
+    _ = release_to("polls", 0, [])
+    _ = opt_out("ann")
+    expect manager().delete("/graphs/town").text_at("error") == "in_use"
+    expect manager().delete(polls).status() == 204
+    for query in ["", "?forget_opt_outs=false"] {
+      refused = manager().delete("/graphs/town{query}")
+      expect refused.status() == 409 and refused.text_at("error") == "has_opt_outs"
+      expect refused.text_at("message").contains("?forget_opt_outs=true")
+    }
+
+    expect manager().delete("/graphs/town?forget_opt_outs=maybe").status() == 400
+    expect manager().get("/graphs/town/accounts").json_at("items.0.opted_out") == "true"
+    expect opt_in("ann").status() == 204 and manager().delete("/graphs/town").status() == 204
+  })
+}
+
+test "asking to forget opt-outs doesn't remove a graph that has releases" {
+  with_server(() => {
+    load_friends([("ann", "bo")])
+    _ = release_to("polls", 0, [])
+    _ = opt_out("ann")
+    refused = manager().delete("/graphs/town?forget_opt_outs=true")
+    expect refused.status() == 409 and refused.text_at("error") == "in_use"
+  })
+}
+
+test "a removed account's opt-out keeps just its own graph, until a manager asks to forget it" {
+  with_server(() => {
+    load_friends([("ann", "bo")])
+    _ = manager().post("/graphs", trio)
+    _ = opt_out("ann")
+    expect remove_account("ann").status() == 204
+
+    kill()
+    start([])
+    expect manager().delete("/graphs/town").status() == 409
+    expect manager().delete("/graphs/town").text_at("error") == "has_opt_outs"
+    expect manager().delete("/graphs/trio").status() == 204
+    expect manager().delete("/graphs/town?forget_opt_outs=true").status() == 204
+    load_friends([("ann", "bo")])
+    expect manager().get("/graphs/town/accounts").json_at("items.0.opted_out") == "false"
+  })
+}
+
+test "when an opt-out races its graph's removal, just one of them is accepted" {
+  with_server(() => {
+    load_friends([("ann", "bo")])
+    replies = simulate(only: [], () => tasks.map_index(2, turn => match turn {
+      0 => opt_out("ann")
+      else => manager().delete("/graphs/town")
+    }))
+
+    outcome = replies.map(reply => reply.status())
+    expect outcome == [200, 409] or outcome == [404, 204]
+  })
+}
+
 test "a tester who opts out can be removed, and those they invited stay as they were" {
   with_server(() => {
     load_five()
