@@ -90,9 +90,15 @@ fn load(manager: Manager, request: Request, graph: Name, batch: Batch) -> Respon
   })
 }
 
-fn remove(manager: Manager, request: Request, graph: Name) -> Response {
+data Removal is http.Query { forget_opt_outs: Bool = false }
+
+fn remove(manager: Manager, request: Request, graph: Name, removal: Removal) -> Response {
+  claim before graphs.remove(_, name, forget_opt_outs) {
+    name == graph and forget_opt_outs == removal.forget_opt_outs
+  }
+
   database.write(request, manager, (state, _) => {
-    graphs.remove(edit state, graph)
+    graphs.remove(edit state, graph, removal.forget_opt_outs)
     http.empty(204)
   })
 }

@@ -36,10 +36,20 @@ pub fn create(edit state: State, name: Str) {
   state.graphs.insert(name, Graph {})
 }
 
-pub fn remove(edit state: State, name: Str) {
+// If the graph is loaded again, those who had opted out are back in, so a manager has to ask.
+pub fn remove(edit state: State, name: Str, forget_opt_outs: Bool) {
   claim if is_valid(old state) { is_valid(state) }
   claim if nothing_is_orphaned(old state) { nothing_is_orphaned(state) }
   claim if graphs_are_valid(old state) { graphs_are_valid(state) }
+  claim if not forget_opt_outs { guarantees.no_opt_out_is_lost(old state, state) }
+  claim if fails { identical(state, old state) }
+  claim if succeeds { state.graphs.row(name) is none }
+
+  // Just when it's accepted, since refusing every removal would keep the claims above.
+  claim succeeds
+    == ((old state).graphs.row(name) is not none
+      and (old state).releases.rows_with(it => it.graph, name).size() == 0
+      and (forget_opt_outs or (old state).opted_out.count_in(:under(name)) == 0))
 
   _ = state.graph(name)
   if not state.releases_in(name).is_empty() {

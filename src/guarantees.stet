@@ -415,6 +415,12 @@ pub spec fn opt_outs_stay(before: State, after: State) -> Bool {
   }
 }
 
+pub spec fn no_opt_out_is_lost(before: State, after: State) -> Bool {
+  every graph: Text, account: Text {
+    if has_opted_out(before, graph, account) { has_opted_out(after, graph, account) }
+  }
+}
+
 // ## Removing an account
 
 spec fn is_removed(before: State, after: State, graph: Text, account: Text) -> Bool {

@@ -1429,6 +1429,7 @@ test "a removal or a volunteer is refused for a query parameter that its own rou
 
 // Each write route's method and pattern, and the query parameter that it takes.
 const taken_parameters: List<(Text, Text, Text)> = [
+  ("DELETE", "/graphs/:graph", "forget_opt_outs"),
   ("DELETE", "/graphs/:graph/releases/:feature", "forget_things"),
 ]
 

@@ -6,8 +6,9 @@ import server/http
 
 // A write route that reads an `http.Query` needs a row here for each of its fields.
 table takes(method: Str, pattern: Str, parameter: Str) -> Bool {
-  "DELETE" | "/graphs/:graph/releases/:feature" | "forget_things" => true
-  _        | _                                  | _               => false
+  "DELETE" | "/graphs/:graph"                   | "forget_opt_outs" => true
+  "DELETE" | "/graphs/:graph/releases/:feature" | "forget_things"   => true
+  _        | _                                  | _                 => false
 }
 
 // Every request goes through this, so no route can forget the check.
