@@ -27,7 +27,8 @@
 11. While two features are marked as incompatible, nobody in one's comparison group is newly given
     the other.
 12. Someone who has opted out holds no feature, and is in no list of volunteers, until they opt back
-    in. Nothing else ends an opt-out, short of removing the graph.
+    in. Nothing else ends an opt-out, unless a manager removes the graph and asks to forget its
+    opt-outs.
 13. Nobody loses a feature except with their whole cluster in a shrink, or by opting out themselves.
 14. Volunteering gets nobody past any rule, and each new cluster of testers has the earliest
     volunteer who could join.
@@ -90,6 +91,8 @@
   account. Those whom it invited keep their `invited_by`.
 - A batch may load a removed id again. It has no friend and no place in a list, but if it had opted
   out, it still has.
+- A graph with any opt-out, even a removed account's, gets 409 `has_opt_outs` if it's removed
+  without `?forget_opt_outs=true`. While it has releases, `in_use` comes first either way.
 - A version has one to three numbers, which compare in turn, so 5.10 is newer than 5.9.
 - Only a tester can make a thing, but anyone can delete their own. Read-only access ends with the
   last one.

@@ -41,7 +41,7 @@ To load accounts of your own:
 | `POST /graphs` | Makes a graph, from a `name` and any of `accounts`, `friendships` and `made_up` (`accounts`, `seed`, `app_versions`) |
 | `PATCH G` | Adds `accounts` or updates their versions, adds `friendships`, and removes `ended_friendships` |
 | `GET /graphs`, `GET G`, `GET G/accounts` | Show graphs, and a graph's accounts with their friends and whether they've `opted_out` |
-| `DELETE G` | Removes a graph that has no releases |
+| `DELETE G` | Removes a graph that has no releases. It needs `?forget_opt_outs=true` if anyone has opted out, even an account that has since been removed |
 | `DELETE G/accounts/:account` | Removes an account, with its friendships and its places in lists of volunteers. It gets 409 `in_use` while the account holds a feature, has a thing or is in a comparison group. An opt-out is kept, in case the id is loaded again |
 | `PUT`, `DELETE G/incompatible/:one/:other` | Marks two features as incompatible, or unmarks them. `GET G/incompatible` lists the pairs |
 | `POST G/releases` | Releases a `feature` to a `target` number of accounts. It may have a `limit`, a `min_app_version`, a largest `cluster_size` (20), a `comparison_size`, a `seed` and up to 500 `volunteers`, in order |
@@ -140,6 +140,9 @@ batches pass on what they were sent.
   no thing and is in no comparison group. The account is then gone. A refusal changes nothing.
 - Removing a release is accepted exactly when it exists, has no audience, and has no things unless
   the request says to forget them. That it's then gone is only tested.
+- Removing a graph is accepted exactly when it exists, has no releases, and has no opt-outs unless
+  the request says to forget them. The graph is then gone. Without that word no opt-out ends, and a
+  refusal changes nothing.
 - A thing can always be deleted.
 - Loading a batch makes and ends exactly the friendships that it names.
 - When access is looked up, testers get `full`, and nobody else does. Anyone else who has a thing

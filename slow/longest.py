@@ -54,7 +54,8 @@ def empty():
     call("DELETE", f"{POLLS}?forget_things=true", status=204)
     put_all([f"{GRAPH}/accounts/{longest(n)}/opt-out" for n in range(ACCOUNTS)], 200)
     call("DELETE", CONTROL, status=204)
-    call("DELETE", GRAPH, status=204)
+    assert call("DELETE", GRAPH, status=409)["error"] == "has_opt_outs"
+    call("DELETE", f"{GRAPH}?forget_opt_outs=true", status=204)
 
 
 def check_that_it_is_gone():

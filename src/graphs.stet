@@ -56,6 +56,13 @@ pub fn remove(edit state: State, name: Str, forget_opt_outs: Bool) {
     fail error.conflict("Remove the graph's releases first.", code: "in_use")
   }
 
+  if state.opted_out.count_under(name) > 0 and not forget_opt_outs {
+    fail error.conflict(
+      "Some accounts have opted out. To remove the graph anyway, add ?forget_opt_outs=true.",
+      code: "has_opt_outs",
+    )
+  }
+
   state.graphs.remove(name)
   _ = state.accounts.remove_range(:under(name))
   _ = state.friends.remove_range(:under(name))

@@ -1023,7 +1023,7 @@ test "an opt-out is for one graph, and ends when that's removed" {
     expect listed("/graphs/trio/releases/polls/audience") == ["ann", "bo", "cy"]
     expect manager().get("/graphs/trio/accounts").json_at("items.0.opted_out") == "false"
 
-    expect manager().delete("/graphs/town").status() == 204
+    expect manager().delete("/graphs/town?forget_opt_outs=true").status() == 204
     expect opt_out("ann").status() == 404
     load_friends([("ann", "bo")])
     expect release_to("polls", 2, ["ann"]).int_at("audience") == 2
@@ -1253,7 +1253,7 @@ test "a removed account's opt-out still goes with its graph" {
     load_five()
     _ = opt_out("dee")
     expect remove_account("dee").status() == 204
-    expect manager().delete("/graphs/town").status() == 204
+    expect manager().delete("/graphs/town?forget_opt_outs=true").status() == 204
     load_five()
     expect manager().get("/graphs/town/accounts").json_at("items.3.opted_out") == "false"
   })
@@ -1513,6 +1513,10 @@ fn set_up_customer(name: Str) -> Customer {
   typo = `{"accounts":[{"id":"typo","app_version":"2"}],"friendships":[["typo","ann"]]}`
   _ = manager().patch(graph, typo)
   _ = manager().delete("{graph}/accounts/typo")
+
+  set_up_graph("{name}-old")
+  _ = app().put("{graph}-old/accounts/ann/opt-out", "")
+  _ = manager().delete("{graph}-old?forget_opt_outs=true")
 
   app_routes = [
     "/graphs/:graph/accounts/:account/opt-out",

@@ -54,7 +54,8 @@ def opt_out_and_remove(leavers, audience):
 
     call("POST", f"{POLLS}/shrink", {"target": 0})
     call("DELETE", POLLS, status=204)
-    call("DELETE", CITY, status=204)
+    assert call("DELETE", CITY, status=409)["error"] == "has_opt_outs"
+    call("DELETE", f"{CITY}?forget_opt_outs=true", status=204)
 
 
 server = start()
