@@ -18,11 +18,12 @@ import urllib.request
 ACCOUNTS = 100_000
 FRIENDSHIPS = 1_000_000
 TOKEN = "a-token-for-this-test-only"
+APP_TOKEN = "an-app-token-for-this-test-only"
 HEADERS = {"authorization": f"Bearer {TOKEN}", "content-type": "application/json"}
 
 
-def start():
-    env = dict(os.environ, MANAGER_TOKENS=f"mia:{TOKEN}")
+def start(**settings):
+    env = dict(os.environ, MANAGER_TOKENS=f"mia:{TOKEN}", APP_TOKENS=f"app:{APP_TOKEN}", **settings)
     server = subprocess.Popen([os.environ["PROGRAM"]], env=env, stdout=subprocess.PIPE)
     assert server.stdout.readline(), "the server didn't start"
     return server
