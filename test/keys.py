@@ -4,13 +4,14 @@ import collections
 import concurrent.futures
 import contextlib
 import http.client
+import itertools
+import json
 import os
 
-from harness import APP_TOKEN, call, start
+from harness import APP_TOKEN, TOKEN, call, start
 
 TOWN = "/graphs/town"
 THING = f"{TOWN}/releases/polls/accounts/ann/things/lunch"
-OPT_OUT = f"{TOWN}/accounts/bo/opt-out"
 
 
 def put_with_keys(token, path, keys):
@@ -32,34 +33,52 @@ def put_with_keys(token, path, keys):
 
 
 def release_to_ann_and_bo():
-    accounts = [{"id": account, "app_version": "2.0"} for account in ["ann", "bo"]]
+    accounts = [{"id": account, "app_version": "2.0"} for account in ["ann", "bo", "cy"]]
     town = {"name": "town", "accounts": accounts, "friendships": [["ann", "bo"]]}
     call("POST", "/graphs", town, 201)
     call("POST", f"{TOWN}/releases", {"feature": "polls", "target": 2, "comparison_size": 0}, 201)
 
 
-def expect_bo_to_leave(token):
-    replies = put_with_keys(token, OPT_OUT, ["bo"])
-    assert replies == {(200, '{"left":["polls"]}'): 1}, replies
+def opted_out():
+    return [item["id"] for item in call("GET", f"{TOWN}/accounts")["items"] if item["opted_out"]]
 
 
-def bo_has_opted_out():
-    return call("GET", f"{TOWN}/accounts")["items"][1]["opted_out"]
+def expect_opt_out_to_run_once(token, account, left):
+    path = f"{TOWN}/accounts/{account}/opt-out"
+    first = put_with_keys(token, path, [account])
+    assert first == {(200, json.dumps({"left": left}, separators=(",", ":"))): 1}, first
+    assert opted_out() == [account]
+
+    call("DELETE", path, status=204)
+    assert put_with_keys(token, path, [account]) == first
+    assert opted_out() == []
 
 
 def busy_day():
-    release_to_ann_and_bo()
     things = put_with_keys(APP_TOKEN, THING, range(100_100))
-    expect_bo_to_leave(APP_TOKEN)
+    expect_opt_out_to_run_once(APP_TOKEN, "bo", ["polls"])
     assert things == {(204, ""): 100_100}, things
 
-    call("DELETE", OPT_OUT, status=204)
-    expect_bo_to_leave(APP_TOKEN)  # It's a repeat, so it only gets the first reply.
-    assert not bo_has_opted_out()
+
+def keys_until_refused():
+    """Goes on until the server takes no more keys for other writes, whatever the reason is."""
+    for first in itertools.count(0, 1_000):
+        things = put_with_keys(APP_TOKEN, THING, range(first, first + 1_000))
+        if things[204, ""] < 500:
+            break
+
+    # A full store is kinder to a write that removes rows, and cy's removes none.
+    print(f"after {first} keys: {things}")
+    expect_opt_out_to_run_once(APP_TOKEN, "cy", [])
+    expect_opt_out_to_run_once(APP_TOKEN, "bo", ["polls"])
+    expect_opt_out_to_run_once(TOKEN, "ann", ["polls"])
 
 
-server = start()
-try:
-    busy_day()
-finally:
-    server.kill()
+for scene, settings in [(keys_until_refused, {"STET_MEMORY": "32M"}), (busy_day, {})]:
+    server = start(DATA=f"{os.environ.get('DATA', 'data')}-{scene.__name__}", **settings)
+    try:
+        release_to_ann_and_bo()
+        scene()
+    finally:
+        server.kill()
+        server.wait()
