@@ -36,6 +36,7 @@
 16. Removing an account gives nobody a feature, takes none away, and deletes nothing that anyone
     made.
 17. No write goes ahead with a query parameter that its route doesn't take.
+18. An opt-out is never refused because of how many idempotency keys its token has used.
 
 ## Other rules
 - An account is eligible for a release if it hasn't opted out, its app is new enough, and it's in
@@ -102,6 +103,12 @@
 - A write's unknown query parameter gets 400 `unknown_name` even with no value. That comes after a
   401 or a 403, and before its body, the names in its path or its idempotency key are looked at.
   `field` is the first such parameter. A `GET` ignores them.
+- A write that repeats an `idempotency-key` within a day gets the first reply, and isn't run again.
+  It gets 409 `already_done` instead if that reply was over 1 MiB, or over 2,000 bytes while memory
+  was half full.
+- A token may use any number of keys, but each takes up to 500 bytes of memory for its day, or more
+  with a long reply. Once keys and data fill three quarters of the server's memory, writes that add
+  to them get 507. Opt-outs go on, in a reserve of a few percent more.
 - Names and ids have 1 to 64 letters, digits or `_-.@+`, and don't begin with a dot.
 - There can be 100 graphs. Each can have 100 releases and 1,000 incompatible pairs, with 20 for one
   feature. An account can have 5,000 friends. A release can have 500,000 things, with 1,000 for one

@@ -186,6 +186,9 @@ only a graph's accounts volunteer or opt out.
 - That a removed account is answered as any unknown account is.
 - That a write is refused for an unknown query parameter. One check (src/queries.stet) comes before
   every route, and a test tries each write route that the server has.
+- That an opt-out is accepted however many idempotency keys its token has used, and that its repeat
+  isn't run again. test/keys.py tries that after 100,100 keys, and after keys have filled the
+  memory that other writes may use.
 - Who may call what, and what survives a crash or a race.
 
 src/releases.tests compares generated histories with a plain model. They widen, shrink, invite, mark

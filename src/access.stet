@@ -10,7 +10,10 @@ pub type Manager = http.Staff<Text>
 // The app's servers, or a manager.
 pub type App = http.SignedIn<Text>
 
-pub const manager_role = 1
+// When memory is short, the store turns away a caller who has many idempotency keys and no role,
+// even for an opt-out. So the app has one.
+pub const app_role = 1
+pub const manager_role = 2
 
 pub type Callers { managers: config.Tokens, apps: config.Tokens }
 
@@ -34,5 +37,5 @@ pub fn Callers.sign_in(self, request: http.SignInRequest) -> auth.SignIn<Text> {
     return auth.by_proof(proof, manager_role)
   }
 
-  auth.by_token(request.bearer(), @apps)
+  auth.by_proof(auth.verify_token(request.bearer(), @apps), app_role)
 }

@@ -122,7 +122,8 @@ data OptedOut is Json { left: List<Text> }
 fn opt_out(app: App, request: Request, graph: Name, account: Name) -> Response {
   claim before opt_outs.opt_out(_, name, id) { name == graph and id == account }
 
-  database.write(request, app, (state, _) => {
+  database.write(request, app, (state, tx) => {
+    tx.allow_when_full()  // even if the app's idempotency keys have filled the store
     http.json_of(200, OptedOut { left: opt_outs.opt_out(edit state, graph, account) })
   })
 }

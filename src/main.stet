@@ -66,9 +66,14 @@ fn main() {
     logged_params: ["graph", "feature", "one", "other"],  // The log names no account.
   }
 
-  // The quotas limit a change, to under 200 MB. With a lower limit here, a release could fill up
-  // with more things than could be removed with it.
-  store_options = saved_state.Options { max_change_bytes: system.no_limit }
+  store_options = saved_state.Options {
+    // The quotas limit a change, to under 200 MB. With a lower limit here, a release could fill up
+    // with more things than could be removed with it.
+    max_change_bytes: system.no_limit,
+
+    // One token acts for every account, so a limit on its keys would keep everyone from opting out.
+    max_idempotency_keys_per_caller: system.no_limit,
+  }
 
   // Check the settings first, since opening the data may upgrade it, and that can't be undone.
   http_config.validate(host)

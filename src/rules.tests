@@ -1,6 +1,7 @@
 // These tests break each rule on purpose. The routes never do, so nothing else would notice if one
 // were weakened or removed.
 import server/saved_state
+import ./access { app_role }
 import ./state { Account, Goal, Graph, Release, Terms, Tester }
 import ./version { Version }
 
@@ -223,7 +224,8 @@ test "a limit can't be raised for an invitation, or along with another release's
 test "a volunteer is an account, keeps their place, and goes with their release" {
   rule = "a volunteer is an account, in a release's list"
   events = ReleaseId { graph: "g", feature: "events" }
-  expect broken_in(sample(), state => state.volunteers.put((polls, "outdated"), 1), role: 0) == ""
+  expect broken_in(sample(), state => state.volunteers.put((polls, "outdated"), 1), role: app_role)
+    == ""
   expect broken_by(state => state.volunteers.put((polls, "nobody"), 1)) == rule
   expect broken_by(state => state.volunteers.put((events, "ed"), 1)) == rule
 
@@ -260,8 +262,11 @@ test "whoever has opted out is in no audience, no list of volunteers and no new 
 const opts_out_alone = "an opt-out starts or ends alone, or ends with its graph"
 
 test "someone who opts out leaves alone, from any cluster" {
-  expect broken_in(sample(), state => opt_out(edit state, each("ann", "di", "aside")), role: 0)
-    == ""
+  expect broken_in(
+    sample(),
+    state => opt_out(edit state, each("ann", "di", "aside")),
+    role: app_role,
+  ) == ""
   expect broken_by(state => opt_out(edit state, "nobody")) == opts_out_alone
   expect broken_by(state => {
     opt_out(edit state, "cy")
@@ -284,7 +289,7 @@ test "someone who opts out leaves alone, from any cluster" {
 test "an opt-out can't be ended to let someone in, or by a batch, and doesn't outlast its graph" {
   var saved = sample()
   opt_out(edit saved, "ed")
-  expect broken_in(saved, state => state.opted_out.remove(("g", "ed")), role: 0) == ""
+  expect broken_in(saved, state => state.opted_out.remove(("g", "ed")), role: app_role) == ""
   expect broken_in(saved, state => {
     state.opted_out.remove(("g", "ed"))
     match each(0..3) {
@@ -333,13 +338,14 @@ test "the app's servers can invite, but can't change a limit or a mark" {
   rule = managers_only
   var marked = sample()
   mark(edit marked)
-  expect broken_in(marked, state => invite(edit state, "ed"), role: 0) == ""
-  expect broken_in(marked, state => set_goal(edit state, 4, 6), role: 0) == rule
-  expect broken_in(marked, unmark, role: 0) == rule
+  expect broken_in(marked, state => invite(edit state, "ed"), role: app_role) == ""
+  expect broken_in(marked, state => set_goal(edit state, 4, 6), role: app_role) == rule
+  expect broken_in(marked, unmark, role: app_role) == rule
 }
 
 fn needs_a_manager(before: State, make_edit: fn(edit State)) -> Bool {
-  broken_in(before, make_edit) == "" and broken_in(before, make_edit, role: 0) == managers_only
+  broken_in(before, make_edit) == ""
+    and broken_in(before, make_edit, role: app_role) == managers_only
 }
 
 test "nor can they withdraw a cluster, add someone uninvited or change a graph" {

@@ -1,11 +1,11 @@
 #!/usr/bin/env python3
 """Someone can opt out however many idempotency keys the token has used."""
 import collections
-import concurrent.futures
 import contextlib
 import http.client
 import itertools
 import json
+import multiprocessing
 import os
 
 from harness import APP_TOKEN, TOKEN, call, start
@@ -14,22 +14,23 @@ TOWN = "/graphs/town"
 THING = f"{TOWN}/releases/polls/accounts/ann/things/lunch"
 
 
-def put_with_keys(token, path, keys):
+def put_in_turn(token, path, keys):
     """Sends one write for each key, and counts the replies by status and body."""
+    replies = collections.Counter()
+    connection = http.client.HTTPConnection("127.0.0.1", int(os.environ["PORT"]), timeout=150)
+    with contextlib.closing(connection):
+        for key in keys:
+            headers = {"authorization": f"Bearer {token}", "idempotency-key": f"key-{key}"}
+            connection.request("PUT", path, None, headers)
+            reply = connection.getresponse()
+            replies[reply.status, reply.read().decode()] += 1
+    return replies
 
-    def put_each(some):
-        replies = collections.Counter()
-        connection = http.client.HTTPConnection("127.0.0.1", int(os.environ["PORT"]), timeout=150)
-        with contextlib.closing(connection):
-            for key in some:
-                headers = {"authorization": f"Bearer {token}", "idempotency-key": f"key-{key}"}
-                connection.request("PUT", path, None, headers)
-                reply = connection.getresponse()
-                replies[reply.status, reply.read().decode()] += 1
-        return replies
 
-    with concurrent.futures.ThreadPoolExecutor(32) as pool:
-        return sum(pool.map(put_each, [keys[n::32] for n in range(32)]), collections.Counter())
+def record_things(keys):
+    with multiprocessing.Pool(32) as pool:
+        shares = pool.starmap(put_in_turn, [(APP_TOKEN, THING, keys[n::32]) for n in range(32)])
+    return sum(shares, collections.Counter())
 
 
 def release_to_ann_and_bo():
@@ -45,26 +46,29 @@ def opted_out():
 
 def expect_opt_out_to_run_once(token, account, left):
     path = f"{TOWN}/accounts/{account}/opt-out"
-    first = put_with_keys(token, path, [account])
+    first = put_in_turn(token, path, [account])
     assert first == {(200, json.dumps({"left": left}, separators=(",", ":"))): 1}, first
     assert opted_out() == [account]
 
     call("DELETE", path, status=204)
-    assert put_with_keys(token, path, [account]) == first
+    assert put_in_turn(token, path, [account]) == first
     assert opted_out() == []
 
 
 def busy_day():
-    things = put_with_keys(APP_TOKEN, THING, range(100_100))
+    things = record_things(range(100_100))
     expect_opt_out_to_run_once(APP_TOKEN, "bo", ["polls"])
     assert things == {(204, ""): 100_100}, things
 
 
 def keys_until_refused():
     """Goes on until the server takes no more keys for other writes, whatever the reason is."""
-    for first in itertools.count(0, 1_000):
-        things = put_with_keys(APP_TOKEN, THING, range(first, first + 1_000))
-        if things[204, ""] < 500:
+    for n in range(60):  # so that it takes fewer keys to fill the rest of memory
+        call("POST", "/graphs", {"name": f"g{n}", "made_up": {"accounts": 4_000}}, 201, quiet=True)
+
+    for first in itertools.count(0, 5_000):
+        things = record_things(range(first, first + 5_000))
+        if things[204, ""] < 2_500:
             break
 
     # A full store is kinder to a write that removes rows, and cy's removes none.
@@ -74,11 +78,12 @@ def keys_until_refused():
     expect_opt_out_to_run_once(TOKEN, "ann", ["polls"])
 
 
-for scene, settings in [(keys_until_refused, {"STET_MEMORY": "32M"}), (busy_day, {})]:
-    server = start(DATA=f"{os.environ.get('DATA', 'data')}-{scene.__name__}", **settings)
-    try:
-        release_to_ann_and_bo()
-        scene()
-    finally:
-        server.kill()
-        server.wait()
+if __name__ == "__main__":
+    for scene, settings in [(keys_until_refused, {"STET_MEMORY": "64M"}), (busy_day, {})]:
+        server = start(DATA=f"{os.environ.get('DATA', 'data')}-{scene.__name__}", **settings)
+        try:
+            release_to_ann_and_bo()
+            scene()
+        finally:
+            server.kill()
+            server.wait()
