@@ -54,6 +54,36 @@ test "volunteers start clusters in turn, even ahead of a circle that was cut sho
   expect found.map(cluster => (cluster[0], cluster.size)) == [(26, 6), (2, 6), (15, 3)]
 }
 
+// Most friendships are among a few accounts, so the numbers of friends range from none to hundreds.
+fn uneven_network(seed: Int, size: Size) -> Network {
+  var rng = random.new(seed)
+  pairs = List.filled_by(4 * size, _ => {
+    (rng.below(1 + rng.below(1 + rng.below(size))), rng.below(1 + rng.below(1 + size / 8)))
+  })
+
+  network_of(size, pairs)
+}
+
+// A checksum of who's picked, and in what order. Work on speed mustn't change it.
+fn picks(size: Size, cluster_size: Int) -> Int {
+  network = uneven_network(1, size)
+  var starts = everyone(network), rng = random.new(2)
+  rng.shuffle(edit starts)
+  var sum = 0
+  for cluster in grow(network, [5, 0, 9, 3], starts, size, cluster_size) {
+    for account in cluster {
+      sum = (sum * 31 + Int(account) + cluster.size) % 1_000_000_007
+    }
+  }
+
+  sum
+}
+
+test "among popular and little-known accounts, the same ones are picked as ever" {
+  expect [picks(100, 2), picks(3_000, 2), picks(3_000, 20), picks(20_000, 5)]
+    == [902_195_544, 570_992_198, 447_881_556, 69_572_169]
+}
+
 test "an empty graph has no clusters" { expect grow(network_of(0, []), [], [], 5, 5).is_empty() }
 
 type Account = Int where 0 <= it < 10

@@ -1,10 +1,10 @@
 #!/usr/bin/env python3
-"""Releases to dense graphs don't keep the app waiting."""
+"""Releases to dense graphs don't keep the app waiting. slow/dense_graphs.py draws many more."""
 import itertools
 import random
 import time
 
-from harness import app_in_use, call, start
+from harness import ACCOUNTS, FRIENDSHIPS, app_in_use, call, load, longest, put_all, start
 
 SECONDS = 5  # README.md promises seven. These take about one, on a machine that isn't busy.
 STARS = [f"star{n}" for n in range(1_700)]
@@ -48,10 +48,40 @@ def stars_in_pairs(among_stars):
     assert counts(made) == [1_530, 170, 765, 782_519, 173_851]
 
 
-server = start()
-try:
-    among_stars = random.Random(1).sample(list(itertools.combinations(STARS, 2)), 966_000)
-    popular_volunteers(among_stars)
-    stars_in_pairs(among_stars)
-finally:
-    server.kill()
+def draw_graph(rng):
+    """Stars know many of each other, and the rest of the friendships are with their fans."""
+    size = rng.choice([6_000, 30_000, ACCOUNTS])
+    ids = rng.sample(range(size), size)  # so that the stars aren't next to each other
+    count = rng.choice([200, 700, 1_000, 1_400, 1_700, 2_500])
+    stars, fans = ids[:count], ids[count:]
+    possible = list(itertools.combinations(stars, 2))
+    pairs = rng.sample(possible, min(len(possible), rng.choice([500_000, 900_000, 990_000])))
+    fans_each = min((FRIENDSHIPS - len(pairs)) // count, 5_000 - count)
+    pairs += [(star, fan) for star in stars for fan in rng.sample(fans, fans_each)]
+    return stars, fans, pairs
+
+
+def widen_drawn_graph(seed):
+    rng = random.Random(seed)
+    stars, fans, pairs = draw_graph(rng)
+    size = len(stars) + len(fans)
+    graph = load(f"drawn-{seed}", size, pairs)
+    for kind, volunteers in [("stars", stars), ("fans", fans[:5_000]), ("nobody", [])]:
+        cluster_size = rng.choice([2, 2, 3, 20, 1_000])
+        print(f"{len(stars)} stars of {size}, {kind} volunteering, clusters of {cluster_size}")
+        new = {"feature": longest(kind), "target": 0, "cluster_size": cluster_size, "seed": seed}
+        call("POST", f"{graph}/releases", {**new, "comparison_size": 100}, 201)
+        release = f"{graph}/releases/{longest(kind)}"
+        put_all([f"{release}/volunteers/{longest(n)}" for n in volunteers], 204)
+        assert post_in_time(f"{release}/widen", {"target": size}, 200)["granted"]
+
+
+if __name__ == "__main__":
+    server = start()
+    try:
+        among_stars = random.Random(1).sample(list(itertools.combinations(STARS, 2)), 966_000)
+        popular_volunteers(among_stars)
+        stars_in_pairs(among_stars)
+        widen_drawn_graph(seed=1)
+    finally:
+        server.kill()

@@ -1,0 +1,17 @@
+#!/usr/bin/env python3
+"""Times releases to many dense graphs, drawn as in test/dense.py. Run `stet build` first."""
+import pathlib
+import sys
+
+sys.path.append(str(pathlib.Path(__file__).resolve().parents[1] / "test"))
+from dense import widen_drawn_graph
+from harness import own_setting, start
+
+for seed in range(2, 18):
+    with own_setting():
+        server = start()
+        try:
+            widen_drawn_graph(seed)
+        finally:
+            server.kill()
+            server.wait()
