@@ -2,6 +2,7 @@
 //
 // A cluster starts from one account, and takes in whichever friend has the largest share of their
 // friendships in it. It stops when it's full, or when any further friend would make it leakier.
+import ./circles { Circles }
 
 // `inside` accounts are in the group that the clusters will join, such as a release's audience.
 pub type Standing = free | inside | barred
@@ -42,7 +43,7 @@ pub fn grow(
     every account in volunteers { not can_join(network, result, room, account) }
   }
 
-  circles = network.friends.map(friends => Set.of(friends))
+  var circles = Circles.of(network.friends)
   var standings = copy network.standings, clusters = List<List<u32>>(), room_left = room
   order = volunteers + by_share_inside(network, starts)
   for turn, start in order {
@@ -81,7 +82,8 @@ pub fn grow(
     if room_left <= 0 { break }
     if standings[start] is not :free { continue }
 
-    cluster = grow_one(network.friends, circles, standings, start, min(cluster_size, room_left))
+    cluster =
+      grow_one(network.friends, edit circles, standings, start, min(cluster_size, room_left))
     if cluster.size == 1 and friends_inside(network.friends[start], standings) == 0 { continue }
 
     // The first account knows the second, or else someone inside. The rest know an earlier one.
@@ -233,10 +235,9 @@ spec fn has_free_friend(friends: [List<u32>], standings: [Standing], account: u3
   }
 }
 
-// `circles` has the same friends, as sets.
 fn grow_one(
   friends: [List<u32>],
-  circles: [Set<u32>],
+  edit circles: Circles,
   standings: [Standing],
   start: u32,
   max_size: Int,
@@ -252,7 +253,7 @@ fn grow_one(
   var cluster: List<u32> = [start]
   if max_size == 1 { return cluster }
 
-  var candidates = first_candidates(circles, standings, start), offers = Heap<Offer>()
+  var candidates = first_candidates(friends, edit circles, standings, start), offers = Heap<Offer>()
   var newest = start
 
   // Of the members' friendships, counted from each member's end, how many stay in the cluster.
@@ -320,24 +321,19 @@ spec fn is_fresh(candidates: Map<u32, Candidate>, start: u32) -> Bool {
   }
 }
 
-fn first_candidates(circles: [Set<u32>], standings: [Standing], start: u32) -> Map<u32, Candidate> {
+fn first_candidates(
+  friends: [List<u32>],
+  edit circles: Circles,
+  standings: [Standing],
+  start: u32,
+) -> Map<u32, Candidate> {
   claim is_fresh(result, start)
 
   var candidates = Map<u32, Candidate>()
-  for friend in circles[start] {
-    if standings[friend] is not :free { continue }
-    candidates[friend] = Candidate { mutual: count_shared(circles[start], circles[friend]) }
+  free = friends[start].filter(friend => standings[friend] is :free)
+  for at, mutual in circles.count_shared(start, free) {
+    candidates[free[at]] = Candidate { mutual }
   }
 
   candidates
-}
-
-// This goes through the smaller set, since thousands of clusters may start next to one account who
-// has thousands of friends.
-fn count_shared(one: Set<u32>, other: Set<u32>) -> Int {
-  if one.size < other.size {
-    one.count(account => other.has(account))
-  } else {
-    other.count(account => one.has(account))
-  }
 }
