@@ -148,39 +148,17 @@ pub fn widen(edit state: State, id: ReleaseId, target: Size, limit: Size?) {
   }
 
   plan = planning.widening(state, id, target)
-  clashing = admission.all_who_clash(state, id)
-  release.goal = goal
-  state.releases.put(id, release)
-
-  // Counting rows gets slow once a change has added many, so the audience is only counted once.
-  var room = target - state.audience_size(id)
-  for at, cluster in plan {
-    invariant state.testers.count_in(:under(id)) + room == target
-    invariant everyone_stays(old state, state)
-    invariant newcomers_have_new_apps(old state, state)
-    invariant newcomers_spoil_no_comparison(old state, state)
-
-    // So they're newer than any tester who was there.
-    invariant every account: Text {
-      if state.testers.row((id, account)) is some(new) and not holds(old state, id, account) {
-        new.invited_by is none and new.cluster > release.clusters_made
-      }
-    }
-
-    invariant adds_clusters(old state, state, id, plan[..at])
-    invariant clusters_made(state, id) == clusters_made(old state, id) + at
-    invariant if is_valid(old state) { is_valid(state) }
-    invariant only_resizes(old state, state, id)
-    invariant only_invitations_pass_targets(old state, state)
-    invariant state.releases.row(id) is some(now)
-      and now.terms == release.terms
-      and now.goal == goal
-
-    if cluster.size > room { panic("the plan passes the target") }
-    room -= cluster.size
-    add_cluster(edit state, id, cluster, clashing)
+  newcomers = by_account(plan, release.clusters_made + 1)
+  if newcomers.size > max(target - state.audience_size(id), 0) {
+    panic("the plan passes the target")
   }
 
+  release.goal = goal
+  release.clusters_made += plan.size
+  state.releases.put(id, release)
+  add_testers(edit state, id, newcomers)
+
+  prove adds_clusters(old state, state, id, plan)
   prove if is_valid(old state) and friendships_go_both_ways(old state) {
     every cluster in plan {
       every account in cluster { has_lasting_friend(state, id, account) }
@@ -207,41 +185,68 @@ spec fn adds_clusters(before: State, after: State, id: ReleaseId, plan: [Cluster
     }
 }
 
-fn add_cluster(edit state: State, id: ReleaseId, accounts: [Text], clashing: Set<Text>) {
-  proved require are_all_who_clash(state, id, clashing)
-  proved require goal_in(state, id) is some(goal)
-    and state.testers.count_in(:under(id)) + accounts.size <= goal.target
-  claim succeeds
+// Each account in a plan, with the number of its cluster. They're sorted, since the store takes
+// many rows much faster in the order of their keys.
+fn by_account(plan: [Cluster], first_number: Int) -> List<(Text, Int)> {
+  claim are_numbered(plan, first_number, result)
+
+  var pairs = List<(Text, Int)>()
+  for at, cluster in plan {
+    invariant are_numbered(plan[..at], first_number, pairs)
+
+    pairs.append(cluster.map(account => (account, first_number + at)))
+  }
+
+  pairs.sort()
+  pairs
+}
+
+spec fn are_numbered(plan: [Cluster], first_number: Int, pairs: [(Text, Int)]) -> Bool {
+  (every at, cluster in plan {
+    every account in cluster { pairs.has((account, first_number + at)) }
+  })
+    and every pair in pairs {
+      0 <= pair.1 - first_number < plan.size and plan[pair.1 - first_number].has(pair.0)
+    }
+}
+
+fn add_testers(edit state: State, id: ReleaseId, newcomers: [(Text, Int)]) {
+  proved require newcomers.is_empty()
+    or (goal_in(state, id) is some(goal)
+      and state.testers.count_in(:under(id)) + newcomers.size <= goal.target)
+  proved require every pair in newcomers { pair.1 <= clusters_made(state, id) }
   claim state.testers.count_in(:under(id))
-    == (old state).testers.count_in(:under(id)) + accounts.size
+    == (old state).testers.count_in(:under(id)) + newcomers.size
   claim if is_valid(old state) { is_valid(state) }
   claim everyone_stays(old state, state)
-  claim only_resizes(old state, state, id)
-  claim state.releases.row(id)?.terms == (old state).releases.row(id)?.terms
-  claim goal_in(state, id) == goal_in(old state, id)
-  claim identical(state.testers, (old state).testers)
-    or (goal_in(state, id) is some(goal) and state.testers.count_in(:under(id)) <= goal.target)
-
   claim newcomers_have_new_apps(old state, state)
   claim newcomers_spoil_no_comparison(old state, state)
-  claim if succeeds { clusters_made(state, id) == clusters_made(old state, id) + 1 }
-  claim if succeeds {
-    every account in accounts {
-      state.testers.row((id, account))?.cluster == clusters_made(state, id)
-    }
-  }
+  claim adds_just(old state, state, id, newcomers)
 
-  claim every account: Text {
-    if is_newcomer(old state, state, id, account) { accounts.has(account) }
-  }
+  clashing = admission.all_who_clash(state, id)
+  for done, (account, cluster) in newcomers {
+    invariant state.testers.count_in(:under(id)) == (old state).testers.count_in(:under(id)) + done
+    invariant if is_valid(old state) { is_valid(state) }
+    invariant everyone_stays(old state, state)
+    invariant newcomers_have_new_apps(old state, state)
+    invariant newcomers_spoil_no_comparison(old state, state)
+    invariant adds_just(old state, state, id, newcomers[..done])
+    invariant are_all_who_clash(state, id, clashing)
 
-  var release = state.release(id)
-  release.clusters_made += 1
-  state.releases.put(id, release)
-  for account in accounts {
     check_proposed(state, id, account, clashing)
-    admission.admit(edit state, id, account, Tester { cluster: release.clusters_made })
+    admission.admit(edit state, id, account, Tester { cluster })
   }
+}
+
+spec fn adds_just(before: State, after: State, id: ReleaseId, newcomers: [(Text, Int)]) -> Bool {
+  (every pair in newcomers {
+    after.testers.row((id, pair.0)) == Tester { cluster: pair.1 }
+  })
+    and every other: ReleaseId, account: Text {
+      if is_newcomer(before, after, other, account) {
+        other == id and any pair in newcomers { pair.0 == account }
+      }
+    }
 }
 
 // Nothing is proved about how clusters are planned, so each account in one is checked.
