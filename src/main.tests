@@ -1230,6 +1230,51 @@ test "nor while it's in a comparison group, which lasts as long as its release" 
   })
 }
 
+// The releases that keep an account from being removed.
+fn in_the_way(account: Str) -> Text {
+  refused = remove_account(account)
+  expect refused.status() == 409 and refused.text_at("error") == "in_use"
+  refused.json_at("releases")
+}
+
+test "that refusal names each release where the account is a tester, has a thing or is set aside" {
+  with_server(() => {
+    load_friends([("ann", "bo")])
+    _ = release_to("polls", 0, [], aside: 2)
+    for feature in ["events", "albums"] { _ = release_to(feature, 2, []) }
+    _ = release_to("chat", 0, ["ann"])
+    albums = "/graphs/town/releases/albums"
+    for path in [events, albums] { _ = app().put("{path}/accounts/ann/things/lunch", "") }
+    _ = shrink(0, albums)
+    expect remove_account("ann").body
+      == `{"error":"in_use","message":"That account still has a thing that it made.",`
+        + `"releases":["albums","events","polls"]}`
+    expect in_the_way("bo") == `["events","polls"]`
+
+    for other in [
+      remove_account("nobody"),
+      manager().delete(events),
+      manager().delete("/graphs/town"),
+    ] {
+      expect other.status() >= 400 and not other.body.contains(`"releases"`)
+    }
+
+    _ = opt_out("bo")
+    expect in_the_way("bo") == `["polls"]`
+    expect manager().delete(polls).status() == 204 and remove_account("bo").status() == 204
+  })
+}
+
+test "those releases are sorted, and are all in the account's own graph" {
+  with_server(() => {
+    load_friends([("ann", "bo")])
+    _ = manager().post("/graphs", trio)
+    _ = manager().post("/graphs/trio/releases", `{"feature":"b","target":3,"comparison_size":0}`)
+    for feature in ["a.b", "aa", "a", "Z", "a-b", "9"] { _ = release_to(feature, 2, []) }
+    expect in_the_way("ann") == `["9","Z","a","a-b","a.b","aa"]`
+  })
+}
+
 test "an opt-out outlasts its account, and can't be ended until that's loaded again" {
   with_server(() => {
     load_five()
