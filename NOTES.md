@@ -1,13 +1,7 @@
 # Notes
 
 ## Open questions
-- Should an account in a comparison group be removable? As built, it gets 409 `in_use` until that
-  release is removed. The group never changes, and if the account left it, a batch could load the id
-  again and it could get the feature (rule 5). By default, each release holds about a tenth of a
-  graph in this way.
-- Should removing an account forget its opt-out? As built, the account goes and the opt-out stays
-  (rule 12), so a batch that loads the id again can't put that person back in early access. The
-  price is that the id stays in the store until its graph is removed, and counts toward no quota.
+None.
 
 ## What must always hold
 1. Widening a release never takes the feature from anyone.
@@ -85,13 +79,15 @@
 - App versions and friendships are checked when someone joins. A later downgrade or an ended
   friendship doesn't take the feature away, even with no friend left in it.
 - An account can't be removed while it holds a feature, has a thing or is in a comparison group. The
-  409 `in_use` gives one such reason, and doesn't name the release. To remove one tester without a
-  shrink, opt them out first.
+  409 `in_use` gives one such reason, and its `releases` has the feature of each release that's in
+  the way, once each and sorted. To remove one tester without a shrink, opt them out first. An
+  account in a comparison group can't be removed until that release is.
 - A removed account's friendships end, and it leaves every list of volunteers, where the others keep
   their order. A request that names it, even to opt it back in, is then answered as for any unknown
   account. Those whom it invited keep their `invited_by`.
 - A batch may load a removed id again. It has no friend and no place in a list, but if it had opted
-  out, it still has.
+  out, it still has. That opt-out stays in the store until its graph is removed, and counts toward
+  no quota.
 - A graph with any opt-out, even a removed account's, gets 409 `has_opt_outs` if it's removed
   without `?forget_opt_outs=true`. While it has releases, `in_use` comes first either way.
 - A version has one to three numbers, which compare in turn, so 5.10 is newer than 5.9.

@@ -42,7 +42,7 @@ To load accounts of your own:
 | `PATCH G` | Adds `accounts` or updates their versions, adds `friendships`, and removes `ended_friendships` |
 | `GET /graphs`, `GET G`, `GET G/accounts` | Show graphs, and a graph's accounts with their friends and whether they've `opted_out` |
 | `DELETE G` | Removes a graph that has no releases. It needs `?forget_opt_outs=true` if anyone has opted out, even an account that has since been removed |
-| `DELETE G/accounts/:account` | Removes an account, with its friendships and its places in lists of volunteers. It gets 409 `in_use` while the account holds a feature, has a thing or is in a comparison group. An opt-out is kept, in case the id is loaded again |
+| `DELETE G/accounts/:account` | Removes an account, with its friendships and its places in lists of volunteers. It gets 409 `in_use` while the account holds a feature, has a thing or is in a comparison group, and that refusal's `releases` names the features in the way. An opt-out is kept, in case the id is loaded again |
 | `PUT`, `DELETE G/incompatible/:one/:other` | Marks two features as incompatible, or unmarks them. `GET G/incompatible` lists the pairs |
 | `POST G/releases` | Releases a `feature` to a `target` number of accounts. It may have a `limit`, a `min_app_version`, a largest `cluster_size` (20), a `comparison_size`, a `seed` and up to 500 `volunteers`, in order |
 | `GET G/releases`, `GET R` | Show releases. `R` counts the friendships that are `inside` the audience, `crossing` its edge and `crossing_to_comparison`. Its `comparison_with_incompatible` counts those in the comparison group who hold an incompatible feature, as they may after a late mark |
@@ -138,6 +138,8 @@ batches pass on what they were sent.
   comparison group that hold any.
 - Removing an account is accepted exactly when it and its graph exist, and it holds no feature, has
   no thing and is in no comparison group. The account is then gone. A refusal changes nothing.
+- That refusal's `releases` has exactly the features where the account is a tester, has a thing or
+  is in the comparison group. That they're sorted, and there once each, is only tested.
 - Removing a release is accepted exactly when it exists, has no audience, and has no things unless
   the request says to forget them. That it's then gone is only tested.
 - Removing a graph is accepted exactly when it exists, has no releases, and has no opt-outs unless

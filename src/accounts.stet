@@ -35,24 +35,39 @@ pub fn remove(edit state: State, graph: Str, account: Str) {
 fn check_unused(state: State, graph: Str, account: Str) {
   claim fails == is_in_use(state, graph, account)
 
-  for id in state.releases_in(graph) { check_release(state, id, account) }
+  for id in state.releases_in(graph) {
+    if reason_to_keep(state, id, account) is some(reason) {
+      fail error.conflict("{reason}", code: "in_use")
+    }
+  }
 }
 
-fn check_release(state: State, id: ReleaseId, account: Str) {
-  claim fails == is_used_by(state, id, account)
+fn reason_to_keep(state: State, id: ReleaseId, account: Str) -> Literal? {
+  claim (result is not none) == is_used_by(state, id, account)
 
-  if state.testers.has((id, account)) {
-    fail error.conflict("That account still holds a feature.", code: "in_use")
-  }
-
+  if state.testers.has((id, account)) { return "That account still holds a feature." }
   if state.things.count_under((id, account)) > 0 {
-    fail error.conflict("That account still has a thing that it made.", code: "in_use")
+    return "That account still has a thing that it made."
   }
 
   // If it left the group, a batch could load it again, and it could then get the feature.
   if state.comparison.has((id, account)) {
-    fail error.conflict("That account is in a release's comparison group.", code: "in_use")
+    return "That account is in a release's comparison group."
   }
+
+  none
+}
+
+// The features of the releases that keep an account from being removed, sorted.
+pub fn kept_by(state: State, graph: Str, account: Str) -> List<Text> {
+  claim every feature: Text {
+    id = ReleaseId { graph, feature }
+    result.has(feature) == (state.releases.row(id) is not none and is_used_by(state, id, account))
+  }
+
+  state.releases_in(graph)
+    .filter(id => reason_to_keep(state, id, account) is not none)
+    .map(id => id.feature)
 }
 
 fn leave_lists(edit state: State, graph: Str, account: Str) {

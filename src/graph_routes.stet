@@ -103,11 +103,20 @@ fn remove(manager: Manager, request: Request, graph: Name, removal: Removal) -> 
   })
 }
 
+// The usual refusal, and the features of the releases that are in the way.
+data InUse is Json { error: Text, message: Text, releases: List<Text> }
+
 fn remove_account(manager: Manager, request: Request, graph: Name, account: Name) -> Response {
   claim before accounts.remove(_, name, id) { name == graph and id == account }
 
   database.write(request, manager, (state, _) => {
-    accounts.remove(edit state, graph, account)
+    accounts.remove(edit state, graph, account) catch e {
+      if e.code != "in_use" { fail e }
+      releases = accounts.kept_by(state, graph, account)
+      refusal = InUse { error: e.code, message: e.public_message(), releases }
+      return http.json(409, json.encode(refusal))
+    }
+
     http.empty(204)
   })
 }

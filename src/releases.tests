@@ -260,12 +260,15 @@ fn Model.opt_out(edit self, edit state: State, account: Str) {
 }
 
 fn Model.remove_account(edit self, edit state: State, account: Str) {
-  is_in_use = @trials.any((_, trial) => {
+  in_the_way = @trials.filter((_, trial) => {
     trial.clusters.has(account)
       or trial.aside.has(account)
       or trial.things.any(thing => thing.0 == account)
   })
 
+  expect accounts.kept_by(state, "g", account)
+    == in_the_way.map((feature, _) => copy feature.name).sorted()
+  is_in_use = not in_the_way.is_empty()
   refusal = refusal_of(edit state, after => accounts.remove(edit after, "g", account))
   if @removed.has(account) or is_in_use {
     expect refusal == if is_in_use { 409 } else { 404 }

@@ -52,8 +52,19 @@ def check_that_it_is_gone(graph):
     assert call("PATCH", graph, batch)["friendships"] == FRIENDSHIPS
 
 
+def keep_by_every_release():
+    graph = load("couple", 2, [(0, 1)])
+    features = [longest(n) for n in range(100)]
+    for feature in features:
+        new = {"feature": feature, "target": 2, "comparison_size": 0}
+        call("POST", f"{graph}/releases", new, 201, quiet=True)
+    refusal = call("DELETE", f"{graph}/accounts/{longest(0)}", status=409)
+    assert refusal["releases"] == sorted(features)
+
+
 server = start()
 try:
+    keep_by_every_release()
     graph = load_and_remove()
     server.kill()
     server.wait()
