@@ -61,13 +61,23 @@ fn reason_to_keep(state: State, id: ReleaseId, account: Str) -> Literal? {
 // The features of the releases that keep an account from being removed, sorted.
 pub fn kept_by(state: State, graph: Str, account: Str) -> List<Text> {
   claim every feature: Text {
-    id = ReleaseId { graph, feature }
-    result.has(feature) == (state.releases.row(id) is not none and is_used_by(state, id, account))
+    other = ReleaseId { graph, feature }
+    result.has(feature)
+      == (state.releases.row(other) is not none and is_used_by(state, other, account))
   }
 
-  state.releases_in(graph)
-    .filter(id => reason_to_keep(state, id, account) is not none)
-    .map(id => id.feature)
+  var features = List<Text>()
+  ids = state.releases_in(graph)
+  for at, id in ids {
+    invariant every feature: Text {
+      other = ReleaseId { graph, feature }
+      features.has(feature) == (ids[..at].has(other) and is_used_by(state, other, account))
+    }
+
+    if reason_to_keep(state, id, account) is not none { features.push(id.feature) }
+  }
+
+  features
 }
 
 fn leave_lists(edit state: State, graph: Str, account: Str) {
