@@ -61,7 +61,8 @@ None.
 - A shrink may be sent any `target` up to the release's limit. It saves the smaller of that number
   and the old target. The limit becomes the `limit` sent, or else the number sent. A `limit` below
   the number gets 400. Otherwise, either one above the old limit gets 409 `not_narrower`.
-- A shrink takes whole clusters, so it may end below the number sent.
+- A shrink takes whole clusters, however invitations have grown them, so it may end far below the
+  number sent.
 - The comparison group is chosen in clusters when the release is made, before any tester, and never
   changes. By default it's a tenth, rounded down, of the eligible accounts that have an eligible
   friend, and at least two. It passes over the new release's `volunteers`, though they count toward

@@ -143,8 +143,8 @@ batches pass on what they were sent.
 - Removing a release is accepted exactly when it exists, has no audience, and has no things unless
   the request says to forget them. That it's then gone is only tested.
 - Removing a graph is accepted exactly when it exists, has no releases, and has no opt-outs unless
-  the request says to forget them. The graph is then gone. Without that word no opt-out ends, and a
-  refusal changes nothing.
+  the request says to forget them. The graph is then gone. A request that doesn't say so ends no
+  opt-out, and a refusal changes nothing.
 - A thing can always be deleted.
 - Loading a batch makes and ends exactly the friendships that it names.
 - When access is looked up, testers get `full`, and nobody else does. Anyone else who has a thing
@@ -165,8 +165,8 @@ batches pass on what they were sent.
 
 ## What's checked as it runs
 
-Each planned cluster is checked as it's added, and the request fails and saves nothing if an account
-isn't eligible or the cluster would pass the target. The proofs about widening rest on that check.
+A widening's plan is checked as it's added, and the request fails and saves nothing if an account
+isn't eligible or the plan would pass the target. The proofs about widening rest on that check.
 
 A new release with the default comparison group and a target of two or more never starts with no
 testers. That's checked on every call, which is refused if it would, and it's proved that no call
@@ -182,6 +182,7 @@ only a graph's accounts volunteer or opt out.
 
 - That clusters are tight, keep within `cluster_size` and reach the target when they can, choosing
   the comparison group, and that a seed picks whom it always has.
+- How long a release takes.
 - That a valid batch or new release is accepted, loading accounts, and comparing versions.
 - Replies: their statuses and messages, which refusal comes first, previews, lists and their order,
   volunteers' statuses, and the counts of friendships at a release's edge.
@@ -198,8 +199,10 @@ and unmark, volunteer and stand down, opt out and back in, make and end friendsh
 downgrade apps, make and delete things, and remove releases and accounts and bring them back. It
 also checks the default comparison group on generated sparse graphs. test/largest.py runs the
 largest graph through the built server, in test/everyone.py all of it volunteers, and
-test/removal.py removes an account with 5,000 friends from it.
+test/removal.py removes an account with 5,000 friends from it. test/dense.py times releases to
+dense graphs with popular volunteers, while an app is writing.
 
-Three scripts take minutes, so run them by hand after `stet build`. They keep an app writing, and
+Four scripts take minutes, so run them by hand after `stet build`. They keep an app writing, and
 use the longest names. slow/longest.py makes each route's largest change, slow/busy.py runs releases
-on the shapes of graph that cost the most, and slow/volunteers.py has everyone in those volunteer.
+on the shapes of graph that cost the most, slow/volunteers.py has everyone in those volunteer, and
+slow/dense_graphs.py times releases to dense graphs that it draws.
