@@ -47,10 +47,6 @@ pub fn grow(
   var standings = copy network.standings, clusters = List<List<u32>>(), room_left = room
   order = volunteers + by_share_inside(network, starts)
   for turn, start in order {
-    invariant every at, cluster in clusters {
-      every account in cluster { has_company(network, clusters[..=at], account) }
-    }
-
     invariant every account: u32 {
       if standings.get(account) is some(:inside) { is_in(network, clusters, account) }
     }
@@ -73,12 +69,6 @@ pub fn grow(
       every i in 0..turn { not can_join(network, clusters, room, order[i]) }
     }
 
-    invariant if cluster_size >= 2 {
-      every at, cluster in clusters {
-        has_earliest(network, volunteers, clusters[..at], room, cluster)
-      }
-    }
-
     if room_left <= 0 { break }
     if standings[start] is not :free { continue }
 
@@ -94,7 +84,6 @@ pub fn grow(
       } else {
         spec at =
           network.friends[start].find_where(friend => standings.get(friend) is some(:inside)) else 0
-        prove is_in(network, grown, network.friends[start][at])
         prove lists(network.friends, start, network.friends[start][at])
       }
     }

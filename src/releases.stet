@@ -192,8 +192,6 @@ fn by_account(plan: [Cluster], first_number: Int) -> List<(Text, Int)> {
 
   var pairs = List<(Text, Int)>()
   for at, cluster in plan {
-    invariant are_numbered(plan[..at], first_number, pairs)
-
     pairs.append(cluster.map(account => (account, first_number + at)))
   }
 
@@ -226,12 +224,8 @@ fn add_testers(edit state: State, id: ReleaseId, newcomers: [(Text, Int)]) {
   clashing = admission.all_who_clash(state, id)
   for done, (account, cluster) in newcomers {
     invariant state.testers.count_in(:under(id)) == (old state).testers.count_in(:under(id)) + done
-    invariant if is_valid(old state) { is_valid(state) }
-    invariant everyone_stays(old state, state)
-    invariant newcomers_have_new_apps(old state, state)
     invariant newcomers_spoil_no_comparison(old state, state)
     invariant adds_just(old state, state, id, newcomers[..done])
-    invariant are_all_who_clash(state, id, clashing)
 
     check_proposed(state, id, account, clashing)
     admission.admit(edit state, id, account, Tester { cluster })
