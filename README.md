@@ -190,8 +190,8 @@ only a graph's accounts volunteer or opt out.
 - That a write is refused for an unknown query parameter. One check (src/queries.stet) comes before
   every route, and a test tries each write route that the server has.
 - That an opt-out is accepted however many idempotency keys its token has used, and that its repeat
-  isn't run again. test/keys.py tries that after 100,100 keys, and after keys have filled the
-  memory that other writes may use.
+  isn't run again. test/keys.py tries that after 100,100 keys, and slow/full_of_keys.py after keys
+  have filled the memory that other writes may use.
 - Who may call what, and what survives a crash or a race.
 
 src/releases.tests compares generated histories with a plain model. They widen, shrink, invite, mark
@@ -202,7 +202,7 @@ largest graph through the built server, in test/everyone.py all of it volunteers
 test/removal.py removes an account with 5,000 friends from it. test/dense.py times releases to
 dense graphs with popular volunteers, while an app is writing.
 
-Four scripts take minutes, so run them by hand after `stet build`. They keep an app writing, and
-use the longest names. slow/longest.py makes each route's largest change, slow/busy.py runs releases
-on the shapes of graph that cost the most, slow/volunteers.py has everyone in those volunteer, and
-slow/dense_graphs.py times releases to dense graphs that it draws.
+The scripts in slow/ take minutes, so run them by hand after `stet build`. Four keep an app writing,
+and use the longest names. slow/longest.py makes each route's largest change, slow/busy.py runs
+releases on the shapes of graph that cost the most, slow/volunteers.py has everyone in those
+volunteer, and slow/dense_graphs.py times releases to dense graphs that it draws.

@@ -3,12 +3,11 @@
 import collections
 import contextlib
 import http.client
-import itertools
 import json
 import multiprocessing
 import os
 
-from harness import APP_TOKEN, TOKEN, call, start
+from harness import APP_TOKEN, call, start
 
 TOWN = "/graphs/town"
 THING = f"{TOWN}/releases/polls/accounts/ann/things/lunch"
@@ -61,29 +60,10 @@ def busy_day():
     assert things == {(204, ""): 100_100}, things
 
 
-def keys_until_refused():
-    """Goes on until the server takes no more keys for other writes, whatever the reason is."""
-    for n in range(60):  # so that it takes fewer keys to fill the rest of memory
-        call("POST", "/graphs", {"name": f"g{n}", "made_up": {"accounts": 4_000}}, 201, quiet=True)
-
-    for first in itertools.count(0, 5_000):
-        things = record_things(range(first, first + 5_000))
-        if things[204, ""] < 2_500:
-            break
-
-    # A full store is kinder to a write that removes rows, and cy's removes none.
-    print(f"after {first} keys: {things}")
-    expect_opt_out_to_run_once(APP_TOKEN, "cy", [])
-    expect_opt_out_to_run_once(APP_TOKEN, "bo", ["polls"])
-    expect_opt_out_to_run_once(TOKEN, "ann", ["polls"])
-
-
 if __name__ == "__main__":
-    for scene, settings in [(keys_until_refused, {"STET_MEMORY": "64M"}), (busy_day, {})]:
-        server = start(DATA=f"{os.environ.get('DATA', 'data')}-{scene.__name__}", **settings)
-        try:
-            release_to_ann_and_bo()
-            scene()
-        finally:
-            server.kill()
-            server.wait()
+    server = start()
+    try:
+        release_to_ann_and_bo()
+        busy_day()
+    finally:
+        server.kill()
