@@ -66,9 +66,11 @@ accounts come as `items` and `next`, and take `?from=NEXT&limit=N`. A refusal lo
 its route doesn't take gets 400 `unknown_name`, and changes nothing.
 
 A graph can have 100,000 accounts and 1,000,000 friendships. At that size, loading it or releasing
-to all of it takes one to seven seconds, and other writes wait meanwhile. If a much slower machine
-keeps one waiting for ten seconds, the long request gets 503 and saves nothing. NOTES.md has the
-other limits.
+to all of it takes one to seven seconds, and other writes wait meanwhile. The time goes mostly by
+the number of accounts and the length of their ids, whoever volunteers. With the longest names, 20
+incompatible releases and no circles of friends, it can pass eight. If a slower machine keeps a
+write waiting for ten seconds, the long request gets 503 and saves nothing. NOTES.md has the other
+limits.
 
 ## What's proved
 

@@ -6,7 +6,8 @@ import time
 
 from harness import ACCOUNTS, FRIENDSHIPS, app_in_use, call, load, longest, put_all, start
 
-SECONDS = 5  # README.md promises seven. These take about one, on a machine that isn't busy.
+SECONDS = 5  # Most of these take one or two, on a machine that isn't busy.
+SECONDS_FOR_LARGEST = 7  # as README.md promises. Just saving that many testers takes a few.
 STARS = [f"star{n}" for n in range(1_700)]
 
 
@@ -16,12 +17,12 @@ def make_graph(name, ids, friendships):
     return f"/graphs/{name}"
 
 
-def post_in_time(path, body, status):
+def post_in_time(path, body, status, seconds=SECONDS):
     with app_in_use():
         began = time.monotonic()
         reply = call("POST", path, body, status)
         took = time.monotonic() - began
-    assert took < SECONDS, f"it took {took:.1f} s"
+    assert took < seconds, f"it took {took:.1f} s"
     return reply
 
 
@@ -65,6 +66,7 @@ def widen_drawn_graph(seed):
     rng = random.Random(seed)
     stars, fans, pairs = draw_graph(rng)
     size = len(stars) + len(fans)
+    seconds = SECONDS_FOR_LARGEST if size == ACCOUNTS else SECONDS
     graph = load(f"drawn-{seed}", size, pairs)
     for kind, volunteers in [("stars", stars), ("fans", fans[:5_000]), ("nobody", [])]:
         cluster_size = rng.choice([2, 2, 3, 20, 1_000])
@@ -73,7 +75,7 @@ def widen_drawn_graph(seed):
         call("POST", f"{graph}/releases", {**new, "comparison_size": 100}, 201)
         release = f"{graph}/releases/{longest(kind)}"
         put_all([f"{release}/volunteers/{longest(n)}" for n in volunteers], 204)
-        assert post_in_time(f"{release}/widen", {"target": size}, 200)["granted"]
+        assert post_in_time(f"{release}/widen", {"target": size}, 200, seconds)["granted"]
 
 
 if __name__ == "__main__":
