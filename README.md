@@ -63,7 +63,7 @@ Clusters fill a release up to its target, and invitations may go on up to its li
 `target` may be anything up to that limit, so it can trim what invitations added. Lists of
 accounts come as `items` and `next`, and take `?from=NEXT&limit=N`. A refusal looks like
 `{"error":"in_comparison_group","message":"…"}`. A write with a JSON field or a query parameter that
-its route doesn't take gets 400 `unknown_name`, and changes nothing.
+its route doesn't take gets 400 `unknown_name`, and changes nothing. A `GET` ignores such a parameter.
 
 A graph can have 100,000 accounts and 1,000,000 friendships. At that size, loading it or releasing
 to all of it takes one to seven seconds, and other writes wait meanwhile. The time goes mostly by
