@@ -4,8 +4,8 @@ import tasks
 import server/access_test { Customer }
 import server/request_search
 import server/scenarios { Reply, TestClient, anonymous, as_user, kill, start }
-import ./graphs
-import ./version
+import ./graphs { Batch, NewAccount }
+import ./version { Version }
 
 with scenarios
 
@@ -99,24 +99,44 @@ test "a graph can be made up, with supplied accounts among its friends" {
   })
 }
 
-// Loads the graph "town", which has five circles of four, named a to e, in which everyone knows
-// everyone. Each circle's 4 also knows the next one's 1. Circle e has an old app.
-fn load_town() {
-  circles = ["a", "b", "c", "d", "e"]
-  var batch = json.object().put("name", "town")
-  var accounts = List<graphs.NewAccount>(), friendships = List<(Text, Text)>()
-  for at, circle in circles {
-    app_version = version.Version { major: 5, minor: if circle == "e" { 9 } else { 10 } }
-    for n in 1..=4 {
-      accounts.push(graphs.NewAccount { id: "{circle}{n}", app_version })
-      for other in 1..n { friendships.push(("{circle}{n}", "{circle}{other}")) }
-    }
+const new_app = Version { major: 5, minor: 10 }
+const old_app = Version { major: 5, minor: 9 }
 
-    friendships.push(("{circle}4", "{circles[(at + 1) % 5]}1"))
+// Makes a graph of the accounts in these friendships, and the `loners`. Each has the new app,
+// unless it's `outdated`.
+fn load_graph(
+  friendships: [(Text, Text)],
+  loners: [Text] = [],
+  outdated: [Text] = [],
+  name: Str = "town",
+) {
+  ids = Set.of(friendships.map(pair => pair.0) + friendships.map(pair => pair.1) + loners)
+  accounts =
+    ids.map(id => NewAccount { id, app_version: if outdated.has(id) { old_app } else { new_app } })
+  body = json.object().put("name", name).put("accounts", accounts).put("friendships", friendships)
+  expect manager().post("/graphs", body.finish()).status() == 201
+}
+
+// Every friendship among these accounts.
+fn all_friends(ids: [Text]) -> List<(Text, Text)> {
+  var friendships = List<(Text, Text)>()
+  for at, one in ids {
+    for other in ids[..at] { friendships.push((one, other)) }
   }
 
-  body = batch.put("accounts", accounts).put("friendships", friendships).finish()
-  expect manager().post("/graphs", body).status() == 201
+  friendships
+}
+
+// The ids a1, a2 and so on, for the letter a.
+fn circle(letter: Str, size: Size) -> List<Text> { List.filled_by(size, n => "{letter}{n + 1}") }
+
+// Five circles of four, a to e, in which everyone knows everyone. Each circle's 4 also knows the
+// next one's 1. Circle e has the old app.
+fn load_circles() {
+  letters = ["a", "b", "c", "d", "e"]
+  within = letters.flat_map(letter => all_friends(circle(letter, 4)))
+  between = List.filled_by(5, at => ("{letters[at]}4", "{letters[(at + 1) % 5]}1"))
+  load_graph(within + between, outdated: circle("e", 4))
 }
 
 const polls = "/graphs/town/releases/polls"
@@ -135,7 +155,7 @@ fn listed(path: Str) -> List<Text> {
 
 test "a new release sets a whole circle aside, which could have had the feature" {
   with_server(() => {
-    load_town()
+    load_circles()
     expect release("polls").int_at("comparison") == 4
     aside = listed("{polls}/comparison")
     expect aside.size == 4 and aside.all(account => account[0] == aside[0][0] and account[0] != 'e')
@@ -155,7 +175,7 @@ test "the comparison group is a tenth of the accounts, unless a size is given" {
 
 test "a release that nobody can be set aside for is refused, unless it asks for no group" {
   with_server(() => {
-    load_town()
+    load_circles()
     new = `{"feature":"polls","target":4,"min_app_version":"9"`
     expect manager().post("/graphs/town/releases", new + "}").text_at("error")
       == "no_comparison_group"
@@ -168,7 +188,7 @@ test "a release that nobody can be set aside for is refused, unless it asks for 
 test "a graph can't be removed until its releases have been" {
   with_server(() => {
     expect release("polls").status() == 404
-    load_town()
+    load_circles()
     _ = release("polls")
     expect manager().get("/graphs/town/releases").text_at("releases.0.feature") == "polls"
     expect manager().delete("/graphs/town").text_at("error") == "in_use"
@@ -184,7 +204,7 @@ fn widen(target: Int, path: Str = polls) -> Reply {
 
 test "widening adds whole circles, and keeps everyone who had the feature" {
   with_server(() => {
-    load_town()
+    load_circles()
     expect release("polls", 4).int_at("audience") == 4
     first = listed("{polls}/audience")
     expect first.all(account => account[0] == first[0][0])
@@ -199,7 +219,7 @@ test "widening adds whole circles, and keeps everyone who had the feature" {
 
 test "widening passes over the comparison group, and old apps until they're updated" {
   with_server(() => {
-    load_town()
+    load_circles()
     expect release("polls", 20).int_at("audience") == 12
     aside = listed("{polls}/comparison")
     expect listed("{polls}/audience").all(account => not aside.has(account) and account[0] != 'e')
@@ -216,7 +236,7 @@ fn shrink(target: Int, path: Str = polls) -> Reply {
 
 test "shrinking withdraws whole clusters, newest first" {
   with_server(() => {
-    load_town()
+    load_circles()
     _ = release("polls", 4)
     first = listed("{polls}/audience")
     _ = widen(8)
@@ -237,7 +257,7 @@ const clash = "/graphs/town/incompatible/polls/events"
 
 test "a release keeps clear of an incompatible one's audience and comparison group" {
   with_server(() => {
-    load_town()
+    load_circles()
     expect manager().put(clash, "").status() == 204
     _ = release("polls", 4)
     expect release("events", 20).json_at("incompatible_with") == `["polls"]`
@@ -253,7 +273,7 @@ test "a release keeps clear of an incompatible one's audience and comparison gro
 
 test "two features can't be marked incompatible while someone holds both" {
   with_server(() => {
-    load_town()
+    load_circles()
     _ = release("polls", 12)
     _ = release("events", 4)
     expect manager().put(clash, "").text_at("error") == "held_together"
@@ -266,14 +286,14 @@ test "two features can't be marked incompatible while someone holds both" {
 
 test "a mark outlasts its releases, but not its graph" {
   with_server(() => {
-    load_town()
+    load_circles()
     _ = manager().put(clash, "")
     _ = release("polls")
     _ = manager().delete(polls)
     expect manager().get("/graphs/town/incompatible").body == `{"pairs":[["events","polls"]]}`
 
     _ = manager().delete("/graphs/town")
-    load_town()
+    load_circles()
     expect manager().get("/graphs/town/incompatible").body == `{"pairs":[]}`
   })
 }
@@ -286,11 +306,11 @@ fn access_of(account: Str) -> Text { app().get("{polls}/accounts/{account}").tex
 
 // Adds accounts who are friends with everyone in circles a to d.
 fn add_newcomers(names: [Str]) {
-  var batch = graphs.Batch {}
+  var batch = Batch {}
   for name in names {
-    batch.accounts.push(graphs.NewAccount { id: name, app_version: version.Version { major: 6 } })
-    for circle in ["a", "b", "c", "d"] {
-      for n in 1..=4 { batch.friendships.push((name, "{circle}{n}")) }
+    batch.accounts.push(NewAccount { id: name, app_version: Version { major: 6 } })
+    for letter in ["a", "b", "c", "d"] {
+      for friend in circle(letter, 4) { batch.friendships.push((name, friend)) }
     }
   }
 
@@ -299,7 +319,7 @@ fn add_newcomers(names: [Str]) {
 
 test "an invited friend joins the inviter's cluster, and is withdrawn with it" {
   with_server(() => {
-    load_town()
+    load_circles()
     _ = release("polls", 4, `,"limit":12`)
     oldest = listed("{polls}/audience")
     _ = widen(8)
@@ -318,7 +338,7 @@ test "an invited friend joins the inviter's cluster, and is withdrawn with it" {
 
 test "an invitation never gets anyone in from the comparison group" {
   with_server(() => {
-    load_town()
+    load_circles()
     _ = release("polls", 0, `,"limit":20`)
     add_newcomers(["zoe"])
     expect widen(13).int_at("release.audience") == 13
@@ -331,7 +351,7 @@ test "an invitation never gets anyone in from the comparison group" {
 
 test "an invitation needs a tester, their friend, a new enough app and no clash" {
   with_server(() => {
-    load_town()
+    load_circles()
     _ = release("polls", 12, `,"limit":20`)
     tester = listed("{polls}/audience")[0]
     add_newcomers(["yan", "zoe"])
@@ -355,7 +375,7 @@ test "an invitation needs a tester, their friend, a new enough app and no clash"
 // `simulate` runs this many times, with the server's tasks in different orders.
 test "when three invitations race for the last place, one gets it" {
   with_server(() => {
-    load_town()
+    load_circles()
     _ = release("polls", 4, `,"limit":5`)
     tester = listed("{polls}/audience")[0]
     guests = ["xi", "yan", "zoe"]
@@ -367,16 +387,6 @@ test "when three invitations race for the last place, one gets it" {
   })
 }
 
-// Loads the graph "town" with these friendships, whose accounts have app 5.10.
-fn load_friends(friendships: [(Text, Text)]) {
-  app_version = version.Version { major: 5, minor: 10 }
-  ids = Set.of(friendships.map(pair => pair.0) + friendships.map(pair => pair.1))
-  accounts = ids.keys().map(id => graphs.NewAccount { id, app_version })
-  batch =
-    json.object().put("name", "town").put("accounts", accounts).put("friendships", friendships)
-  expect manager().post("/graphs", batch.finish()).status() == 201
-}
-
 fn post_release(body: Str) -> Reply { manager().post("/graphs/town/releases", body) }
 
 // Has a tester in cluster 1 invite one of the ten who's outside the audience.
@@ -385,18 +395,13 @@ fn invite_another() -> Reply {
   testers = listed("{polls}/audience")
   clusters = List.filled_by(testers.size, at => audience.int_at("items.{at}.cluster"))
   inviter = testers[clusters.find(1) else panic("cluster 1 is in")]
-  outsiders = List.filled_by(10, n => "u{n}").filter(account => not testers.has(account))
+  outsiders = circle("u", 10).filter(account => not testers.has(account))
   invite(inviter, outsiders[0])
 }
 
 // Ten accounts are all friends. Polls has target 4 and limit 10, and two clusters of two.
 fn release_to_four_of_ten() {
-  var friendships = List<(Text, Text)>()
-  for one in 0..10 {
-    for other in 0..one { friendships.push(("u{one}", "u{other}")) }
-  }
-
-  load_friends(friendships)
+  load_graph(all_friends(circle("u", 10)))
   new = `{"feature":"polls","target":4,"limit":10,"cluster_size":2,"comparison_size":0}`
   expect post_release(new).int_at("clusters") == 2
 }
@@ -463,8 +468,8 @@ test "a shrink can't pass the old limit, or its own" {
 fn couples(count: Size) -> List<(Text, Text)> { List.filled_by(count, n => ("a{n}", "b{n}")) }
 
 // Adds accounts to the graph "town", or changes their app.
-fn set_apps(ids: [Text], app_version: version.Version) {
-  batch = graphs.Batch { accounts: ids.map(id => graphs.NewAccount { id, app_version }) }
+fn set_apps(ids: [Text], app_version: Version) {
+  batch = Batch { accounts: ids.map(id => NewAccount { id, app_version }) }
   expect manager().patch("/graphs/town", json.encode(batch)).status() == 200
 }
 
@@ -476,16 +481,14 @@ fn started_with(reply: Reply) -> (Int, Int) {
 
 test "accounts with no friend don't make the default comparison group larger" {
   with_server(() => {
-    load_friends(couples(4))
-    set_apps(List.filled_by(92, n => "loner{n}"), version.Version { major: 5, minor: 10 })
+    load_graph(couples(4), loners: List.filled_by(92, n => "loner{n}"))
     expect started_with(post_release(`{"feature":"polls","target":6}`)) == (2, 6)
   })
 }
 
 test "nor do those whose only friend has too old an app" {
   with_server(() => {
-    load_friends(couples(50))
-    set_apps(List.filled_by(30, n => "b{n}"), version.Version { major: 5, minor: 9 })
+    load_graph(couples(50), outdated: List.filled_by(30, n => "b{n}"))
     new = `{"feature":"polls","target":100,"min_app_version":"5.10"}`
     expect started_with(post_release(new)) == (4, 36)
   })
@@ -493,7 +496,7 @@ test "nor do those whose only friend has too old an app" {
 
 test "a release is refused if the default comparison group would leave it no testers" {
   with_server(() => {
-    load_friends([("ann", "bo")])
+    load_graph([("ann", "bo")])
     refused = post_release(`{"feature":"polls","target":2}`)
     expect refused.status() == 409 and refused.text_at("error") == "no_testers"
     expect refused.text_at("message").contains("comparison_size")
@@ -527,7 +530,7 @@ const albums_clash = "/graphs/town/incompatible/polls/albums"
 
 // Ann and Bo test events and albums, and are the comparison group of polls. The marks come last.
 fn mark_late() {
-  load_friends([("ann", "bo")])
+  load_graph([("ann", "bo")])
   _ = post_release(`{"feature":"events","target":2,"comparison_size":0}`)
   _ = post_release(`{"feature":"albums","target":2,"comparison_size":0}`)
   made = post_release(`{"feature":"polls","target":0,"comparison_size":2}`)
@@ -567,7 +570,7 @@ test "that goes by today's marks and audiences, and not by read-only access" {
 
 test "nor does being in the other release's comparison group count" {
   with_server(() => {
-    load_friends([("ann", "bo")])
+    load_graph([("ann", "bo")])
     _ = post_release(`{"feature":"polls","target":0}`)
     _ = post_release(`{"feature":"events","target":0}`)
     expect manager().put(clash, "").status() == 204
@@ -577,14 +580,14 @@ test "nor does being in the other release's comparison group count" {
 
 test "after a late mark, nobody in one comparison group is newly given the other feature" {
   with_server(() => {
-    load_friends([("ann", "bo")])
+    load_graph([("ann", "bo")])
     _ = post_release(`{"feature":"polls","target":0,"comparison_size":2}`)
     _ = post_release(`{"feature":"events","target":2,"limit":9,"comparison_size":0}`)
     expect manager().put(clash, "").status() == 204
 
     // Ann and Bo lose events, and Cy and Di get it.
     _ = manager().post("{events}/shrink", `{"target":0,"limit":9}`)
-    set_apps(["cy", "di"], version.Version { major: 6 })
+    set_apps(["cy", "di"], Version { major: 6 })
     _ = manager().patch("/graphs/town", `{"friendships":[["ann","cy"],["cy","di"]]}`)
     expect widen(4, events).status() == 200 and listed("{events}/audience") == ["cy", "di"]
     expect invite("cy", "ann", events).text_at("error") == "in_clashing_trial"
@@ -600,7 +603,7 @@ fn make(account: Str, thing: Str) -> Reply {
 
 test "someone who loses the feature can read what they made, until it's deleted" {
   with_server(() => {
-    load_town()
+    load_circles()
     _ = release("polls", 4)
     testers = listed("{polls}/audience")
     expect make("e1", "lunch").text_at("error") == "not_a_tester"
@@ -618,7 +621,7 @@ test "someone who loses the feature can read what they made, until it's deleted"
 
 test "removing a release ends read-only access only if the manager says so" {
   with_server(() => {
-    load_town()
+    load_circles()
     _ = release("polls", 4)
     maker = listed("{polls}/audience")[0]
     _ = make(maker, "lunch")
@@ -632,7 +635,7 @@ test "removing a release ends read-only access only if the manager says so" {
 
 test "a release shows how many friendships cross its edge" {
   with_server(() => {
-    load_town()
+    load_circles()
     expect release("polls", 4).int_at("friendships.crossing") == 2
 
     // The seed sets circle b aside. Circles c and d are friends, and each has a way out. So has a.
@@ -645,7 +648,7 @@ test "a release shows how many friendships cross its edge" {
 
 test "a preview shows who would be left with read-only access, and changes nothing" {
   with_server(() => {
-    load_town()
+    load_circles()
     _ = release("polls", 4)
     stays = listed("{polls}/audience")[0]
     proposed = manager().get("{polls}/widen/preview?target=12")
@@ -673,7 +676,7 @@ test "a preview shows who would be left with read-only access, and changes nothi
 // full disk or a failed sync, at each write and sync in turn.
 test "whatever fails, a shrink happens wholly or not at all, and is kept once it's acknowledged" {
   with_server(() => {
-    load_town()
+    load_circles()
     _ = release("polls", 12)
     reply = simulate(() => shrink(4))
     saved = manager().get(polls)
@@ -685,7 +688,7 @@ test "whatever fails, a shrink happens wholly or not at all, and is kept once it
 
 test "when two releases widen while they're marked incompatible, nobody gets both" {
   with_server(() => {
-    load_town()
+    load_circles()
     _ = release("polls")
     _ = release("events")
     replies = simulate(only: [], () => tasks.map_index(3, turn => match turn {
@@ -718,19 +721,11 @@ test "a seed picks the people that it always has" {
   })
 }
 
-// Loads the graph "town" with four separate triangles of friends, a to d, and two accounts with no
-// friend: solo, and old, who has app 5.9.
+// Four separate triangles of friends, a to d, and two accounts with no friend: solo, and old, who
+// has the old app.
 fn load_triangles() {
-  var friendships = List<(Text, Text)>()
-  for name in ["a", "b", "c", "d"] {
-    for (one, other) in [(1, 2), (1, 3), (2, 3)] {
-      friendships.push(("{name}{one}", "{name}{other}"))
-    }
-  }
-
-  load_friends(friendships)
-  set_apps(["solo"], version.Version { major: 5, minor: 10 })
-  set_apps(["old"], version.Version { major: 5, minor: 9 })
+  friendships = ["a", "b", "c", "d"].flat_map(letter => all_friends(circle(letter, 3)))
+  load_graph(friendships, loners: ["solo", "old"], outdated: ["old"])
 }
 
 fn volunteer(account: Str, path: Str = polls) -> Reply {
@@ -800,24 +795,24 @@ test "a widening starts from the earliest volunteers, who bring their friends" {
 
 test "a volunteer's status is the first that applies" {
   with_server(() => {
-    load_friends([("ann", "bo")])
+    load_graph([("ann", "bo")])
     _ = post_release(`{"feature":"events","target":2,"comparison_size":0}`)
     _ = post_release(`{"feature":"polls","target":0,"min_app_version":"5.10"}`)
     _ = manager().put(clash, "")
     _ = volunteer("ann")
     _ = volunteer("ann", events)
-    set_apps(["ann"], version.Version { major: 1 })
+    set_apps(["ann"], Version { major: 1 })
     expect statuses() == ["ann in_comparison_group"] and statuses(events) == ["ann in"]
 
     _ = manager().delete(polls)
     _ = post_release(`{"feature":"polls","target":0,"min_app_version":"5.10","comparison_size":0}`)
     _ = volunteer("ann")
     expect statuses() == ["ann app_too_old"]
-    set_apps(["ann"], version.Version { major: 6 })
+    set_apps(["ann"], Version { major: 6 })
     expect statuses() == ["ann in_clashing_trial"]
     _ = manager().delete(clash)
     expect statuses() == ["ann waiting"]
-    set_apps(["bo"], version.Version { major: 1 })
+    set_apps(["bo"], Version { major: 1 })
     expect statuses() == ["ann no_friend"]
   })
 }
@@ -954,7 +949,7 @@ test "an opt-out keeps someone out through a batch and a restart, until they opt
     expect manager().get("/graphs/town/releases/albums").status() == 404
     expect widen(14).int_at("release.audience") == 11
 
-    set_apps(["a1"], version.Version { major: 6 })
+    set_apps(["a1"], Version { major: 6 })
     kill()
     start([])
     expect manager().get("/graphs/town/accounts").json_at("items.0")
@@ -970,10 +965,10 @@ test "an opt-out keeps someone out through a batch and a restart, until they opt
 
 test "an invitation is refused as opted out after the inviter is checked, and before the guest is" {
   with_server(() => {
-    load_friends([("ann", "bo"), ("bo", "cy"), ("cy", "di")])
+    load_graph([("ann", "bo"), ("bo", "cy"), ("cy", "di")])
     _ = release_to("polls", 2, ["ann", "bo"], aside: 2)
     expect opt_out("cy").body == `{"left":[]}`
-    set_apps(["cy"], version.Version { major: 1 })
+    set_apps(["cy"], Version { major: 1 })
     expect invite("di", "cy").text_at("error") == "inviter_not_in"
     expect invite("ann", "cy").text_at("error") == "not_friends"
     expect invite("bo", "cy").text_at("error") == "opted_out"
@@ -982,7 +977,7 @@ test "an invitation is refused as opted out after the inviter is checked, and be
 
 test "a cluster stays when the friend who held it together opts out, and still leaves together" {
   with_server(() => {
-    load_friends([("ann", "bo"), ("bo", "cy")])
+    load_graph([("ann", "bo"), ("bo", "cy")])
     _ = release_to("polls", 2, ["ann"], more: `,"limit":3`)
     expect listed("{polls}/audience") == ["ann", "bo"]
     expect invite("bo", "cy").status() == 201
@@ -1000,7 +995,7 @@ test "a cluster stays when the friend who held it together opts out, and still l
 
 test "someone who opts out stays in a comparison group, but joins no new one" {
   with_server(() => {
-    load_friends([("ann", "bo")])
+    load_graph([("ann", "bo")])
     _ = release_to("polls", 0, [], aside: 2)
     expect opt_out("ann").body == `{"left":[]}`
     expect listed("{polls}/comparison") == ["ann", "bo"]
@@ -1015,7 +1010,7 @@ test "someone who opts out stays in a comparison group, but joins no new one" {
 
 test "an opt-out is for one graph, and ends when that's removed" {
   with_server(() => {
-    load_friends([("ann", "bo")])
+    load_graph([("ann", "bo")])
     _ = manager().post("/graphs", trio)
     _ = manager()
       .post("/graphs/trio/releases", `{"feature":"polls","target":3,"comparison_size":0}`)
@@ -1025,7 +1020,7 @@ test "an opt-out is for one graph, and ends when that's removed" {
 
     expect manager().delete("/graphs/town?forget_opt_outs=true").status() == 204
     expect opt_out("ann").status() == 404
-    load_friends([("ann", "bo")])
+    load_graph([("ann", "bo")])
     expect release_to("polls", 2, ["ann"]).int_at("audience") == 2
   })
 }
@@ -1079,14 +1074,7 @@ test "whatever fails, an opt-out happens wholly or not at all, and is kept once 
 
 // Ann, Bo and Cy are all friends, Dee's only friend is Cy, and Eve has none.
 fn load_five(name: Str = "town") {
-  app_version = version.Version { major: 5, minor: 10 }
-  ids: List<Text> = ["ann", "bo", "cy", "dee", "eve"]
-  friendships: List<(Text, Text)> = [("ann", "bo"), ("ann", "cy"), ("bo", "cy"), ("cy", "dee")]
-  batch = json.object()
-    .put("name", name)
-    .put("accounts", ids.map(id => graphs.NewAccount { id, app_version }))
-    .put("friendships", friendships)
-  expect manager().post("/graphs", batch.finish()).status() == 201
+  load_graph(all_friends(["ann", "bo", "cy"]) + [("cy", "dee")], loners: ["eve"], name: name)
 }
 
 fn remove_account(account: Str) -> Reply { manager().delete("/graphs/town/accounts/{account}") }
@@ -1179,7 +1167,7 @@ test "a removed account leaves the volunteers and a release's counts, and is the
 }
 
 fn load_ann_again_and_widen() {
-  set_apps(["ann"], version.Version { major: 5, minor: 10 })
+  set_apps(["ann"], new_app)
   expect access_of("ann") == "none" and listed("{polls}/volunteers") == ["dee", "eve", "bo"]
   expect granted(widen(5)) == [["bo"]]
 }
@@ -1219,7 +1207,7 @@ test "an account can't be removed while it holds a feature or has a thing" {
 
 test "nor while it's in a comparison group, which lasts as long as its release" {
   with_server(() => {
-    load_friends([("ann", "bo")])
+    load_graph([("ann", "bo")])
     _ = release_to("events", 0, ["ann"])
     _ = release_to("polls", 0, [], aside: 2)
     expect why_kept("ann") == "That account is in a release's comparison group."
@@ -1239,7 +1227,7 @@ fn in_the_way(account: Str) -> Text {
 
 test "that refusal names each release where the account is a tester, has a thing or is set aside" {
   with_server(() => {
-    load_friends([("ann", "bo")])
+    load_graph([("ann", "bo")])
     _ = release_to("polls", 0, [], aside: 2)
     for feature in ["events", "albums"] { _ = release_to(feature, 2, []) }
     _ = release_to("chat", 0, ["ann"])
@@ -1267,7 +1255,7 @@ test "that refusal names each release where the account is a tester, has a thing
 
 test "those releases are sorted, and are all in the account's own graph" {
   with_server(() => {
-    load_friends([("ann", "bo")])
+    load_graph([("ann", "bo")])
     _ = manager().post("/graphs", trio)
     _ = manager().post("/graphs/trio/releases", `{"feature":"b","target":3,"comparison_size":0}`)
     for feature in ["a.b", "aa", "a", "Z", "a-b", "9"] { _ = release_to(feature, 2, []) }
@@ -1306,7 +1294,7 @@ test "a removed account's opt-out still goes with its graph" {
 
 test "a graph with an opt-out isn't removed unasked, and its releases are in the way first" {
   with_server(() => {
-    load_friends([("ann", "bo")])
+    load_graph([("ann", "bo")])
     _ = release_to("polls", 0, [])
     _ = opt_out("ann")
     expect manager().delete("/graphs/town").text_at("error") == "in_use"
@@ -1325,7 +1313,7 @@ test "a graph with an opt-out isn't removed unasked, and its releases are in the
 
 test "asking to forget opt-outs doesn't remove a graph that has releases" {
   with_server(() => {
-    load_friends([("ann", "bo")])
+    load_graph([("ann", "bo")])
     _ = release_to("polls", 0, [])
     _ = opt_out("ann")
     refused = manager().delete("/graphs/town?forget_opt_outs=true")
@@ -1335,7 +1323,7 @@ test "asking to forget opt-outs doesn't remove a graph that has releases" {
 
 test "a removed account's opt-out keeps just its own graph, until a manager asks to forget it" {
   with_server(() => {
-    load_friends([("ann", "bo")])
+    load_graph([("ann", "bo")])
     _ = manager().post("/graphs", trio)
     _ = opt_out("ann")
     expect remove_account("ann").status() == 204
@@ -1346,14 +1334,14 @@ test "a removed account's opt-out keeps just its own graph, until a manager asks
     expect manager().delete("/graphs/town").text_at("error") == "has_opt_outs"
     expect manager().delete("/graphs/trio").status() == 204
     expect manager().delete("/graphs/town?forget_opt_outs=true").status() == 204
-    load_friends([("ann", "bo")])
+    load_graph([("ann", "bo")])
     expect manager().get("/graphs/town/accounts").json_at("items.0.opted_out") == "false"
   })
 }
 
 test "when an opt-out races its graph's removal, just one of them is accepted" {
   with_server(() => {
-    load_friends([("ann", "bo")])
+    load_graph([("ann", "bo")])
     replies = simulate(only: [], () => tasks.map_index(2, turn => match turn {
       0 => opt_out("ann")
       else => manager().delete("/graphs/town")
@@ -1458,7 +1446,7 @@ test "a removal or a volunteer is refused for a query parameter that its own rou
     release_to_four_of_ten()
     _ = shrink(2)
     testers = listed("{polls}/audience")
-    outsider = List.filled_by(10, n => "u{n}").filter(account => not testers.has(account))[0]
+    outsider = circle("u", 10).filter(account => not testers.has(account))[0]
     expect unknown_name(remove_account("{outsider}?dry_run=true")) == "dry_run"
     expect counts() == (10, 45)
     expect unknown_name(volunteer("{outsider}?x=1")) == "x" and statuses().is_empty()
