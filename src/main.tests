@@ -1,5 +1,6 @@
 // These tests run the real server on a simulated network, disk and clock.
-import json
+import format
+import json { Json }
 import tasks
 import server/access_test { Customer }
 import server/request_search
@@ -141,10 +142,46 @@ fn load_circles() {
 
 const polls = "/graphs/town/releases/polls"
 
-// Releases a feature to version 5.10, with one circle aside. `more` has any other JSON fields.
-fn release(feature: Str, target: Int = 0, more: Str = "") -> Reply {
-  terms = `","min_app_version":"5.10","comparison_size":4,"seed":1,"target":` + "{target}"
-  manager().post("/graphs/town/releases", `{"feature":"` + feature + terms + more + "}")
+// What a manager may choose for a new release. A field that's left out isn't sent.
+data Choices {
+  min_app_version: Version? = none,
+  cluster_size: Int? = none,
+  comparison_size: Int? = none,
+  seed: Int? = none,
+}
+
+const nobody_aside = Choices { min_app_version: new_app, comparison_size: 0 }
+const pair_aside = Choices { min_app_version: new_app, comparison_size: 2 }
+
+// After `load_circles`, this sets circle b aside.
+const circle_aside = Choices { min_app_version: new_app, comparison_size: 4, seed: 1 }
+
+data NewRelease is Json {
+  feature: Text,
+  target: Int,
+  limit: Int?,
+  volunteers: List<Text>?,
+  choices: format.Flat<Choices>,
+}
+
+fn release(
+  feature: Str,
+  target: Int,
+  choices: Choices = Choices {},
+  limit: Int? = none,
+  volunteers: [Str] = [],
+  graph: Str = "town",
+) -> Reply {
+  named = if volunteers.is_empty() { none } else { some(volunteers.map(account => "{account}")) }
+  new = NewRelease {
+    feature,
+    target,
+    limit,
+    volunteers: named,
+    choices: format.Flat { value: choices },
+  }
+
+  manager().post("/graphs/{graph}/releases", json.encode(new))
 }
 
 // The accounts in one of a release's lists.
@@ -156,40 +193,35 @@ fn listed(path: Str) -> List<Text> {
 test "a new release sets a whole circle aside, which could have had the feature" {
   with_server(() => {
     load_circles()
-    expect release("polls").int_at("comparison") == 4
+    expect release("polls", 0, circle_aside).int_at("comparison") == 4
     aside = listed("{polls}/comparison")
     expect aside.size == 4 and aside.all(account => account[0] == aside[0][0] and account[0] != 'e')
-    expect release("polls").text_at("error") == "name_taken"
+    expect release("polls", 0, circle_aside).text_at("error") == "name_taken"
   })
 }
 
 test "the comparison group is a tenth of the accounts, unless a size is given" {
   with_server(() => {
     _ = manager().post("/graphs", `{"name":"city","made_up":{"accounts":200}}`)
-    expect manager()
-        .post("/graphs/city/releases", `{"feature":"polls","target":0}`)
-        .int_at("comparison")
-      == 20
+    expect release("polls", 0, graph: "city").int_at("comparison") == 20
   })
 }
 
 test "a release that nobody can be set aside for is refused, unless it asks for no group" {
   with_server(() => {
     load_circles()
-    new = `{"feature":"polls","target":4,"min_app_version":"9"`
-    expect manager().post("/graphs/town/releases", new + "}").text_at("error")
-      == "no_comparison_group"
-    expect manager().post("/graphs/town/releases", new + `,"comparison_size":1}`).status() == 400
-    expect manager().post("/graphs/town/releases", new + `,"comparison_size":0}`).int_at("audience")
-      == 0
+    too_new = Choices { min_app_version: Version { major: 9 } }
+    expect release("polls", 4, too_new).text_at("error") == "no_comparison_group"
+    expect release("polls", 4, Choices { ..too_new, comparison_size: 1 }).status() == 400
+    expect release("polls", 4, Choices { ..too_new, comparison_size: 0 }).int_at("audience") == 0
   })
 }
 
 test "a graph can't be removed until its releases have been" {
   with_server(() => {
-    expect release("polls").status() == 404
+    expect release("polls", 0, circle_aside).status() == 404
     load_circles()
-    _ = release("polls")
+    _ = release("polls", 0, circle_aside)
     expect manager().get("/graphs/town/releases").text_at("releases.0.feature") == "polls"
     expect manager().delete("/graphs/town").text_at("error") == "in_use"
     expect manager().delete(polls).status() == 204
@@ -205,7 +237,7 @@ fn widen(target: Int, path: Str = polls) -> Reply {
 test "widening adds whole circles, and keeps everyone who had the feature" {
   with_server(() => {
     load_circles()
-    expect release("polls", 4).int_at("audience") == 4
+    expect release("polls", 4, circle_aside).int_at("audience") == 4
     first = listed("{polls}/audience")
     expect first.all(account => account[0] == first[0][0])
 
@@ -220,7 +252,7 @@ test "widening adds whole circles, and keeps everyone who had the feature" {
 test "widening passes over the comparison group, and old apps until they're updated" {
   with_server(() => {
     load_circles()
-    expect release("polls", 20).int_at("audience") == 12
+    expect release("polls", 20, circle_aside).int_at("audience") == 12
     aside = listed("{polls}/comparison")
     expect listed("{polls}/audience").all(account => not aside.has(account) and account[0] != 'e')
 
@@ -237,7 +269,7 @@ fn shrink(target: Int, path: Str = polls) -> Reply {
 test "shrinking withdraws whole clusters, newest first" {
   with_server(() => {
     load_circles()
-    _ = release("polls", 4)
+    _ = release("polls", 4, circle_aside)
     first = listed("{polls}/audience")
     _ = widen(8)
     first_two = listed("{polls}/audience")
@@ -259,8 +291,8 @@ test "a release keeps clear of an incompatible one's audience and comparison gro
   with_server(() => {
     load_circles()
     expect manager().put(clash, "").status() == 204
-    _ = release("polls", 4)
-    expect release("events", 20).json_at("incompatible_with") == `["polls"]`
+    _ = release("polls", 4, circle_aside)
+    expect release("events", 20, circle_aside).json_at("incompatible_with") == `["polls"]`
     expect widen(20).int_at("release.audience") == 4
 
     groups = ["{polls}/audience", "{polls}/comparison", "{events}/audience", "{events}/comparison"]
@@ -274,8 +306,8 @@ test "a release keeps clear of an incompatible one's audience and comparison gro
 test "two features can't be marked incompatible while someone holds both" {
   with_server(() => {
     load_circles()
-    _ = release("polls", 12)
-    _ = release("events", 4)
+    _ = release("polls", 12, circle_aside)
+    _ = release("events", 4, circle_aside)
     expect manager().put(clash, "").text_at("error") == "held_together"
     expect manager().put("/graphs/town/incompatible/polls/polls", "").status() == 400
 
@@ -288,7 +320,7 @@ test "a mark outlasts its releases, but not its graph" {
   with_server(() => {
     load_circles()
     _ = manager().put(clash, "")
-    _ = release("polls")
+    _ = release("polls", 0, circle_aside)
     _ = manager().delete(polls)
     expect manager().get("/graphs/town/incompatible").body == `{"pairs":[["events","polls"]]}`
 
@@ -320,7 +352,7 @@ fn add_newcomers(names: [Str]) {
 test "an invited friend joins the inviter's cluster, and is withdrawn with it" {
   with_server(() => {
     load_circles()
-    _ = release("polls", 4, `,"limit":12`)
+    _ = release("polls", 4, circle_aside, limit: 12)
     oldest = listed("{polls}/audience")
     _ = widen(8)
     newest = listed("{polls}/audience").filter(account => not oldest.has(account))
@@ -339,7 +371,7 @@ test "an invited friend joins the inviter's cluster, and is withdrawn with it" {
 test "an invitation never gets anyone in from the comparison group" {
   with_server(() => {
     load_circles()
-    _ = release("polls", 0, `,"limit":20`)
+    _ = release("polls", 0, circle_aside, limit: 20)
     add_newcomers(["zoe"])
     expect widen(13).int_at("release.audience") == 13
     for account in listed("{polls}/comparison") {
@@ -352,7 +384,7 @@ test "an invitation never gets anyone in from the comparison group" {
 test "an invitation needs a tester, their friend, a new enough app and no clash" {
   with_server(() => {
     load_circles()
-    _ = release("polls", 12, `,"limit":20`)
+    _ = release("polls", 12, circle_aside, limit: 20)
     tester = listed("{polls}/audience")[0]
     add_newcomers(["yan", "zoe"])
     expect invite("yan", tester).text_at("error") == "inviter_not_in"
@@ -366,8 +398,7 @@ test "an invitation needs a tester, their friend, a new enough app and no clash"
     expect invite("zoe", "e2").text_at("error") == "app_too_old"
 
     _ = manager().put(clash, "")
-    _ = manager()
-      .post("/graphs/town/releases", `{"feature":"events","target":9,"comparison_size":0}`)
+    _ = release("events", 9, Choices { comparison_size: 0 })
     expect invite(tester, "yan").text_at("error") == "in_clashing_trial"
   })
 }
@@ -376,7 +407,7 @@ test "an invitation needs a tester, their friend, a new enough app and no clash"
 test "when three invitations race for the last place, one gets it" {
   with_server(() => {
     load_circles()
-    _ = release("polls", 4, `,"limit":5`)
+    _ = release("polls", 4, circle_aside, limit: 5)
     tester = listed("{polls}/audience")[0]
     guests = ["xi", "yan", "zoe"]
     add_newcomers(guests)
@@ -386,8 +417,6 @@ test "when three invitations race for the last place, one gets it" {
     expect manager().get(polls).int_at("audience") == 5
   })
 }
-
-fn post_release(body: Str) -> Reply { manager().post("/graphs/town/releases", body) }
 
 // Has a tester in cluster 1 invite one of the ten who's outside the audience.
 fn invite_another() -> Reply {
@@ -402,8 +431,8 @@ fn invite_another() -> Reply {
 // Ten accounts are all friends. Polls has target 4 and limit 10, and two clusters of two.
 fn release_to_four_of_ten() {
   load_graph(all_friends(circle("u", 10)))
-  new = `{"feature":"polls","target":4,"limit":10,"cluster_size":2,"comparison_size":0}`
-  expect post_release(new).int_at("clusters") == 2
+  in_pairs = Choices { ..nobody_aside, cluster_size: 2 }
+  expect release("polls", 4, in_pairs, limit: 10).int_at("clusters") == 2
 }
 
 // The first of those clusters then invites four more.
@@ -482,35 +511,30 @@ fn started_with(reply: Reply) -> (Int, Int) {
 test "accounts with no friend don't make the default comparison group larger" {
   with_server(() => {
     load_graph(couples(4), loners: List.filled_by(92, n => "loner{n}"))
-    expect started_with(post_release(`{"feature":"polls","target":6}`)) == (2, 6)
+    expect started_with(release("polls", 6)) == (2, 6)
   })
 }
 
 test "nor do those whose only friend has too old an app" {
   with_server(() => {
     load_graph(couples(50), outdated: List.filled_by(30, n => "b{n}"))
-    new = `{"feature":"polls","target":100,"min_app_version":"5.10"}`
-    expect started_with(post_release(new)) == (4, 36)
+    expect started_with(release("polls", 100, Choices { min_app_version: new_app })) == (4, 36)
   })
 }
 
 test "a release is refused if the default comparison group would leave it no testers" {
   with_server(() => {
     load_graph([("ann", "bo")])
-    refused = post_release(`{"feature":"polls","target":2}`)
+    refused = release("polls", 2)
     expect refused.status() == 409 and refused.text_at("error") == "no_testers"
     expect refused.text_at("message").contains("comparison_size")
     expect manager().get("/graphs/town/releases").body == `{"releases":[]}`
-    expect post_release(`{"feature":"polls","target":2,"limit":1}`).status() == 400
+    expect release("polls", 2, limit: 1).status() == 400
 
-    for (new, sizes) in [
-      (`{"feature":"polls","target":2,"comparison_size":0}`, (0, 2)),
-      (`{"feature":"events","target":0}`, (2, 0)),
-      (`{"feature":"chat","target":1}`, (2, 0)),
-      (`{"feature":"albums","target":2,"comparison_size":2}`, (2, 0)),
-    ] {
-      expect started_with(post_release(new)) == sizes
-    }
+    expect started_with(release("polls", 2, nobody_aside)) == (0, 2)
+    expect started_with(release("events", 0)) == (2, 0)
+    expect started_with(release("chat", 1)) == (2, 0)
+    expect started_with(release("albums", 2, pair_aside)) == (2, 0)
   })
 }
 
@@ -531,9 +555,9 @@ const albums_clash = "/graphs/town/incompatible/polls/albums"
 // Ann and Bo test events and albums, and are the comparison group of polls. The marks come last.
 fn mark_late() {
   load_graph([("ann", "bo")])
-  _ = post_release(`{"feature":"events","target":2,"comparison_size":0}`)
-  _ = post_release(`{"feature":"albums","target":2,"comparison_size":0}`)
-  made = post_release(`{"feature":"polls","target":0,"comparison_size":2}`)
+  _ = release("events", 2, nobody_aside)
+  _ = release("albums", 2, nobody_aside)
+  made = release("polls", 0, pair_aside)
   expect made.int_at("comparison_with_incompatible") == 0 and spoiled(polls) == (0, ["[]", "[]"])
   for path in [clash, albums_clash] { expect manager().put(path, "").status() == 204 }
 }
@@ -571,8 +595,8 @@ test "that goes by today's marks and audiences, and not by read-only access" {
 test "nor does being in the other release's comparison group count" {
   with_server(() => {
     load_graph([("ann", "bo")])
-    _ = post_release(`{"feature":"polls","target":0}`)
-    _ = post_release(`{"feature":"events","target":0}`)
+    _ = release("polls", 0)
+    _ = release("events", 0)
     expect manager().put(clash, "").status() == 204
     expect spoiled(each(polls, events)) == (0, ["[]", "[]"])
   })
@@ -581,8 +605,8 @@ test "nor does being in the other release's comparison group count" {
 test "after a late mark, nobody in one comparison group is newly given the other feature" {
   with_server(() => {
     load_graph([("ann", "bo")])
-    _ = post_release(`{"feature":"polls","target":0,"comparison_size":2}`)
-    _ = post_release(`{"feature":"events","target":2,"limit":9,"comparison_size":0}`)
+    _ = release("polls", 0, pair_aside)
+    _ = release("events", 2, nobody_aside, limit: 9)
     expect manager().put(clash, "").status() == 204
 
     // Ann and Bo lose events, and Cy and Di get it.
@@ -604,7 +628,7 @@ fn make(account: Str, thing: Str) -> Reply {
 test "someone who loses the feature can read what they made, until it's deleted" {
   with_server(() => {
     load_circles()
-    _ = release("polls", 4)
+    _ = release("polls", 4, circle_aside)
     testers = listed("{polls}/audience")
     expect make("e1", "lunch").text_at("error") == "not_a_tester"
     for _ in 0..2 { expect make(testers[0], "lunch").status() == 204 }
@@ -622,13 +646,13 @@ test "someone who loses the feature can read what they made, until it's deleted"
 test "removing a release ends read-only access only if the manager says so" {
   with_server(() => {
     load_circles()
-    _ = release("polls", 4)
+    _ = release("polls", 4, circle_aside)
     maker = listed("{polls}/audience")[0]
     _ = make(maker, "lunch")
     _ = shrink(0)
     expect manager().delete(polls).text_at("error") == "has_things"
     expect manager().delete("{polls}?forget_things=true").status() == 204
-    _ = release("polls")
+    _ = release("polls", 0, circle_aside)
     expect access_of(maker) == "none"
   })
 }
@@ -636,7 +660,7 @@ test "removing a release ends read-only access only if the manager says so" {
 test "a release shows how many friendships cross its edge" {
   with_server(() => {
     load_circles()
-    expect release("polls", 4).int_at("friendships.crossing") == 2
+    expect release("polls", 4, circle_aside).int_at("friendships.crossing") == 2
 
     // The seed sets circle b aside. Circles c and d are friends, and each has a way out. So has a.
     expect widen(12).int_at("release.clusters") == 3
@@ -649,7 +673,7 @@ test "a release shows how many friendships cross its edge" {
 test "a preview shows who would be left with read-only access, and changes nothing" {
   with_server(() => {
     load_circles()
-    _ = release("polls", 4)
+    _ = release("polls", 4, circle_aside)
     stays = listed("{polls}/audience")[0]
     proposed = manager().get("{polls}/widen/preview?target=12")
     expect manager().get(polls).int_at("audience") == 4
@@ -677,7 +701,7 @@ test "a preview shows who would be left with read-only access, and changes nothi
 test "whatever fails, a shrink happens wholly or not at all, and is kept once it's acknowledged" {
   with_server(() => {
     load_circles()
-    _ = release("polls", 12)
+    _ = release("polls", 12, circle_aside)
     reply = simulate(() => shrink(4))
     saved = manager().get(polls)
     sizes = (saved.int_at("audience"), saved.int_at("limit"))
@@ -689,8 +713,8 @@ test "whatever fails, a shrink happens wholly or not at all, and is kept once it
 test "when two releases widen while they're marked incompatible, nobody gets both" {
   with_server(() => {
     load_circles()
-    _ = release("polls")
-    _ = release("events")
+    _ = release("polls", 0, circle_aside)
+    _ = release("events", 0, circle_aside)
     replies = simulate(only: [], () => tasks.map_index(3, turn => match turn {
       0 => widen(8)
       1 => widen(8, events)
@@ -708,9 +732,7 @@ test "a seed picks the people that it always has" {
   with_server(() => {
     recipe = `{"accounts":60,"seed":3,"app_versions":["5.9","5.10","5.10"]}`
     _ = manager().post("/graphs", `{"name":"town","made_up":` + recipe + "}")
-    _ = post_release(
-      `{"feature":"polls","target":7,"min_app_version":"5.10","cluster_size":4,"seed":7}`
-    )
+    _ = release("polls", 7, Choices { min_app_version: new_app, cluster_size: 4, seed: 7 })
     expect listed("{polls}/comparison") == ["user-36", "user-37", "user-38", "user-40"]
     expect listed("{polls}/audience")
       == ["user-11", "user-4", "user-42", "user-43", "user-44", "user-45", "user-5"]
@@ -753,9 +775,7 @@ test "volunteers are listed in the order that they came, until their release is 
   with_server(() => {
     load_triangles()
     expect volunteer("a1").status() == 404
-    new = `{"feature":"polls","target":0,"min_app_version":"5.10","comparison_size":0}`
-    _ = post_release(new)
-    _ = post_release(new.replace("polls", "events"))
+    for feature in ["polls", "events"] { _ = release(feature, 0, nobody_aside) }
     for account in ["solo", "c2", "old", "a1", "c2"] { expect volunteer(account).status() == 204 }
     expect volunteer("b1", events).status() == 204
     expect volunteer("nobody").status() == 404 and stand_down("nobody").status() == 404
@@ -770,7 +790,7 @@ test "volunteers are listed in the order that they came, until their release is 
 
     expect manager().delete(polls).status() == 204
     expect manager().get("{polls}/volunteers").status() == 404
-    _ = post_release(new)
+    _ = release("polls", 0, nobody_aside)
     expect statuses().is_empty() and statuses(events) == ["b1 waiting"]
   })
 }
@@ -785,7 +805,7 @@ fn granted(reply: Reply) -> List<List<Text>> {
 test "a widening starts from the earliest volunteers, who bring their friends" {
   with_server(() => {
     load_triangles()
-    _ = post_release(`{"feature":"polls","target":0,"min_app_version":"5.10","comparison_size":0}`)
+    _ = release("polls", 0, nobody_aside)
     for account in ["old", "solo", "d2", "d1", "b3"] { _ = volunteer(account) }
     expect manager().get(polls).int_at("audience") == 0
     expect granted(widen(6)) == [["d1", "d2", "d3"], ["b1", "b2", "b3"]]
@@ -796,8 +816,8 @@ test "a widening starts from the earliest volunteers, who bring their friends" {
 test "a volunteer's status is the first that applies" {
   with_server(() => {
     load_graph([("ann", "bo")])
-    _ = post_release(`{"feature":"events","target":2,"comparison_size":0}`)
-    _ = post_release(`{"feature":"polls","target":0,"min_app_version":"5.10"}`)
+    _ = release("events", 2, nobody_aside)
+    _ = release("polls", 0, Choices { min_app_version: new_app })
     _ = manager().put(clash, "")
     _ = volunteer("ann")
     _ = volunteer("ann", events)
@@ -805,7 +825,7 @@ test "a volunteer's status is the first that applies" {
     expect statuses() == ["ann in_comparison_group"] and statuses(events) == ["ann in"]
 
     _ = manager().delete(polls)
-    _ = post_release(`{"feature":"polls","target":0,"min_app_version":"5.10","comparison_size":0}`)
+    _ = release("polls", 0, nobody_aside)
     _ = volunteer("ann")
     expect statuses() == ["ann app_too_old"]
     set_apps(["ann"], Version { major: 6 })
@@ -817,21 +837,11 @@ test "a volunteer's status is the first that applies" {
   })
 }
 
-// Releases a feature to version 5.10. `more` has any other JSON fields.
-fn release_to(feature: Str, target: Int, named: [Str], aside: Int = 0, more: Str = "") -> Reply {
-  new = json.object()
-    .put("feature", feature)
-    .put("target", target)
-    .put("min_app_version", "5.10")
-    .put("comparison_size", aside)
-    .put("volunteers", named.map(account => "{account}"))
-  post_release(new.finish().trim_suffix("}") + more + "}")
-}
-
 fn release_to_nine_volunteers() {
   load_triangles()
   named = ["solo", "old", "c2", "a1", "c1", "b3", "a2", "b1", "c2"]
-  expect release_to("polls", 3, named, aside: 3, more: `,"seed":` + "{each(0..4)}").status() == 201
+  choices = Choices { min_app_version: new_app, comparison_size: 3, seed: each(0..4) }
+  expect release("polls", 3, choices, volunteers: named).status() == 201
 }
 
 test "a new release starts from its volunteers, and sets none of them aside" {
@@ -867,7 +877,7 @@ test "volunteers keep their places through a widening and a shrink" {
 test "a volunteer comes before the rest of a circle, unless there's no room for their friend" {
   with_server(() => {
     load_triangles()
-    _ = release_to("polls", 2, ["a1"], more: `,"seed":` + "{each(0..4)}")
+    _ = release("polls", 2, Choices { ..nobody_aside, seed: each(0..4) }, volunteers: ["a1"])
     first = listed("{polls}/audience")
     expect first == ["a1", "a2"] or first == ["a1", "a3"]
 
@@ -884,14 +894,14 @@ test "volunteering gets nobody into an incompatible trial" {
   with_server(() => {
     load_triangles()
     _ = manager().put(clash, "")
-    _ = release_to("events", 3, ["a1"])
-    _ = release_to("polls", 3, ["a1", "b1"])
+    _ = release("events", 3, nobody_aside, volunteers: ["a1"])
+    _ = release("polls", 3, nobody_aside, volunteers: ["a1", "b1"])
     expect listed("{polls}/audience") == ["b1", "b2", "b3"]
     expect statuses() == ["a1 in_clashing_trial", "b1 in"]
 
     _ = shrink(0)
     expect manager().delete(polls).status() == 204
-    expect post_release(`{"feature":"polls","target":3,"comparison_size":0}`).status() == 201
+    expect release("polls", 3, nobody_aside).status() == 201
     expect statuses().is_empty()
   })
 }
@@ -899,12 +909,14 @@ test "volunteering gets nobody into an incompatible trial" {
 test "a new release can name 500 volunteers, who have to be accounts of the graph" {
   with_server(() => {
     load_triangles()
-    unknown = release_to("polls", 3, ["a1", "nobody"])
+    unknown = release("polls", 3, nobody_aside, volunteers: ["a1", "nobody"])
     expect unknown.status() == 404 and unknown.text_at("field") == "volunteers[1]"
-    expect release_to("polls", 3, ["a1"; 501]).status() == 400
-    expect release_to("polls", 3, ["a".repeat(64)[..]; 2_000]).status() == 400
+    expect release("polls", 3, nobody_aside, volunteers: ["a1"; 501]).status() == 400
+    expect release("polls", 3, nobody_aside, volunteers: ["a".repeat(64)[..]; 2_000]).status()
+      == 400
     expect manager().get("/graphs/town/releases").body == `{"releases":[]}`
-    expect release_to("polls", 3, ["a1"; 500]).status() == 201 and statuses() == ["a1 in"]
+    expect release("polls", 3, nobody_aside, volunteers: ["a1"; 500]).status() == 201
+      and statuses() == ["a1 in"]
   })
 }
 
@@ -914,7 +926,10 @@ fn opt_in(account: Str) -> Reply { app().delete("/graphs/town/accounts/{account}
 // The a's and the b's have polls and events. Then a1 makes a poll, and opts out.
 fn opt_out_of_two() {
   load_triangles()
-  for feature in ["polls", "events"] { _ = release_to(feature, 6, ["a1", "b1"]) }
+  for feature in ["polls", "events"] {
+    _ = release(feature, 6, nobody_aside, volunteers: ["a1", "b1"])
+  }
+
   expect make("a1", "lunch").status() == 204
   reply = opt_out("a1")
   expect reply.status() == 200 and reply.body == `{"left":["events","polls"]}`
@@ -942,7 +957,11 @@ test "someone who opts out leaves every audience and list alone, and can read wh
 test "an opt-out keeps someone out through a batch and a restart, until they opt back in" {
   with_server(() => {
     opt_out_of_two()
-    for refused in [invite("a2", "a1"), volunteer("a1"), release_to("albums", 6, ["b1", "a1"])] {
+    for refused in [
+      invite("a2", "a1"),
+      volunteer("a1"),
+      release("albums", 6, nobody_aside, volunteers: ["b1", "a1"]),
+    ] {
       expect refused.status() == 409 and refused.text_at("error") == "opted_out"
     }
 
@@ -966,7 +985,7 @@ test "an opt-out keeps someone out through a batch and a restart, until they opt
 test "an invitation is refused as opted out after the inviter is checked, and before the guest is" {
   with_server(() => {
     load_graph([("ann", "bo"), ("bo", "cy"), ("cy", "di")])
-    _ = release_to("polls", 2, ["ann", "bo"], aside: 2)
+    _ = release("polls", 2, pair_aside, volunteers: ["ann", "bo"])
     expect opt_out("cy").body == `{"left":[]}`
     set_apps(["cy"], Version { major: 1 })
     expect invite("di", "cy").text_at("error") == "inviter_not_in"
@@ -978,7 +997,7 @@ test "an invitation is refused as opted out after the inviter is checked, and be
 test "a cluster stays when the friend who held it together opts out, and still leaves together" {
   with_server(() => {
     load_graph([("ann", "bo"), ("bo", "cy")])
-    _ = release_to("polls", 2, ["ann"], more: `,"limit":3`)
+    _ = release("polls", 2, nobody_aside, limit: 3, volunteers: ["ann"])
     expect listed("{polls}/audience") == ["ann", "bo"]
     expect invite("bo", "cy").status() == 201
     expect opt_out("bo").body == `{"left":["polls"]}`
@@ -996,15 +1015,15 @@ test "a cluster stays when the friend who held it together opts out, and still l
 test "someone who opts out stays in a comparison group, but joins no new one" {
   with_server(() => {
     load_graph([("ann", "bo")])
-    _ = release_to("polls", 0, [], aside: 2)
+    _ = release("polls", 0, pair_aside)
     expect opt_out("ann").body == `{"left":[]}`
     expect listed("{polls}/comparison") == ["ann", "bo"]
 
-    new = `{"feature":"events","target":0,"min_app_version":"5.10"}`
-    refused = post_release(new)
+    choices = Choices { min_app_version: new_app }
+    refused = release("events", 0, choices)
     expect refused.status() == 409 and refused.text_at("error") == "no_comparison_group"
     _ = opt_in("ann")
-    expect post_release(new).status() == 201
+    expect release("events", 0, choices).status() == 201
   })
 }
 
@@ -1012,8 +1031,7 @@ test "an opt-out is for one graph, and ends when that's removed" {
   with_server(() => {
     load_graph([("ann", "bo")])
     _ = manager().post("/graphs", trio)
-    _ = manager()
-      .post("/graphs/trio/releases", `{"feature":"polls","target":3,"comparison_size":0}`)
+    _ = release("polls", 3, Choices { comparison_size: 0 }, graph: "trio")
     expect opt_out("ann").body == `{"left":[]}`
     expect listed("/graphs/trio/releases/polls/audience") == ["ann", "bo", "cy"]
     expect manager().get("/graphs/trio/accounts").json_at("items.0.opted_out") == "false"
@@ -1021,14 +1039,14 @@ test "an opt-out is for one graph, and ends when that's removed" {
     expect manager().delete("/graphs/town?forget_opt_outs=true").status() == 204
     expect opt_out("ann").status() == 404
     load_graph([("ann", "bo")])
-    expect release_to("polls", 2, ["ann"]).int_at("audience") == 2
+    expect release("polls", 2, nobody_aside, volunteers: ["ann"]).int_at("audience") == 2
   })
 }
 
 test "an opt-out wins a race with a widening, an invitation and volunteering" {
   with_server(() => {
     load_triangles()
-    _ = release_to("polls", 2, ["a1"], more: `,"limit":14`)
+    _ = release("polls", 2, nobody_aside, limit: 14, volunteers: ["a1"])
     guest = if access_of("a2") == "full" { "a3" } else { "a2" }
     replies = simulate(only: [], () => tasks.map_index(4, turn => match turn {
       0 => opt_out(guest)
@@ -1049,7 +1067,7 @@ test "an opt-out wins a race with a widening, an invitation and volunteering" {
 test "those who volunteer at the same time each get one place, after those who were there" {
   with_server(() => {
     load_triangles()
-    _ = release_to("polls", 0, ["d1"])
+    _ = release("polls", 0, nobody_aside, volunteers: ["d1"])
     accounts = ["a1", "b1", "a1"]
     replies = simulate(only: [], () => tasks.map_index(3, at => volunteer(accounts[at])))
     expect replies.all(reply => reply.status() == 204)
@@ -1061,7 +1079,7 @@ test "those who volunteer at the same time each get one place, after those who w
 test "whatever fails, an opt-out happens wholly or not at all, and is kept once it's acknowledged" {
   with_server(() => {
     load_triangles()
-    for feature in ["polls", "events"] { _ = release_to(feature, 3, ["a1"]) }
+    for feature in ["polls", "events"] { _ = release(feature, 3, nobody_aside, volunteers: ["a1"]) }
     reply = simulate(() => opt_out("a1"))
     is_out = manager().get("/graphs/town/accounts").json_at("items.0.opted_out") == "true"
     expect is_out or reply.end is not :status(200)
@@ -1126,8 +1144,7 @@ test "only a manager removes an account, and only from the graph that's named" {
   with_server(() => {
     for name in ["town", "other"] {
       load_five(name)
-      new = `{"feature":"polls","target":0,"comparison_size":0,"volunteers":["bo"]}`
-      expect manager().post("/graphs/{name}/releases", new).status() == 201
+      expect release("polls", 0, nobody_aside, volunteers: ["bo"], graph: name).status() == 201
     }
 
     before = friend_lists()
@@ -1145,8 +1162,8 @@ test "only a manager removes an account, and only from the graph that's named" {
 // Cy and Dee have polls. Ann, who had volunteered for it, is then removed.
 fn remove_a_volunteer() {
   load_five()
-  new = `{"feature":"polls","target":2,"comparison_size":0,"volunteers":["dee","ann","eve","bo"]}`
-  made = post_release(new.replace("}", `,"seed":` + "{each(0..4)}}"))
+  choices = Choices { ..nobody_aside, seed: each(0..4) }
+  made = release("polls", 2, choices, volunteers: ["dee", "ann", "eve", "bo"])
   expect made.json_at("friendships") == `{"inside":1,"crossing":2,"crossing_to_comparison":0}`
   expect listed("{polls}/audience") == ["cy", "dee"]
   expect remove_account("ann").status() == 204
@@ -1208,8 +1225,8 @@ test "an account can't be removed while it holds a feature or has a thing" {
 test "nor while it's in a comparison group, which lasts as long as its release" {
   with_server(() => {
     load_graph([("ann", "bo")])
-    _ = release_to("events", 0, ["ann"])
-    _ = release_to("polls", 0, [], aside: 2)
+    _ = release("events", 0, nobody_aside, volunteers: ["ann"])
+    _ = release("polls", 0, pair_aside)
     expect why_kept("ann") == "That account is in a release's comparison group."
     expect listed("{polls}/comparison") == ["ann", "bo"] and statuses(events) == ["ann waiting"]
 
@@ -1228,9 +1245,9 @@ fn in_the_way(account: Str) -> Text {
 test "that refusal names each release where the account is a tester, has a thing or is set aside" {
   with_server(() => {
     load_graph([("ann", "bo")])
-    _ = release_to("polls", 0, [], aside: 2)
-    for feature in ["events", "albums"] { _ = release_to(feature, 2, []) }
-    _ = release_to("chat", 0, ["ann"])
+    _ = release("polls", 0, pair_aside)
+    for feature in ["events", "albums"] { _ = release(feature, 2, nobody_aside) }
+    _ = release("chat", 0, nobody_aside, volunteers: ["ann"])
     albums = "/graphs/town/releases/albums"
     for path in [events, albums] { _ = app().put("{path}/accounts/ann/things/lunch", "") }
     _ = shrink(0, albums)
@@ -1257,8 +1274,8 @@ test "those releases are sorted, and are all in the account's own graph" {
   with_server(() => {
     load_graph([("ann", "bo")])
     _ = manager().post("/graphs", trio)
-    _ = manager().post("/graphs/trio/releases", `{"feature":"b","target":3,"comparison_size":0}`)
-    for feature in ["a.b", "aa", "a", "Z", "a-b", "9"] { _ = release_to(feature, 2, []) }
+    _ = release("b", 3, Choices { comparison_size: 0 }, graph: "trio")
+    for feature in ["a.b", "aa", "a", "Z", "a-b", "9"] { _ = release(feature, 2, nobody_aside) }
     expect in_the_way("ann") == `["9","Z","a","a-b","a.b","aa"]`
   })
 }
@@ -1266,7 +1283,7 @@ test "those releases are sorted, and are all in the account's own graph" {
 test "an opt-out outlasts its account, and can't be ended until that's loaded again" {
   with_server(() => {
     load_five()
-    _ = release_to("polls", 2, ["dee"])
+    _ = release("polls", 2, nobody_aside, volunteers: ["dee"])
     expect opt_out("dee").body == `{"left":["polls"]}`
     expect remove_account("dee").status() == 204 and counts() == (4, 3)
     expect opt_out("dee").status() == 404 and opt_in("dee").status() == 404
@@ -1295,7 +1312,7 @@ test "a removed account's opt-out still goes with its graph" {
 test "a graph with an opt-out isn't removed unasked, and its releases are in the way first" {
   with_server(() => {
     load_graph([("ann", "bo")])
-    _ = release_to("polls", 0, [])
+    _ = release("polls", 0, nobody_aside)
     _ = opt_out("ann")
     expect manager().delete("/graphs/town").text_at("error") == "in_use"
     expect manager().delete(polls).status() == 204
@@ -1314,7 +1331,7 @@ test "a graph with an opt-out isn't removed unasked, and its releases are in the
 test "asking to forget opt-outs doesn't remove a graph that has releases" {
   with_server(() => {
     load_graph([("ann", "bo")])
-    _ = release_to("polls", 0, [])
+    _ = release("polls", 0, nobody_aside)
     _ = opt_out("ann")
     refused = manager().delete("/graphs/town?forget_opt_outs=true")
     expect refused.status() == 409 and refused.text_at("error") == "in_use"
@@ -1355,7 +1372,7 @@ test "when an opt-out races its graph's removal, just one of them is accepted" {
 test "a tester who opts out can be removed, and those they invited stay as they were" {
   with_server(() => {
     load_five()
-    _ = release_to("polls", 2, ["dee"], more: `,"limit":4`)
+    _ = release("polls", 2, nobody_aside, limit: 4, volunteers: ["dee"])
     expect invite("cy", "ann").status() == 201 and opt_out("cy").status() == 200
     expect remove_account("cy").status() == 204
     expect manager().get("{polls}/audience").json_at("items")
@@ -1368,7 +1385,7 @@ test "a tester who opts out can be removed, and those they invited stay as they 
         volunteer(name),
         stand_down(name),
         make(name, "lunch"),
-        release_to("events", 0, [name]),
+        release("events", 0, nobody_aside, volunteers: [name]),
       ] {
         expect reply.status() == 404
       }
@@ -1379,7 +1396,7 @@ test "a tester who opts out can be removed, and those they invited stay as they 
 test "when a removal races a widening, volunteering and a batch, it's whole or it's refused" {
   with_server(() => {
     load_five()
-    _ = release_to("polls", 0, [])
+    _ = release("polls", 0, nobody_aside)
     replies = simulate(only: [], () => tasks.map_index(4, turn => match turn {
       0 => remove_account("dee")
       1 => widen(5)
@@ -1409,7 +1426,7 @@ test "two friends can be removed at the same time, and each only once" {
 test "whatever fails, a removal happens wholly or not at all, and is kept once it's acknowledged" {
   with_server(() => {
     load_five()
-    _ = release_to("polls", 0, ["cy", "bo"])
+    _ = release("polls", 0, nobody_aside, volunteers: ["cy", "bo"])
     before = (counts(), friend_lists(), statuses())
     reply = simulate(() => remove_account("cy"))
     after = (counts(), friend_lists(), statuses())
@@ -1483,7 +1500,7 @@ const stray_queries: List<(Text, Text)> = [
 test "no write goes ahead with a query parameter that its route doesn't take" {
   with_server(() => {
     load_five()
-    _ = release_to("polls", 2, ["dee"], more: `,"limit":5`)
+    _ = release("polls", 2, nobody_aside, limit: 5, volunteers: ["dee"])
     before = scenarios.stored_rows()
     writes = scenarios.served_routes().filter(((method, _)) => method != "GET")
     expect writes.size >= 17
@@ -1522,14 +1539,17 @@ fn set_up_customer(name: Str) -> Customer {
   graph = "/graphs/{name}"
   trial = "{graph}/releases/polls"
   _ = manager().put("{graph}/incompatible/polls/events", "")
-  _ = manager().post(
-    "{graph}/releases",
-    `{"feature":"polls","target":2,"limit":12,"cluster_size":2,"comparison_size":2,"seed":1,`
-      + `"min_app_version":"1","volunteers":["user-2","user-4"]}`,
-  )
-  _ = manager().post("{graph}/releases", `{"feature":"events","target":0,"comparison_size":0}`)
+  choices = Choices {
+    min_app_version: Version { major: 1 },
+    cluster_size: 2,
+    comparison_size: 2,
+    seed: 1,
+  }
+
+  _ = release("polls", 2, choices, limit: 12, volunteers: ["user-2", "user-4"], graph: name)
+  _ = release("events", 0, Choices { comparison_size: 0 }, graph: name)
   _ = manager().delete("{graph}/releases/events?forget_things=true")
-  _ = manager().post("{graph}/releases", `{"feature":"events","target":0,"comparison_size":0}`)
+  _ = release("events", 0, Choices { comparison_size: 0 }, graph: name)
   _ = manager().get("{trial}/comparison")
   for account in ["user-3", "ann", "bo"] { _ = volunteer(account, trial) }
   _ = app().delete("{trial}/volunteers/ann")
