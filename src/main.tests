@@ -15,6 +15,11 @@ fn with_server(scenario: fn()) {
   scenarios.run(main, settings: settings, scenario)
 }
 
+fn restart() {
+  kill()
+  start([])
+}
+
 fn client(name: Str) -> TestClient {
   as_user(name).with_header("authorization", "Bearer {name}-token-0123456789")
 }
@@ -28,8 +33,7 @@ test "only a manager can make a graph, and it survives a crash" {
     expect client("stranger").post("/graphs", `{"name":"town"}`).status() == 401
     expect app().post("/graphs", `{"name":"town"}`).status() == 403
     expect manager().post("/graphs", `{"name":"town"}`).status() == 201
-    kill()
-    start([])
+    restart()
     expect manager().post("/graphs", `{"name":"town"}`).text_at("error") == "name_taken"
   })
 }
@@ -230,8 +234,10 @@ test "a graph can't be removed until its releases have been" {
   })
 }
 
-fn widen(target: Int, path: Str = polls) -> Reply {
-  manager().post("{path}/widen", json.object().put("target", target).finish())
+data NewGoal is Json { target: Int, limit: Int? }
+
+fn widen(target: Int, path: Str = polls, limit: Int? = none) -> Reply {
+  manager().post("{path}/widen", json.encode(NewGoal { target, limit }))
 }
 
 test "widening adds whole circles, and keeps everyone who had the feature" {
@@ -244,7 +250,7 @@ test "widening adds whole circles, and keeps everyone who had the feature" {
     expect widen(8).int_at("release.audience") == 8
     expect Set.of(listed("{polls}/audience")).has_all(Set.of(first))
     expect widen(7).text_at("error") == "not_wider"
-    expect manager().post("{polls}/widen", `{"target":9,"limit":8}`).text_at("field") == "limit"
+    expect widen(9, limit: 8).text_at("field") == "limit"
     expect manager().delete(polls).text_at("error") == "in_use"
   })
 }
@@ -262,8 +268,8 @@ test "widening passes over the comparison group, and old apps until they're upda
   })
 }
 
-fn shrink(target: Int, path: Str = polls) -> Reply {
-  manager().post("{path}/shrink", json.object().put("target", target).finish())
+fn shrink(target: Int, path: Str = polls, limit: Int? = none) -> Reply {
+  manager().post("{path}/shrink", json.encode(NewGoal { target, limit }))
 }
 
 test "shrinking withdraws whole clusters, newest first" {
@@ -285,12 +291,20 @@ test "shrinking withdraws whole clusters, newest first" {
 }
 
 const events = "/graphs/town/releases/events"
-const clash = "/graphs/town/incompatible/polls/events"
+const albums = "/graphs/town/releases/albums"
+
+fn mark(one: Str, other: Str, graph: Str = "town") -> Reply {
+  manager().put("/graphs/{graph}/incompatible/{one}/{other}", "")
+}
+
+fn unmark(one: Str, other: Str) -> Reply {
+  manager().delete("/graphs/town/incompatible/{one}/{other}")
+}
 
 test "a release keeps clear of an incompatible one's audience and comparison group" {
   with_server(() => {
     load_circles()
-    expect manager().put(clash, "").status() == 204
+    expect mark("polls", "events").status() == 204
     _ = release("polls", 4, circle_aside)
     expect release("events", 20, circle_aside).json_at("incompatible_with") == `["polls"]`
     expect widen(20).int_at("release.audience") == 4
@@ -298,7 +312,7 @@ test "a release keeps clear of an incompatible one's audience and comparison gro
     groups = ["{polls}/audience", "{polls}/comparison", "{events}/audience", "{events}/comparison"]
     expect Set.of(groups.flat_map(group => listed(group))).size == 16
 
-    expect manager().delete(clash).status() == 204
+    expect unmark("polls", "events").status() == 204
     expect widen(20).int_at("release.audience") == 12
   })
 }
@@ -308,18 +322,18 @@ test "two features can't be marked incompatible while someone holds both" {
     load_circles()
     _ = release("polls", 12, circle_aside)
     _ = release("events", 4, circle_aside)
-    expect manager().put(clash, "").text_at("error") == "held_together"
-    expect manager().put("/graphs/town/incompatible/polls/polls", "").status() == 400
+    expect mark("polls", "events").text_at("error") == "held_together"
+    expect mark("polls", "polls").status() == 400
 
     _ = shrink(0, events)
-    expect manager().put(clash, "").status() == 204
+    expect mark("polls", "events").status() == 204
   })
 }
 
 test "a mark outlasts its releases, but not its graph" {
   with_server(() => {
     load_circles()
-    _ = manager().put(clash, "")
+    _ = mark("polls", "events")
     _ = release("polls", 0, circle_aside)
     _ = manager().delete(polls)
     expect manager().get("/graphs/town/incompatible").body == `{"pairs":[["events","polls"]]}`
@@ -334,7 +348,9 @@ fn invite(from: Str, to: Str, path: Str = polls) -> Reply {
   app().post("{path}/invitations", json.object().put("from", from).put("to", to).finish())
 }
 
-fn access_of(account: Str) -> Text { app().get("{polls}/accounts/{account}").text_at("access") }
+fn access_of(account: Str, path: Str = polls) -> Text {
+  app().get("{path}/accounts/{account}").text_at("access")
+}
 
 // Adds accounts who are friends with everyone in circles a to d.
 fn add_newcomers(names: [Str]) {
@@ -397,7 +413,7 @@ test "an invitation needs a tester, their friend, a new enough app and no clash"
     _ = manager().patch("/graphs/town", `{"friendships":[["zoe","e2"],["yan","e2"]]}`)
     expect invite("zoe", "e2").text_at("error") == "app_too_old"
 
-    _ = manager().put(clash, "")
+    _ = mark("polls", "events")
     _ = release("events", 9, Choices { comparison_size: 0 })
     expect invite(tester, "yan").text_at("error") == "in_clashing_trial"
   })
@@ -469,7 +485,7 @@ test "a shrink can lower just the limit, or just the audience" {
   with_server(() => {
     grow_past_target()
     expect shrunk_to(shrink(9)) == ([], 8, 4, 9)
-    expect shrunk_to(manager().post("{polls}/shrink", `{"target":7,"limit":9}`)) == ([2], 6, 4, 9)
+    expect shrunk_to(shrink(7, limit: 9)) == ([2], 6, 4, 9)
     expect shrunk_to(shrink(3)) == ([1], 0, 3, 3)
   })
 }
@@ -550,8 +566,6 @@ fn spoiled(path: Str) -> (Int, List<Text>) {
   )
 }
 
-const albums_clash = "/graphs/town/incompatible/polls/albums"
-
 // Ann and Bo test events and albums, and are the comparison group of polls. The marks come last.
 fn mark_late() {
   load_graph([("ann", "bo")])
@@ -559,7 +573,7 @@ fn mark_late() {
   _ = release("albums", 2, nobody_aside)
   made = release("polls", 0, pair_aside)
   expect made.int_at("comparison_with_incompatible") == 0 and spoiled(polls) == (0, ["[]", "[]"])
-  for path in [clash, albums_clash] { expect manager().put(path, "").status() == 204 }
+  for other in ["events", "albums"] { expect mark("polls", other).status() == 204 }
 }
 
 test "a late mark shows who in the comparison group holds an incompatible feature" {
@@ -583,11 +597,11 @@ test "a late mark shows who in the comparison group holds an incompatible featur
 test "that goes by today's marks and audiences, and not by read-only access" {
   with_server(() => {
     mark_late()
-    expect app().put("{events}/accounts/ann/things/party", "").status() == 204
+    expect make_thing("ann", "party", events).status() == 204
     expect shrink(0, events).int_at("release.read_only_accounts") == 1
     expect spoiled(polls) == (2, [`["albums"]`, `["albums"]`])
     expect widen(2, events).json_at("granted") == "[]"
-    expect manager().delete(albums_clash).status() == 204
+    expect unmark("polls", "albums").status() == 204
     expect spoiled(polls) == (0, ["[]", "[]"])
   })
 }
@@ -597,7 +611,7 @@ test "nor does being in the other release's comparison group count" {
     load_graph([("ann", "bo")])
     _ = release("polls", 0)
     _ = release("events", 0)
-    expect manager().put(clash, "").status() == 204
+    expect mark("polls", "events").status() == 204
     expect spoiled(each(polls, events)) == (0, ["[]", "[]"])
   })
 }
@@ -607,22 +621,26 @@ test "after a late mark, nobody in one comparison group is newly given the other
     load_graph([("ann", "bo")])
     _ = release("polls", 0, pair_aside)
     _ = release("events", 2, nobody_aside, limit: 9)
-    expect manager().put(clash, "").status() == 204
+    expect mark("polls", "events").status() == 204
 
     // Ann and Bo lose events, and Cy and Di get it.
-    _ = manager().post("{events}/shrink", `{"target":0,"limit":9}`)
+    _ = shrink(0, events, limit: 9)
     set_apps(["cy", "di"], Version { major: 6 })
     _ = manager().patch("/graphs/town", `{"friendships":[["ann","cy"],["cy","di"]]}`)
     expect widen(4, events).status() == 200 and listed("{events}/audience") == ["cy", "di"]
     expect invite("cy", "ann", events).text_at("error") == "in_clashing_trial"
 
-    _ = manager().delete(clash)
+    _ = unmark("polls", "events")
     expect invite("cy", "ann", events).status() == 201
   })
 }
 
-fn make(account: Str, thing: Str) -> Reply {
-  app().put("{polls}/accounts/{account}/things/{thing}", "")
+fn make_thing(account: Str, thing: Str, path: Str = polls) -> Reply {
+  app().put("{path}/accounts/{account}/things/{thing}", "")
+}
+
+fn delete_thing(account: Str, thing: Str) -> Reply {
+  app().delete("{polls}/accounts/{account}/things/{thing}")
 }
 
 test "someone who loses the feature can read what they made, until it's deleted" {
@@ -630,15 +648,15 @@ test "someone who loses the feature can read what they made, until it's deleted"
     load_circles()
     _ = release("polls", 4, circle_aside)
     testers = listed("{polls}/audience")
-    expect make("e1", "lunch").text_at("error") == "not_a_tester"
-    for _ in 0..2 { expect make(testers[0], "lunch").status() == 204 }
+    expect make_thing("e1", "lunch").text_at("error") == "not_a_tester"
+    for _ in 0..2 { expect make_thing(testers[0], "lunch").status() == 204 }
 
     _ = shrink(0)
     expect access_of(testers[0]) == "read_only" and access_of(testers[1]) == "none"
-    expect make(testers[0], each("lunch", "dinner")).text_at("error") == "not_a_tester"
+    expect make_thing(testers[0], each("lunch", "dinner")).text_at("error") == "not_a_tester"
 
-    expect app().delete("{polls}/accounts/{testers[0]}/things/dinner").status() == 404
-    expect app().delete("{polls}/accounts/{testers[0]}/things/lunch").status() == 204
+    expect delete_thing(testers[0], "dinner").status() == 404
+    expect delete_thing(testers[0], "lunch").status() == 204
     expect access_of(testers[0]) == "none"
   })
 }
@@ -648,7 +666,7 @@ test "removing a release ends read-only access only if the manager says so" {
     load_circles()
     _ = release("polls", 4, circle_aside)
     maker = listed("{polls}/audience")[0]
-    _ = make(maker, "lunch")
+    _ = make_thing(maker, "lunch")
     _ = shrink(0)
     expect manager().delete(polls).text_at("error") == "has_things"
     expect manager().delete("{polls}?forget_things=true").status() == 204
@@ -681,7 +699,7 @@ test "a preview shows who would be left with read-only access, and changes nothi
 
     leaves = proposed.text_at("granted.0.accounts.0")
     for account in [stays, leaves] {
-      for thing in ["lunch", "dinner"] { _ = make(account, thing) }
+      for thing in ["lunch", "dinner"] { _ = make_thing(account, thing) }
     }
 
     preview = manager().get("{polls}/shrink/preview?target=4")
@@ -718,7 +736,7 @@ test "when two releases widen while they're marked incompatible, nobody gets bot
     replies = simulate(only: [], () => tasks.map_index(3, turn => match turn {
       0 => widen(8)
       1 => widen(8, events)
-      else => manager().put(clash, "")
+      else => mark("polls", "events")
     }))
 
     expect replies[0].status() == 200 and replies[1].status() == 200
@@ -754,7 +772,9 @@ fn volunteer(account: Str, path: Str = polls) -> Reply {
   app().put("{path}/volunteers/{account}", "")
 }
 
-fn stand_down(account: Str) -> Reply { app().delete("{polls}/volunteers/{account}") }
+fn stand_down(account: Str, path: Str = polls) -> Reply {
+  app().delete("{path}/volunteers/{account}")
+}
 
 // Each volunteer and their status, as in "a1 waiting", from pages of `limit`.
 fn statuses(path: Str = polls, limit: Int = 100) -> List<Text> {
@@ -781,8 +801,7 @@ test "volunteers are listed in the order that they came, until their release is 
     expect volunteer("nobody").status() == 404 and stand_down("nobody").status() == 404
     expect stand_down("solo").status() == 204 and stand_down("solo").status() == 404
 
-    kill()
-    start([])
+    restart()
     _ = volunteer("solo")
     expect statuses(polls, each(1, 3, 100))
       == ["c2 waiting", "old app_too_old", "a1 waiting", "solo no_friend"]
@@ -818,7 +837,7 @@ test "a volunteer's status is the first that applies" {
     load_graph([("ann", "bo")])
     _ = release("events", 2, nobody_aside)
     _ = release("polls", 0, Choices { min_app_version: new_app })
-    _ = manager().put(clash, "")
+    _ = mark("polls", "events")
     _ = volunteer("ann")
     _ = volunteer("ann", events)
     set_apps(["ann"], Version { major: 1 })
@@ -830,7 +849,7 @@ test "a volunteer's status is the first that applies" {
     expect statuses() == ["ann app_too_old"]
     set_apps(["ann"], Version { major: 6 })
     expect statuses() == ["ann in_clashing_trial"]
-    _ = manager().delete(clash)
+    _ = unmark("polls", "events")
     expect statuses() == ["ann waiting"]
     set_apps(["bo"], Version { major: 1 })
     expect statuses() == ["ann no_friend"]
@@ -893,7 +912,7 @@ test "a volunteer comes before the rest of a circle, unless there's no room for 
 test "volunteering gets nobody into an incompatible trial" {
   with_server(() => {
     load_triangles()
-    _ = manager().put(clash, "")
+    _ = mark("polls", "events")
     _ = release("events", 3, nobody_aside, volunteers: ["a1"])
     _ = release("polls", 3, nobody_aside, volunteers: ["a1", "b1"])
     expect listed("{polls}/audience") == ["b1", "b2", "b3"]
@@ -920,8 +939,13 @@ test "a new release can name 500 volunteers, who have to be accounts of the grap
   })
 }
 
-fn opt_out(account: Str) -> Reply { app().put("/graphs/town/accounts/{account}/opt-out", "") }
-fn opt_in(account: Str) -> Reply { app().delete("/graphs/town/accounts/{account}/opt-out") }
+fn opt_out(account: Str, graph: Str = "town") -> Reply {
+  app().put("/graphs/{graph}/accounts/{account}/opt-out", "")
+}
+
+fn opt_in(account: Str, graph: Str = "town") -> Reply {
+  app().delete("/graphs/{graph}/accounts/{account}/opt-out")
+}
 
 // The a's and the b's have polls and events. Then a1 makes a poll, and opts out.
 fn opt_out_of_two() {
@@ -930,7 +954,7 @@ fn opt_out_of_two() {
     _ = release(feature, 6, nobody_aside, volunteers: ["a1", "b1"])
   }
 
-  expect make("a1", "lunch").status() == 204
+  expect make_thing("a1", "lunch").status() == 204
   reply = opt_out("a1")
   expect reply.status() == 200 and reply.body == `{"left":["events","polls"]}`
 }
@@ -950,7 +974,7 @@ test "someone who opts out leaves every audience and list alone, and can read wh
     }
 
     expect access_of("a1") == "read_only"
-    expect app().get("{events}/accounts/a1").text_at("access") == "none"
+    expect access_of("a1", events) == "none"
   })
 }
 
@@ -965,12 +989,11 @@ test "an opt-out keeps someone out through a batch and a restart, until they opt
       expect refused.status() == 409 and refused.text_at("error") == "opted_out"
     }
 
-    expect manager().get("/graphs/town/releases/albums").status() == 404
+    expect manager().get(albums).status() == 404
     expect widen(14).int_at("release.audience") == 11
 
     set_apps(["a1"], Version { major: 6 })
-    kill()
-    start([])
+    restart()
     expect manager().get("/graphs/town/accounts").json_at("items.0")
       == `{"id":"a1","app_version":"6.0.0","friends":["a2","a3"],"opted_out":true}`
     expect granted(widen(14)).is_empty()
@@ -1120,8 +1143,7 @@ test "a removed account is gone from the graph and from its friends' lists, even
     expect friend_lists() == ["ann: bo cy", "bo: ann cy", "cy: ann bo", "eve: "]
     expect remove_account("eve").status() == 204 and counts() == (3, 3)
 
-    kill()
-    start([])
+    restart()
     expect counts() == (3, 3) and friend_lists() == ["ann: bo cy", "bo: ann cy", "cy: ann bo"]
   })
 }
@@ -1196,27 +1218,37 @@ test "an account that's loaded again doesn't get its place in a list back" {
   })
 }
 
-// Tries to remove an account that's in use, and returns the message that says why.
-fn why_kept(account: Str) -> Text {
-  before = (counts(), friend_lists(), statuses(), manager().get(polls).body)
+// Tries to remove an account that's in use, and expects a refusal that changes nothing.
+fn refusal_to_remove(account: Str) -> Reply {
+  before = (counts(), friend_lists(), every_release())
   refused = remove_account(account)
   expect refused.status() == 409 and refused.text_at("error") == "in_use"
-  expect (counts(), friend_lists(), statuses(), manager().get(polls).body) == before
-  refused.text_at("message")
+  expect (counts(), friend_lists(), every_release()) == before
+  refused
+}
+
+// Each release's report, and the statuses of its volunteers.
+fn every_release() -> List<(Text, List<Text>)> {
+  list = manager().get("/graphs/town/releases")
+  List.filled_by(list.int_at("releases.size"), at => {
+    path = "/graphs/town/releases/{list.text_at("releases.{at}.feature")}"
+    (manager().get(path).body, statuses(path))
+  })
 }
 
 test "an account can't be removed while it holds a feature or has a thing" {
   with_server(() => {
     remove_a_volunteer()
     load_ann_again_and_widen()
-    expect why_kept("dee") == "That account still holds a feature."
+    expect refusal_to_remove("dee").text_at("message") == "That account still holds a feature."
     expect access_of("dee") == "full" and statuses()[0] == "dee in"
 
-    expect make("dee", "lunch").status() == 204 and shrink(0).status() == 200
-    expect why_kept("dee") == "That account still has a thing that it made."
+    expect make_thing("dee", "lunch").status() == 204 and shrink(0).status() == 200
+    expect refusal_to_remove("dee").text_at("message")
+      == "That account still has a thing that it made."
     expect access_of("dee") == "read_only"
 
-    expect app().delete("{polls}/accounts/dee/things/lunch").status() == 204
+    expect delete_thing("dee", "lunch").status() == 204
     expect remove_account("dee").status() == 204
     expect counts() == (4, 1) and listed("{polls}/volunteers") == ["eve", "bo"]
   })
@@ -1227,19 +1259,13 @@ test "nor while it's in a comparison group, which lasts as long as its release" 
     load_graph([("ann", "bo")])
     _ = release("events", 0, nobody_aside, volunteers: ["ann"])
     _ = release("polls", 0, pair_aside)
-    expect why_kept("ann") == "That account is in a release's comparison group."
+    expect refusal_to_remove("ann").text_at("message")
+      == "That account is in a release's comparison group."
     expect listed("{polls}/comparison") == ["ann", "bo"] and statuses(events) == ["ann waiting"]
 
     expect manager().delete(polls).status() == 204
     expect remove_account("ann").status() == 204 and statuses(events).is_empty()
   })
-}
-
-// The releases that keep an account from being removed.
-fn in_the_way(account: Str) -> Text {
-  refused = remove_account(account)
-  expect refused.status() == 409 and refused.text_at("error") == "in_use"
-  refused.json_at("releases")
 }
 
 test "that refusal names each release where the account is a tester, has a thing or is set aside" {
@@ -1248,13 +1274,12 @@ test "that refusal names each release where the account is a tester, has a thing
     _ = release("polls", 0, pair_aside)
     for feature in ["events", "albums"] { _ = release(feature, 2, nobody_aside) }
     _ = release("chat", 0, nobody_aside, volunteers: ["ann"])
-    albums = "/graphs/town/releases/albums"
-    for path in [events, albums] { _ = app().put("{path}/accounts/ann/things/lunch", "") }
+    for path in [events, albums] { _ = make_thing("ann", "lunch", path) }
     _ = shrink(0, albums)
-    expect remove_account("ann").body
+    expect refusal_to_remove("ann").body
       == `{"error":"in_use","message":"That account still has a thing that it made.",`
         + `"releases":["albums","events","polls"]}`
-    expect in_the_way("bo") == `["events","polls"]`
+    expect refusal_to_remove("bo").json_at("releases") == `["events","polls"]`
 
     for other in [
       remove_account("nobody"),
@@ -1265,7 +1290,7 @@ test "that refusal names each release where the account is a tester, has a thing
     }
 
     _ = opt_out("bo")
-    expect in_the_way("bo") == `["polls"]`
+    expect refusal_to_remove("bo").json_at("releases") == `["polls"]`
     expect manager().delete(polls).status() == 204 and remove_account("bo").status() == 204
   })
 }
@@ -1276,7 +1301,7 @@ test "those releases are sorted, and are all in the account's own graph" {
     _ = manager().post("/graphs", trio)
     _ = release("b", 3, Choices { comparison_size: 0 }, graph: "trio")
     for feature in ["a.b", "aa", "a", "Z", "a-b", "9"] { _ = release(feature, 2, nobody_aside) }
-    expect in_the_way("ann") == `["9","Z","a","a-b","a.b","aa"]`
+    expect refusal_to_remove("ann").json_at("releases") == `["9","Z","a","a-b","a.b","aa"]`
   })
 }
 
@@ -1288,8 +1313,7 @@ test "an opt-out outlasts its account, and can't be ended until that's loaded ag
     expect remove_account("dee").status() == 204 and counts() == (4, 3)
     expect opt_out("dee").status() == 404 and opt_in("dee").status() == 404
 
-    kill()
-    start([])
+    restart()
     batch = `{"accounts":[{"id":"dee","app_version":"6"}],"friendships":[["cy","dee"]]}`
     expect manager().patch("/graphs/town", batch).status() == 200
     expect manager().get("/graphs/town/accounts").json_at("items.3.opted_out") == "true"
@@ -1345,8 +1369,7 @@ test "a removed account's opt-out keeps just its own graph, until a manager asks
     _ = opt_out("ann")
     expect remove_account("ann").status() == 204
 
-    kill()
-    start([])
+    restart()
     expect manager().delete("/graphs/town").status() == 409
     expect manager().delete("/graphs/town").text_at("error") == "has_opt_outs"
     expect manager().delete("/graphs/trio").status() == 204
@@ -1384,7 +1407,7 @@ test "a tester who opts out can be removed, and those they invited stay as they 
         invite("ann", name),
         volunteer(name),
         stand_down(name),
-        make(name, "lunch"),
+        make_thing(name, "lunch"),
         release("events", 0, nobody_aside, volunteers: [name]),
       ] {
         expect reply.status() == 404
@@ -1538,7 +1561,7 @@ fn set_up_customer(name: Str) -> Customer {
   set_up_graph(name)
   graph = "/graphs/{name}"
   trial = "{graph}/releases/polls"
-  _ = manager().put("{graph}/incompatible/polls/events", "")
+  _ = mark("polls", "events", name)
   choices = Choices {
     min_app_version: Version { major: 1 },
     cluster_size: 2,
@@ -1552,23 +1575,23 @@ fn set_up_customer(name: Str) -> Customer {
   _ = release("events", 0, Choices { comparison_size: 0 }, graph: name)
   _ = manager().get("{trial}/comparison")
   for account in ["user-3", "ann", "bo"] { _ = volunteer(account, trial) }
-  _ = app().delete("{trial}/volunteers/ann")
+  _ = stand_down("ann", trial)
   _ = widen(4, trial)
   testers = listed("{trial}/audience")
-  for tester in testers { _ = app().put("{trial}/accounts/{tester}/things/lunch", "") }
-  _ = manager().post("{trial}/shrink", `{"target":2,"limit":6}`)
+  for tester in testers { _ = make_thing(tester, "lunch", trial) }
+  _ = shrink(2, trial, limit: 6)
   inviter = listed("{trial}/audience")[0]
   for guest in testers { _ = invite(inviter, guest, trial) }
 
-  for account in ["user-4", "bo"] { _ = app().put("{graph}/accounts/{account}/opt-out", "") }
-  _ = app().delete("{graph}/accounts/user-4/opt-out")
+  for account in ["user-4", "bo"] { _ = opt_out(account, name) }
+  _ = opt_in("user-4", name)
 
   typo = `{"accounts":[{"id":"typo","app_version":"2"}],"friendships":[["typo","ann"]]}`
   _ = manager().patch(graph, typo)
   _ = manager().delete("{graph}/accounts/typo")
 
   set_up_graph("{name}-old")
-  _ = app().put("{graph}-old/accounts/ann/opt-out", "")
+  _ = opt_out("ann", "{name}-old")
   _ = manager().delete("{graph}-old?forget_opt_outs=true")
 
   app_routes = [
