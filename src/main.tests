@@ -397,7 +397,7 @@ test "an invitation never gets anyone in from the comparison group" {
   })
 }
 
-test "an invitation needs a tester, their friend, a new enough app and no clash" {
+test "an invitation needs a tester, their friend, a new enough app and no incompatible trial" {
   with_server(() => {
     load_circles()
     _ = release("polls", 12, circle_aside, limit: 20)
@@ -531,7 +531,7 @@ test "accounts with no friend don't make the default comparison group larger" {
   })
 }
 
-test "nor do those whose only friend has too old an app" {
+test "accounts whose only friend has an old app don't make the default comparison group larger" {
   with_server(() => {
     load_graph(couples(50), outdated: List.filled_by(30, n => "b{n}"))
     expect started_with(release("polls", 100, Choices { min_app_version: new_app })) == (4, 36)
@@ -594,7 +594,7 @@ test "a late mark shows who in the comparison group holds an incompatible featur
   })
 }
 
-test "that goes by today's marks and audiences, and not by read-only access" {
+test "holds_incompatible goes by today's marks and audiences, and not by read-only access" {
   with_server(() => {
     mark_late()
     expect make_thing("ann", "party", events).status() == 204
@@ -606,7 +606,7 @@ test "that goes by today's marks and audiences, and not by read-only access" {
   })
 }
 
-test "nor does being in the other release's comparison group count" {
+test "being in another release's comparison group doesn't count as holding its feature" {
   with_server(() => {
     load_graph([("ann", "bo")])
     _ = release("polls", 0)
@@ -1254,7 +1254,7 @@ test "an account can't be removed while it holds a feature or has a thing" {
   })
 }
 
-test "nor while it's in a comparison group, which lasts as long as its release" {
+test "an account can't be removed while it's in a comparison group, until that release is removed" {
   with_server(() => {
     load_graph([("ann", "bo")])
     _ = release("events", 0, nobody_aside, volunteers: ["ann"])
@@ -1268,7 +1268,7 @@ test "nor while it's in a comparison group, which lasts as long as its release" 
   })
 }
 
-test "that refusal names each release where the account is a tester, has a thing or is set aside" {
+test "a refused removal names each release where the account is a tester, has a thing or is aside" {
   with_server(() => {
     load_graph([("ann", "bo")])
     _ = release("polls", 0, pair_aside)
@@ -1295,7 +1295,7 @@ test "that refusal names each release where the account is a tester, has a thing
   })
 }
 
-test "those releases are sorted, and are all in the account's own graph" {
+test "the releases that a refused removal names are sorted, and are in the account's own graph" {
   with_server(() => {
     load_graph([("ann", "bo")])
     _ = manager().post("/graphs", trio)

@@ -506,7 +506,7 @@ fn check_steps(seed: Int, steps: [Step]) {
 
 test "releases agree with a plain model" (seed: u8, steps: List<Step>) { check_steps(seed, steps) }
 
-test "so do releases that start with testers, a clash and room to invite" (
+test "releases agree with the model, starting with testers, a mark and room to invite" (
   seed: u8,
   steps: List<Step>,
 ) {
@@ -519,7 +519,7 @@ test "so do releases that start with testers, a clash and room to invite" (
   check_steps(seed, opening + steps)
 }
 
-test "and so do releases that start with things, and someone who can only read theirs" (
+test "releases agree with the model, starting with things and someone who can only read theirs" (
   seed: u8,
   steps: List<Step>,
 ) {
@@ -536,7 +536,7 @@ test "and so do releases that start with things, and someone who can only read t
   check_steps(seed, opening + steps)
 }
 
-test "and releases that are marked when one has testers in the others' comparison groups" (
+test "releases agree with the model, after a mark finds testers in a comparison group" (
   seed: u8,
   steps: List<Step>,
 ) {
@@ -544,7 +544,10 @@ test "and releases that are marked when one has testers in the others' compariso
   check_steps(seed, opening + steps)
 }
 
-test "and releases that invitations have taken past their targets" (seed: u8, steps: List<Step>) {
+test "releases agree with the model, after invitations take them past their targets" (
+  seed: u8,
+  steps: List<Step>,
+) {
   var opening = List<Step>()
   for feature in Feature.all {
     opening.push(:widen(feature, 5, 7))
@@ -554,7 +557,7 @@ test "and releases that invitations have taken past their targets" (seed: u8, st
   check_steps(seed, opening + steps)
 }
 
-test "and releases with long lists of volunteers, a clash and a tester who has opted out" (
+test "releases agree with the model, starting with many volunteers, a mark and an opt-out" (
   seed: u8,
   steps: List<Step>,
 ) {
@@ -568,7 +571,7 @@ test "and releases with long lists of volunteers, a clash and a tester who has o
   check_steps(seed, opening + steps)
 }
 
-test "and releases whose volunteers and former testers have been removed from the graph" (
+test "releases agree with the model, after volunteers and former testers are removed" (
   seed: u8,
   steps: List<Step>,
 ) {

@@ -143,7 +143,7 @@ test "losing the feature keeps what was made with it" {
   }) == keeps_things
 }
 
-test "no other change deletes a thing either, whether its maker is a tester or can only read it" {
+test "no change deletes a thing as a side effect, whether its maker is a tester or can only read it" {
   var saved = sample()
   key = (polls, each("ann", "flo"), "lunch")
   saved.things.put(key, ())
@@ -348,7 +348,7 @@ fn needs_a_manager(before: State, make_edit: fn(edit State)) -> Bool {
     and broken_in(before, make_edit, role: app_role) == managers_only
 }
 
-test "nor can they withdraw a cluster, add someone uninvited or change a graph" {
+test "the app's servers can't withdraw a cluster, add someone uninvited or change a graph" {
   var over_target = sample()
   add(edit over_target, "ed")
   expect needs_a_manager(over_target, state => {
