@@ -1,31 +1,27 @@
 // These tests run the real server on a simulated network, disk and clock.
-import format
-import json { Json }
+import json
 import tasks
 import server/access_test { Customer }
 import server/request_search
-import server/scenarios { Reply, TestClient, anonymous, as_user, kill, start }
+import server/scenarios { anonymous, Reply }
 import ./graphs { Batch, NewAccount }
+import ./scenes/requests {
+  access_of, albums, app, Choices, circle_aside, client, counts, delete_thing, events, granted,
+  invite, listed, load_graph, make_thing, manager, mark, new_app, nobody_aside, opt_in, opt_out,
+  pair_aside, polls, release, remove_account, restart, set_apps, shrink, stand_down, statuses,
+  unmark, volunteer, widen,
+}
+import ./scenes/samples {
+  circle, load_circles, load_five, load_triangles, release_to_four_of_ten, trio,
+}
 import ./version { Version }
 
 with scenarios
 
-fn with_server(scenario: fn()) {
+pub fn with_server(scenario: fn()) {
   settings = ["MANAGER_TOKENS=mia:mia-token-0123456789", "APP_TOKENS=app:app-token-0123456789"]
   scenarios.run(main, settings: settings, scenario)
 }
-
-fn restart() {
-  kill()
-  start([])
-}
-
-fn client(name: Str) -> TestClient {
-  as_user(name).with_header("authorization", "Bearer {name}-token-0123456789")
-}
-
-fn manager() -> TestClient { client("mia") }
-fn app() -> TestClient { client("app") }
 
 test "only a manager can make a graph, and it survives a crash" {
   with_server(() => {
@@ -44,9 +40,6 @@ test "a name has to fit in a path" {
     expect manager().post("/graphs", `{"name":"` + name + `"}`).text_at("field") == "name"
   })
 }
-
-const trio = `{"name":"trio","friendships":[["ann","bo"],["bo","ann"],["bo","cy"]],"accounts":[`
-  + `{"id":"ann","app_version":"2"},{"id":"bo","app_version":"2.1"},{"id":"cy","app_version":"1.9.3"}]}`
 
 test "a graph is loaded, changed and removed" {
   with_server(() => {
@@ -104,96 +97,6 @@ test "a graph can be made up, with supplied accounts among its friends" {
   })
 }
 
-const new_app = Version { major: 5, minor: 10 }
-const old_app = Version { major: 5, minor: 9 }
-
-// Makes a graph of the accounts in these friendships, and the `loners`. Each has the new app,
-// unless it's `outdated`.
-fn load_graph(
-  friendships: [(Text, Text)],
-  loners: [Text] = [],
-  outdated: [Text] = [],
-  name: Str = "town",
-) {
-  ids = Set.of(friendships.map(pair => pair.0) + friendships.map(pair => pair.1) + loners)
-  accounts =
-    ids.map(id => NewAccount { id, app_version: if outdated.has(id) { old_app } else { new_app } })
-  body = json.object().put("name", name).put("accounts", accounts).put("friendships", friendships)
-  expect manager().post("/graphs", body.finish()).status() == 201
-}
-
-// Every friendship among these accounts.
-fn all_friends(ids: [Text]) -> List<(Text, Text)> {
-  var friendships = List<(Text, Text)>()
-  for at, one in ids {
-    for other in ids[..at] { friendships.push((one, other)) }
-  }
-
-  friendships
-}
-
-// The ids a1, a2 and so on, for the letter a.
-fn circle(letter: Str, size: Size) -> List<Text> { List.filled_by(size, n => "{letter}{n + 1}") }
-
-// Five circles of four, a to e, in which everyone knows everyone. Each circle's 4 also knows the
-// next one's 1. Circle e has the old app.
-fn load_circles() {
-  letters = ["a", "b", "c", "d", "e"]
-  within = letters.flat_map(letter => all_friends(circle(letter, 4)))
-  between = List.filled_by(5, at => ("{letters[at]}4", "{letters[(at + 1) % 5]}1"))
-  load_graph(within + between, outdated: circle("e", 4))
-}
-
-const polls = "/graphs/town/releases/polls"
-
-// What a manager may choose for a new release. A field that's left out isn't sent.
-data Choices {
-  min_app_version: Version? = none,
-  cluster_size: Int? = none,
-  comparison_size: Int? = none,
-  seed: Int? = none,
-}
-
-const nobody_aside = Choices { min_app_version: new_app, comparison_size: 0 }
-const pair_aside = Choices { min_app_version: new_app, comparison_size: 2 }
-
-// After `load_circles`, this sets circle b aside.
-const circle_aside = Choices { min_app_version: new_app, comparison_size: 4, seed: 1 }
-
-data NewRelease is Json {
-  feature: Text,
-  target: Int,
-  limit: Int?,
-  volunteers: List<Text>?,
-  choices: format.Flat<Choices>,
-}
-
-fn release(
-  feature: Str,
-  target: Int,
-  choices: Choices = Choices {},
-  limit: Int? = none,
-  volunteers: [Str] = [],
-  graph: Str = "town",
-) -> Reply {
-  named = if volunteers.is_empty() { none } else { some(volunteers.map(account => "{account}")) }
-  new = NewRelease {
-    feature,
-    target,
-    limit,
-    volunteers: named,
-    choices: format.Flat { value: choices },
-  }
-
-  manager().post("/graphs/{graph}/releases", json.encode(new))
-}
-
-// The accounts in one of a release's lists.
-fn listed(path: Str) -> List<Text> {
-  reply = manager().get(path)
-  List.filled_by(reply.int_at("items.size"), at => reply.text_at("items.{at}.account"))
-}
-
 test "a new release sets a whole circle aside, which could have had the feature" {
   with_server(() => {
     load_circles()
@@ -234,12 +137,6 @@ test "a graph can't be removed until its releases have been" {
   })
 }
 
-data NewGoal is Json { target: Int, limit: Int? }
-
-fn widen(target: Int, path: Str = polls, limit: Int? = none) -> Reply {
-  manager().post("{path}/widen", json.encode(NewGoal { target, limit }))
-}
-
 test "widening adds whole circles, and keeps everyone who had the feature" {
   with_server(() => {
     load_circles()
@@ -268,10 +165,6 @@ test "widening passes over the comparison group, and old apps until they're upda
   })
 }
 
-fn shrink(target: Int, path: Str = polls, limit: Int? = none) -> Reply {
-  manager().post("{path}/shrink", json.encode(NewGoal { target, limit }))
-}
-
 test "shrinking withdraws whole clusters, newest first" {
   with_server(() => {
     load_circles()
@@ -288,17 +181,6 @@ test "shrinking withdraws whole clusters, newest first" {
     expect shrink(0).int_at("release.audience") == 0
     expect manager().delete(polls).status() == 204
   })
-}
-
-const events = "/graphs/town/releases/events"
-const albums = "/graphs/town/releases/albums"
-
-fn mark(one: Str, other: Str, graph: Str = "town") -> Reply {
-  manager().put("/graphs/{graph}/incompatible/{one}/{other}", "")
-}
-
-fn unmark(one: Str, other: Str) -> Reply {
-  manager().delete("/graphs/town/incompatible/{one}/{other}")
 }
 
 test "a release keeps clear of an incompatible one's audience and comparison group" {
@@ -342,14 +224,6 @@ test "a mark outlasts its releases, but not its graph" {
     load_circles()
     expect manager().get("/graphs/town/incompatible").body == `{"pairs":[]}`
   })
-}
-
-fn invite(from: Str, to: Str, path: Str = polls) -> Reply {
-  app().post("{path}/invitations", json.object().put("from", from).put("to", to).finish())
-}
-
-fn access_of(account: Str, path: Str = polls) -> Text {
-  app().get("{path}/accounts/{account}").text_at("access")
 }
 
 // Adds accounts who are friends with everyone in circles a to d.
@@ -444,13 +318,6 @@ fn invite_another() -> Reply {
   invite(inviter, outsiders[0])
 }
 
-// Ten accounts are all friends. Polls has target 4 and limit 10, and two clusters of two.
-fn release_to_four_of_ten() {
-  load_graph(all_friends(circle("u", 10)))
-  in_pairs = Choices { ..nobody_aside, cluster_size: 2 }
-  expect release("polls", 4, in_pairs, limit: 10).int_at("clusters") == 2
-}
-
 // The first of those clusters then invites four more.
 fn grow_past_target() {
   release_to_four_of_ten()
@@ -511,12 +378,6 @@ test "a shrink can't pass the old limit, or its own" {
 
 // Separate pairs of friends: a0 and b0, a1 and b1, and so on.
 fn couples(count: Size) -> List<(Text, Text)> { List.filled_by(count, n => ("a{n}", "b{n}")) }
-
-// Adds accounts to the graph "town", or changes their app.
-fn set_apps(ids: [Text], app_version: Version) {
-  batch = Batch { accounts: ids.map(id => NewAccount { id, app_version }) }
-  expect manager().patch("/graphs/town", json.encode(batch)).status() == 200
-}
 
 // The sizes of a new release's comparison group and audience.
 fn started_with(reply: Reply) -> (Int, Int) {
@@ -633,14 +494,6 @@ test "after a late mark, nobody in one comparison group is newly given the other
     _ = unmark("polls", "events")
     expect invite("cy", "ann", events).status() == 201
   })
-}
-
-fn make_thing(account: Str, thing: Str, path: Str = polls) -> Reply {
-  app().put("{path}/accounts/{account}/things/{thing}", "")
-}
-
-fn delete_thing(account: Str, thing: Str) -> Reply {
-  app().delete("{polls}/accounts/{account}/things/{thing}")
 }
 
 test "someone who loses the feature can read what they made, until it's deleted" {
@@ -761,36 +614,6 @@ test "a seed picks the people that it always has" {
   })
 }
 
-// Four separate triangles of friends, a to d, and two accounts with no friend: solo, and old, who
-// has the old app.
-fn load_triangles() {
-  friendships = ["a", "b", "c", "d"].flat_map(letter => all_friends(circle(letter, 3)))
-  load_graph(friendships, loners: ["solo", "old"], outdated: ["old"])
-}
-
-fn volunteer(account: Str, path: Str = polls) -> Reply {
-  app().put("{path}/volunteers/{account}", "")
-}
-
-fn stand_down(account: Str, path: Str = polls) -> Reply {
-  app().delete("{path}/volunteers/{account}")
-}
-
-// Each volunteer and their status, as in "a1 waiting", from pages of `limit`.
-fn statuses(path: Str = polls, limit: Int = 100) -> List<Text> {
-  var found = List<Text>(), from = ""
-  loop {
-    page = manager().get("{path}/volunteers?limit={limit}&from={from}")
-    expect page.int_at("items.size") <= limit
-    for at in 0..page.int_at("items.size") {
-      found.push("{page.text_at("items.{at}.account")} {page.text_at("items.{at}.status")}")
-    }
-
-    if page.json_at("next") == "null" { return found }
-    from = page.text_at("next")
-  }
-}
-
 test "volunteers are listed in the order that they came, until their release is removed" {
   with_server(() => {
     load_triangles()
@@ -811,13 +634,6 @@ test "volunteers are listed in the order that they came, until their release is 
     expect manager().get("{polls}/volunteers").status() == 404
     _ = release("polls", 0, nobody_aside)
     expect statuses().is_empty() and statuses(events) == ["b1 waiting"]
-  })
-}
-
-// The accounts that a widening granted, a cluster at a time.
-fn granted(reply: Reply) -> List<List<Text>> {
-  List.filled_by(reply.int_at("granted.size"), at => {
-    json.decode<List<Text>>(reply.json_at("granted.{at}.accounts"))
   })
 }
 
@@ -937,14 +753,6 @@ test "a new release can name 500 volunteers, who have to be accounts of the grap
     expect release("polls", 3, nobody_aside, volunteers: ["a1"; 500]).status() == 201
       and statuses() == ["a1 in"]
   })
-}
-
-fn opt_out(account: Str, graph: Str = "town") -> Reply {
-  app().put("/graphs/{graph}/accounts/{account}/opt-out", "")
-}
-
-fn opt_in(account: Str, graph: Str = "town") -> Reply {
-  app().delete("/graphs/{graph}/accounts/{account}/opt-out")
 }
 
 // The a's and the b's have polls and events. Then a1 makes a poll, and opts out.
@@ -1111,19 +919,6 @@ test "whatever fails, an opt-out happens wholly or not at all, and is kept once 
       expect statuses(path).is_empty() == is_out
     }
   })
-}
-
-// Ann, Bo and Cy are all friends, Dee's only friend is Cy, and Eve has none.
-fn load_five(name: Str = "town") {
-  load_graph(all_friends(["ann", "bo", "cy"]) + [("cy", "dee")], loners: ["eve"], name: name)
-}
-
-fn remove_account(account: Str) -> Reply { manager().delete("/graphs/town/accounts/{account}") }
-
-// A graph's numbers of accounts and friendships.
-fn counts(name: Str = "town") -> (Int, Int) {
-  graph = manager().get("/graphs/{name}")
-  (graph.int_at("accounts"), graph.int_at("friendships"))
 }
 
 // Each account and its friends, as in "ann: bo cy".
