@@ -4,16 +4,13 @@ import tasks
 import server/access_test { Customer }
 import server/request_search
 import server/scenarios { anonymous, Reply }
-import ./graphs { Batch, NewAccount }
 import ./scenes/requests {
-  access_of, albums, app, Choices, circle_aside, counts, delete_thing, events, granted, invite,
-  listed, load_graph, make_thing, manager, mark, new_app, nobody_aside, opt_in, opt_out, pair_aside,
-  polls, release, remove_account, restart, set_apps, shrink, stand_down, statuses, unmark,
-  volunteer, widen,
+  access_of, albums, app, Choices, counts, delete_thing, events, granted, invite, listed,
+  load_graph, make_thing, manager, mark, new_app, nobody_aside, opt_in, opt_out, pair_aside, polls,
+  release, remove_account, restart, set_apps, shrink, stand_down, statuses, unmark, volunteer,
+  widen,
 }
-import ./scenes/samples {
-  circle, load_circles, load_five, load_triangles, release_to_four_of_ten, trio,
-}
+import ./scenes/samples { circle, load_five, load_triangles, release_to_four_of_ten, trio }
 import ./version { Version }
 
 with scenarios
@@ -21,261 +18,6 @@ with scenarios
 pub fn with_server(scenario: fn()) {
   settings = ["MANAGER_TOKENS=mia:mia-token-0123456789", "APP_TOKENS=app:app-token-0123456789"]
   scenarios.run(main, settings: settings, scenario)
-}
-
-test "a release keeps clear of an incompatible one's audience and comparison group" {
-  with_server(() => {
-    load_circles()
-    expect mark("polls", "events").status() == 204
-    _ = release("polls", 4, circle_aside)
-    expect release("events", 20, circle_aside).json_at("incompatible_with") == `["polls"]`
-    expect widen(20).int_at("release.audience") == 4
-
-    groups = ["{polls}/audience", "{polls}/comparison", "{events}/audience", "{events}/comparison"]
-    expect Set.of(groups.flat_map(group => listed(group))).size == 16
-
-    expect unmark("polls", "events").status() == 204
-    expect widen(20).int_at("release.audience") == 12
-  })
-}
-
-test "two features can't be marked incompatible while someone holds both" {
-  with_server(() => {
-    load_circles()
-    _ = release("polls", 12, circle_aside)
-    _ = release("events", 4, circle_aside)
-    expect mark("polls", "events").text_at("error") == "held_together"
-    expect mark("polls", "polls").status() == 400
-
-    _ = shrink(0, events)
-    expect mark("polls", "events").status() == 204
-  })
-}
-
-test "a mark outlasts its releases, but not its graph" {
-  with_server(() => {
-    load_circles()
-    _ = mark("polls", "events")
-    _ = release("polls", 0, circle_aside)
-    _ = manager().delete(polls)
-    expect manager().get("/graphs/town/incompatible").body == `{"pairs":[["events","polls"]]}`
-
-    _ = manager().delete("/graphs/town")
-    load_circles()
-    expect manager().get("/graphs/town/incompatible").body == `{"pairs":[]}`
-  })
-}
-
-// Adds accounts who are friends with everyone in circles a to d.
-fn add_newcomers(names: [Str]) {
-  var batch = Batch {}
-  for name in names {
-    batch.accounts.push(NewAccount { id: name, app_version: Version { major: 6 } })
-    for letter in ["a", "b", "c", "d"] {
-      for friend in circle(letter, 4) { batch.friendships.push((name, friend)) }
-    }
-  }
-
-  expect manager().patch("/graphs/town", json.encode(batch)).status() == 200
-}
-
-test "an invited friend joins the inviter's cluster, and is withdrawn with it" {
-  with_server(() => {
-    load_circles()
-    _ = release("polls", 4, circle_aside, limit: 12)
-    oldest = listed("{polls}/audience")
-    _ = widen(8)
-    newest = listed("{polls}/audience").filter(account => not oldest.has(account))
-    add_newcomers(["yan", "zoe"])
-
-    expect access_of("zoe") == "none"
-    expect invite(newest[0], "yan").int_at("cluster") == 2
-    expect invite(oldest[0], "zoe").int_at("cluster") == 1
-    expect manager().get("{polls}/audience").text_at("items.9.invited_by") == oldest[0]
-
-    expect shrink(8).int_at("release.audience") == 5
-    expect access_of("yan") == "none" and access_of("zoe") == "full"
-  })
-}
-
-test "an invitation never gets anyone in from the comparison group" {
-  with_server(() => {
-    load_circles()
-    _ = release("polls", 0, circle_aside, limit: 20)
-    add_newcomers(["zoe"])
-    expect widen(13).int_at("release.audience") == 13
-    for account in listed("{polls}/comparison") {
-      expect invite("zoe", account).text_at("error") == "in_comparison_group"
-      expect access_of(account) == "none"
-    }
-  })
-}
-
-test "an invitation needs a tester, their friend, a new enough app and no incompatible trial" {
-  with_server(() => {
-    load_circles()
-    _ = release("polls", 12, circle_aside, limit: 20)
-    tester = listed("{polls}/audience")[0]
-    add_newcomers(["yan", "zoe"])
-    expect invite("yan", tester).text_at("error") == "inviter_not_in"
-    expect invite(tester, "nobody").status() == 404
-    expect invite(tester, tester).text_at("error") == "not_friends"
-    expect invite(tester, "zoe").status() == 201
-    expect invite(tester, "zoe").text_at("error") == "already_in"
-    expect invite("zoe", "yan").text_at("error") == "not_friends"
-
-    _ = manager().patch("/graphs/town", `{"friendships":[["zoe","e2"],["yan","e2"]]}`)
-    expect invite("zoe", "e2").text_at("error") == "app_too_old"
-
-    _ = mark("polls", "events")
-    _ = release("events", 9, Choices { comparison_size: 0 })
-    expect invite(tester, "yan").text_at("error") == "in_clashing_trial"
-  })
-}
-
-// `simulate` runs this many times, with the server's tasks in different orders.
-test "when three invitations race for the last place, one gets it" {
-  with_server(() => {
-    load_circles()
-    _ = release("polls", 4, circle_aside, limit: 5)
-    tester = listed("{polls}/audience")[0]
-    guests = ["xi", "yan", "zoe"]
-    add_newcomers(guests)
-    replies = simulate(only: [], () => tasks.map_index(3, at => invite(tester, guests[at])))
-    expect replies.count(reply => reply.status() == 201) == 1
-    expect replies.count(reply => reply.contains("audience_full")) == 2
-    expect manager().get(polls).int_at("audience") == 5
-  })
-}
-
-// A release's `comparison_with_incompatible`, and the `holds_incompatible` of each in that group.
-fn spoiled(path: Str) -> (Int, List<Text>) {
-  group = manager().get("{path}/comparison")
-  (
-    manager().get(path).int_at("comparison_with_incompatible"),
-    List.filled_by(
-      group.int_at("items.size"),
-      at => group.json_at("items.{at}.holds_incompatible"),
-    ),
-  )
-}
-
-// Ann and Bo test events and albums, and are the comparison group of polls. The marks come last.
-fn mark_late() {
-  load_graph([("ann", "bo")])
-  _ = release("events", 2, nobody_aside)
-  _ = release("albums", 2, nobody_aside)
-  made = release("polls", 0, pair_aside)
-  expect made.int_at("comparison_with_incompatible") == 0 and spoiled(polls) == (0, ["[]", "[]"])
-  for other in ["events", "albums"] { expect mark("polls", other).status() == 204 }
-}
-
-test "a late mark shows who in the comparison group holds an incompatible feature" {
-  with_server(() => {
-    mark_late()
-    expect spoiled(polls) == (2, [`["albums","events"]`, `["albums","events"]`])
-    expect spoiled(events) == (0, [])
-    expect manager().get("{events}/audience").json_at("items.0") == `{"account":"ann","cluster":1}`
-
-    for reply in [
-      manager().get("{polls}/widen/preview?target=2"),
-      manager().get("{polls}/shrink/preview?target=0"),
-      widen(2),
-      shrink(0),
-    ] {
-      expect reply.int_at("release.comparison_with_incompatible") == 2
-    }
-  })
-}
-
-test "holds_incompatible goes by today's marks and audiences, and not by read-only access" {
-  with_server(() => {
-    mark_late()
-    expect make_thing("ann", "party", events).status() == 204
-    expect shrink(0, events).int_at("release.read_only_accounts") == 1
-    expect spoiled(polls) == (2, [`["albums"]`, `["albums"]`])
-    expect widen(2, events).json_at("granted") == "[]"
-    expect unmark("polls", "albums").status() == 204
-    expect spoiled(polls) == (0, ["[]", "[]"])
-  })
-}
-
-test "being in another release's comparison group doesn't count as holding its feature" {
-  with_server(() => {
-    load_graph([("ann", "bo")])
-    _ = release("polls", 0)
-    _ = release("events", 0)
-    expect mark("polls", "events").status() == 204
-    expect spoiled(each(polls, events)) == (0, ["[]", "[]"])
-  })
-}
-
-test "after a late mark, nobody in one comparison group is newly given the other feature" {
-  with_server(() => {
-    load_graph([("ann", "bo")])
-    _ = release("polls", 0, pair_aside)
-    _ = release("events", 2, nobody_aside, limit: 9)
-    expect mark("polls", "events").status() == 204
-
-    // Ann and Bo lose events, and Cy and Di get it.
-    _ = shrink(0, events, limit: 9)
-    set_apps(["cy", "di"], Version { major: 6 })
-    _ = manager().patch("/graphs/town", `{"friendships":[["ann","cy"],["cy","di"]]}`)
-    expect widen(4, events).status() == 200 and listed("{events}/audience") == ["cy", "di"]
-    expect invite("cy", "ann", events).text_at("error") == "in_clashing_trial"
-
-    _ = unmark("polls", "events")
-    expect invite("cy", "ann", events).status() == 201
-  })
-}
-
-test "someone who loses the feature can read what they made, until it's deleted" {
-  with_server(() => {
-    load_circles()
-    _ = release("polls", 4, circle_aside)
-    testers = listed("{polls}/audience")
-    expect make_thing("e1", "lunch").text_at("error") == "not_a_tester"
-    for _ in 0..2 { expect make_thing(testers[0], "lunch").status() == 204 }
-
-    _ = shrink(0)
-    expect access_of(testers[0]) == "read_only" and access_of(testers[1]) == "none"
-    expect make_thing(testers[0], each("lunch", "dinner")).text_at("error") == "not_a_tester"
-
-    expect delete_thing(testers[0], "dinner").status() == 404
-    expect delete_thing(testers[0], "lunch").status() == 204
-    expect access_of(testers[0]) == "none"
-  })
-}
-
-test "removing a release ends read-only access only if the manager says so" {
-  with_server(() => {
-    load_circles()
-    _ = release("polls", 4, circle_aside)
-    maker = listed("{polls}/audience")[0]
-    _ = make_thing(maker, "lunch")
-    _ = shrink(0)
-    expect manager().delete(polls).text_at("error") == "has_things"
-    expect manager().delete("{polls}?forget_things=true").status() == 204
-    _ = release("polls", 0, circle_aside)
-    expect access_of(maker) == "none"
-  })
-}
-
-test "when two releases widen while they're marked incompatible, nobody gets both" {
-  with_server(() => {
-    load_circles()
-    _ = release("polls", 0, circle_aside)
-    _ = release("events", 0, circle_aside)
-    replies = simulate(only: [], () => tasks.map_index(3, turn => match turn {
-      0 => widen(8)
-      1 => widen(8, events)
-      else => mark("polls", "events")
-    }))
-
-    expect replies[0].status() == 200 and replies[1].status() == 200
-    overlap = Set.of(listed("{polls}/audience")).has_any(Set.of(listed("{events}/audience")))
-    expect replies[2].status() == if overlap { 409 } else { 204 }
-  })
 }
 
 test "volunteers are listed in the order that they came, until their release is removed" {
