@@ -2,7 +2,7 @@
 // server as a whole, and src/scenes/ has a file for each other subject.
 import server/access_test { Customer }
 import server/request_search
-import server/scenarios
+import server/scenarios { anonymous }
 import ./scenes/requests {
   app, Choices, invite, listed, make_thing, manager, mark, opt_in, opt_out, release, shrink,
   stand_down, volunteer, widen,
@@ -11,9 +11,32 @@ import ./version { Version }
 
 with scenarios
 
-pub fn with_server(scenario: fn()) {
-  settings = ["MANAGER_TOKENS=mia:mia-token-0123456789", "APP_TOKENS=app:app-token-0123456789"]
-  scenarios.run(main, settings: settings, scenario)
+const good_settings = [
+  "MANAGER_TOKENS=mia:mia-token-0123456789", "APP_TOKENS=app:app-token-0123456789",
+]
+
+pub fn with_server(scenario: fn()) { scenarios.run(main, settings: good_settings, scenario) }
+
+// A scene starts with the folder "data", so it takes another to see whether the server makes one.
+fn has_new_folder() -> Bool {
+  scenarios.main_host().edit_disk(disk => disk.is_folder("new"))
+}
+
+test "the server doesn't start, or make its data folder, if an app has a manager's name or token" {
+  scenarios.run(main, autostart: false, settings: good_settings, () => {
+    apps = each("mia:app-token-0123456789", "app:mia-token-0123456789")
+    ended = scenarios.run_command("DATA=new APP_TOKENS={apps}")
+    expect ended.exit_code == 2
+    expect ended.stderr.contains("shares a name or a token with MANAGER_TOKENS")
+    expect not has_new_folder()
+  })
+}
+
+test "with good settings, the server makes its data folder and anyone can check its health" {
+  scenarios.run(main, autostart: false, settings: good_settings, () => {
+    scenarios.start(["DATA=new"])
+    expect anonymous().get("/healthz").status() == 200 and has_new_folder()
+  })
 }
 
 fn set_up_graph(name: Str) {

@@ -84,6 +84,23 @@ test "a graph can be made up, with supplied accounts among its friends" {
   })
 }
 
+test "a page has 100 accounts, unless it asks for 1 to 1,000" {
+  with_server(() => {
+    _ = manager().post("/graphs", `{"name":"town","made_up":{"accounts":101}}`)
+    first = manager().get("/graphs/town/accounts")
+    expect first.int_at("items.size") == 100
+    last = manager().get("/graphs/town/accounts?from={first.text_at("next")}")
+    expect last.int_at("items.size") == 1 and last.text_at("items.0.id") == "user-99"
+    expect last.json_at("next") == "null"
+
+    expect manager().get("/graphs/town/accounts?limit=1000").int_at("items.size") == 101
+    for limit in [0, 1_001] {
+      refused = manager().get("/graphs/town/accounts?limit={limit}")
+      expect refused.status() == 400 and refused.text_at("field") == "limit"
+    }
+  })
+}
+
 test "a graph can't be removed until its releases have been" {
   with_server(() => {
     expect release("polls", 0, circle_aside).status() == 404

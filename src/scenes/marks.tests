@@ -76,6 +76,20 @@ test "a mark outlasts its releases, but not its graph" {
   })
 }
 
+test "a feature can have 20 marks, and dropping one makes room for another" {
+  with_server(() => {
+    load_graph([("ann", "bo")])
+    for n in 0..20 { expect mark("polls", "f{n}").status() == 204 }
+    refused = mark("chat", "polls")
+    expect refused.status() == 409 and refused.text_at("error") == "over_quota"
+
+    expect unmark("f0", "polls").status() == 204 and unmark("polls", "f0").status() == 404
+    expect mark("chat", "polls").status() == 204
+    expect manager().get("/graphs/town/incompatible").int_at("pairs.size") == 20
+    expect manager().get("/graphs/nowhere/incompatible").status() == 404
+  })
+}
+
 test "a late mark shows who in the comparison group holds an incompatible feature" {
   with_server(() => {
     mark_late()

@@ -1,19 +1,13 @@
 // Writes with a query parameter that their route doesn't take.
-import server/scenarios { anonymous, Reply }
+import server/scenarios { anonymous }
 import ../main { with_server }
 import ./requests {
   app, counts, listed, manager, nobody_aside, polls, release, remove_account, shrink, statuses,
-  volunteer,
+  unknown_name, volunteer,
 }
 import ./samples { circle, load_five, release_to_four_of_ten }
 
 with scenarios
-
-// The query parameter that a write was refused for.
-fn unknown_name(reply: Reply) -> Text {
-  expect reply.status() == 400 and reply.text_at("error") == "unknown_name"
-  reply.text_at("field")
-}
 
 // Each write route's method and pattern, and the query parameter that it takes.
 const taken_parameters: List<(Text, Text, Text)> = [

@@ -18,6 +18,12 @@ pub fn restart() {
   start([])
 }
 
+// The JSON field or the query parameter that a write was refused for.
+pub fn unknown_name(reply: Reply) -> Text {
+  expect reply.status() == 400 and reply.text_at("error") == "unknown_name"
+  reply.text_at("field")
+}
+
 pub const polls = "/graphs/town/releases/polls"
 pub const events = "/graphs/town/releases/events"
 pub const albums = "/graphs/town/releases/albums"

@@ -1,5 +1,5 @@
-// The graphs that scenes on several subjects start from.
-import ./requests { Choices, load_graph, nobody_aside, release }
+// The graphs and releases that scenes on several subjects start from.
+import ./requests { Choices, load_graph, make_thing, nobody_aside, release, shrink }
 
 // The ids a1, a2 and so on, for the letter a.
 pub fn circle(letter: Str, size: Size) -> List<Text> {
@@ -46,4 +46,13 @@ pub fn release_to_four_of_ten() {
   load_graph(all_friends(circle("u", 10)))
   in_pairs = Choices { ..nobody_aside, cluster_size: 2 }
   expect release("polls", 4, in_pairs, limit: 10).int_at("clusters") == 2
+}
+
+// Ann, Bo and Cy are all friends, and Di has none. The three have lost polls, with which Ann and Cy
+// had each made the thing "lunch".
+pub fn withdraw_two_makers() {
+  load_graph(all_friends(["ann", "bo", "cy"]), loners: ["di"])
+  _ = release("polls", 3, Choices { comparison_size: 0 })
+  for maker in ["ann", "cy"] { expect make_thing(maker, "lunch").status() == 204 }
+  expect shrink(2).json_at("withdrawn") == `[{"cluster":1,"accounts":["ann","bo","cy"]}]`
 }

@@ -4,7 +4,7 @@ import ../main { with_server }
 import ./requests {
   access_of, circle_aside, delete_thing, listed, make_thing, manager, polls, release, shrink,
 }
-import ./samples { load_circles }
+import ./samples { load_circles, withdraw_two_makers }
 
 with scenarios
 
@@ -23,6 +23,17 @@ test "someone who loses the feature can read what they made, until it's deleted"
     expect delete_thing(testers[0], "dinner").status() == 404
     expect delete_thing(testers[0], "lunch").status() == 204
     expect access_of(testers[0]) == "none"
+  })
+}
+
+test "the pages of those with read-only access pass over everyone else" {
+  with_server(() => {
+    withdraw_two_makers()
+    first = manager().get("{polls}/read-only?limit=1")
+    expect first.json_at("items") == `[{"account":"ann","things":["lunch"]}]`
+    last = manager().get("{polls}/read-only?limit=1&from={first.text_at("next")}")
+    expect last.json_at("items") == `[{"account":"cy","things":["lunch"]}]`
+    expect last.json_at("next") == "null"
   })
 }
 
