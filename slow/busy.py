@@ -9,8 +9,8 @@ import sys
 
 sys.path.append(str(pathlib.Path(__file__).resolve().parents[1] / "test"))
 from harness import (
-    app_in_use, call, celebrities, circles, fan_club, load, longest, own_setting, start, strangers,
-    village,
+    app_in_use, call, celebrities, circles, fan_club, load, longest, own_setting, running_server,
+    strangers, village,
 )
 
 RIVALS = 20
@@ -51,19 +51,14 @@ def run_releases(shape, rivals_share):
     assert page and all(item["holds_incompatible"] == [] for item in page)
 
 
-for case in [
-    (circles, 0.05),
-    (circles, 0.5),
-    (celebrities, 0.05),
-    (fan_club, 0.05),
-    (village, 0.05),
-    (strangers, 0.05),
-]:
-    with own_setting():
-        server = start()
-        try:
-            with app_in_use():
-                run_releases(*case)
-        finally:
-            server.kill()
-            server.wait()
+if __name__ == "__main__":
+    for shape, share in [
+        (circles, 0.05),
+        (circles, 0.5),
+        (celebrities, 0.05),
+        (fan_club, 0.05),
+        (village, 0.05),
+        (strangers, 0.05),
+    ]:
+        with own_setting(), running_server(), app_in_use():
+            run_releases(shape, share)

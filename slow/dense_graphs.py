@@ -5,13 +5,9 @@ import sys
 
 sys.path.append(str(pathlib.Path(__file__).resolve().parents[1] / "test"))
 from dense import widen_drawn_graph
-from harness import own_setting, start
+from harness import own_setting, running_server
 
-for seed in range(2, 18):
-    with own_setting():
-        server = start()
-        try:
+if __name__ == "__main__":
+    for seed in range(2, 18):
+        with own_setting(), running_server():
             widen_drawn_graph(seed)
-        finally:
-            server.kill()
-            server.wait()

@@ -5,7 +5,7 @@ import pathlib
 import sys
 
 sys.path.append(str(pathlib.Path(__file__).resolve().parents[1] / "test"))
-from harness import APP_TOKEN, TOKEN, call, own_setting, start
+from harness import APP_TOKEN, TOKEN, call, own_setting, running_server
 from keys import expect_opt_out_to_run_once, record_things, release_to_ann_and_bo
 
 
@@ -27,11 +27,6 @@ def keys_until_refused():
 
 
 if __name__ == "__main__":
-    with own_setting():
-        server = start(STET_MEMORY="64M")
-        try:
-            release_to_ann_and_bo()
-            keys_until_refused()
-        finally:
-            server.kill()
-            server.wait()
+    with own_setting(), running_server(STET_MEMORY="64M"):
+        release_to_ann_and_bo()
+        keys_until_refused()

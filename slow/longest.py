@@ -13,7 +13,7 @@ import sys
 sys.path.append(str(pathlib.Path(__file__).resolve().parents[1] / "test"))
 from harness import (
     ACCOUNTS, FRIENDSHIPS, HEADERS, app_in_use, call, circles, load, longest, own_setting, put_all,
-    start,
+    running_server,
 )
 
 MAKERS = 500
@@ -65,10 +65,5 @@ def check_that_it_is_gone():
 if __name__ == "__main__":
     with own_setting():
         for step in [fill, empty, check_that_it_is_gone]:
-            server = start()
-            try:
-                with app_in_use():
-                    step()
-            finally:
-                server.kill()
-                server.wait()
+            with running_server(), app_in_use():
+                step()

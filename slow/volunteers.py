@@ -11,7 +11,7 @@ import sys
 sys.path.append(str(pathlib.Path(__file__).resolve().parents[1] / "test"))
 from harness import (
     app_in_use, call, celebrities, circles, fan_club, listed, load, longest, own_setting, put_all,
-    start, strangers, village,
+    running_server, strangers, village,
 )
 
 RIVALS = 20
@@ -55,12 +55,7 @@ def run_release(shape):
     assert {item["status"] for item in items[-200:]} <= {"waiting", "no_friend"}
 
 
-for shape in [circles, celebrities, fan_club, village, strangers]:
-    with own_setting():
-        server = start()
-        try:
-            with app_in_use():
-                run_release(shape)
-        finally:
-            server.kill()
-            server.wait()
+if __name__ == "__main__":
+    for shape in [circles, celebrities, fan_club, village, strangers]:
+        with own_setting(), running_server(), app_in_use():
+            run_release(shape)

@@ -4,7 +4,7 @@ import itertools
 import random
 import time
 
-from harness import ACCOUNTS, FRIENDSHIPS, app_in_use, call, load, longest, put_all, start
+from harness import ACCOUNTS, FRIENDSHIPS, app_in_use, call, load, longest, put_all, running_server
 
 SECONDS = 5  # Most of these take one or two, on a machine that isn't busy.
 SECONDS_FOR_LARGEST = 7  # as README.md promises. Just saving that many testers takes a few.
@@ -79,11 +79,8 @@ def widen_drawn_graph(seed):
 
 
 if __name__ == "__main__":
-    server = start()
-    try:
+    with running_server():
         among_stars = random.Random(1).sample(list(itertools.combinations(STARS, 2)), 966_000)
         popular_volunteers(among_stars)
         stars_in_pairs(among_stars)
         widen_drawn_graph(seed=1)
-    finally:
-        server.kill()

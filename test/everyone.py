@@ -2,7 +2,7 @@
 """Everyone in the largest graph volunteers, and then some opt out. slow/ has costlier cases."""
 import random
 
-from harness import ACCOUNTS, call, circles, listed, put_all, start
+from harness import ACCOUNTS, call, circles, listed, put_all, running_server
 
 CITY = "/graphs/city"
 POLLS = f"{CITY}/releases/polls"
@@ -58,12 +58,8 @@ def opt_out_and_remove(leavers, audience):
     call("DELETE", f"{CITY}?forget_opt_outs=true", status=204)
 
 
-server = start()
-try:
-    leavers, audience = volunteer_and_widen()
-    server.kill()
-    server.wait()
-    server = start()
-    opt_out_and_remove(leavers, audience)
-finally:
-    server.kill()
+if __name__ == "__main__":
+    with running_server():
+        leavers, audience = volunteer_and_widen()
+    with running_server():
+        opt_out_and_remove(leavers, audience)

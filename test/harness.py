@@ -22,11 +22,16 @@ APP_TOKEN = "an-app-token-for-this-test-only"
 HEADERS = {"authorization": f"Bearer {TOKEN}", "content-type": "application/json"}
 
 
-def start(**settings):
+@contextlib.contextmanager
+def running_server(**settings):
+    """Kills the server when the block ends, so a second block finds the data as after a crash."""
     env = dict(os.environ, MANAGER_TOKENS=f"mia:{TOKEN}", APP_TOKENS=f"app:{APP_TOKEN}", **settings)
-    server = subprocess.Popen([os.environ["PROGRAM"]], env=env, stdout=subprocess.PIPE)
-    assert server.stdout.readline(), "the server didn't start"
-    return server
+    with subprocess.Popen([os.environ["PROGRAM"]], env=env, stdout=subprocess.PIPE) as server:
+        try:
+            assert server.stdout.readline(), "the server didn't start"
+            yield server
+        finally:
+            server.kill()
 
 
 @contextlib.contextmanager

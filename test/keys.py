@@ -7,7 +7,7 @@ import json
 import multiprocessing
 import os
 
-from harness import APP_TOKEN, call, start
+from harness import APP_TOKEN, call, running_server
 
 TOWN = "/graphs/town"
 THING = f"{TOWN}/releases/polls/accounts/ann/things/lunch"
@@ -61,9 +61,6 @@ def busy_day():
 
 
 if __name__ == "__main__":
-    server = start()
-    try:
+    with running_server():
         release_to_ann_and_bo()
         busy_day()
-    finally:
-        server.kill()

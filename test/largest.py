@@ -3,7 +3,7 @@
 import collections
 import itertools
 
-from harness import ACCOUNTS, FRIENDSHIPS, call, circles, listed, load, longest, start
+from harness import ACCOUNTS, FRIENDSHIPS, call, circles, listed, load, longest, running_server
 
 POLLS = "/graphs/city/releases/polls"
 
@@ -80,16 +80,12 @@ def edit_long_lists():
     assert left == size * (size - 1) // 2 - len(ended)
 
 
-server = start()
-try:
-    first = load_and_release()
-    server.kill()
-    server.wait()
-    server = start()
-    shrink_and_remove(first)
-    mark_late()
-    edit_long_lists()
-    server.terminate()
-    assert server.wait(30) == 0, "the server didn't stop cleanly"
-finally:
-    server.kill()
+if __name__ == "__main__":
+    with running_server():
+        first = load_and_release()
+    with running_server() as server:
+        shrink_and_remove(first)
+        mark_late()
+        edit_long_lists()
+        server.terminate()
+        assert server.wait(30) == 0, "the server didn't stop cleanly"

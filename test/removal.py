@@ -2,7 +2,9 @@
 """Removes the costliest account, whose friends' lists have every friendship in the graph."""
 import itertools
 
-from harness import ACCOUNTS, FRIENDSHIPS, app_in_use, befriend, call, listed, load, longest, start
+from harness import (
+    ACCOUNTS, FRIENDSHIPS, app_in_use, befriend, call, listed, load, longest, running_server,
+)
 
 FRIENDS = 5_000
 STAR = longest(FRIENDS)
@@ -62,13 +64,9 @@ def keep_by_every_release():
     assert refusal["releases"] == sorted(features)
 
 
-server = start()
-try:
-    keep_by_every_release()
-    graph = load_and_remove()
-    server.kill()
-    server.wait()
-    server = start()
-    check_that_it_is_gone(graph)
-finally:
-    server.kill()
+if __name__ == "__main__":
+    with running_server():
+        keep_by_every_release()
+        graph = load_and_remove()
+    with running_server():
+        check_that_it_is_gone(graph)
