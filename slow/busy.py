@@ -9,8 +9,8 @@ import sys
 
 sys.path.append(str(pathlib.Path(__file__).resolve().parents[1] / "test"))
 from harness import (
-    app_in_use, call, celebrities, circles, fan_club, load, longest, own_setting, running_server,
-    strangers, village,
+    app_in_use, call, celebrities, circles, fan_club, longest, make_graph_with_longest_names,
+    own_setting, running_server, strangers, village,
 )
 
 RIVALS = 20
@@ -20,7 +20,7 @@ def run_releases(shape, rivals_share):
     print(f"{shape.__name__}, with {rivals_share:.0%} of it in each incompatible release")
     pairs = shape()
     size = 1 + max(map(max, pairs))
-    graph = load("city", size, pairs)
+    graph = make_graph_with_longest_names("city", size, pairs)
     polls = f"{graph}/releases/{longest('polls')}"
     for n in range(RIVALS):
         taken = int(size * rivals_share / 2)

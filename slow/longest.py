@@ -4,16 +4,13 @@
 This makes each route's largest change, with names as long as they can be, while the app is in use.
 Run `stet build` first.
 """
-import http.client
-import multiprocessing
-import os
 import pathlib
 import sys
 
 sys.path.append(str(pathlib.Path(__file__).resolve().parents[1] / "test"))
 from harness import (
-    ACCOUNTS, FRIENDSHIPS, HEADERS, app_in_use, call, circles, load, longest, own_setting, put_all,
-    running_server,
+    ACCOUNTS, FRIENDSHIPS, accounts_of, app_in_use, call, circles, longest,
+    make_graph_with_longest_names, own_setting, put_all, running_server,
 )
 
 MAKERS = 500
@@ -23,28 +20,23 @@ POLLS = f"{GRAPH}/releases/{longest('polls')}"
 CONTROL = f"{GRAPH}/releases/{longest('control')}"
 
 
-def make_things(account):
-    connection = http.client.HTTPConnection("127.0.0.1", int(os.environ["PORT"]), timeout=150)
-    for n in range(THINGS_EACH):
-        connection.request("PUT", f"{POLLS}/accounts/{account}/things/{longest(n)}", None, HEADERS)
-        reply = connection.getresponse()
-        assert (reply.status, reply.read()) == (204, b"")
-
-
 def fill():
-    load("city", ACCOUNTS, circles())  # Its last batch touches every account's list of friends.
-    updated = [{"id": longest(n), "app_version": "3.0"} for n in range(ACCOUNTS)]
-    call("PATCH", GRAPH, {"accounts": updated})
+    # The last batch of these touches every account's list of friends.
+    make_graph_with_longest_names("city", ACCOUNTS, circles())
+    call("PATCH", GRAPH, {"accounts": accounts_of(map(longest, range(ACCOUNTS)), "3.0")})
 
     new = {"feature": longest("control"), "target": 0, "comparison_size": ACCOUNTS}
     assert call("POST", f"{GRAPH}/releases", new, 201)["comparison"] == ACCOUNTS
     call("POST", f"{GRAPH}/releases", {"feature": longest("polls"), "target": 0}, 201)
-    put_all([f"{POLLS}/volunteers/{longest(n)}" for n in range(ACCOUNTS)], 204)
+    put_all([f"{POLLS}/volunteers/{longest(n)}" for n in range(ACCOUNTS)])
     assert call("POST", f"{POLLS}/widen", {"target": ACCOUNTS})["release"]["audience"] == 90_000
 
     makers = call("GET", f"{POLLS}/audience?limit={MAKERS}")["items"]
-    with multiprocessing.Pool(32) as pool:
-        pool.map(make_things, [maker["account"] for maker in makers])
+    put_all([
+        f"{POLLS}/accounts/{maker['account']}/things/{longest(n)}"
+        for maker in makers
+        for n in range(THINGS_EACH)
+    ])
 
 
 def empty():
@@ -52,7 +44,7 @@ def empty():
     shrunk = call("POST", f"{POLLS}/shrink", {"target": 0})
     assert sum(maker["things"] for maker in shrunk["left_read_only"]) == MAKERS * THINGS_EACH
     call("DELETE", f"{POLLS}?forget_things=true", status=204)
-    put_all([f"{GRAPH}/accounts/{longest(n)}/opt-out" for n in range(ACCOUNTS)], 200)
+    put_all([f"{GRAPH}/accounts/{longest(n)}/opt-out" for n in range(ACCOUNTS)], status=200)
     call("DELETE", CONTROL, status=204)
     assert call("DELETE", GRAPH, status=409)["error"] == "has_opt_outs"
     call("DELETE", f"{GRAPH}?forget_opt_outs=true", status=204)

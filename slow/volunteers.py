@@ -10,8 +10,8 @@ import sys
 
 sys.path.append(str(pathlib.Path(__file__).resolve().parents[1] / "test"))
 from harness import (
-    app_in_use, call, celebrities, circles, fan_club, listed, load, longest, own_setting, put_all,
-    running_server, strangers, village,
+    app_in_use, call, celebrities, circles, fan_club, listed, longest,
+    make_graph_with_longest_names, own_setting, put_all, running_server, strangers, village,
 )
 
 RIVALS = 20
@@ -21,7 +21,7 @@ def run_release(shape):
     print(shape.__name__)
     pairs = shape()
     size = 1 + max(map(max, pairs))
-    graph = load("city", size, pairs)
+    graph = make_graph_with_longest_names("city", size, pairs)
     polls = f"{graph}/releases/{longest('polls')}"
     friend_counts = collections.Counter(account for pair in pairs for account in pair)
     queue = [longest(n) for n in sorted(range(size), key=lambda n: -friend_counts[n])]
@@ -29,7 +29,7 @@ def run_release(shape):
     for cluster_size in [2, 1_000]:
         new = {"feature": longest("polls"), "target": 0, "cluster_size": cluster_size, "seed": 1}
         made = call("POST", f"{graph}/releases", {**new, "volunteers": queue[:500]}, 201)
-        put_all([f"{polls}/volunteers/{account}" for account in queue[500:]], 204)
+        put_all([f"{polls}/volunteers/{account}" for account in queue[500:]])
         widened = call("POST", f"{polls}/widen", {"target": size})
         assert queue[0] in widened["granted"][0]["accounts"]
         assert widened["release"]["audience"] + made["comparison"] >= 0.98 * size

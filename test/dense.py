@@ -4,17 +4,14 @@ import itertools
 import random
 import time
 
-from harness import ACCOUNTS, FRIENDSHIPS, app_in_use, call, load, longest, put_all, running_server
+from harness import (
+    ACCOUNTS, FRIENDSHIPS, app_in_use, call, longest, make_graph, make_graph_with_longest_names,
+    put_all, running_server,
+)
 
 SECONDS = 5  # Most of these take one or two, on a machine that isn't busy.
 SECONDS_FOR_LARGEST = 7  # as README.md promises. Just saving that many testers takes a few.
 STARS = [f"star{n}" for n in range(1_700)]
-
-
-def make_graph(name, ids, friendships):
-    accounts = [{"id": account, "app_version": "5.10"} for account in ids]
-    call("POST", "/graphs", {"name": name, "accounts": accounts, "friendships": friendships}, 201)
-    return f"/graphs/{name}"
 
 
 def post_in_time(path, body, status, seconds=SECONDS):
@@ -67,14 +64,14 @@ def widen_drawn_graph(seed):
     stars, fans, pairs = draw_graph(rng)
     size = len(stars) + len(fans)
     seconds = SECONDS_FOR_LARGEST if size == ACCOUNTS else SECONDS
-    graph = load(f"drawn-{seed}", size, pairs)
+    graph = make_graph_with_longest_names(f"drawn-{seed}", size, pairs)
     for kind, volunteers in [("stars", stars), ("fans", fans[:5_000]), ("nobody", [])]:
         cluster_size = rng.choice([2, 2, 3, 20, 1_000])
         print(f"{len(stars)} stars of {size}, {kind} volunteering, clusters of {cluster_size}")
         new = {"feature": longest(kind), "target": 0, "cluster_size": cluster_size, "seed": seed}
         call("POST", f"{graph}/releases", {**new, "comparison_size": 100}, 201)
         release = f"{graph}/releases/{longest(kind)}"
-        put_all([f"{release}/volunteers/{longest(n)}" for n in volunteers], 204)
+        put_all([f"{release}/volunteers/{longest(n)}" for n in volunteers])
         assert post_in_time(f"{release}/widen", {"target": size}, 200, seconds)["granted"]
 
 

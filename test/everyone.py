@@ -2,25 +2,21 @@
 """Everyone in the largest graph volunteers, and then some opt out. slow/ has costlier cases."""
 import random
 
-from harness import ACCOUNTS, call, circles, listed, put_all, running_server
+from harness import ACCOUNTS, call, listed, make_city, put_all, running_server
 
 CITY = "/graphs/city"
 POLLS = f"{CITY}/releases/polls"
 
 
 def volunteer_and_widen():
-    ids = [f"u{n}" for n in range(ACCOUNTS)]
-    accounts = [{"id": account, "app_version": "2.0"} for account in ids]
-    friendships = [[ids[one], ids[other]] for one, other in circles()]
-    call("POST", "/graphs", {"name": "city", "accounts": accounts, "friendships": friendships}, 201)
-
+    ids = make_city()
     random.Random(1).shuffle(ids)
     new = {"feature": "polls", "target": 10_000, "seed": 1}
     call("POST", f"{CITY}/releases", {**new, "volunteers": ids}, 400)
     made = call("POST", f"{CITY}/releases", {**new, "volunteers": ids[:500]}, 201)
     assert (made["audience"], made["comparison"]) == (10_000, 10_000)
 
-    put_all([f"{POLLS}/volunteers/{account}" for account in ids[500:]], 204)
+    put_all([f"{POLLS}/volunteers/{account}" for account in ids[500:]])
     queue = listed(f"{POLLS}/volunteers")
     assert len(queue) == ACCOUNTS
 
@@ -46,7 +42,7 @@ def volunteer_and_widen():
 
 def opt_out_and_remove(leavers, audience):
     assert call("PUT", f"{CITY}/accounts/{leavers[0]}/opt-out") == {"left": ["polls"]}
-    put_all([f"{CITY}/accounts/{account}/opt-out" for account in leavers], 200)
+    put_all([f"{CITY}/accounts/{account}/opt-out" for account in leavers], status=200)
     assert call("POST", f"{POLLS}/widen", {"target": ACCOUNTS})["granted"] == []
     assert call("GET", POLLS)["audience"] == audience - len(leavers)
     assert len(listed(f"{POLLS}/volunteers")) == ACCOUNTS - len(leavers)

@@ -1,9 +1,11 @@
 """Starts and calls the built server, for the scripts here and in slow/."""
+import collections
 import concurrent.futures
 import contextlib
 import http.client
 import itertools
 import json
+import multiprocessing
 import os
 import pathlib
 import random
@@ -19,7 +21,6 @@ ACCOUNTS = 100_000
 FRIENDSHIPS = 1_000_000
 TOKEN = "a-token-for-this-test-only"
 APP_TOKEN = "an-app-token-for-this-test-only"
-HEADERS = {"authorization": f"Bearer {TOKEN}", "content-type": "application/json"}
 
 
 @contextlib.contextmanager
@@ -47,7 +48,8 @@ def own_setting():
 
 def call(method, path, body=None, status=200, quiet=False):
     data = None if body is None else json.dumps(body, separators=(",", ":")).encode()
-    request = urllib.request.Request(os.environ["URL"] + path, data, HEADERS, method=method)
+    headers = {"authorization": f"Bearer {TOKEN}", "content-type": "application/json"}
+    request = urllib.request.Request(os.environ["URL"] + path, data, headers, method=method)
     began = time.monotonic()
     try:
         reply = urllib.request.urlopen(request, timeout=150)
@@ -72,23 +74,46 @@ def listed(path):
     return items
 
 
-def put_all(paths, status):
-    """Sends these over 32 connections at once, so they arrive only roughly in order."""
+def put_all(paths, status=204, token=TOKEN, keys=None):
+    """Sends a PUT to each path, and counts the replies by status and body.
 
-    def put_each(some):
-        address = os.environ["URL"].removeprefix("http://")
-        connection = http.client.HTTPConnection(address, timeout=150)
-        with contextlib.closing(connection):
-            for path in some:
-                connection.request("PUT", path, None, HEADERS)
-                reply = connection.getresponse()
-                text = reply.read()
-                assert reply.status == status, text[:500]
-
+    They go over up to 32 connections at once, so they arrive only roughly in order. Each reply has
+    to have `status`, unless that's None. `keys` has an idempotency key for each path.
+    """
+    requests = list(zip(paths, keys or itertools.repeat(None)))
+    shares = [(token, requests[n::32]) for n in range(min(32, len(requests)))]
     began = time.monotonic()
-    with concurrent.futures.ThreadPoolExecutor(32) as pool:
-        list(pool.map(put_each, [paths[n::32] for n in range(32)]))
-    print(f"{time.monotonic() - began:6.2f} s  for {len(paths)} PUTs")
+    with multiprocessing.Pool(len(shares) or 1) as pool:
+        replies = sum(pool.starmap(_put_share, shares), collections.Counter())
+    print(f"{time.monotonic() - began:6.2f} s  for {len(requests)} PUTs")
+    assert status is None or all(got == status for got, _ in replies), replies.most_common(5)
+    return replies
+
+
+def _put_share(token, requests):
+    replies = collections.Counter()
+    connection = http.client.HTTPConnection("127.0.0.1", int(os.environ["PORT"]), timeout=150)
+    with contextlib.closing(connection):
+        for path, key in requests:
+            headers = {"authorization": f"Bearer {token}"}
+            if key is not None:
+                headers["idempotency-key"] = f"key-{key}"
+            connection.request("PUT", path, None, headers)
+            reply = connection.getresponse()
+            replies[reply.status, reply.read().decode()] += 1
+    return replies
+
+
+def accounts_of(ids, app_version="2.0"):
+    return [{"id": account, "app_version": app_version} for account in ids]
+
+
+def make_graph(name, ids, friendships=()):
+    """Makes a graph in one request, and returns its path."""
+    new = {"name": name, "accounts": accounts_of(ids), "friendships": friendships}
+    made = call("POST", "/graphs", new, 201)
+    assert (made["accounts"], made["friendships"]) == (len(new["accounts"]), len(friendships))
+    return f"/graphs/{name}"
 
 
 @contextlib.contextmanager
@@ -153,15 +178,20 @@ def strangers():
     return [rng.sample(range(ACCOUNTS), 2) for _ in range(1_000_000)]
 
 
+def make_city():
+    """Makes the largest graph, "city", of `circles` with short ids, and returns those ids."""
+    ids = [f"u{n}" for n in range(ACCOUNTS)]
+    make_graph("city", ids, [(ids[one], ids[other]) for one, other in circles()])
+    return ids
+
+
 def longest(name):
     return str(name).rjust(64, "@")
 
 
-def load(name, size, pairs):
-    """Makes a graph with the longest names, in batches that fit in a body, and returns its path."""
-    accounts = [{"id": longest(n), "app_version": "2.0"} for n in range(size)]
-    call("POST", "/graphs", {"name": longest(name), "accounts": accounts}, 201)
-    graph = f"/graphs/{longest(name)}"
+def make_graph_with_longest_names(name, size, pairs):
+    """The accounts are numbered from 0, and the `pairs` go in batches that fit in a body."""
+    graph = make_graph(longest(name), map(longest, range(size)))
     befriend(graph, pairs)
     return graph
 

@@ -1,41 +1,19 @@
 #!/usr/bin/env python3
 """Someone can opt out however many idempotency keys the token has used."""
-import collections
-import contextlib
-import http.client
 import json
-import multiprocessing
-import os
 
-from harness import APP_TOKEN, call, running_server
+from harness import APP_TOKEN, call, make_graph, put_all, running_server
 
 TOWN = "/graphs/town"
 THING = f"{TOWN}/releases/polls/accounts/ann/things/lunch"
 
 
-def put_in_turn(token, path, keys):
-    """Sends one write for each key, and counts the replies by status and body."""
-    replies = collections.Counter()
-    connection = http.client.HTTPConnection("127.0.0.1", int(os.environ["PORT"]), timeout=150)
-    with contextlib.closing(connection):
-        for key in keys:
-            headers = {"authorization": f"Bearer {token}", "idempotency-key": f"key-{key}"}
-            connection.request("PUT", path, None, headers)
-            reply = connection.getresponse()
-            replies[reply.status, reply.read().decode()] += 1
-    return replies
-
-
 def record_things(keys):
-    with multiprocessing.Pool(32) as pool:
-        shares = pool.starmap(put_in_turn, [(APP_TOKEN, THING, keys[n::32]) for n in range(32)])
-    return sum(shares, collections.Counter())
+    return put_all([THING] * len(keys), status=None, token=APP_TOKEN, keys=keys)
 
 
 def release_to_ann_and_bo():
-    accounts = [{"id": account, "app_version": "2.0"} for account in ["ann", "bo", "cy"]]
-    town = {"name": "town", "accounts": accounts, "friendships": [["ann", "bo"]]}
-    call("POST", "/graphs", town, 201)
+    make_graph("town", ["ann", "bo", "cy"], [("ann", "bo")])
     call("POST", f"{TOWN}/releases", {"feature": "polls", "target": 2, "comparison_size": 0}, 201)
 
 
@@ -45,12 +23,12 @@ def opted_out():
 
 def expect_opt_out_to_run_once(token, account, left):
     path = f"{TOWN}/accounts/{account}/opt-out"
-    first = put_in_turn(token, path, [account])
+    first = put_all([path], status=200, token=token, keys=[account])
     assert first == {(200, json.dumps({"left": left}, separators=(",", ":"))): 1}, first
     assert opted_out() == [account]
 
     call("DELETE", path, status=204)
-    assert put_in_turn(token, path, [account]) == first
+    assert put_all([path], status=200, token=token, keys=[account]) == first
     assert opted_out() == []
 
 

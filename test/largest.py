@@ -3,17 +3,18 @@
 import collections
 import itertools
 
-from harness import ACCOUNTS, FRIENDSHIPS, call, circles, listed, load, longest, running_server
+from harness import (
+    ACCOUNTS, FRIENDSHIPS, accounts_of, call, listed, longest, make_city,
+    make_graph_with_longest_names, running_server,
+)
 
 POLLS = "/graphs/city/releases/polls"
 
 
 def load_and_release():
-    accounts = [{"id": f"u{n}", "app_version": "2.0"} for n in range(ACCOUNTS)]
-    friendships = [[f"u{one}", f"u{other}"] for one, other in circles()]
-    city = {"name": "city", "accounts": accounts, "friendships": friendships}
-    assert call("POST", "/graphs", city, 201)["friendships"] == FRIENDSHIPS
-    for more in [{"accounts": [{"id": "x", "app_version": "2"}]}, {"friendships": [["u0", "u20"]]}]:
+    make_city()
+    assert call("GET", "/graphs/city")["friendships"] == FRIENDSHIPS
+    for more in [{"accounts": accounts_of(["x"])}, {"friendships": [["u0", "u20"]]}]:
         assert call("PATCH", "/graphs/city", more, 409)["error"] == "over_quota"
 
     for n in range(20):
@@ -74,7 +75,8 @@ def mark_late():
 def edit_long_lists():
     """A small batch that rewrites 80 MB of friend lists. slow/longest.py tries the other routes."""
     size = 1_100
-    graph = load("club", size, list(itertools.combinations(range(size), 2)))
+    pairs = list(itertools.combinations(range(size), 2))
+    graph = make_graph_with_longest_names("club", size, pairs)
     ended = [[longest(n), longest(n + 1)] for n in range(0, size, 2)]
     left = call("PATCH", graph, {"ended_friendships": ended})["friendships"]
     assert left == size * (size - 1) // 2 - len(ended)

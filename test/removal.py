@@ -3,7 +3,8 @@
 import itertools
 
 from harness import (
-    ACCOUNTS, FRIENDSHIPS, app_in_use, befriend, call, listed, load, longest, running_server,
+    ACCOUNTS, FRIENDSHIPS, accounts_of, app_in_use, befriend, call, listed, longest,
+    make_graph_with_longest_names, running_server,
 )
 
 FRIENDS = 5_000
@@ -17,14 +18,14 @@ def star_and_ring():
 
 
 def load_and_remove():
-    graph = load("city", FRIENDS + 1, [])  # The releases are quicker to make while it's small.
+    # The releases are quicker to make while the graph is small.
+    graph = make_graph_with_longest_names("city", FRIENDS + 1, [])
     for n in range(100):
         new = {"feature": longest(n), "target": 0, "comparison_size": 0}
         new["volunteers"] = [longest(1), STAR, longest(0)]
         call("POST", f"{graph}/releases", new, 201, quiet=True)
 
-    rest = [{"id": longest(n), "app_version": "2.0"} for n in range(FRIENDS + 1, ACCOUNTS)]
-    call("PATCH", graph, {"accounts": rest})
+    call("PATCH", graph, {"accounts": accounts_of(map(longest, range(FRIENDS + 1, ACCOUNTS)))})
     befriend(graph, star_and_ring())
     shown = call("GET", graph)
     assert (shown["accounts"], shown["friendships"]) == (ACCOUNTS, FRIENDSHIPS)
@@ -48,14 +49,14 @@ def check_that_it_is_gone(graph):
 
     # The graph was full, and has room again.
     batch = {
-        "accounts": [{"id": STAR, "app_version": "2.0"}],
+        "accounts": accounts_of([STAR]),
         "friendships": [[STAR, longest(n)] for n in range(ACCOUNTS - FRIENDS, ACCOUNTS)],
     }
     assert call("PATCH", graph, batch)["friendships"] == FRIENDSHIPS
 
 
 def keep_by_every_release():
-    graph = load("couple", 2, [(0, 1)])
+    graph = make_graph_with_longest_names("couple", 2, [(0, 1)])
     features = [longest(n) for n in range(100)]
     for feature in features:
         new = {"feature": feature, "target": 2, "comparison_size": 0}
