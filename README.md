@@ -199,12 +199,12 @@ only a graph's accounts volunteer or opt out.
 src/releases.tests compares generated histories with a plain model. They widen, shrink, invite, mark
 and unmark, volunteer and stand down, opt out and back in, make and end friendships, update and
 downgrade apps, make and delete things, and remove releases and accounts and bring them back. It
-also checks the default comparison group on generated sparse graphs. test/largest.py runs the
-largest graph through the built server, in test/everyone.py all of it volunteers, and
-test/removal.py removes an account with 5,000 friends from it. test/dense.py times releases to
+also checks the default comparison group on generated sparse graphs. test/release_to_largest_graph.py runs the
+largest graph through the built server, in test/volunteer_in_largest_graph.py all of it volunteers, and
+test/remove_popular_account.py removes an account with 5,000 friends from it. test/dense.py times releases to
 dense graphs with popular volunteers, while an app is writing.
 
 The scripts in slow/ take minutes, so run them by hand after `stet build`. Four keep an app writing,
-and use the longest names. slow/longest.py makes each route's largest change, slow/busy.py runs
-releases on the shapes of graph that cost the most, slow/volunteers.py has everyone in those
+and use the longest names. slow/largest_change_of_each_route.py makes each route's largest change, slow/release_to_costly_graphs.py runs
+releases on the shapes of graph that cost the most, slow/volunteer_in_costly_graphs.py has everyone in those
 volunteer, and slow/dense_graphs.py times releases to dense graphs that it draws.

@@ -73,7 +73,7 @@ def mark_late():
 
 
 def edit_long_lists():
-    """A small batch that rewrites 80 MB of friend lists. slow/longest.py tries the other routes."""
+    """A small batch that rewrites 80 MB of friend lists. slow/ has every route's largest change."""
     size = 1_100
     pairs = list(itertools.combinations(range(size), 2))
     graph = make_graph_with_longest_names("club", size, pairs)
