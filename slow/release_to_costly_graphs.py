@@ -13,23 +13,23 @@ from harness import (
     own_setting, running_server, strangers, village,
 )
 
-RIVALS = 20
+INCOMPATIBLE_RELEASES = 20
 
 
-def run_releases(shape, rivals_share):
-    print(f"{shape.__name__}, with {rivals_share:.0%} of it in each incompatible release")
+def run_releases(shape, share_taken):
+    print(f"{shape.__name__}, with {share_taken:.0%} of it in each incompatible release")
     pairs = shape()
     size = 1 + max(map(max, pairs))
     graph = make_graph_with_longest_names("city", size, pairs)
     polls = f"{graph}/releases/{longest('polls')}"
-    for n in range(RIVALS):
-        taken = int(size * rivals_share / 2)
+    for n in range(INCOMPATIBLE_RELEASES):
+        taken = int(size * share_taken / 2)
         new = {"feature": longest(n), "target": taken, "comparison_size": taken, "seed": 2}
-        rival = call("POST", f"{graph}/releases", new, 201, quiet=True)
+        other = call("POST", f"{graph}/releases", new, 201, quiet=True)
         call("PUT", f"{graph}/incompatible/{longest('polls')}/{longest(n)}", status=204, quiet=True)
 
-    # The rivals have one seed, and so the same accounts. A few others may have no friend left.
-    free = size - rival["audience"] - rival["comparison"]
+    # Those have one seed, and so the same accounts. A few of the rest may have no friend left.
+    free = size - other["audience"] - other["comparison"]
     for cluster_size in [2, 1_000]:
         new = {"feature": longest("polls"), "target": size, "cluster_size": cluster_size, "seed": 1}
         made = call("POST", f"{graph}/releases", new, 201)

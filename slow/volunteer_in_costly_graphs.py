@@ -14,7 +14,7 @@ from harness import (
     make_graph_with_longest_names, own_setting, put_all, running_server, strangers, village,
 )
 
-RIVALS = 20
+INCOMPATIBLE_RELEASES = 20
 
 
 def run_release(shape):
@@ -38,11 +38,11 @@ def run_release(shape):
         if cluster_size == 2:
             call("DELETE", polls, status=204)
 
-    for n in range(RIVALS):
-        target = size if n == RIVALS - 1 else size // 20
-        new = {"feature": f"rival-{n:02}", "target": target, "comparison_size": 0, "seed": 2}
+    for n in range(INCOMPATIBLE_RELEASES):
+        target = size if n == INCOMPATIBLE_RELEASES - 1 else size // 20
+        new = {"feature": f"other-{n:02}", "target": target, "comparison_size": 0, "seed": 2}
         call("POST", f"{graph}/releases", new, 201, quiet=True)
-        call("PUT", f"{graph}/incompatible/{longest('polls')}/rival-{n:02}", status=204, quiet=True)
+        call("PUT", f"{graph}/incompatible/{longest('polls')}/other-{n:02}", status=204, quiet=True)
 
     # Opting out and back in frees the first 200, but not the rest of their friends.
     for account in queue[:200]:

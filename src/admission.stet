@@ -1,7 +1,8 @@
 // Who may be brought into a release.
-import ./guarantees { holds, is_in_rival_trial, is_set_aside, is_valid, may_join }
+import ./guarantees { holds, is_set_aside, is_valid, may_join }
 import ./state { ReleaseId, State, Tester }
 
+// A case's name is the code that the caller gets, so `in_clashing_trial` has to keep its spelling.
 pub table Refusal     | message: Literal {
   unknown             | "There's no such account."
   opted_out           | "They've opted out of early access."
@@ -12,30 +13,30 @@ pub table Refusal     | message: Literal {
 }
 
 // The other trial's testers can't have this feature, so a fair comparison group can't either.
-pub fn clashes(state: State, id: ReleaseId, account: Str) -> Bool {
-  claim result == is_in_rival_trial(state, id, account)
+pub fn is_in_incompatible_trial(state: State, id: ReleaseId, account: Str) -> Bool {
+  claim result == guarantees.is_in_incompatible_trial(state, id, account)
 
-  for rival in rivals(state, id) {
-    if state.testers.has((rival, account)) or state.comparison.has((rival, account)) { return true }
+  for other in other_incompatible(state, id) {
+    if state.testers.has((other, account)) or state.comparison.has((other, account)) { return true }
   }
 
   false
 }
 
 // The same for a whole graph, where that's much quicker than asking about each account.
-pub fn all_who_clash(state: State, id: ReleaseId) -> Set<Text> {
-  claim are_all_who_clash(state, id, result)
+pub fn all_in_incompatible_trials(state: State, id: ReleaseId) -> Set<Text> {
+  claim are_all_in_incompatible_trials(state, id, result)
 
   var accounts = Set<Text>()
-  others = rivals(state, id)
-  for at, rival in others {
+  others = other_incompatible(state, id)
+  for at, next in others {
     invariant every account: Text {
       accounts.has(account) == any other in others[..at] {
         holds(state, other, account) or is_set_aside(state, other, account)
       }
     }
 
-    accounts.extend(in_trial(state, rival))
+    accounts.extend(in_trial(state, next))
   }
 
   accounts
@@ -54,13 +55,17 @@ fn in_trial(state: State, id: ReleaseId) -> List<Text> {
   (audience + aside).map(key => key.1)
 }
 
-pub spec fn are_all_who_clash(state: State, id: ReleaseId, accounts: Set<Text>) -> Bool {
+pub spec fn are_all_in_incompatible_trials(
+  state: State,
+  id: ReleaseId,
+  accounts: Set<Text>,
+) -> Bool {
   every account: Text {
-    accounts.has(account) == is_in_rival_trial(state, id, account)
+    accounts.has(account) == guarantees.is_in_incompatible_trial(state, id, account)
   }
 }
 
-fn rivals(state: State, id: ReleaseId) -> List<ReleaseId> {
+fn other_incompatible(state: State, id: ReleaseId) -> List<ReleaseId> {
   claim every other: ReleaseId {
     result.has(other) == (other != id and guarantees.are_incompatible(state, id, other))
   }
@@ -70,8 +75,8 @@ fn rivals(state: State, id: ReleaseId) -> List<ReleaseId> {
 }
 
 // Returns why an account can't join a release, or none if it can.
-pub fn refusal(state: State, id: ReleaseId, account: Str, is_clashing: Bool) -> Refusal? {
-  proved require is_clashing == is_in_rival_trial(state, id, account)
+pub fn refusal(state: State, id: ReleaseId, account: Str, is_in_incompatible: Bool) -> Refusal? {
+  proved require is_in_incompatible == guarantees.is_in_incompatible_trial(state, id, account)
   claim (result is none) == may_join(state, id, account)
   claim if result is some(:already_in) { holds(state, id, account) }
 
@@ -81,7 +86,7 @@ pub fn refusal(state: State, id: ReleaseId, account: Str, is_clashing: Bool) -> 
   if state.testers.has((id, account)) { return :already_in }
   if state.comparison.has((id, account)) { return :in_comparison_group }
   if found.app_version < release.terms.min_app_version { return :app_too_old }
-  if is_clashing { return :in_clashing_trial }
+  if is_in_incompatible { return :in_clashing_trial }
   none
 }
 

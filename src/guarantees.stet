@@ -31,11 +31,11 @@ pub spec fn may_join(state: State, id: ReleaseId, account: Text) -> Bool {
     and not has_opted_out(state, id.graph, account)
     and not holds(state, id, account)
     and not is_set_aside(state, id, account)
-    and not is_in_rival_trial(state, id, account)
+    and not is_in_incompatible_trial(state, id, account)
 }
 
 // Whether an account is in the audience or the comparison group of an incompatible release.
-pub spec fn is_in_rival_trial(state: State, id: ReleaseId, account: Text) -> Bool {
+pub spec fn is_in_incompatible_trial(state: State, id: ReleaseId, account: Text) -> Bool {
   any other: ReleaseId {
     other != id
       and are_incompatible(state, id, other)
@@ -55,7 +55,7 @@ pub spec fn comparison_groups_are_out(state: State) -> Bool {
   }
 }
 
-pub spec fn nobody_holds_a_clash(state: State) -> Bool {
+pub spec fn nobody_holds_incompatible_features(state: State) -> Bool {
   every one: ReleaseId, other: ReleaseId, account: Text {
     if are_incompatible(state, one, other) {
       not (holds(state, one, account) and holds(state, other, account))
@@ -98,7 +98,7 @@ pub spec fn opted_out_take_no_part(state: State) -> Bool {
 pub spec fn is_valid(state: State) -> Bool {
   audiences_are_within_limits(state)
     and comparison_groups_are_out(state)
-    and nobody_holds_a_clash(state)
+    and nobody_holds_incompatible_features(state)
     and marks_go_both_ways(state)
     and clusters_are_numbered(state)
     and volunteers_have_releases(state)

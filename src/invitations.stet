@@ -33,7 +33,8 @@ pub fn invite(edit state: State, id: ReleaseId, inviter: Str, guest: Str) {
     fail error.conflict("A tester can only invite a friend.", code: "not_friends")
   }
 
-  if admission.refusal(state, id, guest, admission.clashes(state, id, guest)) is some(refusal) {
+  if admission.refusal(state, id, guest, admission.is_in_incompatible_trial(state, id, guest))
+      is some(refusal) {
     fail error.conflict("{refusal.message}", code: "{refusal}")
   }
 

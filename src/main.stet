@@ -10,8 +10,8 @@ import server/saved_state
 import ./access
 import ./accounts
 import ./app_routes
-import ./clash_routes
-import ./clashes
+import ./mark_routes
+import ./marks
 import ./graph_routes
 import ./graphs
 import ./opt_outs
@@ -40,7 +40,7 @@ claim never uses releases.remove except [release_routes.remove]
 claim never uses graphs.remove except [graph_routes.remove]
 claim never uses accounts.remove except [graph_routes.remove_account]
 claim never uses graphs.end_friendships_of except [accounts.remove]
-claim never uses clashes.unmark except [clash_routes.unmark]
+claim never uses marks.unmark except [mark_routes.unmark]
 claim never uses things.remove except [app_routes.remove_thing]
 claim never uses volunteers.remove except [app_routes.remove_volunteer]
 claim never uses opt_outs.opt_out except [app_routes.opt_out]
@@ -49,7 +49,7 @@ claim never uses opt_outs.opt_in except [app_routes.opt_in]
 fn add_routes(edit router: http.Router<Text>) {
   graph_routes.add_routes(edit router)
   release_routes.add_routes(edit router)
-  clash_routes.add_routes(edit router)
+  mark_routes.add_routes(edit router)
   app_routes.add_routes(edit router)
   router.health("/healthz", () => true)
 }

@@ -174,10 +174,10 @@ fn Survey.of(state: State, id: ReleaseId) -> Survey {
     numbers[account] = u32(number)
   }
 
-  clashing = admission.all_who_clash(state, id)
+  in_incompatible_trials = admission.all_in_incompatible_trials(state, id)
   network = Network {
     friends: ids.map(account => numbered(state.friends_of(id.graph, account), numbers)),
-    standings: ids.map(account => standing(state, id, account, clashing)),
+    standings: ids.map(account => standing(state, id, account, in_incompatible_trials)),
   }
 
   queue = volunteers_in_order(state, id)
@@ -224,15 +224,20 @@ fn numbered(accounts: [Text], numbers: Map<Text, u32>) -> List<u32> {
   accounts.map(account => numbers[account])
 }
 
-fn standing(state: State, id: ReleaseId, account: Str, clashing: Set<Text>) -> Standing {
-  proved require admission.are_all_who_clash(state, id, clashing)
+fn standing(
+  state: State,
+  id: ReleaseId,
+  account: Str,
+  in_incompatible_trials: Set<Text>,
+) -> Standing {
+  proved require admission.are_all_in_incompatible_trials(state, id, in_incompatible_trials)
   claim if result is :inside { holds(state, id, account) }
   claim (result is :free) == may_join(state, id, account)
   claim if is_valid(state) and is_account(state, id.graph, account) and holds(state, id, account) {
     result is :inside
   }
 
-  match admission.refusal(state, id, account, clashing.has(account)) {
+  match admission.refusal(state, id, account, in_incompatible_trials.has(account)) {
     none => :free
     some(:already_in) => :inside
     some(_) => :barred

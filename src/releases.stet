@@ -1,7 +1,7 @@
 // What managers do to a release. If one of these functions fails, it may have edited the state, so
 // the change has to be discarded.
 import error
-import ./admission { are_all_who_clash }
+import ./admission { are_all_in_incompatible_trials }
 import ./guarantees {
   comparison_groups_stay, everyone_stays, holds, friendships_go_both_ways, has_lasting_friend,
   is_newcomer, is_set_aside, is_valid, is_volunteer, newcomers_have_friends,
@@ -98,12 +98,12 @@ fn set_aside(edit state: State, id: ReleaseId, size: Int?) {
     )
   }
 
-  clashing = admission.all_who_clash(state, id)
+  in_incompatible_trials = admission.all_in_incompatible_trials(state, id)
   for at, cluster in group {
     invariant if is_valid(old state) { is_valid(state) }
 
     for account in cluster {
-      check_proposed(state, id, account, clashing)
+      check_proposed(state, id, account, in_incompatible_trials)
       state.comparison.insert((id, account), at + 1)
     }
   }
@@ -221,13 +221,13 @@ fn add_testers(edit state: State, id: ReleaseId, newcomers: [(Text, Int)]) {
   claim newcomers_spoil_no_comparison(old state, state)
   claim adds_just(old state, state, id, newcomers)
 
-  clashing = admission.all_who_clash(state, id)
+  in_incompatible_trials = admission.all_in_incompatible_trials(state, id)
   for done, (account, cluster) in newcomers {
     invariant state.testers.count_in(:under(id)) == (old state).testers.count_in(:under(id)) + done
     invariant newcomers_spoil_no_comparison(old state, state)
     invariant adds_just(old state, state, id, newcomers[..done])
 
-    check_proposed(state, id, account, clashing)
+    check_proposed(state, id, account, in_incompatible_trials)
     admission.admit(edit state, id, account, Tester { cluster })
   }
 }
@@ -244,10 +244,10 @@ spec fn adds_just(before: State, after: State, id: ReleaseId, newcomers: [(Text,
 }
 
 // Nothing is proved about how clusters are planned, so each account in one is checked.
-fn check_proposed(state: State, id: ReleaseId, account: Str, clashing: Set<Text>) {
-  proved require are_all_who_clash(state, id, clashing)
+fn check_proposed(state: State, id: ReleaseId, account: Str, in_incompatible_trials: Set<Text>) {
+  proved require are_all_in_incompatible_trials(state, id, in_incompatible_trials)
 
-  if admission.refusal(state, id, account, clashing.has(account)) is some(refusal) {
+  if admission.refusal(state, id, account, in_incompatible_trials.has(account)) is some(refusal) {
     panic("the plan has an account that's refused: {refusal}")
   }
 }

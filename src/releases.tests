@@ -5,7 +5,7 @@ import random
 import server/saved_state
 import ./access { manager_role }
 import ./accounts
-import ./clashes
+import ./marks
 import ./graphs { Batch, NewAccount }
 import ./invitations
 import ./made_up { Recipe }
@@ -327,7 +327,7 @@ fn Model.invite(edit self, edit state: State, feature: Feature, inviter: Str, gu
 }
 
 fn Model.mark(edit self, edit state: State, one: Feature, other: Feature) {
-  refusal = refusal_of(edit state, after => clashes.mark(edit after, "g", one.name, other.name))
+  refusal = refusal_of(edit state, after => marks.mark(edit after, "g", one.name, other.name))
   if one == other
       or @trials[one].clusters.any((account, _) => @trials[other].clusters.has(account)) {
     expect refusal == if one == other { 400 } else { 409 }
@@ -383,7 +383,7 @@ fn Model.take_step(edit self, edit state: State, step: Step) {
     }
     :mark(one, other) => @mark(edit state, one, other)
     :unmark(one, other) => if @marks.has((one, other)) {
-      change(edit state, after => clashes.unmark(edit after, "g", one.name, other.name))
+      change(edit state, after => marks.unmark(edit after, "g", one.name, other.name))
       @marks.retain(pair => pair != (one, other) and pair != (other, one))
     }
     :update_app(person) => @set_app(edit state, name_of(person), Version { major: 3 })
@@ -605,7 +605,7 @@ fn sparse_graph(seed: Int, size: Population, pair_count: Int, taken: Count) -> S
 
   graphs.create(edit state, "g")
   graphs.load(edit state, "g", batch)
-  clashes.mark(edit state, "g", "polls", "events")
+  marks.mark(edit state, "g", "polls", "events")
   terms = Terms { min_app_version: old_app, cluster_size: 2, seed }
   launch(edit state, Feature.events.id(), terms, 0, taken, none, [])
   state

@@ -59,14 +59,14 @@ pub fn report(state: State, id: ReleaseId) -> Report {
 
 fn comparison_with_incompatible(state: State, id: ReleaseId) -> Int {
   claim result
-    == state.comparison.all().under(id).keys().count(key => holds_a_rival(state, id, key.1))
+    == state.comparison.all().under(id).keys().count(key => holds_incompatible(state, id, key.1))
 
-  rivals = state.incompatible_with(id).map(feature => ReleaseId { graph: id.graph, feature })
+  others = state.incompatible_with(id).map(feature => ReleaseId { graph: id.graph, feature })
   group = state.comparison.all().under(id).keys()
-  group.count(((_, account)) => rivals.any(rival => state.testers.has((rival, account))))
+  group.count(((_, account)) => others.any(other => state.testers.has((other, account))))
 }
 
-spec fn holds_a_rival(state: State, id: ReleaseId, account: Text) -> Bool {
+spec fn holds_incompatible(state: State, id: ReleaseId, account: Text) -> Bool {
   any other: ReleaseId {
     are_incompatible(state, id, other) and holds(state, other, account)
   }

@@ -9,7 +9,10 @@ pub fn enforce(before: State, after: State, edit tx: Tx) {
   tx.guard_rule("an account is in a graph", accounts_are_in_graphs(before, after))
   tx.guard_rule("widening never removes anyone", only_shrinking_removes(before, after))
   tx.guard_rule("the newest clusters go first, and whole", newest_go_first(before, after))
-  tx.guard_rule("nobody holds two incompatible features", nothing_clashes(before, after))
+  tx.guard_rule(
+    "nobody holds two incompatible features",
+    nobody_holds_incompatible_features(before, after),
+  )
   tx.guard_rule("an audience never exceeds its limit", is_within_limits(before, after))
   tx.guard_rule("nobody in a comparison group gets in", groups_are_apart(before, after))
   tx.guard_rule("a comparison group is fixed", comparison_is_fixed(before, after))
@@ -95,8 +98,8 @@ fn newest_go_first(before: State, after: State) -> Bool {
   })
 }
 
-// A clash can come from a new tester or a new mark.
-fn nothing_clashes(before: State, after: State) -> Bool {
+// This can be broken by a new tester or a new mark.
+fn nobody_holds_incompatible_features(before: State, after: State) -> Bool {
   new_testers_are_clear(before, after) and new_marks_are_clear(before, after)
 }
 

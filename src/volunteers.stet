@@ -86,5 +86,5 @@ fn Statuses.has_company(edit self, state: State, account: Str) -> Bool {
 }
 
 fn refusal(state: State, id: ReleaseId, account: Str) -> Refusal? {
-  admission.refusal(state, id, account, admission.clashes(state, id, account))
+  admission.refusal(state, id, account, admission.is_in_incompatible_trial(state, id, account))
 }

@@ -18,7 +18,7 @@ def load_and_release():
         assert call("PATCH", "/graphs/city", more, 409)["error"] == "over_quota"
 
     for n in range(20):
-        call("PUT", f"/graphs/city/incompatible/polls/rival-{n}", status=204)
+        call("PUT", f"/graphs/city/incompatible/polls/other-{n}", status=204)
     new = {"feature": "polls", "target": 10_000, "seed": 1}
     first = call("POST", "/graphs/city/releases", new, 201)
     assert (first["audience"], first["comparison"], first["clusters"]) == (10_000, 10_000, 500)
@@ -33,8 +33,8 @@ def shrink_and_remove(first):
     assert call("GET", POLLS)["audience"] == 90_000
     assert len(call("GET", f"{POLLS}/audience?limit=1000")["items"]) == 1000
     assert call("GET", f"{POLLS}/read-only")["items"] == []
-    call("DELETE", "/graphs/city/incompatible/polls/rival-0", status=204)
-    call("PUT", "/graphs/city/incompatible/polls/rival-0", status=204)
+    call("DELETE", "/graphs/city/incompatible/polls/other-0", status=204)
+    call("PUT", "/graphs/city/incompatible/polls/other-0", status=204)
 
     preview = call("GET", f"{POLLS}/shrink/preview?target=10000")
     assert call("POST", f"{POLLS}/shrink", {"target": 10_000}) == preview
@@ -55,12 +55,12 @@ def mark_late():
 
     held = collections.defaultdict(list)
     for n in range(20):
-        rival = f"rival-{n}"
-        new = {"feature": rival, "target": 5_000, "comparison_size": 0, "seed": n}
+        other = f"other-{n}"
+        new = {"feature": other, "target": 5_000, "comparison_size": 0, "seed": n}
         assert call("POST", f"{graph}/releases", new, 201, quiet=True)["audience"] >= 4_999
-        call("PUT", f"{graph}/incompatible/polls/{rival}", status=204, quiet=True)
-        for tester in listed(f"{graph}/releases/{rival}/audience"):
-            held[tester["account"]].append(rival)
+        call("PUT", f"{graph}/incompatible/polls/{other}", status=204, quiet=True)
+        for tester in listed(f"{graph}/releases/{other}/audience"):
+            held[tester["account"]].append(other)
 
     assert call("GET", polls)["comparison_with_incompatible"] == len(held)
     preview = call("GET", f"{polls}/shrink/preview?target=0")

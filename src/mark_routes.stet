@@ -4,7 +4,7 @@ import server/http { Request, Response }
 import server/verbs { Verbs }
 import ./access { Manager }
 import ./budgets
-import ./clashes
+import ./marks
 import ./state { database, Name }
 
 pub fn add_routes(edit router: http.Router<Text>) {
@@ -20,21 +20,21 @@ data Pairs is Json { pairs: List<(Text, Text)> }
 fn list(_: Manager, request: Request, graph: Name) -> Pairs {
   database.read(request, state => {
     _ = state.graph(graph)
-    marks = state.incompatible.all().under(graph).keys()
-    Pairs { pairs: marks.filter(mark => mark.1 < mark.2).map(((_, one, other)) => (one, other)) }
+    rows = state.incompatible.all().under(graph).keys()
+    Pairs { pairs: rows.filter(row => row.1 < row.2).map(((_, one, other)) => (one, other)) }
   })
 }
 
 fn mark(manager: Manager, request: Request, graph: Name, one: Name, other: Name) -> Response {
   database.write(request, manager, (state, _) => {
-    clashes.mark(edit state, graph, one, other)
+    marks.mark(edit state, graph, one, other)
     http.empty(204)
   })
 }
 
 fn unmark(manager: Manager, request: Request, graph: Name, one: Name, other: Name) -> Response {
   database.write(request, manager, (state, _) => {
-    clashes.unmark(edit state, graph, one, other)
+    marks.unmark(edit state, graph, one, other)
     http.empty(204)
   })
 }

@@ -1,4 +1,4 @@
-// Marking two features as incompatible, whether or not they've been released yet.
+// A mark says that two features are incompatible, whether or not they've been released yet.
 import error
 import ./guarantees { holds, is_valid }
 import ./state { ReleaseId, State }
@@ -20,13 +20,13 @@ pub fn mark(edit state: State, graph: Str, one: Str, other: Str) {
 
   if state.incompatible.has((graph, one, other)) { return }
 
-  rival = ReleaseId { graph, feature: other }
-  holders = state.testers.all().under(ReleaseId { graph, feature: one }).keys()
-  shared = holders.count(((_, account)) => state.testers.has((rival, account)))
+  (first, second) = (ReleaseId { graph, feature: one }, ReleaseId { graph, feature: other })
+  holders = state.testers.all().under(first).keys()
+  shared = holders.count(((_, account)) => state.testers.has((second, account)))
   if shared > 0 {
-    spec at = holders.find_where(((_, account)) => holds(state, rival, account)) else 0
-    prove holds(state, rival, holders[at].1)
-    prove holds(state, ReleaseId { graph, feature: one }, holders[at].1)
+    spec at = holders.find_where(((_, account)) => holds(state, second, account)) else 0
+    prove holds(state, second, holders[at].1)
+    prove holds(state, first, holders[at].1)
     fail error.conflict(
       "Both features are held by {shared} of the accounts.",
       code: "held_together",
@@ -34,7 +34,7 @@ pub fn mark(edit state: State, graph: Str, one: Str, other: Str) {
   }
 
   prove every account: Text {
-    if holds(state, ReleaseId { graph, feature: one }, account) { not holds(state, rival, account) }
+    if holds(state, first, account) { not holds(state, second, account) }
   }
 
   check_quotas(state, graph, [one, other])
@@ -91,7 +91,7 @@ pub fn unmark(edit state: State, graph: Str, one: Str, other: Str) {
   state.incompatible.remove((graph, other, one))
 }
 
-test "a feature can clash with 20 others, and a graph can have 1,000 pairs" {
+test "a feature can be incompatible with 20 others, and a graph can have 1,000 pairs" {
   var saved = State {}
   graphs.create(edit saved, "g")
   for n in 0..20 { mark(edit saved, "g", "polls", "f{n}") }
