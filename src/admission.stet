@@ -16,7 +16,8 @@ pub table Refusal     | message: Literal {
 pub fn is_in_incompatible_trial(state: State, id: ReleaseId, account: Str) -> Bool {
   claim result == guarantees.is_in_incompatible_trial(state, id, account)
 
-  for other in other_incompatible(state, id) {
+  for other in state.incompatible_with(id) {
+    if other == id { continue }
     if state.testers.has((other, account)) or state.comparison.has((other, account)) { return true }
   }
 
@@ -28,7 +29,7 @@ pub fn all_in_incompatible_trials(state: State, id: ReleaseId) -> Set<Text> {
   claim are_all_in_incompatible_trials(state, id, result)
 
   var accounts = Set<Text>()
-  others = other_incompatible(state, id)
+  others = state.incompatible_with(id).filter(other => other != id)
   for at, next in others {
     invariant every account: Text {
       accounts.has(account) == any other in others[..at] {
@@ -63,15 +64,6 @@ pub spec fn are_all_in_incompatible_trials(
   every account: Text {
     accounts.has(account) == guarantees.is_in_incompatible_trial(state, id, account)
   }
-}
-
-fn other_incompatible(state: State, id: ReleaseId) -> List<ReleaseId> {
-  claim every other: ReleaseId {
-    result.has(other) == (other != id and guarantees.are_incompatible(state, id, other))
-  }
-
-  marked = state.incompatible_with(id).map(feature => ReleaseId { graph: id.graph, feature })
-  marked.filter(other => other != id)
 }
 
 // Returns why an account can't join a release, or none if it can.

@@ -443,7 +443,7 @@ fn Model.compare(self, state: State, feature: Feature) {
   expect clusters_in(state, feature) == clusters and aside_in(state, feature) == aside
   expect state.release(feature.id()).goal == Goal { target, limit }
   expect Set.of(state.incompatible_with(feature.id()))
-    == Set.of(@marks.filter(pair => pair.0 == feature).map(pair => copy pair.1.name))
+    == Set.of(@marks.filter(pair => pair.0 == feature).map(pair => pair.1.id()))
   expect clusters.size <= limit and not aside.any(account => clusters.has(account))
   for account, _ in clusters {
     expect @ever_friends.any(

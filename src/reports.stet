@@ -25,7 +25,7 @@ pub fn summary(state: State, id: ReleaseId) -> Summary {
     min_app_version: release.terms.min_app_version,
     cluster_size: release.terms.cluster_size,
     seed: release.terms.seed,
-    incompatible_with: state.incompatible_with(id),
+    incompatible_with: state.incompatible_with(id).map(other => other.feature),
     target: release.goal.target,
     limit: release.goal.limit,
     audience: state.audience_size(id),
@@ -61,7 +61,7 @@ fn comparison_with_incompatible(state: State, id: ReleaseId) -> Int {
   claim result
     == state.comparison.all().under(id).keys().count(key => holds_incompatible(state, id, key.1))
 
-  others = state.incompatible_with(id).map(feature => ReleaseId { graph: id.graph, feature })
+  others = state.incompatible_with(id)
   group = state.comparison.all().under(id).keys()
   group.count(((_, account)) => others.any(other => state.testers.has((other, account))))
 }
@@ -80,8 +80,8 @@ pub fn incompatible_held(state: State, id: ReleaseId, account: Str) -> List<Text
     result.has(feature) == (are_incompatible(state, id, other) and holds(state, other, account))
   }
 
-  state.incompatible_with(id)
-    .filter(feature => state.testers.has((ReleaseId { graph: id.graph, feature }, account)))
+  held = state.incompatible_with(id).filter(other => state.testers.has((other, account)))
+  held.map(other => other.feature)
 }
 
 fn friendships(state: State, id: ReleaseId) -> Friendships {

@@ -107,12 +107,14 @@ pub fn State.releases_in(self, graph: Str) -> List<ReleaseId> {
   @releases.all_with_key(it => it.graph, graph).keys()
 }
 
-pub fn State.incompatible_with(self, id: ReleaseId) -> List<Text> {
-  claim every feature: Text {
-    result.has(feature) == (@incompatible.row((id.graph, id.feature, feature)) is not none)
+// Sorted by feature. A mark needs no release, so some of these may not have been made.
+pub fn State.incompatible_with(self, id: ReleaseId) -> List<ReleaseId> {
+  claim every other: ReleaseId {
+    result.has(other) == guarantees.are_incompatible(self, id, other)
   }
 
-  @incompatible.all().under((id.graph, id.feature)).keys().map(key => key.2)
+  keys = @incompatible.all().under((id.graph, id.feature)).keys()
+  keys.map(key => ReleaseId { graph: id.graph, feature: key.2 })
 }
 
 pub fn State.audience_size(self, id: ReleaseId) -> Int { @testers.count_under(id) }
