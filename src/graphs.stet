@@ -129,8 +129,8 @@ fn load_friendships(edit state: State, graph: Str, batch: Batch) {
   claim if succeeds and graphs_are_valid(old state) { graphs_are_valid(state) }
   claim if succeeds { has_friendships_of(old state, state, graph, batch) }
 
-  gained = by_account(state, graph, batch.friendships, "friendships")
-  lost = by_account(state, graph, batch.ended_friendships, "ended_friendships")
+  gained = partners_in(state, graph, batch.friendships, "friendships")
+  lost = partners_in(state, graph, batch.ended_friendships, "ended_friendships")
 
   var added = 0
   touched = Set.of(gained.keys() + lost.keys()).keys()
@@ -342,7 +342,7 @@ fn update_list(edit friends: List<Text>, account: Str, gained: Partners, lost: P
 }
 
 // Lists each pair under both of its accounts. `field` is where the pairs were in the request.
-fn by_account(state: State, graph: Str, pairs: [(Name, Name)], field: Str) -> Partners {
+fn partners_in(state: State, graph: Str, pairs: [(Name, Name)], field: Str) -> Partners {
   claim if succeeds {
     every one: Text, other: Text { lists(result, one, other) == pairs_up(pairs, one, other) }
   }

@@ -194,7 +194,7 @@ fn show(_: Manager, request: Request, graph: Name, feature: Name) -> Report {
   database.read(request, state => reports.report(state, ReleaseId { graph, feature }))
 }
 
-data Member is Json { account: Text, cluster: Int, invited_by: Text? = none }
+data TesterView is Json { account: Text, cluster: Int, invited_by: Text? = none }
 
 fn list_audience(
   _: Manager,
@@ -202,12 +202,12 @@ fn list_audience(
   graph: Name,
   feature: Name,
   wanted: Wanted,
-) -> Page<Member> {
+) -> Page<TesterView> {
   id = ReleaseId { graph, feature }
   database.read(request, state => {
     _ = state.release(id)
     page = state.testers.all().under(id).page(wanted.from, wanted.limit, ((_, account), tester) => {
-      Member { account, cluster: tester.cluster, invited_by: tester.invited_by }
+      TesterView { account, cluster: tester.cluster, invited_by: tester.invited_by }
     })
 
     Page { items: page.items, next: page.next }

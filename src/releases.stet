@@ -10,7 +10,7 @@ import ./guarantees {
   only_shrinking_removes, removes_only_excess, things_stay,
 }
 import ./planning { Cluster }
-import ./state { Goal, Name, Release, ReleaseId, State, Terms, Tester }
+import ./state { ClusterMember, Goal, Name, Release, ReleaseId, State, Terms, Tester }
 import ./volunteers
 import ./withdrawal
 
@@ -148,7 +148,7 @@ pub fn widen(edit state: State, id: ReleaseId, target: Size, limit: Size?) {
   }
 
   plan = planning.widening(state, id, target)
-  newcomers = by_account(plan, release.clusters_made + 1)
+  newcomers = members_of(plan, release.clusters_made + 1)
   if newcomers.size > max(target - state.audience_size(id), 0) {
     panic("the plan passes the target")
   }
@@ -185,34 +185,37 @@ spec fn adds_clusters(before: State, after: State, id: ReleaseId, plan: [Cluster
     }
 }
 
-// Each account in a plan, with the number of its cluster. They're sorted, since the store takes
-// many rows much faster in the order of their keys.
-fn by_account(plan: [Cluster], first_number: Int) -> List<(Text, Int)> {
+// Numbers a plan's clusters in turn, and lists their members. They're sorted by account, since the
+// store takes many rows much faster in the order of their keys.
+fn members_of(plan: [Cluster], first_number: Int) -> List<ClusterMember> {
   claim are_numbered(plan, first_number, result)
 
-  var pairs = List<(Text, Int)>()
+  var members = List<ClusterMember>()
   for at, cluster in plan {
-    pairs.append(cluster.map(account => (account, first_number + at)))
+    members.append(cluster.map(account => ClusterMember { account, cluster: first_number + at }))
   }
 
-  pairs.sort()
-  pairs
+  members.sort()
+  members
 }
 
-spec fn are_numbered(plan: [Cluster], first_number: Int, pairs: [(Text, Int)]) -> Bool {
+spec fn are_numbered(plan: [Cluster], first_number: Int, members: [ClusterMember]) -> Bool {
   (every at, cluster in plan {
-    every account in cluster { pairs.has((account, first_number + at)) }
+    every account in cluster {
+      members.has(ClusterMember { account, cluster: first_number + at })
+    }
   })
-    and every pair in pairs {
-      0 <= pair.1 - first_number < plan.size and plan[pair.1 - first_number].has(pair.0)
+    and every member in members {
+      0 <= member.cluster - first_number < plan.size
+        and plan[member.cluster - first_number].has(member.account)
     }
 }
 
-fn add_testers(edit state: State, id: ReleaseId, newcomers: [(Text, Int)]) {
+fn add_testers(edit state: State, id: ReleaseId, newcomers: [ClusterMember]) {
   proved require newcomers.is_empty()
     or (goal_in(state, id) is some(goal)
       and state.testers.count_in(:under(id)) + newcomers.size <= goal.target)
-  proved require every pair in newcomers { pair.1 <= clusters_made(state, id) }
+  proved require every newcomer in newcomers { newcomer.cluster <= clusters_made(state, id) }
   claim state.testers.count_in(:under(id))
     == (old state).testers.count_in(:under(id)) + newcomers.size
   claim if is_valid(old state) { is_valid(state) }
@@ -222,7 +225,7 @@ fn add_testers(edit state: State, id: ReleaseId, newcomers: [(Text, Int)]) {
   claim adds_just(old state, state, id, newcomers)
 
   in_incompatible_trials = admission.all_in_incompatible_trials(state, id)
-  for done, (account, cluster) in newcomers {
+  for done, ClusterMember { account, cluster } in newcomers {
     invariant state.testers.count_in(:under(id)) == (old state).testers.count_in(:under(id)) + done
     invariant newcomers_spoil_no_comparison(old state, state)
     invariant adds_just(old state, state, id, newcomers[..done])
@@ -232,13 +235,13 @@ fn add_testers(edit state: State, id: ReleaseId, newcomers: [(Text, Int)]) {
   }
 }
 
-spec fn adds_just(before: State, after: State, id: ReleaseId, newcomers: [(Text, Int)]) -> Bool {
-  (every pair in newcomers {
-    after.testers.row((id, pair.0)) == Tester { cluster: pair.1 }
+spec fn adds_just(before: State, after: State, id: ReleaseId, newcomers: [ClusterMember]) -> Bool {
+  (every newcomer in newcomers {
+    after.testers.row((id, newcomer.account)) == Tester { cluster: newcomer.cluster }
   })
     and every other: ReleaseId, account: Text {
       if is_newcomer(before, after, other, account) {
-        other == id and any pair in newcomers { pair.0 == account }
+        other == id and any newcomer in newcomers { newcomer.account == account }
       }
     }
 }

@@ -296,7 +296,7 @@ fn Model.shrink(edit self, edit state: State, feature: Feature, target: Size, as
 
   expect refusal is none
   (trial.target, trial.limit) = (min(target, trial.target), limit)
-  var withdrawn = List<reports.Cluster>(), left_read_only = List<reports.Maker>()
+  var withdrawn = List<reports.ClusterView>(), left_read_only = List<reports.Maker>()
   while trial.clusters.size > target {
     newest = trial.clusters.values().max() else panic("there's a tester")
     accounts = trial.clusters.filter((_, cluster) => cluster == newest).keys().sorted()
@@ -305,7 +305,7 @@ fn Model.shrink(edit self, edit state: State, feature: Feature, target: Size, as
       if made > 0 { left_read_only.push(reports.Maker { account, things: made }) }
     }
 
-    withdrawn.push(reports.Cluster { cluster: newest, accounts })
+    withdrawn.push(reports.ClusterView { cluster: newest, accounts })
     trial.clusters.retain((_, cluster) => cluster != newest)
   }
 

@@ -102,14 +102,14 @@ fn friendships(state: State, id: ReleaseId) -> Friendships {
   counts
 }
 
-pub data Cluster is Json { cluster: Int, accounts: List<Text> }
+pub data ClusterView is Json { cluster: Int, accounts: List<Text> }
 pub data Maker is Json { account: Text, things: Int }
 
 // What a widening or a shrink did. Its clusters are in the order that they came or went.
 pub data Outcome is Json {
   release: Report,
-  granted: List<Cluster>,
-  withdrawn: List<Cluster>,
+  granted: List<ClusterView>,
+  withdrawn: List<ClusterView>,
   left_read_only: List<Maker>,
 }
 
@@ -127,7 +127,7 @@ pub fn outcome(before: State, after: State, id: ReleaseId) -> Outcome {
 }
 
 // The testers whom one state has and the other lacks, oldest cluster first.
-fn clusters_only_in(state: State, other: State, id: ReleaseId) -> List<Cluster> {
+fn clusters_only_in(state: State, other: State, id: ReleaseId) -> List<ClusterView> {
   var members = Map<Int, List<Text>>()
   for row in state.testers.all().under(id) {
     if not other.testers.has(row.key()) {
@@ -135,5 +135,7 @@ fn clusters_only_in(state: State, other: State, id: ReleaseId) -> List<Cluster> 
     }
   }
 
-  members.map((cluster, accounts) => Cluster { cluster, accounts }).sorted_by(each => each.cluster)
+  members
+    .map((cluster, accounts) => ClusterView { cluster, accounts })
+    .sorted_by(each => each.cluster)
 }

@@ -38,6 +38,11 @@ pub data Release { terms: Terms, goal: Goal = Goal { target: 0, limit: 0 }, clus
 // Someone who's invited joins the cluster of the friend who invited them.
 pub data Tester { cluster: Int, invited_by: Text? = none }
 
+// A tester and the number of their cluster, in a list of those who are to join or leave an
+// audience. These sort by account.
+pub data ClusterMember { account: Text, cluster: Int }
+pub ClusterMember is Ordered
+
 pub data ReleaseIndexes { graph: store.Index<Text> }
 
 pub ReleaseIndexes is store.Indexes<ReleaseId, Release> {
