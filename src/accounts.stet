@@ -1,10 +1,13 @@
 // Removing one account from a graph.
-import error
 import ./graphs
 import ./guarantees {
   graphs_are_valid, is_account, is_in_use, is_used_by, is_valid, nothing_is_orphaned, only_removes,
 }
 import ./state { ReleaseId, State }
+
+// Why an account can't be removed. `features` has each release that's in the way, sorted, and
+// `reason` is about the first of them.
+pub data InUse { reason: Literal, features: List<Text> }
 
 // Its friendships and its places in lists of volunteers go with it. Any opt-out stays.
 pub fn remove(edit state: State, graph: Str, account: Str) {
@@ -23,6 +26,8 @@ pub fn remove(edit state: State, graph: Str, account: Str) {
       and is_account(old state, graph, account)
       and not is_in_use(old state, graph, account))
 
+  claim if fails InUse(refusal) { are_in_the_way(old state, graph, account, refusal.features) }
+
   _ = state.graph(graph)
   _ = state.account(graph, account)
   check_unused(state, graph, account)
@@ -32,14 +37,33 @@ pub fn remove(edit state: State, graph: Str, account: Str) {
   state.accounts.remove((graph, account))
 }
 
+spec fn are_in_the_way(state: State, graph: Text, account: Text, features: [Text]) -> Bool {
+  every feature: Text {
+    id = ReleaseId { graph, feature }
+    features.has(feature) == (state.releases.row(id) is not none and is_used_by(state, id, account))
+  }
+}
+
 fn check_unused(state: State, graph: Str, account: Str) {
   claim fails == is_in_use(state, graph, account)
+  claim if fails InUse(refusal) { are_in_the_way(state, graph, account, refusal.features) }
 
-  for id in state.releases_in(graph) {
-    if reason_to_keep(state, id, account) is some(reason) {
-      fail error.conflict("{reason}", code: "in_use")
+  var first_reason: Literal? = none, features = List<Text>()
+  ids = state.releases_in(graph)
+  for at, id in ids {
+    invariant (first_reason is not none)
+      == any done in ids[..at] { is_used_by(state, done, account) }
+    invariant every feature: Text {
+      other = ReleaseId { graph, feature }
+      features.has(feature) == (ids[..at].has(other) and is_used_by(state, other, account))
     }
+
+    reason = reason_to_keep(state, id, account) else continue
+    first_reason = first_reason else reason
+    features.push(id.feature)
   }
+
+  if first_reason is some(reason) { fail InUse { reason, features } }
 }
 
 fn reason_to_keep(state: State, id: ReleaseId, account: Str) -> Literal? {
@@ -56,28 +80,6 @@ fn reason_to_keep(state: State, id: ReleaseId, account: Str) -> Literal? {
   }
 
   none
-}
-
-// The features of the releases that keep an account from being removed, sorted.
-pub fn kept_by(state: State, graph: Str, account: Str) -> List<Text> {
-  claim every feature: Text {
-    other = ReleaseId { graph, feature }
-    result.has(feature)
-      == (state.releases.row(other) is not none and is_used_by(state, other, account))
-  }
-
-  var features = List<Text>()
-  ids = state.releases_in(graph)
-  for at, id in ids {
-    invariant every feature: Text {
-      other = ReleaseId { graph, feature }
-      features.has(feature) == (ids[..at].has(other) and is_used_by(state, other, account))
-    }
-
-    if reason_to_keep(state, id, account) is not none { features.push(id.feature) }
-  }
-
-  features
 }
 
 fn leave_lists(edit state: State, graph: Str, account: Str) {

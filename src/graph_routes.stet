@@ -3,7 +3,7 @@ import json { Json }
 import server/http { Created, Reply, Request, Response }
 import server/verbs { Verbs }
 import ./access { Manager }
-import ./accounts
+import ./accounts { InUse }
 import ./budgets
 import ./graphs { Batch, NewAccount }
 import ./made_up { Recipe }
@@ -103,18 +103,15 @@ fn remove(manager: Manager, request: Request, graph: Name, removal: Removal) -> 
   })
 }
 
-// The usual refusal, and the features of the releases that are in the way.
-data InUse is Json { error: Text, message: Text, releases: List<Text> }
+// The usual fields of a refusal, and the features of the releases that are in the way.
+data InUseView is Json { error: Text = "in_use", message: Text, releases: List<Text> }
 
 fn remove_account(manager: Manager, request: Request, graph: Name, account: Name) -> Response {
   claim before accounts.remove(_, name, id) { name == graph and id == account }
 
   database.write(request, manager, (state, _) => {
-    accounts.remove(edit state, graph, account) catch e {
-      if e.code != "in_use" { fail e }
-      releases = accounts.kept_by(state, graph, account)
-      refusal = InUse { error: e.code, message: e.public_message(), releases }
-      return http.json(409, json.encode(refusal))
+    accounts.remove(edit state, graph, account) catch InUse { reason, features } {
+      return http.json(409, json.encode(InUseView { message: reason, releases: features }))
     }
 
     http.empty(204)

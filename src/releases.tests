@@ -266,10 +266,16 @@ fn Model.remove_account(edit self, edit state: State, account: Str) {
       or trial.things.any(thing => thing.0 == account)
   })
 
-  expect accounts.kept_by(state, "g", account)
-    == in_the_way.map((feature, _) => copy feature.name).sorted()
+  var named = List<Text>()
+  refusal = refusal_of(edit state, after => {
+    accounts.remove(edit after, "g", account) catch accounts.InUse(in_use) {
+      named = in_use.features
+      fail error.conflict()
+    }
+  })
+
+  expect named == in_the_way.map((feature, _) => copy feature.name).sorted()
   is_in_use = not in_the_way.is_empty()
-  refusal = refusal_of(edit state, after => accounts.remove(edit after, "g", account))
   if @removed.has(account) or is_in_use {
     expect refusal == if is_in_use { 409 } else { 404 }
     return
