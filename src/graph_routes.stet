@@ -8,8 +8,14 @@ import ./budgets
 import ./graphs { Batch, NewAccount }
 import ./made_up { Recipe }
 import ./paging { Page, Wanted }
+import ./queries
 import ./state { database, Name, State }
 import ./version { Version }
+
+const removal_route = "DELETE /graphs/:graph"
+
+// A write is refused for any query parameter, unless its route and the query's type are here.
+pub const write_queries: List<queries.Taken> = [queries.taken_by<GraphRemoval>(removal_route)]
 
 pub fn add_routes(edit router: http.Router<Text>) {
   router.read("GET /graphs", list)
@@ -18,7 +24,7 @@ pub fn add_routes(edit router: http.Router<Text>) {
   router.with(budgets.upload, group => {
     group.write("POST /graphs", create)
     group.write("PATCH /graphs/:graph", load)
-    group.write("DELETE /graphs/:graph", remove)
+    group.write(removal_route, remove)
   })
 
   router.with(budgets.whole_graph, group => {
@@ -90,9 +96,9 @@ fn load(manager: Manager, request: Request, graph: Name, batch: Batch) -> Respon
   })
 }
 
-data Removal is http.Query { forget_opt_outs: Bool = false }
+data GraphRemoval is http.Query { forget_opt_outs: Bool = false }
 
-fn remove(manager: Manager, request: Request, graph: Name, removal: Removal) -> Response {
+fn remove(manager: Manager, request: Request, graph: Name, removal: GraphRemoval) -> Response {
   claim before graphs.remove(_, name, forget_opt_outs) {
     name == graph and forget_opt_outs == removal.forget_opt_outs
   }

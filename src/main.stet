@@ -87,7 +87,9 @@ fn main() {
         http.coded_errors,
         add_routes,
         store: database.upkeep(),
-        order: queries.StrictWrites {},
+        order: queries.StrictWrites {
+          taken: graph_routes.write_queries + release_routes.write_queries,
+        },
       )
     })
   }

@@ -6,12 +6,18 @@ import ./access { Manager }
 import ./budgets
 import ./graphs { max_accounts }
 import ./paging { Page, Wanted }
+import ./queries
 import ./releases
 import ./reports { Outcome, Report, Summary }
 import ./state { ClusterSize, database, Name, ReleaseId, State, Terms }
 import ./things
 import ./version { Version }
 import ./volunteers { Status, Statuses }
+
+const removal_route = "DELETE /graphs/:graph/releases/:feature"
+
+// A write is refused for any query parameter, unless its route and the query's type are here.
+pub const write_queries: List<queries.Taken> = [queries.taken_by<ReleaseRemoval>(removal_route)]
 
 pub fn add_routes(edit router: http.Router<Text>) {
   router.read("GET /graphs/:graph/releases", list)
@@ -26,7 +32,7 @@ pub fn add_routes(edit router: http.Router<Text>) {
     group.read("GET /graphs/:graph/releases/:feature/shrink/preview", preview_shrink)
     group.read("GET /graphs/:graph/releases/:feature/read-only", list_read_only)
     group.read("GET /graphs/:graph/releases/:feature/volunteers", list_volunteers)
-    group.write("DELETE /graphs/:graph/releases/:feature", remove)
+    group.write(removal_route, remove)
   })
 }
 
@@ -162,14 +168,14 @@ fn preview_shrink(
   preview(request, ReleaseId { graph, feature }, :narrower, proposal)
 }
 
-data Removal is http.Query { forget_things: Bool = false }
+data ReleaseRemoval is http.Query { forget_things: Bool = false }
 
 fn remove(
   manager: Manager,
   request: Request,
   graph: Name,
   feature: Name,
-  removal: Removal,
+  removal: ReleaseRemoval,
 ) -> Response {
   claim before releases.remove(_, id, forget_things) {
     id == ReleaseId { graph, feature } and forget_things == removal.forget_things
