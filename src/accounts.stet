@@ -1,5 +1,5 @@
 // Removing one account from a graph.
-import ./graphs
+import ./friend_lists
 import ./guarantees {
   graphs_are_valid, is_account, is_in_use, is_used_by, is_valid, nothing_is_orphaned, only_removes,
 }
@@ -33,7 +33,7 @@ pub fn remove(edit state: State, graph: Str, account: Str) {
   check_unused(state, graph, account)
 
   leave_lists(edit state, graph, account)
-  graphs.end_friendships_of(edit state, graph, account)
+  friend_lists.end_friendships_of(edit state, graph, account)
   state.accounts.remove((graph, account))
 }
 

@@ -10,10 +10,11 @@ import server/saved_state
 import ./access
 import ./accounts
 import ./app_routes
-import ./mark_routes
-import ./marks
+import ./friend_lists
 import ./graph_routes
 import ./graphs
+import ./mark_routes
+import ./marks
 import ./opt_outs
 import ./queries
 import ./release_routes
@@ -39,7 +40,7 @@ claim never uses release_routes.resize except [
 claim never uses releases.remove except [release_routes.remove]
 claim never uses graphs.remove except [graph_routes.remove]
 claim never uses accounts.remove except [graph_routes.remove_account]
-claim never uses graphs.end_friendships_of except [accounts.remove]
+claim never uses friend_lists.end_friendships_of except [accounts.remove]
 claim never uses marks.unmark except [mark_routes.unmark]
 claim never uses things.remove except [app_routes.remove_thing]
 claim never uses volunteers.remove except [app_routes.remove_volunteer]
