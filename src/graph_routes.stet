@@ -4,8 +4,9 @@ import server/http { Created, Reply, Request, Response }
 import server/verbs { Verbs }
 import ./access { Manager }
 import ./accounts { InUse }
+import ./batches { Batch, NewAccount }
 import ./budgets
-import ./graphs { Batch, NewAccount }
+import ./graphs
 import ./made_up { Recipe }
 import ./paging { Page, Wanted }
 import ./queries
@@ -83,15 +84,15 @@ fn create(manager: Manager, request: Request, take new: NewGraph) -> Response {
   supplied = Batch { accounts, friendships }
   database.write(request, manager, (state, _) => {
     graphs.create(edit state, name)
-    if invented is some(batch) { graphs.load(edit state, name, batch) }
-    graphs.load(edit state, name, supplied)
+    if invented is some(batch) { batches.load(edit state, name, batch) }
+    batches.load(edit state, name, supplied)
     Created(view(state, name)).respond()
   })
 }
 
 fn load(manager: Manager, request: Request, graph: Name, batch: Batch) -> Response {
   database.write(request, manager, (state, _) => {
-    graphs.load(edit state, graph, batch)
+    batches.load(edit state, graph, batch)
     http.json_of(200, view(state, graph))
   })
 }

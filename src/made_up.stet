@@ -2,7 +2,8 @@
 // other, and some have a friend elsewhere.
 import json { Json }
 import random
-import ./graphs { Batch, max_accounts, NewAccount }
+import ./batches { Batch, NewAccount }
+import ./graphs { max_accounts }
 import ./state { Name }
 import ./version { Version }
 
@@ -62,6 +63,6 @@ test "a recipe makes the same graph each time, and another seed makes another" {
 test "a made-up graph can be loaded" (extra_accounts: u8, seed: Int) {
   var saved = state.State {}
   graphs.create(edit saved, "g")
-  graphs.load(edit saved, "g", Recipe { accounts: Int(extra_accounts) + 1, seed }.batch())
+  batches.load(edit saved, "g", Recipe { accounts: Int(extra_accounts) + 1, seed }.batch())
   expect saved.accounts.size() == Int(extra_accounts) + 1
 }

@@ -5,8 +5,9 @@ import random
 import server/saved_state
 import ./access { manager_role }
 import ./accounts
+import ./batches { Batch, NewAccount }
 import ./marks
-import ./graphs { Batch, NewAccount }
+import ./graphs
 import ./invitations
 import ./made_up { Recipe }
 import ./opt_outs
@@ -108,7 +109,7 @@ fn change(edit state: State, make_edit: fn(edit State) fails error.Error) {
 fn Model.new(edit state: State, seed: Int) -> Model {
   batch = Recipe { accounts: 24, seed, app_versions: [old_app, new_app, new_app, new_app] }.batch()
   graphs.create(edit state, "g")
-  graphs.load(edit state, "g", batch)
+  batches.load(edit state, "g", batch)
 
   var model = Model {}
   for (one, other) in batch.friendships { model.befriend(one, other) }
@@ -346,7 +347,7 @@ fn Model.mark(edit self, edit state: State, one: Feature, other: Feature) {
 fn pick<T: Copy + Owned>(items: [T], choice: Count) -> T? { items.get(choice % max(items.size, 1)) }
 
 fn load(edit state: State, batch: Batch) {
-  change(edit state, after => graphs.load(edit after, "g", batch))
+  change(edit state, after => batches.load(edit after, "g", batch))
 }
 
 // This loads the account again if it was removed.
@@ -396,7 +397,7 @@ fn Model.take_step(edit self, edit state: State, step: Step) {
     :downgrade_app(person) => @set_app(edit state, name_of(person), old_app)
     :befriend(one, other) => if one != other {
       batch = Batch { friendships: [(name_of(one), name_of(other))] }
-      refusal = refusal_of(edit state, after => graphs.load(edit after, "g", batch))
+      refusal = refusal_of(edit state, after => batches.load(edit after, "g", batch))
       is_unknown = @removed.has(name_of(one)) or @removed.has(name_of(other))
       expect refusal == if is_unknown { some(400) } else { none }
       if not is_unknown { @befriend(name_of(one), name_of(other)) }
@@ -610,7 +611,7 @@ fn sparse_graph(seed: Int, size: Population, pair_count: Int, taken: Count) -> S
   }
 
   graphs.create(edit state, "g")
-  graphs.load(edit state, "g", batch)
+  batches.load(edit state, "g", batch)
   marks.mark(edit state, "g", "polls", "events")
   terms = Terms { min_app_version: old_app, cluster_size: 2, seed }
   launch(edit state, Feature.events.id(), terms, 0, taken, none, [])
@@ -693,7 +694,7 @@ fn check_default_group(
 test "far fewer friendships cross the edge than if testers were chosen at random" {
   var state = State {}
   graphs.create(edit state, "g")
-  graphs.load(edit state, "g", Recipe { accounts: 2_000, seed: each(0..3) }.batch())
+  batches.load(edit state, "g", Recipe { accounts: 2_000, seed: each(0..3) }.batch())
   id = Feature.polls.id()
   create(edit state, id, Terms { min_app_version: Version { major: 1 }, cluster_size: 20, seed: 0 })
   widen(edit state, id, 200, none)

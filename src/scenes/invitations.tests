@@ -2,7 +2,7 @@
 import json
 import tasks
 import server/scenarios
-import ../graphs { Batch, NewAccount }
+import ../batches { Batch, NewAccount }
 import ../main { with_server }
 import ../version { Version }
 import ./requests {

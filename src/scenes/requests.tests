@@ -3,7 +3,7 @@
 import format
 import json { Json }
 import server/scenarios { Reply, TestClient, as_user, kill, start }
-import ../graphs { Batch, NewAccount }
+import ../batches { Batch, NewAccount }
 import ../version { Version }
 
 pub fn client(name: Str) -> TestClient {

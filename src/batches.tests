@@ -1,3 +1,5 @@
+import ./graphs
+
 fn numbered_accounts(count: Size) -> List<NewAccount> {
   List.filled_by(count, n => NewAccount { id: "a{n}", app_version: Version { major: 1 } })
 }
@@ -9,7 +11,7 @@ data Edit { made: List<(Few, Few)>, ended: List<(Few, Few)> }
 
 test "friendships go both ways, and each is counted once" (edits: List<Edit>) {
   var state = State {}, model = Set<(Int, Int)>()
-  create(edit state, "g")
+  graphs.create(edit state, "g")
   load(edit state, "g", Batch { accounts: numbered_accounts(4) })
   for change in edits {
     var batch = Batch {}
@@ -34,17 +36,11 @@ test "friendships go both ways, and each is counted once" (edits: List<Edit>) {
 
 test "an account can have 5,000 friends and no more" {
   var state = State {}
-  create(edit state, "g")
+  graphs.create(edit state, "g")
   friendships = List.filled_by(5_000, n => friendship(0, n + 1))
   load(edit state, "g", Batch { accounts: numbered_accounts(5_002), friendships })
   expect load(edit state, "g", Batch { friendships: [friendship(5_001, 0)] }) fails error.Error {
     status: 409,
     ..,
   }
-}
-
-test "there can be 100 graphs and no more" {
-  var state = State {}
-  for n in 0..100 { create(edit state, "g{n}") }
-  expect create(edit state, "extra") fails error.Error { status: 409, .. }
 }
