@@ -1,7 +1,14 @@
 // Finds tightly connected clusters in a graph whose accounts are numbered from 0.
 //
-// A cluster starts from one account, and takes in whichever friend has the largest share of their
-// friendships in it. It stops when it's full, or when any further friend would make it leakier.
+// A cluster starts from one account, and grows by one friend of a member at a time. Two measures
+// decide who that is:
+// - A friend's pull says who's tried first. It's their friends in the cluster, plus any mutual
+//   friends of theirs and the first account's, as a share of all their friends.
+// - The cluster's tightness says whether they're taken. It's the share of its members' friendships
+//   that stay inside it. The rest leak out, and nobody joins who would make the cluster leakier.
+//
+// So a cluster stops when it's full, or when any further friend would make it leakier. That's
+// usually at the edge of a circle of friends.
 import ./circles { Circles }
 
 // `inside` accounts are in the group that the clusters will join, such as a release's audience.
@@ -199,12 +206,30 @@ fn share(part: Int, whole: Int) -> Int {
 }
 
 // A free account that has a friend in the cluster. `links` counts those friends. `mutual` counts
-// the friends that it shares with the cluster's first account, if those two are friends. Without
-// that, the first choices couldn't tell a close friend from a distant one.
+// the friends that it shares with the cluster's first account, if those two are friends.
 data Candidate { links: Int = 0, mutual: Int = 0, has_joined: Bool = false }
+
+// At first every candidate has just one link, so only `mutual` tells a close friend from a distant
+// one. A mutual friend who has joined counts in both, so a pull can be more than the whole.
+fn Candidate.pull(self, friend_count: Int) -> Int { share(@links + @mutual, friend_count) }
+
+// A friendship has an end at each of its accounts. The members have `ends` of those between them,
+// and `ends_inside` are of friendships with another member. Tightness is ends_inside / ends.
+//
+// An account that joins adds `friend_count` ends, and brings both ends of each of its `links`
+// inside. So what it adds has a tightness of 2 * links / friend_count, and the whole gets no
+// leakier just when that's at least the tightness so far. Multiplying out leaves no division to
+// round.
+fn keeps_it_tight(ends: Int, ends_inside: Int, links: Int, friend_count: Int) -> Bool {
+  // The tightness after it joins is at least the tightness before.
+  claim result == ((ends_inside + 2 * links) * ends >= ends_inside * (ends + friend_count))
+
+  2 * links * ends >= ends_inside * friend_count
+}
 
 data Offer { pull: Int, account: u32 }
 
+// Between equal pulls, the lower number wins.
 fn is_stronger(one: Offer, other: Offer) -> Bool {
   (one.pull, other.account) > (other.pull, one.account)
 }
@@ -224,6 +249,9 @@ spec fn has_free_friend(friends: [List<u32>], standings: [Standing], account: u3
   }
 }
 
+// Grows a cluster from `start`. Each round offers the newest member's free friends, with their new
+// pulls, and takes the strongest offer that keeps the cluster tight. A lone account has no end
+// inside, so its strongest offer always does.
 fn grow_one(
   friends: [List<u32>],
   edit circles: Circles,
@@ -245,7 +273,7 @@ fn grow_one(
   var candidates = first_candidates(friends, edit circles, standings, start), offers = Heap<Offer>()
   var newest = start
 
-  // Of the members' friendships, counted from each member's end, how many stay in the cluster.
+  // The cluster's tightness, as `keeps_it_tight` counts it.
   var ends = friends[start].size, ends_inside = 0
   while cluster.size < max_size {
     invariant cluster.first() == start and is_connected(friends, cluster) and cluster.has(newest)
@@ -275,7 +303,7 @@ fn grow_one(
       if standings[friend] is not :free { continue }
       edit candidate = candidates.get_or_insert(friend, Candidate {})
       candidate.links += 1
-      pull = share(candidate.links + candidate.mutual, friends[friend].size)
+      pull = candidate.pull(friends[friend].size)
       offers.push(Offer { pull, account: friend }, is_stronger)
     }
 
@@ -289,8 +317,9 @@ fn grow_one(
 
       account = offers.pop(is_stronger)?.account else return cluster
       Candidate { links, has_joined, .. } = candidates[account]
-      keeps_it_tight = 2 * links * ends >= ends_inside * friends[account].size
-      if has_joined or not keeps_it_tight { continue }
+      if has_joined or not keeps_it_tight(ends, ends_inside, links, friends[account].size) {
+        continue
+      }
 
       cluster.push(account)
       ends += friends[account].size

@@ -246,7 +246,9 @@ spec fn adds_just(before: State, after: State, id: ReleaseId, newcomers: [Cluste
     }
 }
 
-// Nothing is proved about how clusters are planned, so each account in one is checked.
+// planning.stet proves that a widening gives each account a friend and takes volunteers in turn,
+// and that a comparison group has no volunteer. Its claims don't say that a planned account is
+// eligible, or is planned only once, so that's checked here as each is added.
 fn check_proposed(state: State, id: ReleaseId, account: Str, in_incompatible_trials: Set<Text>) {
   proved require are_all_in_incompatible_trials(state, id, in_incompatible_trials)
 
