@@ -43,7 +43,8 @@
   friends in the audience when it began, so widening after a shrink may not bring back the same
   people. It stops short of the target if nobody eligible is left who would have a friend in it.
   Widening to the same target tries again.
-- An invitation takes effect at once, and someone who was withdrawn can be invited back.
+- A tester can invite any eligible friend while the audience is below its limit, even one who was
+  withdrawn. The invitation takes effect at once.
 
 ### Targets and limits
 - A new release's limit is its target, unless the manager sets it higher.
