@@ -17,7 +17,7 @@ pub fn is_in_incompatible_trial(state: State, id: ReleaseId, account: Str) -> Bo
   claim result == guarantees.is_in_incompatible_trial(state, id, account)
 
   for other in state.incompatible_with(id) {
-    if other == id { continue }
+    if other == id { continue }  // No mark says that, but the claim covers any state.
     if state.testers.has((other, account)) or state.comparison.has((other, account)) { return true }
   }
 
